@@ -1,0 +1,28 @@
+# Notes
+
+## Open questions for the owner
+SPEC.md is silent on these. Each says what the library does until the board decides otherwise.
+
+- **Does a requirement need all of its tests, or any one?** The caller says. A requirement has
+  criteria, all of which are needed, and each criterion lists tests, any one of which will do.
+- **Does a pass clear an earlier failure when nothing was changed in between?** Yes: a test's latest
+  run is the one that counts. So a flaky test can be rerun until it passes.
+- **Is a failure still a failure after the software has changed?** It counts as lacking evidence.
+  That very test has to be rerun, and no other test can stand in for it.
+- **Can a parent be met when a child is only excused?** Yes, if its own evidence is good. The report
+  marks it as relying on an exception.
+- **Do signatures go stale?** A reviewer's approval does, like a test. A rejection doesn't, and nor
+  does an exception, which lasts for its release whatever changes.
+- **Who signs an exception?** Everyone on one list that the caller passes in. The library compares
+  names, and the caller has to establish that a signature is real.
+
+## Rules that must always hold
+1. A test never supports a release if a component it covers has changed since it ran.
+2. An exception covers only its named requirement and release, and only once it's fully signed.
+3. Every requirement is counted exactly once as met, excused, failed or lacking evidence.
+4. A failure that isn't excused shows in every requirement above it.
+5. A release is ready only if every requirement is met or excused. If it isn't ready, we're told why.
+6. The listed reruns close every gap that a rerun can close, and none of them can be left out.
+7. Changing the software never turns a held release into a ready one.
+
+## Other rules
