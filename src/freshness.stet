@@ -1,0 +1,89 @@
+// Works out which test results still say something about today's software.
+
+import ./dossier { Change, Dossier, Run, Test }
+import ./report { TestState }
+import ./terms { has_distinct_tests, has_fresh_pass, has_open_failure, is_valid_evidence }
+
+// Returns each test's state, by its id.
+pub fn test_states(dossier: Dossier) -> Map<Text, TestState> {
+  claim every test in dossier.tests { result.has(test.id) }
+  claim every id, state in result { is_open_failure(state) == has_open_failure(dossier, id) }
+  claim if has_distinct_tests(dossier) {
+    every id, state in result { (state is :passed) == is_valid_evidence(dossier, id) }
+  }
+
+  changes = latest_changes(dossier.changes)
+  runs = latest_runs(dossier.runs)
+  var states = Map<Text, TestState>()
+  for test in dossier.tests {
+    state = state_of(test, runs, changes)
+    prove is_open_failure(state) == has_open_failure(dossier, test.id)
+    prove if not is_open_failure(state) { (state is :passed) == has_fresh_pass(dossier, test) }
+    states[test.id] = state
+  }
+
+  states
+}
+
+// Whether the test's latest run failed, however long ago that was.
+pub fn is_open_failure(state: TestState) -> Bool { state is :failed | :stale(:failed, _) }
+
+// A tie counts as stale, since nothing shows that the evidence saw the change.
+pub fn makes_stale(change: Change, evidence_at: Moment) -> Bool { change.made_at >= evidence_at }
+
+fn state_of(test: Test, runs: Map<Text, Run>, changes: Map<Text, Change>) -> TestState {
+  claim is_open_failure(result) == (runs.get(test.id) is some(last) and last.outcome == :failed)
+  claim (result is :passed | :failed)
+    == (runs.get(test.id) is some(last) and every component in test.components {
+      if changes.get(component) is some(change) { change.made_at < last.started_at }
+    })
+
+  run = runs.get(test.id) else return :never_run
+  var later = Set<Text>()
+  for component in test.components {
+    if changes.get(component) is some(change) and makes_stale(change, run.started_at) {
+      later.add(change.id)
+    }
+  }
+
+  if not later.is_empty() { return :stale(run.outcome, later.into_list()) }
+  if run.outcome == :passed { :passed } else { :failed }
+}
+
+// Returns the latest change to each component that has one.
+pub fn latest_changes(changes: [Change]) -> Map<Text, Change> {
+  claim every component, change in result { change.component == component and changes.has(change) }
+  claim every change in changes {
+    result.get(change.component) is some(last) and change.made_at <= last.made_at
+  }
+
+  var latest = Map<Text, Change>()
+  for change in changes {
+    if latest.get(change.component) is some(known) and known.made_at >= change.made_at { continue }
+    latest[change.component] = change
+  }
+
+  latest
+}
+
+// Returns the run that counts for each test that has one.
+fn latest_runs(runs: [Run]) -> Map<Text, Run> {
+  claim every test, run in result { run.test == test and runs.has(run) }
+  claim every run in runs {
+    result.get(run.test) is some(last) and not supersedes(run, last)
+  }
+
+  var latest = Map<Text, Run>()
+  for run in runs {
+    if latest.get(run.test) is some(known) and not supersedes(run, known) { continue }
+    latest[run.test] = run
+  }
+
+  latest
+}
+
+// A failure wins a tie, so that the order of the list can't hide one.
+fn supersedes(run: Run, other: Run) -> Bool {
+  if run.started_at != other.started_at { return run.started_at > other.started_at }
+  run.outcome == :failed and other.outcome == :passed
+}

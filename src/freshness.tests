@@ -1,0 +1,47 @@
+import ./samples { at, change, failure, pass }
+
+// The state of a test called "burn", which covers two components.
+fn state(runs: [Run], changes: [Change]) -> TestState {
+  burn = Test { id: "burn", components: ["nav", "valve"] }
+  test_states(Dossier { tests: [burn], runs, changes })["burn"]
+}
+
+test "another test's run says nothing about this one" {
+  expect state([pass("dock", 5)], []) == :never_run
+}
+
+test "a result outlasts earlier changes, and changes to other components" {
+  changes = [change("nav", 4), change("radio", 6)]
+  expect state([pass("burn", 5)], changes) == :passed
+  expect state([failure("burn", 5)], changes) == :failed
+}
+
+test "a later change to any covered component makes a result stale" {
+  component = each("nav", "valve")
+  expect state([pass("burn", 5)], [change(component, 6)]) == :stale(:passed, ["{component}@6"])
+  expect state([failure("burn", 5)], [change(component, 6)]) == :stale(:failed, ["{component}@6"])
+}
+
+test "a change at the moment that a run starts makes it stale" {
+  expect state([pass("burn", 5)], [change("nav", 5)]) == :stale(:passed, ["nav@5"])
+}
+
+test "a stale result names each component's latest change, from an unsorted list" {
+  changes = [change("valve", 7), change("nav", 9), change("nav", 6), change("nav", 1)]
+  expect state([pass("burn", 5)], changes) == :stale(:passed, ["nav@9", "valve@7"])
+}
+
+test "a change to two components is named once" {
+  changes = ["nav", "valve"].map(component => Change { id: "CR-1", component, made_at: at(6) })
+  expect state([pass("burn", 5)], changes) == :stale(:passed, ["CR-1"])
+}
+
+test "the latest run counts, wherever it's listed" {
+  expect state([pass("burn", 7), failure("burn", 5)], [change("nav", 6)]) == :passed
+  expect state([pass("burn", 5), failure("burn", 7), pass("burn", 6)], []) == :failed
+}
+
+test "a failure wins a tie with a pass" {
+  expect state([pass("burn", 5), failure("burn", 5)], []) == :failed
+  expect state([failure("burn", 5), pass("burn", 5)], []) == :failed
+}

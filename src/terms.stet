@@ -1,0 +1,43 @@
+// The terms that the claims use. Each is stated on the dossier as the caller gave it, and calls
+// none of the code that it judges.
+
+import ./dossier { Dossier, Test }
+
+// Whether every change to one of these components came before `moment`.
+pub spec fn is_unchanged_since(dossier: Dossier, components: [Text], moment: Moment) -> Bool {
+  every change in dossier.changes {
+    if components.has(change.component) { change.made_at < moment }
+  }
+}
+
+// Whether the test has failed, and hasn't passed in a later run.
+pub spec fn has_open_failure(dossier: Dossier, test: Str) -> Bool {
+  any failure in dossier.runs {
+    failure.test == test and failure.outcome == :failed and every run in dossier.runs {
+      if run.test == test and run.outcome == :passed { run.started_at <= failure.started_at }
+    }
+  }
+}
+
+// Whether the test has passed since the last change to anything that it covers.
+pub spec fn has_fresh_pass(dossier: Dossier, test: Test) -> Bool {
+  any run in dossier.runs {
+    run.test == test.id
+      and run.outcome == :passed
+      and is_unchanged_since(dossier, test.components, run.started_at)
+  }
+}
+
+// Whether the test with this id may support the release.
+pub spec fn is_valid_evidence(dossier: Dossier, id: Str) -> Bool {
+  not has_open_failure(dossier, id)
+    and any test in dossier.tests { test.id == id and has_fresh_pass(dossier, test) }
+}
+
+pub spec fn has_distinct_tests(dossier: Dossier) -> Bool {
+  every i, a in dossier.tests {
+    every j, b in dossier.tests {
+      if a.id == b.id { i == j }
+    }
+  }
+}
