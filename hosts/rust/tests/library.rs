@@ -1,0 +1,29 @@
+//! Checks what only shows when the library is called from Rust.
+
+use std::time::{Duration, UNIX_EPOCH};
+use stet_evidence::*;
+
+/// A test that passed, and a change to what it covers, at these nanoseconds after 1970.
+fn dossier(run_at: u64, change_at: u64) -> Dossier {
+    let at = |nanoseconds| UNIX_EPOCH + Duration::from_nanos(nanoseconds);
+    Dossier {
+        tests: vec![Test { id: "burn".into(), components: vec!["nav".into()] }],
+        changes: vec![Change {
+            id: "CR-1".into(),
+            component: "nav".into(),
+            made_at: at(change_at),
+        }],
+        runs: vec![Run { test: "burn".into(), started_at: at(run_at), outcome: Outcome::Passed }],
+    }
+}
+
+#[test]
+fn a_pass_a_microsecond_after_a_change_is_valid() {
+    assert_eq!(assess(&dossier(2000, 1000)).unwrap().tests[0].state, TestState::Passed);
+}
+
+#[test]
+fn dropping_nanoseconds_never_hides_a_later_change() {
+    let stale = TestState::Stale { outcome: Outcome::Passed, changes: vec!["CR-1".into()] };
+    assert_eq!(assess(&dossier(1000, 1001)).unwrap().tests[0].state, stale);
+}
