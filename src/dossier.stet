@@ -1,7 +1,15 @@
 // What the caller passes in.
 
 // Everything that's known about one release. Its lists may be in any order.
-pub data Dossier { tests: List<Test> = [], changes: List<Change> = [], runs: List<Run> = [] }
+pub data Dossier {
+  // When the dossier was put together. Nothing in it may be dated later.
+  as_of: Moment,
+  // The name of every component that the rest of the dossier mentions.
+  components: List<Text> = [],
+  tests: List<Test> = [],
+  changes: List<Change> = [],
+  runs: List<Run> = [],
+}
 
 // A test, and the components that it covers.
 pub data Test { id: Text, components: List<Text> }

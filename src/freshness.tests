@@ -1,9 +1,8 @@
-import ./samples { at, change, failure, pass }
+import ./samples { at, change, failure, pass, spacecraft }
 
-// The state of a test called "burn", which covers two components.
+// The state of "burn", which covers "nav" and "valve".
 fn state(runs: [Run], changes: [Change]) -> TestState {
-  burn = Test { id: "burn", components: ["nav", "valve"] }
-  test_states(Dossier { tests: [burn], runs, changes })["burn"]
+  test_states(Dossier { ..spacecraft(), runs, changes })["burn"]
 }
 
 test "another test's run says nothing about this one" {

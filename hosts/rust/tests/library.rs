@@ -7,6 +7,8 @@ use stet_evidence::*;
 fn dossier(run_at: u64, change_at: u64) -> Dossier {
     let at = |nanoseconds| UNIX_EPOCH + Duration::from_nanos(nanoseconds);
     Dossier {
+        as_of: at(9000),
+        components: vec!["nav".into()],
         tests: vec![Test { id: "burn".into(), components: vec!["nav".into()] }],
         changes: vec![Change {
             id: "CR-1".into(),
@@ -26,4 +28,13 @@ fn a_pass_a_microsecond_after_a_change_is_valid() {
 fn dropping_nanoseconds_never_hides_a_later_change() {
     let stale = TestState::Stale { outcome: Outcome::Passed, changes: vec!["CR-1".into()] };
     assert_eq!(assess(&dossier(1000, 1001)).unwrap().tests[0].state, stale);
+}
+
+#[test]
+fn a_bad_dossier_arrives_as_a_problem_with_a_message() {
+    let Err(stet::Error::Failed(problem)) = assess(&dossier(1000, 10_000)) else {
+        panic!("a change from the future should be refused");
+    };
+    assert_eq!(problem, Problem::InTheFuture(Entry::Change("CR-1".into())));
+    assert_eq!(problem.to_string(), "change CR-1 is dated after the dossier");
 }

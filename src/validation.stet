@@ -1,0 +1,91 @@
+// Refuses a dossier whose mistakes could make bad evidence look good. For example, a change to a
+// misspelled component would make nothing stale, and a pass dated next year would never go stale.
+
+import ./dossier { Dossier }
+import ./terms { has_distinct_tests }
+
+// Why a dossier can't be assessed.
+pub type Problem =
+  | duplicate(Entry)
+  | undeclared(entry: Entry, named_by: Entry)
+  // The entry is dated after the dossier's `as_of`.
+  | in_the_future(Entry)
+  // This test covers no component, so no change could make it stale.
+  | covers_nothing(Text)
+
+// Something that a dossier lists.
+pub type Entry = component(Text) | test(Text) | change(Text) | run(test: Text, started_at: Moment)
+
+Problem is Shown {
+  fn text(self) -> Text {
+    match self {
+      :duplicate(entry) => "{entry} is listed twice"
+      :undeclared(entry, named_by) => "{named_by} names {entry}, which isn't declared"
+      :in_the_future(entry) => "{entry} is dated after the dossier"
+      :covers_nothing(test) => "test {test} covers no component"
+    }
+  }
+}
+
+Entry is Shown {
+  fn text(self) -> Text {
+    match self {
+      :component(name) => "component {name}"
+      :test(id) => "test {id}"
+      :change(id) => "change {id}"
+      :run(test, started_at) => "the run of {test} at {started_at}"
+    }
+  }
+}
+
+// Fails with the first problem that it finds.
+pub fn validate(dossier: Dossier) fails Problem {
+  claim if succeeds { has_distinct_tests(dossier) }
+
+  components = Set.of(dossier.components)
+  tests = distinct_ids(dossier.tests.map(test => test.id), id => :test(id))
+  check_tests(dossier, components)
+  check_changes(dossier, components)
+  check_runs(dossier, tests)
+}
+
+fn distinct_ids(ids: [Text], entry: fn(Str) -> Entry) -> Set<Text> fails Problem {
+  claim if succeeds {
+    every i, id in ids { not ids[..i].has(id) }
+  }
+
+  var seen = Set<Text>()
+  for id in ids {
+    if not seen.add(id) { fail :duplicate(entry(id)) }
+  }
+
+  seen
+}
+
+fn check_tests(dossier: Dossier, components: Set<Text>) fails Problem {
+  for test in dossier.tests {
+    if test.components.is_empty() { fail :covers_nothing(test.id) }
+    for name in test.components {
+      if not components.has(name) { fail :undeclared(:component(name), :test(test.id)) }
+    }
+  }
+}
+
+fn check_changes(dossier: Dossier, components: Set<Text>) fails Problem {
+  for change in dossier.changes {
+    entry = Entry.change(change.id)
+    if not components.has(change.component) {
+      fail :undeclared(:component(change.component), entry)
+    }
+
+    if change.made_at > dossier.as_of { fail :in_the_future(entry) }
+  }
+}
+
+fn check_runs(dossier: Dossier, tests: Set<Text>) fails Problem {
+  for run in dossier.runs {
+    entry = Entry.run(run.test, run.started_at)
+    if not tests.has(run.test) { fail :undeclared(:test(run.test), entry) }
+    if run.started_at > dossier.as_of { fail :in_the_future(entry) }
+  }
+}

@@ -1,0 +1,56 @@
+import ./dossier { Test }
+import ./samples { at, change, pass, spacecraft }
+
+test "entries may be dated up to the dossier's own time" {
+  expect validate(Dossier {
+    ..spacecraft(),
+    runs: [pass("burn", 100)],
+    changes: [change("nav", 100)],
+  }) succeeds
+}
+
+test "a run or a change from the future is refused" {
+  expect validate(Dossier { ..spacecraft(), runs: [pass("burn", 101)] }) fails :in_the_future(
+    :run("burn", _)
+  )
+  expect validate(Dossier { ..spacecraft(), changes: [change("nav", 101)] }) fails :in_the_future(
+    :change("nav@101")
+  )
+}
+
+test "a misspelled name in a change or a run is refused" {
+  expect validate(Dossier { ..spacecraft(), changes: [change("Nav", 1)] }) fails :undeclared(
+    :component("Nav"),
+    :change("Nav@1"),
+  )
+  expect validate(Dossier { ..spacecraft(), runs: [pass("brun", 1)] }) fails :undeclared(
+    :test("brun"),
+    :run("brun", _),
+  )
+}
+
+fn with_test(id: Str, take components: List<Text>) -> Dossier {
+  var dossier = spacecraft()
+  dossier.tests.push(Test { id, components })
+  dossier
+}
+
+test "a test needs an id of its own, and declared components to cover" {
+  expect validate(with_test("burn", ["radio"])) fails :duplicate(:test("burn"))
+  expect validate(with_test("spin", [])) fails :covers_nothing("spin")
+  expect validate(with_test("spin", ["nav", "gyro"])) fails :undeclared(
+    :component("gyro"),
+    :test("spin"),
+  )
+}
+
+fn message(problem: Problem) -> Text { "{problem}" }
+
+test message {
+  :duplicate(:test("burn"))                  => "test burn is listed twice"
+  :undeclared(:component("a"), :change("b")) => "change b names component a, which isn't declared"
+  :covers_nothing("spin")                    => "test spin covers no component"
+}
+
+expect message(:in_the_future(:run("burn", at(1))))
+  == "the run of burn at 1970-01-01T00:00:01.000Z is dated after the dossier"
