@@ -2,13 +2,73 @@
 // the board makes the decision.
 
 import ./src/dossier { Dossier }
+import ./src/findings { judge }
 import ./src/freshness
-import ./src/report { Report, TestFinding }
+import ./src/report { Counts, Finding, Obstacle, Report, TestFinding }
+import ./src/terms
 import ./src/validation { Problem, validate }
 
-// Says what the dossier's evidence is still worth.
+// Says which requirements still have valid evidence, and what's holding up the release.
 export fn assess(dossier: Dossier) -> Report fails Problem {
+  // **No stale evidence.** Only valid tests are cited, and a requirement isn't met without them.
+  claim if succeeds {
+    every finding in result.findings {
+      every test in finding.supported_by { terms.is_valid_evidence(dossier, test) }
+    }
+  }
+
+  claim if succeeds {
+    every i, finding in result.findings {
+      if finding.status is :met { terms.is_tested(dossier, dossier.requirements[i]) }
+    }
+  }
+
+  // **Counted once.**
+  claim if succeeds {
+    terms.has_distinct_requirements(dossier)
+      and result.findings.size == dossier.requirements.size
+      and every i, finding in result.findings { finding.requirement == dossier.requirements[i].id }
+  }
+
+  claim if succeeds { result.counts.total() == dossier.requirements.size }
+
+  // **An honest verdict.** A release is held exactly when something is open, and we're told what.
+  claim if succeeds {
+    (result.verdict is :ready) == result.findings.all(finding => finding.status is :met)
+  }
+
+  claim if succeeds { (result.verdict is :ready) == result.obstacles.is_empty() }
+
   validate(dossier)
   states = freshness.test_states(dossier)
-  Report { tests: states.map((test, state) => TestFinding { test, state }) }
+  findings = judge(dossier, states)
+  obstacles = obstacles_in(findings)
+  Report {
+    verdict: if obstacles.is_empty() { :ready } else { :held },
+    counts: count(findings),
+    obstacles,
+    findings,
+    tests: states.map((test, state) => TestFinding { test, state }),
+  }
+}
+
+fn obstacles_in(findings: [Finding]) -> List<Obstacle> {
+  claim result.is_empty() == findings.all(finding => finding.gaps.is_empty())
+
+  var obstacles = List<Obstacle>()
+  for finding in findings {
+    obstacles.append(finding.gaps.map(gap => Obstacle { requirement: finding.requirement, gap }))
+  }
+
+  obstacles
+}
+
+fn count(findings: [Finding]) -> Counts {
+  claim result.total() == findings.size
+
+  Counts {
+    met: findings.count(finding => finding.status is :met),
+    failed: findings.count(finding => finding.status is :failed),
+    lacking_evidence: findings.count(finding => finding.status is :lacking_evidence),
+  }
 }

@@ -6,10 +6,36 @@ pub data Dossier {
   as_of: Moment,
   // The name of every component that the rest of the dossier mentions.
   components: List<Text> = [],
+  requirements: List<Requirement> = [],
   tests: List<Test> = [],
   changes: List<Change> = [],
   runs: List<Run> = [],
 }
+
+// Something that the software has to do.
+pub data Requirement {
+  id: Text,
+  // All of these have to be shown by tests.
+  criteria: List<Criterion> = [],
+}
+
+// Returns the tests that its criteria name, each once.
+pub fn Requirement.tests(self) -> List<Text> {
+  claim every test in result {
+    any criterion in @criteria { criterion.tests.has(test) }
+  }
+
+  claim every criterion in @criteria {
+    every test in criterion.tests { result.has(test) }
+  }
+
+  var tests = Set<Text>()
+  for criterion in @criteria { tests.extend(criterion.tests) }
+  tests.into_list()
+}
+
+// One thing to show. A valid pass of any of its tests shows it, unless another of them has failed.
+pub data Criterion { name: Text, tests: List<Text> }
 
 // A test, and the components that it covers.
 pub data Test { id: Text, components: List<Text> }

@@ -2,15 +2,24 @@
 
 import ./dossier { Change, Dossier, Run, Test }
 import ./report { TestState }
-import ./terms { has_distinct_tests, has_fresh_pass, has_open_failure, is_valid_evidence }
+import ./terms {
+  has_distinct_tests, has_fresh_run, has_open_failure, is_failing, is_valid_evidence,
+}
+
+// Whether each of these states says what the dossier does.
+pub spec fn are_states_of(states: Map<Text, TestState>, dossier: Dossier) -> Bool {
+  every id, state in states {
+    is_open_failure(state) == has_open_failure(dossier, id)
+      and (state is :passed) == is_valid_evidence(dossier, id)
+      and (state is :failed) == is_failing(dossier, id)
+  }
+}
 
 // Returns each test's state, by its id.
 pub fn test_states(dossier: Dossier) -> Map<Text, TestState> {
+  proved require has_distinct_tests(dossier)
   claim every test in dossier.tests { result.has(test.id) }
-  claim every id, state in result { is_open_failure(state) == has_open_failure(dossier, id) }
-  claim if has_distinct_tests(dossier) {
-    every id, state in result { (state is :passed) == is_valid_evidence(dossier, id) }
-  }
+  claim are_states_of(result, dossier)
 
   changes = latest_changes(dossier.changes)
   runs = latest_runs(dossier.runs)
@@ -18,7 +27,11 @@ pub fn test_states(dossier: Dossier) -> Map<Text, TestState> {
   for test in dossier.tests {
     state = state_of(test, runs, changes)
     prove is_open_failure(state) == has_open_failure(dossier, test.id)
-    prove if not is_open_failure(state) { (state is :passed) == has_fresh_pass(dossier, test) }
+    prove if not is_open_failure(state) {
+      (state is :passed) == has_fresh_run(dossier, test, :passed)
+    }
+
+    prove if is_open_failure(state) { (state is :failed) == has_fresh_run(dossier, test, :failed) }
     states[test.id] = state
   }
 

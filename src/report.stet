@@ -1,11 +1,56 @@
 // What the caller gets back.
 
-import ./dossier { Outcome }
+import ./dossier { Criterion, Outcome }
 
+// What a dossier's evidence says about its release.
 pub data Report {
+  verdict: Verdict,
+  counts: Counts,
+  // Everything that holds up the release, in the order of the requirements.
+  obstacles: List<Obstacle>,
+  // One for each requirement, in the dossier's order.
+  findings: List<Finding>,
   // One for each test, in the dossier's order.
   tests: List<TestFinding>,
 }
+
+// A release is ready if it has no obstacles.
+pub type Verdict = ready | held
+
+// How many requirements have each status.
+pub data Counts { met: Size, failed: Size, lacking_evidence: Size }
+
+pub spec fn Counts.total(self) -> Int { @met + @failed + @lacking_evidence }
+
+// A gap that holds up the release.
+pub data Obstacle { requirement: Text, gap: Gap }
+
+// Where one requirement stands.
+pub data Finding {
+  requirement: Text,
+  status: Status,
+  // Those of its own tests that are valid evidence.
+  supported_by: List<Text>,
+  // Why it isn't met.
+  gaps: List<Gap>,
+}
+
+// A requirement that has both a failure and missing evidence is `failed`.
+pub type Status = met | failed | lacking_evidence
+
+// A reason why a requirement isn't met.
+pub type Gap =
+  // This test fails on today's software.
+  | test_failed(Text)
+  // This test's latest run failed, and a component that it covers has changed since.
+  | failure_not_retested(Text)
+  // Each of the criterion's tests has never run, or has only a stale pass.
+  | untested(Criterion)
+  // The requirement has no criteria.
+  | nothing_verifies_it
+
+// Whether the gap is evidence against the requirement, and not just a lack of evidence for it.
+pub fn Gap.is_failure(self) -> Bool { self is :test_failed(_) }
 
 pub data TestFinding { test: Text, state: TestState }
 

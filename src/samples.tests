@@ -1,12 +1,13 @@
 // Short ways to write a dossier's records in tests. Times are in seconds.
 
-import ./dossier { Change, Dossier, Run, Test }
+import ./dossier { Change, Criterion, Dossier, Requirement, Run, Test }
 
-// Three tests that have never run.
+// One requirement, and three tests that have never run.
 pub fn spacecraft() -> Dossier {
   Dossier {
     as_of: at(100),
     components: ["nav", "valve", "radio"],
+    requirements: [requirement("R", ["burn", "dock"])],
     tests: [
       Test { id: "burn", components: ["nav", "valve"] },
       Test { id: "dock", components: ["nav"] },
@@ -14,6 +15,13 @@ pub fn spacecraft() -> Dossier {
     ],
   }
 }
+
+// A requirement with one criterion, which any of these tests can show.
+pub fn requirement(id: Str, tests: [Text]) -> Requirement {
+  Requirement { id, criteria: [any_of(tests)] }
+}
+
+pub fn any_of(tests: [Text]) -> Criterion { Criterion { name: tests.join(" or "), tests } }
 
 pub fn at(second: u8) -> Moment { Moment.from_seconds(second) }
 

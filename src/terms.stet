@@ -1,7 +1,7 @@
 // The terms that the claims use. Each is stated on the dossier as the caller gave it, and calls
 // none of the code that it judges.
 
-import ./dossier { Dossier, Test }
+import ./dossier { Dossier, Outcome, Requirement, Test }
 
 // Whether every change to one of these components came before `moment`.
 pub spec fn is_unchanged_since(dossier: Dossier, components: [Text], moment: Moment) -> Bool {
@@ -19,11 +19,11 @@ pub spec fn has_open_failure(dossier: Dossier, test: Str) -> Bool {
   }
 }
 
-// Whether the test has passed since the last change to anything that it covers.
-pub spec fn has_fresh_pass(dossier: Dossier, test: Test) -> Bool {
+// Whether the test has had this outcome since the last change to anything that it covers.
+pub spec fn has_fresh_run(dossier: Dossier, test: Test, outcome: Outcome) -> Bool {
   any run in dossier.runs {
     run.test == test.id
-      and run.outcome == :passed
+      and run.outcome == outcome
       and is_unchanged_since(dossier, test.components, run.started_at)
   }
 }
@@ -31,7 +31,35 @@ pub spec fn has_fresh_pass(dossier: Dossier, test: Test) -> Bool {
 // Whether the test with this id may support the release.
 pub spec fn is_valid_evidence(dossier: Dossier, id: Str) -> Bool {
   not has_open_failure(dossier, id)
-    and any test in dossier.tests { test.id == id and has_fresh_pass(dossier, test) }
+    and any test in dossier.tests { test.id == id and has_fresh_run(dossier, test, :passed) }
+}
+
+// Whether the test with this id fails on today's software.
+pub spec fn is_failing(dossier: Dossier, id: Str) -> Bool {
+  has_open_failure(dossier, id)
+    and any test in dossier.tests { test.id == id and has_fresh_run(dossier, test, :failed) }
+}
+
+// Whether each criterion has valid evidence, and no failure is left unanswered.
+pub spec fn is_tested(dossier: Dossier, requirement: Requirement) -> Bool {
+  every criterion in requirement.criteria {
+    (any test in criterion.tests { is_valid_evidence(dossier, test) })
+      and every test in criterion.tests { not has_open_failure(dossier, test) }
+  }
+}
+
+pub spec fn has_failing_test(dossier: Dossier, requirement: Requirement) -> Bool {
+  any criterion in requirement.criteria {
+    any test in criterion.tests { is_failing(dossier, test) }
+  }
+}
+
+pub spec fn has_distinct_requirements(dossier: Dossier) -> Bool {
+  every i, a in dossier.requirements {
+    every j, b in dossier.requirements {
+      if a.id == b.id { i == j }
+    }
+  }
 }
 
 pub spec fn has_distinct_tests(dossier: Dossier) -> Bool {

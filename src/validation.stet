@@ -1,8 +1,8 @@
 // Refuses a dossier whose mistakes could make bad evidence look good. For example, a change to a
 // misspelled component would make nothing stale, and a pass dated next year would never go stale.
 
-import ./dossier { Dossier }
-import ./terms { has_distinct_tests }
+import ./dossier { Dossier, Requirement }
+import ./terms { has_distinct_requirements, has_distinct_tests }
 
 // Why a dossier can't be assessed.
 pub type Problem =
@@ -12,9 +12,18 @@ pub type Problem =
   | in_the_future(Entry)
   // This test covers no component, so no change could make it stale.
   | covers_nothing(Text)
+  // This criterion lists no tests, so nothing could show it.
+  | empty_criterion(requirement: Text, criterion: Text)
+  // A dossier without requirements would be ready without any evidence.
+  | no_requirements
 
 // Something that a dossier lists.
-pub type Entry = component(Text) | test(Text) | change(Text) | run(test: Text, started_at: Moment)
+pub type Entry =
+  | component(Text)
+  | requirement(Text)
+  | test(Text)
+  | change(Text)
+  | run(test: Text, started_at: Moment)
 
 Problem is Shown {
   fn text(self) -> Text {
@@ -23,6 +32,8 @@ Problem is Shown {
       :undeclared(entry, named_by) => "{named_by} names {entry}, which isn't declared"
       :in_the_future(entry) => "{entry} is dated after the dossier"
       :covers_nothing(test) => "test {test} covers no component"
+      :empty_criterion(id, criterion) => "criterion {criterion} of requirement {id} lists no tests"
+      :no_requirements => "the dossier has no requirements"
     }
   }
 }
@@ -31,6 +42,7 @@ Entry is Shown {
   fn text(self) -> Text {
     match self {
       :component(name) => "component {name}"
+      :requirement(id) => "requirement {id}"
       :test(id) => "test {id}"
       :change(id) => "change {id}"
       :run(test, started_at) => "the run of {test} at {started_at}"
@@ -40,10 +52,15 @@ Entry is Shown {
 
 // Fails with the first problem that it finds.
 pub fn validate(dossier: Dossier) fails Problem {
-  claim if succeeds { has_distinct_tests(dossier) }
+  claim if succeeds {
+    has_distinct_tests(dossier) and has_distinct_requirements(dossier)
+  }
 
+  if dossier.requirements.is_empty() { fail :no_requirements }
   components = Set.of(dossier.components)
   tests = distinct_ids(dossier.tests.map(test => test.id), id => :test(id))
+  _ = distinct_ids(dossier.requirements.map(requirement => requirement.id), id => :requirement(id))
+  for requirement in dossier.requirements { check_requirement(requirement, tests) }
   check_tests(dossier, components)
   check_changes(dossier, components)
   check_runs(dossier, tests)
@@ -60,6 +77,16 @@ fn distinct_ids(ids: [Text], entry: fn(Str) -> Entry) -> Set<Text> fails Problem
   }
 
   seen
+}
+
+fn check_requirement(requirement: Requirement, tests: Set<Text>) fails Problem {
+  entry = Entry.requirement(requirement.id)
+  for criterion in requirement.criteria {
+    if criterion.tests.is_empty() { fail :empty_criterion(requirement.id, criterion.name) }
+    for test in criterion.tests {
+      if not tests.has(test) { fail :undeclared(:test(test), entry) }
+    }
+  }
 }
 
 fn check_tests(dossier: Dossier, components: Set<Text>) fails Problem {

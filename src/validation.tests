@@ -1,5 +1,5 @@
-import ./dossier { Test }
-import ./samples { at, change, pass, spacecraft }
+import ./dossier { Criterion, Test }
+import ./samples { at, change, pass, requirement, spacecraft }
 
 test "entries may be dated up to the dossier's own time" {
   expect validate(Dossier {
@@ -44,12 +44,31 @@ test "a test needs an id of its own, and declared components to cover" {
   )
 }
 
+fn with_requirements(requirements: [Requirement]) -> Dossier {
+  Dossier { ..spacecraft(), requirements }
+}
+
+test "there have to be requirements, each with an id of its own" {
+  twins = [requirement("R", ["burn"]), requirement("R", ["dock"])]
+  expect validate(with_requirements(twins)) fails :duplicate(:requirement("R"))
+  expect validate(with_requirements([])) fails :no_requirements
+}
+
+test "a criterion needs declared tests" {
+  empty = Requirement { id: "R", criteria: [Criterion { name: "thrust", tests: [] }] }
+  expect validate(with_requirements([empty])) fails :empty_criterion("R", "thrust")
+  misspelled = with_requirements([requirement("R", ["burn", "dokc"])])
+  expect validate(misspelled) fails :undeclared(:test("dokc"), :requirement("R"))
+}
+
 fn message(problem: Problem) -> Text { "{problem}" }
 
 test message {
   :duplicate(:test("burn"))                  => "test burn is listed twice"
   :undeclared(:component("a"), :change("b")) => "change b names component a, which isn't declared"
   :covers_nothing("spin")                    => "test spin covers no component"
+  :empty_criterion("R", "thrust")            => "criterion thrust of requirement R lists no tests"
+  :no_requirements                           => "the dossier has no requirements"
 }
 
 expect message(:in_the_future(:run("burn", at(1))))

@@ -7,8 +7,11 @@ use stet_evidence::*;
 fn dossier(run_at: u64, change_at: u64) -> Dossier {
     let at = |nanoseconds| UNIX_EPOCH + Duration::from_nanos(nanoseconds);
     Dossier {
-        as_of: at(9000),
         components: vec!["nav".into()],
+        requirements: vec![Requirement {
+            criteria: vec![Criterion { name: "thrust".into(), tests: vec!["burn".into()] }],
+            ..Requirement::with_defaults("R".into())
+        }],
         tests: vec![Test { id: "burn".into(), components: vec!["nav".into()] }],
         changes: vec![Change {
             id: "CR-1".into(),
@@ -16,6 +19,7 @@ fn dossier(run_at: u64, change_at: u64) -> Dossier {
             made_at: at(change_at),
         }],
         runs: vec![Run { test: "burn".into(), started_at: at(run_at), outcome: Outcome::Passed }],
+        ..Dossier::with_defaults(at(9000))
     }
 }
 
