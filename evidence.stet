@@ -32,6 +32,9 @@ export fn assess(dossier: Dossier) -> Report fails Problem {
 
   claim if succeeds { result.counts.total() == dossier.requirements.size }
 
+  // **Failures rise.** A failing test fails its requirement, and a failed child fails its parent.
+  claim if succeeds { terms.failures_rise(dossier, result.findings) }
+
   // **An honest verdict.** A release is held exactly when something is open, and we're told what.
   claim if succeeds {
     (result.verdict is :ready) == result.findings.all(finding => finding.status is :met)

@@ -15,6 +15,8 @@ pub data Dossier {
 // Something that the software has to do.
 pub data Requirement {
   id: Text,
+  // The id of the requirement that this one is a part of.
+  parent: Text? = none,
   // All of these have to be shown by tests.
   criteria: List<Criterion> = [],
 }

@@ -46,11 +46,15 @@ pub type Gap =
   | failure_not_retested(Text)
   // Each of the criterion's tests has never run, or has only a stale pass.
   | untested(Criterion)
-  // The requirement has no criteria.
+  // The requirement has no criteria and no children.
   | nothing_verifies_it
+  // This child has failed, or a requirement below it has.
+  | failure_below(Text)
+  // This child lacks evidence, or a requirement below it does, and none of them has failed.
+  | evidence_lacking_below(Text)
 
 // Whether the gap is evidence against the requirement, and not just a lack of evidence for it.
-pub fn Gap.is_failure(self) -> Bool { self is :test_failed(_) }
+pub fn Gap.is_failure(self) -> Bool { self is :test_failed(_) | :failure_below(_) }
 
 pub data TestFinding { test: Text, state: TestState }
 

@@ -21,6 +21,11 @@ pub fn requirement(id: Str, tests: [Text]) -> Requirement {
   Requirement { id, criteria: [any_of(tests)] }
 }
 
+// A requirement that needs each of these tests.
+pub fn child(id: Str, parent: Str, tests: [Text] = []) -> Requirement {
+  Requirement { id, parent, criteria: tests.map(test => any_of([test])) }
+}
+
 pub fn any_of(tests: [Text]) -> Criterion { Criterion { name: tests.join(" or "), tests } }
 
 pub fn at(second: u8) -> Moment { Moment.from_seconds(second) }

@@ -2,6 +2,7 @@
 // none of the code that it judges.
 
 import ./dossier { Dossier, Outcome, Requirement, Test }
+import ./report { Finding, Gap }
 
 // Whether every change to one of these components came before `moment`.
 pub spec fn is_unchanged_since(dossier: Dossier, components: [Text], moment: Moment) -> Bool {
@@ -51,6 +52,27 @@ pub spec fn is_tested(dossier: Dossier, requirement: Requirement) -> Bool {
 pub spec fn has_failing_test(dossier: Dossier, requirement: Requirement) -> Bool {
   any criterion in requirement.criteria {
     any test in criterion.tests { is_failing(dossier, test) }
+  }
+}
+
+// Requirements are named here by their positions in the dossier.
+pub spec fn is_child(dossier: Dossier, child: Int, parent: Int) -> Bool {
+  0 <= child < dossier.requirements.size
+    and 0 <= parent < dossier.requirements.size
+    and dossier.requirements[child].parent == dossier.requirements[parent].id
+}
+
+pub spec fn has_failure(gaps: [Gap]) -> Bool {
+  any gap in gaps { gap is :test_failed(_) | :failure_below(_) }
+}
+
+pub spec fn failures_rise(dossier: Dossier, findings: [Finding]) -> Bool {
+  findings.size == dossier.requirements.size and every i, finding in findings {
+    if has_failing_test(dossier, dossier.requirements[i]) or any child, below in findings {
+      is_child(dossier, child, i) and below.status is :failed
+    } {
+      finding.status is :failed
+    }
   }
 }
 

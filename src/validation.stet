@@ -1,6 +1,7 @@
 // Refuses a dossier whose mistakes could make bad evidence look good. For example, a change to a
 // misspelled component would make nothing stale, and a pass dated next year would never go stale.
 
+import graph
 import ./dossier { Dossier, Requirement }
 import ./terms { has_distinct_requirements, has_distinct_tests }
 
@@ -14,6 +15,8 @@ pub type Problem =
   | covers_nothing(Text)
   // This criterion lists no tests, so nothing could show it.
   | empty_criterion(requirement: Text, criterion: Text)
+  // Each of these requirements is a child of the next, and the last is a child of the first.
+  | cycle(List<Text>)
   // A dossier without requirements would be ready without any evidence.
   | no_requirements
 
@@ -33,6 +36,7 @@ Problem is Shown {
       :in_the_future(entry) => "{entry} is dated after the dossier"
       :covers_nothing(test) => "test {test} covers no component"
       :empty_criterion(id, criterion) => "criterion {criterion} of requirement {id} lists no tests"
+      :cycle(ids) => "requirements are nested in a cycle: {ids.join(", ")}"
       :no_requirements => "the dossier has no requirements"
     }
   }
@@ -59,7 +63,7 @@ pub fn validate(dossier: Dossier) fails Problem {
   if dossier.requirements.is_empty() { fail :no_requirements }
   components = Set.of(dossier.components)
   tests = distinct_ids(dossier.tests.map(test => test.id), id => :test(id))
-  _ = distinct_ids(dossier.requirements.map(requirement => requirement.id), id => :requirement(id))
+  check_nesting(dossier.requirements)
   for requirement in dossier.requirements { check_requirement(requirement, tests) }
   check_tests(dossier, components)
   check_changes(dossier, components)
@@ -77,6 +81,23 @@ fn distinct_ids(ids: [Text], entry: fn(Str) -> Entry) -> Set<Text> fails Problem
   }
 
   seen
+}
+
+fn check_nesting(requirements: [Requirement]) fails Problem {
+  ids = distinct_ids(requirements.map(requirement => requirement.id), id => :requirement(id))
+  var links = graph.Graph.new()
+  for requirement in requirements {
+    if requirement.parent is some(parent) {
+      entry = Entry.requirement(requirement.id)
+      links.add(ids.position(parent) else fail :undeclared(:requirement(parent), entry))
+    }
+
+    links.end_node()
+  }
+
+  _ = links.reverse_toposort() catch cycle {
+    fail :cycle(cycle.nodes.map(node => requirements[node].id))
+  }
 }
 
 fn check_requirement(requirement: Requirement, tests: Set<Text>) fails Problem {

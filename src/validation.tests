@@ -1,5 +1,5 @@
 import ./dossier { Criterion, Test }
-import ./samples { at, change, pass, requirement, spacecraft }
+import ./samples { at, change, child, pass, requirement, spacecraft }
 
 test "entries may be dated up to the dossier's own time" {
   expect validate(Dossier {
@@ -61,6 +61,17 @@ test "a criterion needs declared tests" {
   expect validate(misspelled) fails :undeclared(:test("dokc"), :requirement("R"))
 }
 
+test "a parent has to be declared" {
+  orphan = with_requirements([child("A", "B")])
+  expect validate(orphan) fails :undeclared(:requirement("B"), :requirement("A"))
+}
+
+test "a cycle is refused, and only its members are named" {
+  expect validate(with_requirements([child("A", "A")])) fails :cycle(["A"])
+  ring = [child("leaf", "A"), child("A", "B"), child("C", "A"), child("B", "C")]
+  expect validate(with_requirements(ring)) fails :cycle(["A", "B", "C"])
+}
+
 fn message(problem: Problem) -> Text { "{problem}" }
 
 test message {
@@ -69,6 +80,7 @@ test message {
   :covers_nothing("spin")                    => "test spin covers no component"
   :empty_criterion("R", "thrust")            => "criterion thrust of requirement R lists no tests"
   :no_requirements                           => "the dossier has no requirements"
+  :cycle(["A", "B"])                         => "requirements are nested in a cycle: A, B"
 }
 
 expect message(:in_the_future(:run("burn", at(1))))
