@@ -23,6 +23,13 @@ export fn assess(dossier: Dossier) -> Report fails Problem {
     }
   }
 
+  // **No missing review.**
+  claim if succeeds {
+    every i, finding in result.findings {
+      if finding.status is :met { terms.is_approved(dossier, dossier.requirements[i]) }
+    }
+  }
+
   // **Counted once.**
   claim if succeeds {
     terms.has_distinct_requirements(dossier)
@@ -32,7 +39,7 @@ export fn assess(dossier: Dossier) -> Report fails Problem {
 
   claim if succeeds { result.counts.total() == dossier.requirements.size }
 
-  // **Failures rise.** A failing test fails its requirement, and a failed child fails its parent.
+  // **Failures rise.** A requirement fails if a test fails, a reviewer rejects it or a child fails.
   claim if succeeds { terms.failures_rise(dossier, result.findings) }
 
   // **An honest verdict.** A release is held exactly when something is open, and we're told what.

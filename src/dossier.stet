@@ -10,6 +10,7 @@ pub data Dossier {
   tests: List<Test> = [],
   changes: List<Change> = [],
   runs: List<Run> = [],
+  reviews: List<Review> = [],
 }
 
 // Something that the software has to do.
@@ -19,6 +20,11 @@ pub data Requirement {
   parent: Text? = none,
   // All of these have to be shown by tests.
   criteria: List<Criterion> = [],
+  // All of these people have to approve it.
+  reviewers: List<Text> = [],
+  // What the reviewers look at, beyond the components that its tests cover and those of the
+  // requirements below it. A change to any of them makes an approval stale.
+  components: List<Text> = [],
 }
 
 // Returns the tests that its criteria name, each once.
@@ -49,3 +55,8 @@ pub data Change { id: Text, component: Text, made_at: Moment }
 pub data Run { test: Text, started_at: Moment, outcome: Outcome }
 
 pub type Outcome = passed | failed
+
+// A reviewer's signed decision on a requirement.
+pub data Review { requirement: Text, reviewer: Text, signed_at: Moment, decision: Decision }
+
+pub type Decision = approved | rejected

@@ -5,9 +5,10 @@ import ./dossier { Dossier, Requirement }
 import ./freshness { are_states_of }
 import ./hierarchy { Hierarchy }
 import ./report { Finding, Gap, Status, TestState }
+import ./reviews
 import ./terms {
-  failures_rise, has_distinct_requirements, has_failing_test, has_failure, is_child, is_tested,
-  is_valid_evidence,
+  failures_rise, has_distinct_requirements, has_failing_test, has_failure, is_approved, is_child,
+  is_rejected, is_tested, is_valid_evidence,
 }
 
 // Returns a finding for each requirement, in the dossier's order.
@@ -21,21 +22,16 @@ pub fn judge(dossier: Dossier, states: Map<Text, TestState>) -> List<Finding> {
   }
 
   claim every i, finding in result {
-    if finding.status is :met { is_tested(dossier, dossier.requirements[i]) }
+    if finding.status is :met {
+      is_tested(dossier, dossier.requirements[i]) and is_approved(dossier, dossier.requirements[i])
+    }
   }
 
   claim failures_rise(dossier, result)
 
   requirements = dossier.requirements
   hierarchy = Hierarchy.of(dossier)
-  own = List.filled_by(
-    requirements.size,
-    i => own_gaps(requirements[i], hierarchy.children[i], states),
-  )
-  prove every i, gaps in own {
-    has_failure(gaps) == has_failing_test(dossier, requirements[i])
-  }
-
+  own = own_gaps(dossier, hierarchy, states)
   statuses = own.map(gaps => status_of(gaps))
   prove every i, status in statuses { (status is :failed) == has_failure(own[i]) }
   below = gaps_below(dossier, hierarchy, statuses)
@@ -73,9 +69,38 @@ fn finding_on(
   Finding { requirement: requirement.id, status: status_of(gaps), supported_by, gaps }
 }
 
-fn own_gaps(requirement: Requirement, children: [Size], states: Map<Text, TestState>) -> List<Gap> {
-  if requirement.criteria.is_empty() and children.is_empty() { return [:nothing_verifies_it] }
-  criteria.gaps(requirement, states)
+// Returns the gaps in each requirement's own tests and reviews.
+fn own_gaps(
+  dossier: Dossier,
+  hierarchy: Hierarchy,
+  states: Map<Text, TestState>,
+) -> List<List<Gap>> {
+  proved require are_states_of(states, dossier)
+  claim result.size == dossier.requirements.size
+  claim every i, gaps in result { are_own_gaps(gaps, dossier, dossier.requirements[i]) }
+
+  review_gaps = reviews.gaps(dossier, hierarchy)
+  var all = List<List<Gap>>()
+  for i, requirement in dossier.requirements {
+    var gaps = criteria.gaps(requirement, states) + review_gaps[i]
+    if requirement.criteria.is_empty()
+        and requirement.reviewers.is_empty()
+        and hierarchy.children[i].is_empty() {
+      gaps.push(:nothing_verifies_it)
+    }
+
+    prove are_own_gaps(gaps, dossier, requirement)
+    all.push(gaps)
+  }
+
+  all
+}
+
+spec fn are_own_gaps(gaps: [Gap], dossier: Dossier, requirement: Requirement) -> Bool {
+  has_failure(gaps) == (has_failing_test(dossier, requirement) or is_rejected(dossier, requirement))
+    and if gaps.is_empty() {
+      is_tested(dossier, requirement) and is_approved(dossier, requirement)
+    }
 }
 
 // Returns the gaps that each requirement gets from its children. `own` has the status that each
@@ -88,27 +113,30 @@ fn gaps_below(dossier: Dossier, hierarchy: Hierarchy, own: [Status]) -> List<Lis
     }
   }
 
-  is_failed = hierarchy.carry_up(own.map(status => status is :failed))
-  is_lacking = hierarchy.carry_up(own.map(status => status is :lacking_evidence))
-  hierarchy.children.map(children => gaps_from(children, dossier, is_failed, is_lacking))
+  worst = hierarchy.carry_up(own, severity)
+  hierarchy.children.map(children => gaps_from(children, dossier, worst))
 }
 
-fn gaps_from(
-  children: [Size],
-  dossier: Dossier,
-  is_failed: [Bool],
-  is_lacking: [Bool],
-) -> List<Gap> {
-  proved require every child in children { child < is_failed.size and child < is_lacking.size }
-  claim has_failure(result) == any child in children { is_failed[child] }
-  claim result.is_empty()
-    == every child in children { not is_failed[child] and not is_lacking[child] }
+fn gaps_from(children: [Size], dossier: Dossier, worst: [Status]) -> List<Gap> {
+  proved require every child in children { child < worst.size }
+  claim has_failure(result) == any child in children { worst[child] is :failed }
+  claim result.is_empty() == every child in children { severity(worst[child]) == 0 }
 
-  children.filter_map(child => {
-    id = dossier.requirements[child].id
-    if is_failed[child] { return Gap.failure_below(id) }
-    if is_lacking[child] { Gap.evidence_lacking_below(id) } else { none }
-  })
+  children.filter_map(child => gap_from(dossier.requirements[child].id, worst[child]))
+}
+
+fn gap_from(child: Str, worst: Status) -> Gap? {
+  match worst {
+    :failed => :failure_below(child)
+    :lacking_evidence => :evidence_lacking_below(child)
+    :met => none
+  }
+}
+
+table severity(status: Status) -> Int {
+  :met              => 0
+  :lacking_evidence => 1
+  :failed           => 2
 }
 
 fn status_of(gaps: [Gap]) -> Status {

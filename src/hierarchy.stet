@@ -56,13 +56,17 @@ fn children_of(parents: [Size?]) -> List<List<Size>> {
   children
 }
 
-// Takes a value for each requirement, and returns the highest that's at or below each one.
-pub fn Hierarchy.carry_up<T: Ordered + Plain>(self, own: [T]) -> List<T> {
+// Takes a value for each requirement, and returns the highest-ranked at or below each one.
+pub fn Hierarchy.carry_up<T: Copy + Equal + Owned>(
+  self,
+  own: [T],
+  rank: pure fn(T) -> Int,
+) -> List<T> {
   require own.size == @parents.size
   claim result.size == own.size
-  claim every i in 0..own.size { result[i] >= own[i] }
+  claim every i in 0..own.size { rank(result[i]) >= rank(own[i]) }
   claim every child, link in @parents {
-    if link is some(parent) { result[parent] >= result[child] }
+    if link is some(parent) { rank(result[parent]) >= rank(result[child]) }
   }
 
   claim every value in result { own.has(value) }
@@ -70,14 +74,18 @@ pub fn Hierarchy.carry_up<T: Ordered + Plain>(self, own: [T]) -> List<T> {
   var highest = copy own
 
   // Starting from the highest values means that no requirement is raised twice.
-  starts = List.filled_by(own.size, i => i).sorted_by(i => own[i]).reversed()
+  starts = List.filled_by(own.size, i => i).sorted_by(i => rank(own[i])).reversed()
   prove every i in 0..own.size { starts.has(i) }
   for done, start in starts {
-    invariant every i in starts[..done] { @is_carried(highest, i) }
+    invariant every i in starts[..done] {
+      if @parents[i] is some(above) { rank(highest[above]) >= rank(highest[i]) }
+    }
 
     var at = start
-    while @parents[at] is some(parent) and highest[parent] < highest[at] {
-      invariant every i in starts[..done + 1] { i == at or @is_carried(highest, i) }
+    while @parents[at] is some(parent) and rank(highest[parent]) < rank(highest[at]) {
+      invariant every i in starts[..done + 1] {
+        if i != at and @parents[i] is some(above) { rank(highest[above]) >= rank(highest[i]) }
+      }
 
       highest[parent] = highest[at]
       at = parent
@@ -85,12 +93,4 @@ pub fn Hierarchy.carry_up<T: Ordered + Plain>(self, own: [T]) -> List<T> {
   }
 
   highest
-}
-
-spec fn Hierarchy.is_carried<T: Ordered + Exact>(self, values: [T], child: Int) -> Bool {
-  if @parents.get(child) is some(some(parent)) and values.size == @parents.size {
-    values[parent] >= values[child]
-  } else {
-    true
-  }
 }

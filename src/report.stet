@@ -46,7 +46,13 @@ pub type Gap =
   | failure_not_retested(Text)
   // Each of the criterion's tests has never run, or has only a stale pass.
   | untested(Criterion)
-  // The requirement has no criteria and no children.
+  // This reviewer's latest decision is a rejection.
+  | rejected_by(Text)
+  // This reviewer hasn't signed.
+  | review_missing(Text)
+  // The reviewer approved, but not after this change.
+  | review_stale(reviewer: Text, change: Text)
+  // The requirement has no criteria, no reviewers and no children.
   | nothing_verifies_it
   // This child has failed, or a requirement below it has.
   | failure_below(Text)
@@ -54,7 +60,9 @@ pub type Gap =
   | evidence_lacking_below(Text)
 
 // Whether the gap is evidence against the requirement, and not just a lack of evidence for it.
-pub fn Gap.is_failure(self) -> Bool { self is :test_failed(_) | :failure_below(_) }
+pub fn Gap.is_failure(self) -> Bool {
+  self is :test_failed(_) | :rejected_by(_) | :failure_below(_)
+}
 
 pub data TestFinding { test: Text, state: TestState }
 

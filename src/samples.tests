@@ -1,6 +1,6 @@
 // Short ways to write a dossier's records in tests. Times are in seconds.
 
-import ./dossier { Change, Criterion, Dossier, Requirement, Run, Test }
+import ./dossier { Change, Criterion, Dossier, Requirement, Review, Run, Test }
 
 // One requirement, and three tests that have never run.
 pub fn spacecraft() -> Dossier {
@@ -38,4 +38,12 @@ pub fn pass(test: Str, second: u8) -> Run { Run { test, started_at: at(second), 
 
 pub fn failure(test: Str, second: u8) -> Run {
   Run { test, started_at: at(second), outcome: :failed }
+}
+
+pub fn approval(id: Str, reviewer: Str, second: u8) -> Review {
+  Review { requirement: id, reviewer, signed_at: at(second), decision: :approved }
+}
+
+pub fn rejection(id: Str, reviewer: Str, second: u8) -> Review {
+  Review { ..approval(id, reviewer, second), decision: :rejected }
 }

@@ -1,7 +1,7 @@
 // The terms that the claims use. Each is stated on the dossier as the caller gave it, and calls
 // none of the code that it judges.
 
-import ./dossier { Dossier, Outcome, Requirement, Test }
+import ./dossier { Dossier, Outcome, Requirement, Review, Test }
 import ./report { Finding, Gap }
 
 // Whether every change to one of these components came before `moment`.
@@ -55,6 +55,33 @@ pub spec fn has_failing_test(dossier: Dossier, requirement: Requirement) -> Bool
   }
 }
 
+// Whether one of its reviewers has rejected it, and hasn't approved it later.
+pub spec fn is_rejected(dossier: Dossier, requirement: Requirement) -> Bool {
+  any rejection in dossier.reviews {
+    rejection.requirement == requirement.id
+      and requirement.reviewers.has(rejection.reviewer)
+      and rejection.decision == :rejected
+      and every review in dossier.reviews {
+        if is_approval(review, requirement, rejection.reviewer) {
+          review.signed_at <= rejection.signed_at
+        }
+      }
+  }
+}
+
+// Whether each reviewer's last word is an approval. It doesn't say whether those are stale.
+pub spec fn is_approved(dossier: Dossier, requirement: Requirement) -> Bool {
+  not is_rejected(dossier, requirement) and every reviewer in requirement.reviewers {
+    any review in dossier.reviews { is_approval(review, requirement, reviewer) }
+  }
+}
+
+spec fn is_approval(review: Review, requirement: Requirement, reviewer: Str) -> Bool {
+  review.requirement == requirement.id
+    and review.reviewer == reviewer
+    and review.decision == :approved
+}
+
 // Requirements are named here by their positions in the dossier.
 pub spec fn is_child(dossier: Dossier, child: Int, parent: Int) -> Bool {
   0 <= child < dossier.requirements.size
@@ -63,14 +90,16 @@ pub spec fn is_child(dossier: Dossier, child: Int, parent: Int) -> Bool {
 }
 
 pub spec fn has_failure(gaps: [Gap]) -> Bool {
-  any gap in gaps { gap is :test_failed(_) | :failure_below(_) }
+  any gap in gaps { gap is :test_failed(_) | :rejected_by(_) | :failure_below(_) }
 }
 
 pub spec fn failures_rise(dossier: Dossier, findings: [Finding]) -> Bool {
   findings.size == dossier.requirements.size and every i, finding in findings {
-    if has_failing_test(dossier, dossier.requirements[i]) or any child, below in findings {
-      is_child(dossier, child, i) and below.status is :failed
-    } {
+    if has_failing_test(dossier, dossier.requirements[i])
+        or is_rejected(dossier, dossier.requirements[i])
+        or any child, below in findings {
+          is_child(dossier, child, i) and below.status is :failed
+        } {
       finding.status is :failed
     }
   }

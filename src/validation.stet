@@ -17,6 +17,8 @@ pub type Problem =
   | empty_criterion(requirement: Text, criterion: Text)
   // Each of these requirements is a child of the next, and the last is a child of the first.
   | cycle(List<Text>)
+  // The review is by someone who isn't among its requirement's reviewers.
+  | unlisted_reviewer(requirement: Text, reviewer: Text)
   // A dossier without requirements would be ready without any evidence.
   | no_requirements
 
@@ -27,6 +29,7 @@ pub type Entry =
   | test(Text)
   | change(Text)
   | run(test: Text, started_at: Moment)
+  | review(requirement: Text, reviewer: Text)
 
 Problem is Shown {
   fn text(self) -> Text {
@@ -37,6 +40,7 @@ Problem is Shown {
       :covers_nothing(test) => "test {test} covers no component"
       :empty_criterion(id, criterion) => "criterion {criterion} of requirement {id} lists no tests"
       :cycle(ids) => "requirements are nested in a cycle: {ids.join(", ")}"
+      :unlisted_reviewer(id, reviewer) => "{reviewer} isn't a reviewer of requirement {id}"
       :no_requirements => "the dossier has no requirements"
     }
   }
@@ -50,6 +54,7 @@ Entry is Shown {
       :test(id) => "test {id}"
       :change(id) => "change {id}"
       :run(test, started_at) => "the run of {test} at {started_at}"
+      :review(requirement, reviewer) => "the review of {requirement} by {reviewer}"
     }
   }
 }
@@ -64,10 +69,11 @@ pub fn validate(dossier: Dossier) fails Problem {
   components = Set.of(dossier.components)
   tests = distinct_ids(dossier.tests.map(test => test.id), id => :test(id))
   check_nesting(dossier.requirements)
-  for requirement in dossier.requirements { check_requirement(requirement, tests) }
+  for requirement in dossier.requirements { check_requirement(requirement, tests, components) }
   check_tests(dossier, components)
   check_changes(dossier, components)
   check_runs(dossier, tests)
+  check_reviews(dossier)
 }
 
 fn distinct_ids(ids: [Text], entry: fn(Str) -> Entry) -> Set<Text> fails Problem {
@@ -100,8 +106,14 @@ fn check_nesting(requirements: [Requirement]) fails Problem {
   }
 }
 
-fn check_requirement(requirement: Requirement, tests: Set<Text>) fails Problem {
+fn check_requirement(requirement: Requirement, tests: Set<Text>, components: Set<Text>)
+    fails Problem {
   entry = Entry.requirement(requirement.id)
+  _ = distinct_ids(requirement.reviewers, reviewer => :review(requirement.id, reviewer))
+  for name in requirement.components {
+    if not components.has(name) { fail :undeclared(:component(name), entry) }
+  }
+
   for criterion in requirement.criteria {
     if criterion.tests.is_empty() { fail :empty_criterion(requirement.id, criterion.name) }
     for test in criterion.tests {
@@ -135,5 +147,20 @@ fn check_runs(dossier: Dossier, tests: Set<Text>) fails Problem {
     entry = Entry.run(run.test, run.started_at)
     if not tests.has(run.test) { fail :undeclared(:test(run.test), entry) }
     if run.started_at > dossier.as_of { fail :in_the_future(entry) }
+  }
+}
+
+fn check_reviews(dossier: Dossier) fails Problem {
+  reviewers =
+    Map.of(dossier.requirements, requirement => (requirement.id, Set.of(requirement.reviewers)))
+  for review in dossier.reviews {
+    entry = Entry.review(review.requirement, review.reviewer)
+    listed = reviewers.get(review.requirement)
+      else fail :undeclared(:requirement(review.requirement), entry)
+    if not listed.has(review.reviewer) {
+      fail :unlisted_reviewer(review.requirement, review.reviewer)
+    }
+
+    if review.signed_at > dossier.as_of { fail :in_the_future(entry) }
   }
 }

@@ -1,5 +1,5 @@
-import ./dossier { Criterion, Test }
-import ./samples { at, change, child, pass, requirement, spacecraft }
+import ./dossier { Criterion, Review, Test }
+import ./samples { approval, at, change, child, pass, requirement, spacecraft }
 
 test "entries may be dated up to the dossier's own time" {
   expect validate(Dossier {
@@ -72,6 +72,27 @@ test "a cycle is refused, and only its members are named" {
   expect validate(with_requirements(ring)) fails :cycle(["A", "B", "C"])
 }
 
+test "a requirement lists each reviewer once, and only declared components" {
+  twice = with_requirements([Requirement { id: "R", reviewers: ["Ada", "Ada"] }])
+  expect validate(twice) fails :duplicate(:review("R", "Ada"))
+  misspelled = with_requirements([Requirement { id: "R", components: ["gyro"] }])
+  expect validate(misspelled) fails :undeclared(:component("gyro"), :requirement("R"))
+}
+
+fn with_review(review: Review) -> Dossier {
+  Dossier { ..with_requirements([Requirement { id: "R", reviewers: ["Ada"] }]), reviews: [review] }
+}
+
+test "a review has to be by one of its requirement's reviewers, and not from the future" {
+  expect validate(with_review(approval("R", "Ada", 100))) succeeds
+  expect validate(with_review(approval("R", "Ada", 101))) fails :in_the_future(:review("R", "Ada"))
+  expect validate(with_review(approval("R", "Bo", 1))) fails :unlisted_reviewer("R", "Bo")
+  expect validate(with_review(approval("S", "Ada", 1))) fails :undeclared(
+    :requirement("S"),
+    :review("S", "Ada"),
+  )
+}
+
 fn message(problem: Problem) -> Text { "{problem}" }
 
 test message {
@@ -80,6 +101,7 @@ test message {
   :covers_nothing("spin")                    => "test spin covers no component"
   :empty_criterion("R", "thrust")            => "criterion thrust of requirement R lists no tests"
   :no_requirements                           => "the dossier has no requirements"
+  :unlisted_reviewer("R", "Bo")              => "Bo isn't a reviewer of requirement R"
   :cycle(["A", "B"])                         => "requirements are nested in a cycle: A, B"
 }
 

@@ -1,0 +1,103 @@
+// Judges the reviewers' signatures on each requirement.
+
+import ./dossier { Change, Dossier, Requirement, Review }
+import ./freshness { latest_changes, makes_stale }
+import ./hierarchy { Hierarchy }
+import ./report { Gap }
+import ./terms { has_failure, is_approved, is_rejected }
+
+// Returns what's wrong with each requirement's reviews, in the dossier's order.
+pub fn gaps(dossier: Dossier, hierarchy: Hierarchy) -> List<List<Gap>> {
+  claim result.size == dossier.requirements.size
+  claim every i, found in result {
+    has_failure(found) == is_rejected(dossier, dossier.requirements[i])
+  }
+
+  claim every i, found in result {
+    if found.is_empty() { is_approved(dossier, dossier.requirements[i]) }
+  }
+
+  reviews = latest_reviews(dossier.reviews)
+  changes = last_change_in_scope(dossier, hierarchy)
+  var all = List<List<Gap>>()
+  for i, requirement in dossier.requirements {
+    found = gaps_of(requirement, reviews, changes[i])
+    prove has_failure(found) == is_rejected(dossier, requirement)
+    prove if found.is_empty() { is_approved(dossier, requirement) }
+    all.push(found)
+  }
+
+  all
+}
+
+// The review that counts, by requirement and reviewer.
+type LatestReviews = Map<(Text, Text), Review>
+
+fn gaps_of(requirement: Requirement, reviews: LatestReviews, last_change: Change?) -> List<Gap> {
+  claim has_failure(result) == any reviewer in requirement.reviewers {
+    reviews.get((requirement.id, reviewer)) is some(review) and review.decision is :rejected
+  }
+
+  claim if result.is_empty() {
+    every reviewer in requirement.reviewers { reviews.has((requirement.id, reviewer)) }
+  }
+
+  requirement.reviewers.filter_map(reviewer => {
+    review = reviews.get((requirement.id, reviewer)) else return Gap.review_missing(reviewer)
+    if review.decision is :rejected { return Gap.rejected_by(reviewer) }
+    change = try last_change
+    if makes_stale(change, review.signed_at) { Gap.review_stale(reviewer, change.id) } else { none }
+  })
+}
+
+fn latest_reviews(reviews: [Review]) -> LatestReviews {
+  claim every key, review in result {
+    key == (review.requirement, review.reviewer) and reviews.has(review)
+  }
+
+  claim every review in reviews {
+    result.get((review.requirement, review.reviewer)) is some(last) and not supersedes(review, last)
+  }
+
+  var latest = LatestReviews()
+  for review in reviews {
+    key = (review.requirement, review.reviewer)
+    if latest.get(key) is some(known) and not supersedes(review, known) { continue }
+    latest[key] = review
+  }
+
+  latest
+}
+
+// A rejection wins a tie, so that the order of the list can't hide one.
+fn supersedes(review: Review, other: Review) -> Bool {
+  if review.signed_at != other.signed_at { return review.signed_at > other.signed_at }
+  review.decision == :rejected and other.decision == :approved
+}
+
+// Returns, for each requirement, the latest change to anything that its reviewers vouch for. That's
+// its own components, those that its tests cover, and the same for each requirement below it.
+fn last_change_in_scope(dossier: Dossier, hierarchy: Hierarchy) -> List<Change?> {
+  by_component = latest_changes(dossier.changes)
+  var by_test = Map<Text, Change>()
+  for test in dossier.tests {
+    if latest_of(test.components, by_component) is some(change) { by_test[test.id] = change }
+  }
+
+  own = dossier.requirements.map(requirement => {
+    direct = latest_of(requirement.components, by_component)
+    tested = latest_of(requirement.tests(), by_test)
+    if recency(tested) > recency(direct) { tested } else { direct }
+  })
+
+  hierarchy.carry_up(own, recency)
+}
+
+fn latest_of(names: [Text], changes: Map<Text, Change>) -> Change? {
+  names.filter_map(name => changes.get(name)).max_by(change => change.made_at)
+}
+
+// Ranks changes by time, with no change at all below any of them.
+fn recency(change: Change?) -> Int {
+  if change is some(made) { made.made_at.micros() } else { Int.min_value() }
+}
