@@ -30,6 +30,20 @@ export fn assess(dossier: Dossier) -> Report fails Problem {
     }
   }
 
+  // **Narrow exceptions.** Only a signed exception that names the requirement and release excuses
+  // it.
+  claim if succeeds {
+    every finding in result.findings {
+      if finding.status is :excused(id) {
+        any exception in dossier.exceptions {
+          exception.id == id
+            and terms.excuses(dossier, exception, finding.requirement)
+            and not exception.signed_by.is_empty()
+        }
+      }
+    }
+  }
+
   // **Counted once.**
   claim if succeeds {
     terms.has_distinct_requirements(dossier)
@@ -44,7 +58,8 @@ export fn assess(dossier: Dossier) -> Report fails Problem {
 
   // **An honest verdict.** A release is held exactly when something is open, and we're told what.
   claim if succeeds {
-    (result.verdict is :ready) == result.findings.all(finding => finding.status is :met)
+    (result.verdict is :ready)
+      == result.findings.all(finding => finding.status is :met | :excused(_))
   }
 
   claim if succeeds { (result.verdict is :ready) == result.obstacles.is_empty() }
@@ -63,10 +78,12 @@ export fn assess(dossier: Dossier) -> Report fails Problem {
 }
 
 fn obstacles_in(findings: [Finding]) -> List<Obstacle> {
-  claim result.is_empty() == findings.all(finding => finding.gaps.is_empty())
+  claim result.is_empty()
+    == findings.all(finding => not finding.status.holds_up_release() or finding.gaps.is_empty())
 
   var obstacles = List<Obstacle>()
   for finding in findings {
+    if not finding.status.holds_up_release() { continue }
     obstacles.append(finding.gaps.map(gap => Obstacle { requirement: finding.requirement, gap }))
   }
 
@@ -78,6 +95,7 @@ fn count(findings: [Finding]) -> Counts {
 
   Counts {
     met: findings.count(finding => finding.status is :met),
+    excused: findings.count(finding => finding.status is :excused(_)),
     failed: findings.count(finding => finding.status is :failed),
     lacking_evidence: findings.count(finding => finding.status is :lacking_evidence),
   }

@@ -24,6 +24,8 @@ pub fn gaps(requirement: Requirement, states: Map<Text, TestState>) -> List<Gap>
     criterion.tests.any(test => states.get(test) is some(:failed))
   }
 
+  claim every gap in result { gap is not :failure_below(_) }
+
   failures(requirement.tests(), states) + untested(requirement.criteria, states)
 }
 

@@ -2,6 +2,8 @@
 
 // Everything that's known about one release. Its lists may be in any order.
 pub data Dossier {
+  // The name of the release that's under review.
+  release: Text,
   // When the dossier was put together. Nothing in it may be dated later.
   as_of: Moment,
   // The name of every component that the rest of the dossier mentions.
@@ -11,6 +13,10 @@ pub data Dossier {
   changes: List<Change> = [],
   runs: List<Run> = [],
   reviews: List<Review> = [],
+  // Those for other releases are ignored.
+  exceptions: List<Exception> = [],
+  // All of these people have to sign an exception before it's in force.
+  exception_signers: List<Text> = [],
 }
 
 // Something that the software has to do.
@@ -60,3 +66,6 @@ pub type Outcome = passed | failed
 pub data Review { requirement: Text, reviewer: Text, signed_at: Moment, decision: Decision }
 
 pub type Decision = approved | rejected
+
+// Lets one release go ahead although one requirement isn't met.
+pub data Exception { id: Text, requirement: Text, release: Text, signed_by: List<Text> }

@@ -2,49 +2,56 @@
 
 import ./criteria
 import ./dossier { Dossier, Requirement }
+import ./exceptions { Relief }
 import ./freshness { are_states_of }
 import ./hierarchy { Hierarchy }
 import ./report { Finding, Gap, Status, TestState }
 import ./reviews
 import ./terms {
-  failures_rise, has_distinct_requirements, has_failing_test, has_failure, is_approved, is_child,
-  is_rejected, is_tested, is_valid_evidence,
+  failures_rise, has_distinct_requirements, has_failing_test, has_failure, has_failure_below,
+  is_approved, is_child, is_justified, is_rejected, is_tested, passes_failure_up,
 }
 
 // Returns a finding for each requirement, in the dossier's order.
 pub fn judge(dossier: Dossier, states: Map<Text, TestState>) -> List<Finding> {
   proved require are_states_of(states, dossier), has_distinct_requirements(dossier)
   claim result.size == dossier.requirements.size
-  claim every i, finding in result { finding.requirement == dossier.requirements[i].id }
-  claim every finding in result { (finding.status is :met) == finding.gaps.is_empty() }
-  claim every finding in result {
-    every test in finding.supported_by { is_valid_evidence(dossier, test) }
-  }
-
-  claim every i, finding in result {
-    if finding.status is :met {
-      is_tested(dossier, dossier.requirements[i]) and is_approved(dossier, dossier.requirements[i])
-    }
-  }
-
+  claim every i, finding in result { is_justified(dossier, dossier.requirements[i], finding) }
   claim failures_rise(dossier, result)
 
   requirements = dossier.requirements
   hierarchy = Hierarchy.of(dossier)
   own = own_gaps(dossier, hierarchy, states)
-  statuses = own.map(gaps => status_of(gaps))
-  prove every i, status in statuses { (status is :failed) == has_failure(own[i]) }
+  reliefs = exceptions.reliefs(dossier)
+  statuses = List.filled_by(requirements.size, i => status_of(own[i], reliefs[i]))
+  prove every i, status in statuses {
+    (status is :failed) == (has_failure(own[i]) and reliefs[i] is :withheld(_))
+  }
+
   below = gaps_below(dossier, hierarchy, statuses)
-  findings =
-    List.filled_by(requirements.size, i => finding_on(requirements[i], own[i], below[i], states))
+  has_excused_below = excused_below(hierarchy, statuses)
+  findings = List.filled_by(
+    requirements.size,
+    i => finding_on(requirements[i], own[i] + below[i], reliefs[i], has_excused_below[i], states),
+  )
   prove every i, finding in findings {
-    (finding.status is :failed) == (has_failure(own[i]) or has_failure(below[i]))
+    if has_failure(own[i]) or has_failure_below(below[i]) {
+      finding.status is :failed | :excused(_)
+    }
+  }
+
+  prove every i, finding in findings {
+    has_failure_below(finding.gaps) == has_failure_below(below[i])
+  }
+
+  prove every i, finding in findings {
+    if finding.status is :failed { statuses[i] is :failed or has_failure_below(below[i]) }
   }
 
   prove every child, finding in findings {
     every parent in 0..findings.size {
-      if is_child(dossier, child, parent) and finding.status is :failed {
-        hierarchy.parents[child] == parent and has_failure(below[parent])
+      if is_child(dossier, child, parent) and passes_failure_up(finding) {
+        hierarchy.parents[child] == parent and has_failure_below(below[parent])
       }
     }
   }
@@ -54,19 +61,31 @@ pub fn judge(dossier: Dossier, states: Map<Text, TestState>) -> List<Finding> {
 
 fn finding_on(
   requirement: Requirement,
-  own: [Gap],
-  below: [Gap],
+  take gaps: List<Gap>,
+  relief: Relief,
+  has_excused_below: Bool,
   states: Map<Text, TestState>,
 ) -> Finding {
-  claim result.requirement == requirement.id
+  claim result.requirement == requirement.id and result.status == status_of(old gaps, relief)
   claim every test in result.supported_by { states.get(test) is some(:passed) }
-  claim result.gaps.is_empty() == (own.is_empty() and below.is_empty())
-  claim (result.status is :met) == result.gaps.is_empty()
-  claim (result.status is :failed) == (has_failure(own) or has_failure(below))
+  claim result.gaps.is_empty() == (old gaps).is_empty()
+  claim has_failure_below(result.gaps) == has_failure_below(old gaps)
 
-  gaps = own + below
-  supported_by = criteria.supporting_tests(requirement, states)
-  Finding { requirement: requirement.id, status: status_of(gaps), supported_by, gaps }
+  status = status_of(gaps, relief)
+  unsigned = if status.holds_up_release() { relief.gaps() } else { [] }
+  Finding {
+    requirement: requirement.id,
+    status,
+    supported_by: criteria.supporting_tests(requirement, states),
+    gaps: gaps + unsigned,
+    relies_on_exception: status is :met and has_excused_below,
+  }
+}
+
+fn status_of(gaps: [Gap], relief: Relief) -> Status {
+  if gaps.is_empty() { return :met }
+  if relief is :granted(exception) { return :excused(exception) }
+  if gaps.any(gap => gap.is_failure()) { :failed } else { :lacking_evidence }
 }
 
 // Returns the gaps in each requirement's own tests and reviews.
@@ -98,6 +117,7 @@ fn own_gaps(
 
 spec fn are_own_gaps(gaps: [Gap], dossier: Dossier, requirement: Requirement) -> Bool {
   has_failure(gaps) == (has_failing_test(dossier, requirement) or is_rejected(dossier, requirement))
+    and not has_failure_below(gaps)
     and if gaps.is_empty() {
       is_tested(dossier, requirement) and is_approved(dossier, requirement)
     }
@@ -107,9 +127,10 @@ spec fn are_own_gaps(gaps: [Gap], dossier: Dossier, requirement: Requirement) ->
 // would have by its own evidence alone.
 fn gaps_below(dossier: Dossier, hierarchy: Hierarchy, own: [Status]) -> List<List<Gap>> {
   claim result.size == own.size
+  claim every gaps in result { has_failure(gaps) == has_failure_below(gaps) }
   claim every child, link in hierarchy.parents {
-    if link is some(parent) and (own[child] is :failed or has_failure(result[child])) {
-      has_failure(result[parent])
+    if link is some(parent) and (own[child] is :failed or has_failure_below(result[child])) {
+      has_failure_below(result[parent])
     }
   }
 
@@ -119,7 +140,8 @@ fn gaps_below(dossier: Dossier, hierarchy: Hierarchy, own: [Status]) -> List<Lis
 
 fn gaps_from(children: [Size], dossier: Dossier, worst: [Status]) -> List<Gap> {
   proved require every child in children { child < worst.size }
-  claim has_failure(result) == any child in children { worst[child] is :failed }
+  claim has_failure(result) == has_failure_below(result)
+  claim has_failure_below(result) == any child in children { worst[child] is :failed }
   claim result.is_empty() == every child in children { severity(worst[child]) == 0 }
 
   children.filter_map(child => gap_from(dossier.requirements[child].id, worst[child]))
@@ -129,17 +151,18 @@ fn gap_from(child: Str, worst: Status) -> Gap? {
   match worst {
     :failed => :failure_below(child)
     :lacking_evidence => :evidence_lacking_below(child)
-    :met => none
+    :met | :excused(_) => none
   }
 }
 
 table severity(status: Status) -> Int {
-  :met              => 0
-  :lacking_evidence => 1
-  :failed           => 2
+  :met or :excused(_) => 0
+  :lacking_evidence   => 1
+  :failed             => 2
 }
 
-fn status_of(gaps: [Gap]) -> Status {
-  if gaps.is_empty() { return :met }
-  if gaps.any(gap => gap.is_failure()) { :failed } else { :lacking_evidence }
+// Returns whether each requirement has an excused one anywhere below it.
+fn excused_below(hierarchy: Hierarchy, own: [Status]) -> List<Bool> {
+  excused = hierarchy.carry_up(own, status => if status is :excused(_) { 1 } else { 0 })
+  hierarchy.children.map(children => children.any(child => excused[child] is :excused(_)))
 }

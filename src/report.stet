@@ -18,9 +18,9 @@ pub data Report {
 pub type Verdict = ready | held
 
 // How many requirements have each status.
-pub data Counts { met: Size, failed: Size, lacking_evidence: Size }
+pub data Counts { met: Size, excused: Size, failed: Size, lacking_evidence: Size }
 
-pub spec fn Counts.total(self) -> Int { @met + @failed + @lacking_evidence }
+pub spec fn Counts.total(self) -> Int { @met + @excused + @failed + @lacking_evidence }
 
 // A gap that holds up the release.
 pub data Obstacle { requirement: Text, gap: Gap }
@@ -31,12 +31,23 @@ pub data Finding {
   status: Status,
   // Those of its own tests that are valid evidence.
   supported_by: List<Text>,
-  // Why it isn't met.
+  // Why it isn't met. If it's excused, these are what the exception excuses.
   gaps: List<Gap>,
+  // Whether it's only met because a requirement somewhere below it is excused.
+  relies_on_exception: Bool,
 }
 
-// A requirement that has both a failure and missing evidence is `failed`.
-pub type Status = met | failed | lacking_evidence
+pub type Status =
+  // It has no gaps.
+  | met
+  // It has gaps, and the exception with this id is in force for it.
+  | excused(Text)
+  // At least one of its gaps is a failure.
+  | failed
+  // It has gaps, but none is a failure.
+  | lacking_evidence
+
+pub fn Status.holds_up_release(self) -> Bool { self is :failed | :lacking_evidence }
 
 // A reason why a requirement isn't met.
 pub type Gap =
@@ -58,6 +69,8 @@ pub type Gap =
   | failure_below(Text)
   // This child lacks evidence, or a requirement below it does, and none of them has failed.
   | evidence_lacking_below(Text)
+  // This exception would excuse the requirement's other gaps, but lacks this signature.
+  | exception_unsigned(exception: Text, signer: Text)
 
 // Whether the gap is evidence against the requirement, and not just a lack of evidence for it.
 pub fn Gap.is_failure(self) -> Bool {

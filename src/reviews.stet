@@ -17,6 +17,10 @@ pub fn gaps(dossier: Dossier, hierarchy: Hierarchy) -> List<List<Gap>> {
     if found.is_empty() { is_approved(dossier, dossier.requirements[i]) }
   }
 
+  claim every found in result {
+    every gap in found { gap is not :failure_below(_) }
+  }
+
   reviews = latest_reviews(dossier.reviews)
   changes = last_change_in_scope(dossier, hierarchy)
   var all = List<List<Gap>>()

@@ -1,11 +1,13 @@
 // Short ways to write a dossier's records in tests. Times are in seconds.
 
-import ./dossier { Change, Criterion, Dossier, Requirement, Review, Run, Test }
+import ./dossier { Change, Criterion, Dossier, Exception, Requirement, Review, Run, Test }
 
 // One requirement, and three tests that have never run.
 pub fn spacecraft() -> Dossier {
   Dossier {
+    release: "2.0",
     as_of: at(100),
+    exception_signers: ["Chair", "Safety"],
     components: ["nav", "valve", "radio"],
     requirements: [requirement("R", ["burn", "dock"])],
     tests: [
@@ -46,4 +48,9 @@ pub fn approval(id: Str, reviewer: Str, second: u8) -> Review {
 
 pub fn rejection(id: Str, reviewer: Str, second: u8) -> Review {
   Review { ..approval(id, reviewer, second), decision: :rejected }
+}
+
+// A fully signed exception for the spacecraft's release.
+pub fn exception(id: Str, excused: Str) -> Exception {
+  Exception { id, requirement: excused, release: "2.0", signed_by: ["Safety", "Chair"] }
 }

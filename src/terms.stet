@@ -1,7 +1,7 @@
 // The terms that the claims use. Each is stated on the dossier as the caller gave it, and calls
 // none of the code that it judges.
 
-import ./dossier { Dossier, Outcome, Requirement, Review, Test }
+import ./dossier { Dossier, Exception, Outcome, Requirement, Review, Test }
 import ./report { Finding, Gap }
 
 // Whether every change to one of these components came before `moment`.
@@ -82,6 +82,30 @@ spec fn is_approval(review: Review, requirement: Requirement, reviewer: Str) -> 
     and review.decision == :approved
 }
 
+// Whether the exception names this requirement and this release, and is fully signed.
+pub spec fn excuses(dossier: Dossier, exception: Exception, requirement: Str) -> Bool {
+  exception.requirement == requirement
+    and exception.release == dossier.release
+    and is_signed(exception, dossier.exception_signers)
+}
+
+pub spec fn is_signed(exception: Exception, signers: [Text]) -> Bool {
+  every signer in signers { exception.signed_by.has(signer) }
+}
+
+// Whether the dossier bears out all that the finding says in the requirement's favor.
+pub spec fn is_justified(dossier: Dossier, requirement: Requirement, finding: Finding) -> Bool {
+  finding.requirement == requirement.id
+    and (every test in finding.supported_by { is_valid_evidence(dossier, test) })
+    and match finding.status {
+      :met => is_tested(dossier, requirement) and is_approved(dossier, requirement)
+      :excused(id) => any exception in dossier.exceptions {
+        exception.id == id and excuses(dossier, exception, requirement.id)
+      }
+      :failed | :lacking_evidence => not finding.gaps.is_empty()
+    }
+}
+
 // Requirements are named here by their positions in the dossier.
 pub spec fn is_child(dossier: Dossier, child: Int, parent: Int) -> Bool {
   0 <= child < dossier.requirements.size
@@ -93,16 +117,34 @@ pub spec fn has_failure(gaps: [Gap]) -> Bool {
   any gap in gaps { gap is :test_failed(_) | :rejected_by(_) | :failure_below(_) }
 }
 
+// Whether each failure shows in its own requirement and in every one above, excused or not. The
+// only failure that goes no higher is an excused requirement's own.
 pub spec fn failures_rise(dossier: Dossier, findings: [Finding]) -> Bool {
-  findings.size == dossier.requirements.size and every i, finding in findings {
-    if has_failing_test(dossier, dossier.requirements[i])
-        or is_rejected(dossier, dossier.requirements[i])
-        or any child, below in findings {
-          is_child(dossier, child, i) and below.status is :failed
-        } {
-      finding.status is :failed
+  findings.size == dossier.requirements.size
+    and every i, finding in findings {
+      if has_failing_test(dossier, dossier.requirements[i])
+          or is_rejected(dossier, dossier.requirements[i])
+          or any child, below in findings {
+            is_child(dossier, child, i) and passes_failure_up(below)
+          } {
+        finding.status is :failed | :excused(_)
+      }
     }
-  }
+    and every parent, above in findings {
+      every child, below in findings {
+        if is_child(dossier, child, parent) and passes_failure_up(below) {
+          has_failure_below(above.gaps)
+        }
+      }
+    }
+}
+
+pub spec fn passes_failure_up(finding: Finding) -> Bool {
+  finding.status is :failed or has_failure_below(finding.gaps)
+}
+
+pub spec fn has_failure_below(gaps: [Gap]) -> Bool {
+  any gap in gaps { gap is :failure_below(_) }
 }
 
 pub spec fn has_distinct_requirements(dossier: Dossier) -> Bool {

@@ -19,6 +19,8 @@ pub type Problem =
   | cycle(List<Text>)
   // The review is by someone who isn't among its requirement's reviewers.
   | unlisted_reviewer(requirement: Text, reviewer: Text)
+  // This release has an exception but nobody has to sign it, so it would be in force unsigned.
+  | no_exception_signers
   // A dossier without requirements would be ready without any evidence.
   | no_requirements
 
@@ -30,6 +32,8 @@ pub type Entry =
   | change(Text)
   | run(test: Text, started_at: Moment)
   | review(requirement: Text, reviewer: Text)
+  | exception(Text)
+  | exception_signer(Text)
 
 Problem is Shown {
   fn text(self) -> Text {
@@ -41,6 +45,7 @@ Problem is Shown {
       :empty_criterion(id, criterion) => "criterion {criterion} of requirement {id} lists no tests"
       :cycle(ids) => "requirements are nested in a cycle: {ids.join(", ")}"
       :unlisted_reviewer(id, reviewer) => "{reviewer} isn't a reviewer of requirement {id}"
+      :no_exception_signers => "this release has exceptions, but nobody is listed to sign them"
       :no_requirements => "the dossier has no requirements"
     }
   }
@@ -55,6 +60,8 @@ Entry is Shown {
       :change(id) => "change {id}"
       :run(test, started_at) => "the run of {test} at {started_at}"
       :review(requirement, reviewer) => "the review of {requirement} by {reviewer}"
+      :exception(id) => "exception {id}"
+      :exception_signer(name) => "exception signer {name}"
     }
   }
 }
@@ -65,15 +72,21 @@ pub fn validate(dossier: Dossier) fails Problem {
     has_distinct_tests(dossier) and has_distinct_requirements(dossier)
   }
 
+  claim if succeeds and dossier.exception_signers.is_empty() {
+    every exception in dossier.exceptions { exception.release != dossier.release }
+  }
+
   if dossier.requirements.is_empty() { fail :no_requirements }
   components = Set.of(dossier.components)
   tests = distinct_ids(dossier.tests.map(test => test.id), id => :test(id))
-  check_nesting(dossier.requirements)
+  requirements = distinct_ids(dossier.requirements.map(each => each.id), id => :requirement(id))
+  check_nesting(dossier.requirements, requirements)
   for requirement in dossier.requirements { check_requirement(requirement, tests, components) }
   check_tests(dossier, components)
   check_changes(dossier, components)
   check_runs(dossier, tests)
   check_reviews(dossier)
+  check_exceptions(dossier, requirements)
 }
 
 fn distinct_ids(ids: [Text], entry: fn(Str) -> Entry) -> Set<Text> fails Problem {
@@ -89,8 +102,7 @@ fn distinct_ids(ids: [Text], entry: fn(Str) -> Entry) -> Set<Text> fails Problem
   seen
 }
 
-fn check_nesting(requirements: [Requirement]) fails Problem {
-  ids = distinct_ids(requirements.map(requirement => requirement.id), id => :requirement(id))
+fn check_nesting(requirements: [Requirement], ids: Set<Text>) fails Problem {
   var links = graph.Graph.new()
   for requirement in requirements {
     if requirement.parent is some(parent) {
@@ -162,5 +174,18 @@ fn check_reviews(dossier: Dossier) fails Problem {
     }
 
     if review.signed_at > dossier.as_of { fail :in_the_future(entry) }
+  }
+}
+
+// Another release's exceptions aren't checked, since their requirements may have been retired.
+fn check_exceptions(dossier: Dossier, requirements: Set<Text>) fails Problem {
+  current = dossier.exceptions.filter(exception => exception.release == dossier.release)
+  if not current.is_empty() and dossier.exception_signers.is_empty() { fail :no_exception_signers }
+  _ = distinct_ids(dossier.exception_signers, name => :exception_signer(name))
+  _ = distinct_ids(current.map(exception => exception.id), id => :exception(id))
+  for exception in current {
+    if not requirements.has(exception.requirement) {
+      fail :undeclared(:requirement(exception.requirement), :exception(exception.id))
+    }
   }
 }

@@ -1,5 +1,5 @@
-import ./dossier { Criterion, Review, Test }
-import ./samples { approval, at, change, child, pass, requirement, spacecraft }
+import ./dossier { Criterion, Exception, Review, Test }
+import ./samples { approval, at, change, child, exception, pass, requirement, spacecraft }
 
 test "entries may be dated up to the dossier's own time" {
   expect validate(Dossier {
@@ -91,6 +91,26 @@ test "a review has to be by one of its requirement's reviewers, and not from the
     :requirement("S"),
     :review("S", "Ada"),
   )
+}
+
+test "an exception needs an id of its own, a declared requirement and someone to sign it" {
+  one = Dossier { ..spacecraft(), exceptions: [exception("X", "R")] }
+  expect validate(Dossier { ..one, exception_signers: [] }) fails :no_exception_signers
+  expect validate(Dossier { ..one, exception_signers: ["Bo", "Bo"] }) fails :duplicate(
+    :exception_signer("Bo")
+  )
+  expect validate(Dossier { ..one, exceptions: one.exceptions + one.exceptions }) fails :duplicate(
+    :exception("X")
+  )
+  expect validate(Dossier { ..one, exceptions: [exception("X", "S")] }) fails :undeclared(
+    :requirement("S"),
+    :exception("X"),
+  )
+}
+
+test "an old release's exception may name a retired requirement" {
+  retired = Exception { ..exception("X", "S"), release: "1.0" }
+  expect validate(Dossier { ..spacecraft(), exceptions: [retired], exception_signers: [] }) succeeds
 }
 
 fn message(problem: Problem) -> Text { "{problem}" }

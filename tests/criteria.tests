@@ -44,7 +44,7 @@ test "a requirement with a failure and missing evidence is counted once, as fail
   report =
     assess(Dossier { ..spacecraft(), requirements, runs: [failure("burn", 5), pass("dock", 5)] })
   expect report.verdict == :held
-  expect report.counts == Counts { met: 1, failed: 1, lacking_evidence: 0 }
+  expect report.counts == Counts { met: 1, excused: 0, failed: 1, lacking_evidence: 0 }
   expect report.findings[0].gaps == [:test_failed("burn"), :untested(any_of(["ping"]))]
 }
 

@@ -19,7 +19,7 @@ fn dossier(run_at: u64, change_at: u64) -> Dossier {
             made_at: at(change_at),
         }],
         runs: vec![Run { test: "burn".into(), started_at: at(run_at), outcome: Outcome::Passed }],
-        ..Dossier::with_defaults(at(9000))
+        ..Dossier::with_defaults("2.0".into(), at(9000))
     }
 }
 

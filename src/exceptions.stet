@@ -1,0 +1,84 @@
+// Works out which exceptions are in force for this release.
+
+import ./dossier { Dossier, Exception }
+import ./report { Gap }
+import ./terms { excuses, is_signed }
+
+// What this release's exceptions can do for one requirement.
+pub type Relief =
+  // The id of an exception that's in force.
+  | granted(Text)
+  // None is in force. These are the signatures that any pending ones lack.
+  | withheld(List<Unsigned>)
+
+pub data Unsigned { exception: Text, signer: Text }
+
+pub fn Relief.gaps(self) -> List<Gap> {
+  :withheld(missing) = self else return []
+  missing.map(unsigned => Gap.exception_unsigned(unsigned.exception, unsigned.signer))
+}
+
+pub spec fn Relief.is_for(self, dossier: Dossier, requirement: Str) -> Bool {
+  match self {
+    :granted(id) => any exception in dossier.exceptions {
+      exception.id == id and excuses(dossier, exception, requirement)
+    }
+    :withheld(_) => every exception in dossier.exceptions {
+      not excuses(dossier, exception, requirement)
+    }
+  }
+}
+
+// Returns the relief for each requirement, in the dossier's order.
+pub fn reliefs(dossier: Dossier) -> List<Relief> {
+  claim result.size == dossier.requirements.size
+  claim every i, relief in result { relief.is_for(dossier, dossier.requirements[i].id) }
+
+  by_requirement = for_this_release(dossier)
+  var all = List<Relief>()
+  for requirement in dossier.requirements {
+    relief = relief_from(by_requirement.get(requirement.id) else [], dossier.exception_signers)
+    prove relief.is_for(dossier, requirement.id)
+    all.push(relief)
+  }
+
+  all
+}
+
+// Returns this release's exceptions, by the requirement that they name.
+fn for_this_release(dossier: Dossier) -> Map<Text, List<Exception>> {
+  claim every id, group in result {
+    every exception in group {
+      dossier.exceptions.has(exception)
+        and exception.release == dossier.release
+        and exception.requirement == id
+    }
+  }
+
+  claim every exception in dossier.exceptions {
+    if exception.release == dossier.release {
+      result.get(exception.requirement) is some(group) and group.has(exception)
+    }
+  }
+
+  current = dossier.exceptions.filter(exception => exception.release == dossier.release)
+  current.group_by(exception => exception.requirement)
+}
+
+fn relief_from(exceptions: [Exception], signers: [Text]) -> Relief {
+  claim match result {
+    :granted(id) => any exception in exceptions {
+      exception.id == id and is_signed(exception, signers)
+    }
+    :withheld(_) => every exception in exceptions { not is_signed(exception, signers) }
+  }
+
+  var unsigned = List<Unsigned>()
+  for exception in exceptions {
+    missing = signers.filter(signer => not exception.signed_by.has(signer))
+    if missing.is_empty() { return :granted(exception.id) }
+    for signer in missing { unsigned.push(Unsigned { exception: exception.id, signer }) }
+  }
+
+  :withheld(unsigned)
+}
