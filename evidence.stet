@@ -1,6 +1,7 @@
 // Reviews the evidence for a release of spacecraft software. The caller stores the evidence, and
 // the board makes the decision.
 
+import ./src/actions
 import ./src/dossier { Dossier }
 import ./src/findings { judge }
 import ./src/freshness
@@ -64,6 +65,10 @@ export fn assess(dossier: Dossier) -> Report fails Problem {
 
   claim if succeeds { (result.verdict is :ready) == result.obstacles.is_empty() }
 
+  // **Compact reruns.**
+  claim if succeeds { terms.are_enough(result.reruns, result.obstacles) }
+  claim if succeeds { terms.has_none_to_spare(result.reruns, result.obstacles) }
+
   validate(dossier)
   states = freshness.test_states(dossier)
   findings = judge(dossier, states)
@@ -71,6 +76,8 @@ export fn assess(dossier: Dossier) -> Report fails Problem {
   Report {
     verdict: if obstacles.is_empty() { :ready } else { :held },
     counts: count(findings),
+    reruns: actions.reruns(obstacles),
+    signatures: actions.signatures(obstacles),
     obstacles,
     findings,
     tests: states.map((test, state) => TestFinding { test, state }),

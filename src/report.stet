@@ -8,6 +8,11 @@ pub data Report {
   counts: Counts,
   // Everything that holds up the release, in the order of the requirements.
   obstacles: List<Obstacle>,
+  // A compact set of tests that would close every `untested` and `failure_not_retested` obstacle by
+  // passing. None of them can be left out.
+  reruns: List<Rerun>,
+  // The missing and stale signatures among the obstacles.
+  signatures: List<Signature>,
   // One for each requirement, in the dossier's order.
   findings: List<Finding>,
   // One for each test, in the dossier's order.
@@ -24,6 +29,15 @@ pub spec fn Counts.total(self) -> Int { @met + @excused + @failed + @lacking_evi
 
 // A gap that holds up the release.
 pub data Obstacle { requirement: Text, gap: Gap }
+
+// A test to run, and the requirements in which its passing would close a gap.
+pub data Rerun { test: Text, requirements: List<Text> }
+
+// A signature that a requirement is waiting for.
+pub data Signature { signer: Text, requirement: Text, purpose: Purpose }
+
+// What has to be signed: a review, or the exception with this id.
+pub type Purpose = review | exception(Text)
 
 // Where one requirement stands.
 pub data Finding {

@@ -2,7 +2,7 @@
 // none of the code that it judges.
 
 import ./dossier { Dossier, Exception, Outcome, Requirement, Review, Test }
-import ./report { Finding, Gap }
+import ./report { Finding, Gap, Obstacle, Rerun }
 
 // Whether every change to one of these components came before `moment`.
 pub spec fn is_unchanged_since(dossier: Dossier, components: [Text], moment: Moment) -> Bool {
@@ -145,6 +145,34 @@ pub spec fn passes_failure_up(finding: Finding) -> Bool {
 
 pub spec fn has_failure_below(gaps: [Gap]) -> Bool {
   any gap in gaps { gap is :failure_below(_) }
+}
+
+// Whether a new pass of the test would close the gap.
+pub spec fn can_close(test: Str, gap: Gap) -> Bool {
+  match gap {
+    :untested(criterion) => criterion.tests.has(test)
+    :failure_not_retested(failed) => failed == test
+    else => false
+  }
+}
+
+pub spec fn are_enough(reruns: [Rerun], obstacles: [Obstacle]) -> Bool {
+  every obstacle in obstacles {
+    if obstacle.gap is :untested(_) | :failure_not_retested(_) {
+      any rerun in reruns { can_close(rerun.test, obstacle.gap) }
+    }
+  }
+}
+
+// Whether each rerun's test is the only one of them that closes some gap.
+pub spec fn has_none_to_spare(reruns: [Rerun], obstacles: [Obstacle]) -> Bool {
+  every rerun in reruns {
+    any obstacle in obstacles {
+      every other in reruns {
+        can_close(other.test, obstacle.gap) == (other.test == rerun.test)
+      }
+    }
+  }
 }
 
 pub spec fn has_distinct_requirements(dossier: Dossier) -> Bool {

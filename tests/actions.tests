@@ -1,0 +1,49 @@
+import /evidence { assess }
+import /src/dossier { Dossier, Exception, Requirement }
+import /src/report { Rerun, Signature }
+import /src/samples {
+  approval, change, exception, failure, pass, rejection, requirement, spacecraft,
+}
+
+// "dock" can show both requirements.
+fn overlapping() -> Dossier {
+  requirements = [requirement("R", ["burn", "dock"]), requirement("S", ["ping", "dock"])]
+  Dossier { ..spacecraft(), requirements }
+}
+
+test "one rerun serves two requirements" {
+  expect assess(overlapping()).reruns == [Rerun { test: "dock", requirements: ["R", "S"] }]
+}
+
+test "nothing is rerun for a requirement that's met or excused" {
+  dossier = Dossier { ..overlapping(), runs: [pass("burn", 1)], exceptions: [exception("X", "S")] }
+  expect assess(dossier).reruns == []
+}
+
+test "a failed test is rerun once the software has changed, whatever else has passed" {
+  var dossier = Dossier { ..overlapping(), runs: [failure("burn", 1), pass("dock", 1)] }
+  expect assess(dossier).reruns == []
+  dossier.changes.push(change("valve", 2))
+  expect assess(dossier).reruns == [Rerun { test: "burn", requirements: ["R"] }]
+}
+
+test "missing and stale signatures are listed, until an exception is in force" {
+  var dossier = Dossier {
+    ..spacecraft(),
+    requirements: [
+      Requirement { id: "R", reviewers: ["Ada", "Bo", "Cy", "Di"], components: ["nav"] },
+    ],
+    changes: [change("nav", 5)],
+    reviews: [approval("R", "Bo", 4), approval("R", "Cy", 6), rejection("R", "Di", 6)],
+    exceptions: [Exception { ..exception("X", "R"), signed_by: ["Safety"] }],
+  }
+
+  expect assess(dossier).signatures == [
+    Signature { signer: "Ada", requirement: "R", purpose: :review },
+    Signature { signer: "Bo", requirement: "R", purpose: :review },
+    Signature { signer: "Chair", requirement: "R", purpose: :exception("X") },
+  ]
+
+  dossier.exceptions[0].signed_by.push("Chair")
+  expect assess(dossier).signatures == []
+}
