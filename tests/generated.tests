@@ -1,0 +1,75 @@
+// Makes small valid dossiers. There are few names and times, so overlaps and ties are common.
+
+import random { Rng }
+import /src/dossier { Dossier, Exception, Requirement, Test }
+import /src/samples { any_of, approval, change, exception, failure, pass, rejection, spacecraft }
+
+pub const components: List<Text> = ["nav", "valve", "radio"]
+const tests: List<Text> = ["t1", "t2", "t3", "t4", "t5"]
+
+// Nothing in the dossier is dated after second 5.
+pub fn random_dossier(edit rng: Rng) -> Dossier {
+  var dossier = Dossier { ..spacecraft(), requirements: random_requirements(edit rng), tests: [] }
+  for id in tests {
+    dossier.tests.push(Test { id, components: some_of(components, 1, edit rng) })
+    for _ in 0..rng.below(4) {
+      second = random_second(edit rng)
+      dossier.runs.push(if rng.below(5) == 0 { failure(id, second) } else { pass(id, second) })
+    }
+  }
+
+  for component in some_of(components + components, 0, edit rng) {
+    dossier.changes.push(change(component, random_second(edit rng)))
+  }
+
+  for requirement in copy dossier.requirements {
+    add_signatures(edit dossier, requirement, edit rng)
+  }
+
+  dossier
+}
+
+fn random_requirements(edit rng: Rng) -> List<Requirement> {
+  var requirements = List<Requirement>()
+  for i in 0..=rng.below(6) {
+    requirements.push(Requirement {
+      id: "R{i}",
+      parent: if i > 0 and rng.below(4) > 0 { "R{rng.below(i)}" } else { none },
+      criteria: List.filled_by(rng.below(3), _ => any_of(some_of(tests, 1, edit rng))),
+      reviewers: if rng.below(3) == 0 { some_of(["Ada", "Bo"], 1, edit rng) } else { [] },
+      components: if rng.below(4) == 0 { some_of(components, 1, edit rng) } else { [] },
+    })
+  }
+
+  rng.shuffle(edit requirements)
+  requirements
+}
+
+fn add_signatures(edit dossier: Dossier, requirement: Requirement, edit rng: Rng) {
+  id = requirement.id
+  for name in requirement.reviewers {
+    for _ in 0..rng.below(4) {
+      second = random_second(edit rng)
+      dossier.reviews.push(
+        if rng.below(5) == 0 { rejection(id, name, second) } else { approval(id, name, second) }
+      )
+    }
+  }
+
+  for number in 0..rng.below(3) {
+    dossier.exceptions.push(Exception {
+      ..exception("X{number} for {id}", id),
+      release: if rng.below(3) == 0 { "1.0" } else { dossier.release },
+      signed_by: some_of(["Chair", "Safety", "Intern"], 0, edit rng),
+    })
+  }
+}
+
+// Returns from `least` to three of the names.
+fn some_of(names: [Text], least: Size, edit rng: Rng) -> List<Text> {
+  var shuffled = copy names
+  rng.shuffle(edit shuffled)
+  shuffled.first_items(least + rng.below(4 - least))
+}
+
+pub fn random_second(edit rng: Rng) -> u8 { u8(rng.below(6)) }

@@ -1,0 +1,123 @@
+// A slow, plain version of the rules, which calls none of the library's logic.
+
+import random
+import /evidence { assess }
+import /src/dossier { Dossier, Requirement }
+import /src/report { Counts }
+import ./generated { random_dossier }
+
+fn covered(dossier: Dossier, id: Str) -> List<Text> {
+  dossier.tests.filter(test => test.id == id).flat_map(test => test.components)
+}
+
+fn is_fresh(dossier: Dossier, components: [Text], since: Moment) -> Bool {
+  dossier.changes.all(change => change.made_at < since or not components.has(change.component))
+}
+
+// The times of the test's failures that no later pass has answered.
+fn open_failures(dossier: Dossier, test: Str) -> List<Moment> {
+  runs = dossier.runs.filter(run => run.test == test)
+  times = runs.filter(run => run.outcome == :failed).map(run => run.started_at)
+  times.filter(time => not runs.any(run => run.outcome == :passed and run.started_at > time))
+}
+
+fn supports(dossier: Dossier, test: Str) -> Bool {
+  passes = dossier.runs.filter(run => run.test == test and run.outcome == :passed)
+  open_failures(dossier, test).is_empty()
+    and passes.any(run => is_fresh(dossier, covered(dossier, test), run.started_at))
+}
+
+fn descendants(dossier: Dossier, top: Requirement) -> List<Requirement> {
+  children = dossier.requirements.filter(requirement => requirement.parent == top.id)
+  children + children.flat_map(child => descendants(dossier, child))
+}
+
+fn tests_of(requirement: Requirement) -> List<Text> {
+  requirement.criteria.flat_map(criterion => criterion.tests)
+}
+
+fn fails_itself(dossier: Dossier, requirement: Requirement) -> Bool {
+  for test in tests_of(requirement) {
+    if open_failures(dossier, test).any(time => is_fresh(dossier, covered(dossier, test), time)) {
+      return true
+    }
+  }
+
+  reviews = dossier.reviews.filter(review => review.requirement == requirement.id)
+  approvals = reviews.filter(review => review.decision == :approved)
+  reviews.filter(review => review.decision == :rejected).any(no => {
+    not approvals.any(yes => yes.reviewer == no.reviewer and yes.signed_at > no.signed_at)
+  })
+}
+
+fn has_fresh_approvals(dossier: Dossier, requirement: Requirement) -> Bool {
+  family = descendants(dossier, requirement) + [requirement]
+  tests = family.flat_map(member => tests_of(member))
+  scope =
+    family.flat_map(member => member.components) + tests.flat_map(test => covered(dossier, test))
+  approvals = dossier.reviews.filter(review => {
+    review.requirement == requirement.id
+      and review.decision == :approved
+      and is_fresh(dossier, scope, review.signed_at)
+  })
+
+  requirement.reviewers.all(name => approvals.any(review => review.reviewer == name))
+}
+
+fn is_shown_itself(dossier: Dossier, requirement: Requirement) -> Bool {
+  requirement.criteria.size + requirement.reviewers.size + descendants(dossier, requirement).size
+      > 0
+    and not fails_itself(dossier, requirement)
+    and requirement.criteria.all(criterion => criterion.tests.any(test => supports(dossier, test)))
+    and tests_of(requirement).all(test => open_failures(dossier, test).is_empty())
+    and has_fresh_approvals(dossier, requirement)
+}
+
+fn has_exception(dossier: Dossier, requirement: Requirement) -> Bool {
+  dossier.exceptions.any(exception => {
+    (exception.requirement, exception.release) == (requirement.id, dossier.release)
+      and dossier.exception_signers.all(name => exception.signed_by.has(name))
+  })
+}
+
+type Standing = met | excused | failed | lacking_evidence
+
+fn standing(dossier: Dossier, requirement: Requirement) -> Standing {
+  unexcused = descendants(dossier, requirement).filter(below => not has_exception(dossier, below))
+  needed = unexcused + [requirement]
+  if needed.all(member => is_shown_itself(dossier, member)) { return :met }
+  if has_exception(dossier, requirement) { return :excused }
+  if needed.any(member => fails_itself(dossier, member)) { :failed } else { :lacking_evidence }
+}
+
+test "the library agrees with the model" (seed: u64) {
+  var rng = random.new(seed)
+  for _ in 0..20 { expect_agreement(random_dossier(edit rng)) }
+}
+
+fn expect_agreement(dossier: Dossier) {
+  report = assess(dossier)
+  standings = dossier.requirements.map(requirement => standing(dossier, requirement))
+  for i, requirement in dossier.requirements {
+    finding = report.findings[i]
+    match standings[i] {
+      :met => expect finding.status is :met
+      :excused => expect finding.status is :excused(_)
+      :failed => expect finding.status is :failed
+      :lacking_evidence => expect finding.status is :lacking_evidence
+    }
+
+    valid = tests_of(requirement).filter(test => supports(dossier, test))
+    expect finding.supported_by == Set.of(valid).keys()
+    is_shown_below = descendants(dossier, requirement).all(below => is_shown_itself(dossier, below))
+    expect finding.relies_on_exception == (standings[i] == :met and not is_shown_below)
+  }
+
+  expect (report.verdict == :ready) == standings.all(one => one is :met | :excused)
+  expect report.counts == Counts {
+    met: standings.count(one => one == :met),
+    excused: standings.count(one => one == :excused),
+    failed: standings.count(one => one == :failed),
+    lacking_evidence: standings.count(one => one == :lacking_evidence),
+  }
+}
