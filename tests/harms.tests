@@ -1,0 +1,83 @@
+// Things that would mislead a board, tried on generated dossiers. Each compares two assessments.
+
+import random
+import /evidence { assess }
+import /src/dossier { Dossier }
+import /src/report { Report }
+import /src/samples { approval, change, exception, pass }
+import ./generated { components, random_dossier, random_second }
+
+test "a change never gets a requirement met, or a release ready" (seed: u64) {
+  var rng = random.new(seed)
+  for _ in 0..20 {
+    var dossier = random_dossier(edit rng)
+    before = assess(dossier)
+    dossier.changes.push(change(components[rng.below(components.size)], random_second(edit rng)))
+    after = assess(dossier)
+    expect before.verdict == :ready or after.verdict == :held
+    for i, finding in after.findings {
+      expect before.findings[i].status is :met or finding.status is not :met
+    }
+  }
+}
+
+test "no test supports anything once every component has changed" (seed: u64) {
+  var rng = random.new(seed), dossier = random_dossier(edit rng)
+  for component in components { dossier.changes.push(change(component, 5)) }
+  expect assess(dossier).findings.all(finding => finding.supported_by.is_empty())
+}
+
+test "an exception never clears a gap in another requirement's own evidence" (seed: u64) {
+  var rng = random.new(seed), dossier = random_dossier(edit rng)
+  before = assess(dossier)
+  dossier.exceptions.push(exception("new", "R0"))
+  after = assess(dossier)
+  for obstacle in before.obstacles {
+    // R0 has no parent, so no other requirement gets a gap from it.
+    expect after.obstacles.has(obstacle) == (obstacle.requirement != "R0")
+  }
+}
+
+// Passes each rerun and gives each signature that the report asks for.
+fn follow(report: Report, edit dossier: Dossier) {
+  for rerun in report.reruns { dossier.runs.push(pass(rerun.test, 50)) }
+  for signature in report.signatures {
+    match signature.purpose {
+      :review => dossier.reviews.push(approval(signature.requirement, signature.signer, 50))
+      :exception(id) => {
+        edit pending =
+          dossier.exceptions.first_where(one => one.id == id) else panic("no such exception")
+        pending.signed_by.push(signature.signer)
+      }
+    }
+  }
+}
+
+test "after the listed reruns and signatures, only what needs a fix is left" (seed: u64) {
+  var rng = random.new(seed)
+  for _ in 0..20 {
+    var dossier = random_dossier(edit rng)
+    before = assess(dossier)
+    follow(before, edit dossier)
+    after = assess(dossier)
+    expect after.reruns == [] and after.signatures == []
+    for obstacle in after.obstacles {
+      if obstacle.gap is :failure_below(_) | :evidence_lacking_below(_) { continue }
+      expect obstacle.gap is :test_failed(_) | :rejected_by(_) | :nothing_verifies_it
+      expect before.obstacles.has(obstacle)
+    }
+  }
+}
+
+test "the order of the evidence doesn't affect a status or an action" (seed: u64) {
+  var rng = random.new(seed), dossier = random_dossier(edit rng)
+  before = assess(dossier)
+  rng.shuffle(edit dossier.tests)
+  rng.shuffle(edit dossier.changes)
+  rng.shuffle(edit dossier.runs)
+  rng.shuffle(edit dossier.reviews)
+  after = assess(dossier)
+  expect after.findings.map(finding => finding.status)
+    == before.findings.map(finding => finding.status)
+  expect after.reruns == before.reruns and after.signatures == before.signatures
+}
