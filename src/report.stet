@@ -86,6 +86,23 @@ pub type Gap =
   // This exception would excuse the requirement's other gaps, but lacks this signature.
   | exception_unsigned(exception: Text, signer: Text)
 
+Gap is Shown {
+  fn text(self) -> Text {
+    match self {
+      :test_failed(test) => "test {test} fails"
+      :failure_not_retested(test) => "test {test} failed, and hasn't run since the software changed"
+      :untested(criterion) => "no valid test shows {criterion.name}"
+      :rejected_by(reviewer) => "{reviewer} rejected it"
+      :review_missing(reviewer) => "{reviewer} hasn't reviewed it"
+      :review_stale(reviewer, change) => "{reviewer} hasn't approved it since change {change}"
+      :nothing_verifies_it => "it has no criteria, reviewers or children"
+      :failure_below(child) => "there's a failure in or below {child}"
+      :evidence_lacking_below(child) => "evidence is lacking in or below {child}"
+      :exception_unsigned(exception, signer) => "{signer} hasn't signed exception {exception}"
+    }
+  }
+}
+
 // Whether the gap is evidence against the requirement, and not just a lack of evidence for it.
 pub fn Gap.is_failure(self) -> Bool {
   self is :test_failed(_) | :rejected_by(_) | :failure_below(_)

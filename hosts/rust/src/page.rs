@@ -1,0 +1,59 @@
+//! Lays a report out as text.
+
+use std::io::{Result, Write};
+use stet_evidence::{Finding, Purpose, Report, Signature, Status, TestFinding, TestState, Verdict};
+
+pub fn write(out: &mut impl Write, release: &str, report: &Report) -> Result<()> {
+    let verdict = match report.verdict {
+        Verdict::Ready => "READY",
+        Verdict::Held => "HELD",
+    };
+    let counts = &report.counts;
+    writeln!(out, "Release {release}: {verdict}")?;
+    writeln!(
+        out,
+        "{} met, {} excused, {} failed, {} lacking evidence",
+        counts.met, counts.excused, counts.failed, counts.lacking_evidence
+    )?;
+
+    let obstacles = report.obstacles.iter().map(|it| format!("{}: {}", it.requirement, it.gap));
+    let reruns =
+        report.reruns.iter().map(|it| format!("{}, for {}", it.test, it.requirements.join(", ")));
+    section(out, "Requirements", report.findings.iter().map(finding_line))?;
+    section(out, "Stale tests", report.tests.iter().filter_map(stale_line))?;
+    section(out, "Obstacles", obstacles)?;
+    section(out, "Reruns", reruns)?;
+    section(out, "Signatures", report.signatures.iter().map(signature_line))
+}
+
+/// Writes nothing if there are no lines.
+fn section(out: &mut impl Write, title: &str, lines: impl Iterator<Item = String>) -> Result<()> {
+    let mut lines = lines.peekable();
+    if lines.peek().is_some() {
+        writeln!(out, "\n{title}")?;
+    }
+    lines.try_for_each(|line| writeln!(out, "  {line}"))
+}
+
+fn finding_line(finding: &Finding) -> String {
+    let status = match &finding.status {
+        Status::Met if finding.relies_on_exception => "met, with an exception below it",
+        Status::Met => "met",
+        Status::Excused(exception) => &format!("excused by {exception}"),
+        Status::Failed => "failed",
+        Status::LackingEvidence => "lacking evidence",
+    };
+    format!("{}: {status}", finding.requirement)
+}
+
+fn stale_line(finding: &TestFinding) -> Option<String> {
+    let TestState::Stale { changes, .. } = &finding.state else { return None };
+    Some(format!("{}, since {}", finding.test, changes.join(", ")))
+}
+
+fn signature_line(Signature { signer, requirement, purpose }: &Signature) -> String {
+    match purpose {
+        Purpose::Review => format!("{signer}: review of {requirement}"),
+        Purpose::Exception(id) => format!("{signer}: exception {id} for {requirement}"),
+    }
+}
