@@ -1,3 +1,5 @@
+import random
+
 // Each word is a need, and each of its letters is a test.
 fn chosen(needs: Str) -> Text {
   lists = needs.words().map(word => word.char_list().map(letter => "{letter}"))
@@ -20,4 +22,26 @@ test "an early pick is dropped if later ones do its work" { expect chosen("ab ac
 
 test "a tie goes to the test that's listed first, however often another is listed" {
   expect chosen("ba") == "b" and chosen("baa") == "b"
+}
+
+// Tries every set of the tests 0 to 7.
+fn fewest_possible(needs: [List<Int>]) -> Int {
+  var fewest = 8
+  for set in 0..256 {
+    tests = List.filled_by(8, i => i).filter(i => ((set >> i) & 1) == 1)
+    if needs.all(need => need.any(test => tests.has(test))) { fewest = min(fewest, tests.size) }
+  }
+
+  fewest
+}
+
+test "over many small cases, it picks within a tenth of the fewest tests possible" {
+  var rng = random.new(1), picked = 0, fewest = 0
+  for _ in 0..200 {
+    needs = List.filled_by(12, _ => List.filled_by(2 + rng.below(3), _ => Int(rng.below(8))))
+    picked += choose(needs.map(need => need.map(test => "{test}"))).size
+    fewest += fewest_possible(needs)
+  }
+
+  expect picked * 10 <= fewest * 11
 }

@@ -1,0 +1,68 @@
+//! Dossiers far larger than a real one, in shapes that would expose quadratic work or recursion.
+
+use std::time::{Duration, SystemTime, UNIX_EPOCH};
+use stet_evidence::*;
+
+const SIZE: usize = 100_000;
+
+fn at(second: usize) -> SystemTime {
+    UNIX_EPOCH + Duration::from_secs(second as u64)
+}
+
+/// Each requirement has its own component and test, which passed after the component's one change.
+fn all_passing() -> Dossier {
+    let mut dossier = Dossier::with_defaults("1.0".into(), at(2 * SIZE));
+    for i in 0..SIZE {
+        let (component, test) = (format!("C{i}"), format!("T{i}"));
+        dossier.requirements.push(Requirement {
+            criteria: vec![Criterion { name: "it works".into(), tests: vec![test.clone()] }],
+            ..Requirement::with_defaults(format!("R{i}"))
+        });
+        dossier.components.push(component.clone());
+        dossier.tests.push(Test { id: test.clone(), components: vec![component.clone()] });
+        dossier.changes.push(Change { id: format!("CR{i}"), component, made_at: at(i) });
+        dossier.runs.push(Run { test, started_at: at(SIZE), outcome: Outcome::Passed });
+    }
+    dossier
+}
+
+#[test]
+fn a_failure_rises_through_a_very_deep_chain_on_a_small_stack() {
+    let mut dossier = all_passing();
+    for i in 1..SIZE {
+        dossier.requirements[i].parent = Some(format!("R{}", i - 1));
+    }
+    dossier.runs[SIZE - 1].outcome = Outcome::Failed;
+
+    let thread = std::thread::Builder::new().stack_size(256 << 10);
+    let report = thread.spawn(move || assess(&dossier).unwrap()).unwrap().join().unwrap();
+    assert_eq!(report.counts.failed, SIZE);
+    assert_eq!(report.obstacles.len(), SIZE);
+}
+
+#[test]
+fn one_parent_can_wait_for_a_great_many_reruns() {
+    let mut dossier = all_passing();
+    dossier.runs.clear();
+    for requirement in &mut dossier.requirements[1..] {
+        requirement.parent = Some("R0".into());
+    }
+
+    let report = assess(&dossier).unwrap();
+    assert_eq!(report.findings[0].gaps.len(), SIZE);
+    assert_eq!(report.reruns.len(), SIZE);
+}
+
+#[test]
+fn one_system_test_stands_in_for_all_the_others() {
+    let mut dossier = all_passing();
+    dossier.runs.clear();
+    dossier.tests.push(Test { id: "system".into(), components: dossier.components.clone() });
+    for requirement in &mut dossier.requirements {
+        requirement.criteria[0].tests.push("system".into());
+    }
+
+    let reruns = assess(&dossier).unwrap().reruns;
+    assert_eq!(reruns.len(), 1);
+    assert_eq!(reruns[0].requirements.len(), SIZE);
+}
