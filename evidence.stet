@@ -31,8 +31,7 @@ export fn assess(dossier: Dossier) -> Report fails Problem {
     }
   }
 
-  // **Narrow exceptions.** Only a signed exception that names the requirement and release excuses
-  // it.
+  // **Narrow exceptions.** An exception has to name the requirement and release, and be signed.
   claim if succeeds {
     every finding in result.findings {
       if finding.status is :excused(id) {
@@ -53,8 +52,10 @@ export fn assess(dossier: Dossier) -> Report fails Problem {
   }
 
   claim if succeeds { result.counts.total() == dossier.requirements.size }
+  claim if succeeds { terms.are_counts_of(result.counts, result.findings) }
 
-  // **Failures rise.** A requirement fails if a test fails, a reviewer rejects it or a child fails.
+  // **Failures rise.** A failing test, a rejection or a failure below fails a requirement, unless
+  // it's excused.
   claim if succeeds { terms.failures_rise(dossier, result.findings) }
 
   // **An honest verdict.** A release is held exactly when something is open, and we're told what.
@@ -98,7 +99,7 @@ fn obstacles_in(findings: [Finding]) -> List<Obstacle> {
 }
 
 fn count(findings: [Finding]) -> Counts {
-  claim result.total() == findings.size
+  claim result.total() == findings.size and terms.are_counts_of(result, findings)
 
   Counts {
     met: findings.count(finding => finding.status is :met),

@@ -1,4 +1,4 @@
-// Judges a requirement's criteria by the states of their tests.
+// Judges a requirement's criteria by the states of their tests. Every test has to have a state.
 
 import ./dossier { Criterion, Requirement }
 import ./freshness { is_open_failure }

@@ -12,7 +12,7 @@ import ./terms {
   is_approved, is_child, is_justified, is_rejected, is_tested, passes_failure_up,
 }
 
-// Returns a finding for each requirement, in the dossier's order.
+// Returns a finding for each requirement, in order. The dossier has to have been validated.
 pub fn judge(dossier: Dossier, states: Map<Text, TestState>) -> List<Finding> {
   proved require are_states_of(states, dossier), has_distinct_requirements(dossier)
   claim result.size == dossier.requirements.size

@@ -1,8 +1,8 @@
-// The terms that the claims use. Each is stated on the dossier as the caller gave it, and calls
-// none of the code that it judges.
+// The terms that the claims use. Each is stated on what the caller passes in or gets back, and
+// calls none of the code that it judges.
 
 import ./dossier { Dossier, Exception, Outcome, Requirement, Review, Test }
-import ./report { Finding, Gap, Obstacle, Rerun }
+import ./report { Counts, Finding, Gap, Obstacle, Rerun }
 
 // Whether every change to one of these components came before `moment`.
 pub spec fn is_unchanged_since(dossier: Dossier, components: [Text], moment: Moment) -> Bool {
@@ -104,6 +104,13 @@ pub spec fn is_justified(dossier: Dossier, requirement: Requirement, finding: Fi
       }
       :failed | :lacking_evidence => not finding.gaps.is_empty()
     }
+}
+
+pub spec fn are_counts_of(counts: Counts, findings: [Finding]) -> Bool {
+  counts.met == findings.count(finding => finding.status is :met)
+    and counts.excused == findings.count(finding => finding.status is :excused(_))
+    and counts.failed == findings.count(finding => finding.status is :failed)
+    and counts.lacking_evidence == findings.count(finding => finding.status is :lacking_evidence)
 }
 
 // Requirements are named here by their positions in the dossier.

@@ -122,6 +122,11 @@ test message {
   :empty_criterion("R", "thrust")            => "criterion thrust of requirement R lists no tests"
   :no_requirements                           => "the dossier has no requirements"
   :unlisted_reviewer("R", "Bo")              => "Bo isn't a reviewer of requirement R"
+  :no_exception_signers                      => "this release has exceptions, but nobody is listed to sign them"
+  :in_the_future(:review("R", "Bo"))         => "the review of R by Bo is dated after the dossier"
+  :duplicate(:requirement("R"))              => "requirement R is listed twice"
+  :duplicate(:exception("X"))                => "exception X is listed twice"
+  :duplicate(:exception_signer("Bo"))        => "exception signer Bo is listed twice"
   :cycle(["A", "B"])                         => "requirements are nested in a cycle: A, B"
 }
 

@@ -95,6 +95,17 @@ test "the library agrees with the model" (seed: u64) {
   for _ in 0..20 { expect_agreement(random_dossier(edit rng)) }
 }
 
+test "a dossier that has lost a declaration is refused or judged rightly" (seed: u64) {
+  var rng = random.new(seed), dossier = random_dossier(edit rng)
+  match rng.below(3) {
+    0 => _ = dossier.components.pop()
+    1 => _ = dossier.tests.pop()
+    else => _ = dossier.requirements.pop()
+  }
+
+  expect_agreement(dossier) catch problem { expect problem is :undeclared(_, _) | :no_requirements }
+}
+
 fn expect_agreement(dossier: Dossier) {
   report = assess(dossier)
   standings = dossier.requirements.map(requirement => standing(dossier, requirement))
