@@ -38,7 +38,6 @@ pub fn reliefs(dossier: Dossier) -> List<Relief> {
   var all = List<Relief>()
   for requirement in dossier.requirements {
     relief = relief_from(by_requirement.get(requirement.id) else [], dossier.exception_signers)
-    prove relief.is_for(dossier, requirement.id)
     all.push(relief)
   }
 

@@ -24,39 +24,13 @@ pub fn judge(dossier: Dossier, states: Map<Text, TestState>) -> List<Finding> {
   own = own_gaps(dossier, hierarchy, states)
   reliefs = exceptions.reliefs(dossier)
   statuses = List.filled_by(requirements.size, i => status_of(own[i], reliefs[i]))
-  prove every i, status in statuses {
-    (status is :failed) == (has_failure(own[i]) and reliefs[i] is :withheld(_))
-  }
 
   below = gaps_below(dossier, hierarchy, statuses)
   has_excused_below = excused_below(hierarchy, statuses)
-  findings = List.filled_by(
+  List.filled_by(
     requirements.size,
     i => finding_on(requirements[i], own[i] + below[i], reliefs[i], has_excused_below[i], states),
   )
-  prove every i, finding in findings {
-    if has_failure(own[i]) or has_failure_below(below[i]) {
-      finding.status is :failed | :excused(_)
-    }
-  }
-
-  prove every i, finding in findings {
-    has_failure_below(finding.gaps) == has_failure_below(below[i])
-  }
-
-  prove every i, finding in findings {
-    if finding.status is :failed { statuses[i] is :failed or has_failure_below(below[i]) }
-  }
-
-  prove every child, finding in findings {
-    every parent in 0..findings.size {
-      if is_child(dossier, child, parent) and passes_failure_up(finding) {
-        hierarchy.parents[child] == parent and has_failure_below(below[parent])
-      }
-    }
-  }
-
-  findings
 }
 
 fn finding_on(

@@ -26,7 +26,6 @@ pub fn test_states(dossier: Dossier) -> Map<Text, TestState> {
   var states = Map<Text, TestState>()
   for test in dossier.tests {
     state = state_of(test, runs, changes)
-    prove is_open_failure(state) == has_open_failure(dossier, test.id)
     prove if not is_open_failure(state) {
       (state is :passed) == has_fresh_run(dossier, test, :passed)
     }

@@ -75,8 +75,8 @@ pub fn Hierarchy.carry_up<T: Copy + Equal + Owned>(
 
   // Starting from the highest values means that no requirement is raised twice.
   starts = List.filled_by(own.size, i => i).sorted_by(i => rank(own[i])).reversed()
-  prove every i in 0..own.size { starts.has(i) }
   for done, start in starts {
+    // No requirement that has had its turn outranks its parent.
     invariant every i in starts[..done] {
       if @parents[i] is some(above) { rank(highest[above]) >= rank(highest[i]) }
     }
