@@ -26,3 +26,17 @@ SPEC.md is silent on these. Each says what the library does until the board deci
 7. Changing the software never turns a held release into a ready one.
 
 ## Other rules
+- Times are compared to the microsecond. A change at the very moment of a run or an approval makes
+  it stale.
+- If a pass and a failure have the same time, the failure counts. So does a rejection that ties with
+  an approval.
+- A test that fails on today's software, or a reviewer's rejection, is an obstacle that needs a fix
+  or an exception. It isn't listed among the reruns or the signatures.
+- Nothing is asked for on behalf of an excused requirement. While an exception still lacks a
+  signature, both that signature and the requirement's reruns and reviews are listed.
+- A requirement that has no gaps is met, even if it has an exception.
+- Two exceptions can't pool their signatures. A signature from someone who isn't a listed signer is
+  ignored, and so is all of another release's exception.
+- Reviews alone can verify a requirement. One with no criteria, reviewers or children lacks evidence.
+- Names are compared exactly. The caller has to leave out the runs of retired tests and the reviews
+  of former reviewers, since they look like misspellings and are refused.
