@@ -4,7 +4,7 @@ evidence, and which reruns and signatures are holding up a release. It's written
 from Rust. It has one function, `assess`, which stores nothing and reads no clock.
 
 ## Run it
-    stet build --lib rust evidence.stet -o dist/rust
+    stet release evidence.stet --lib rust -o dist/rust
     cargo run --manifest-path hosts/rust/Cargo.toml
 
 That builds the crate, and prints [a report](hosts/rust/tests/lander.txt) on
