@@ -1,0 +1,31 @@
+// What holds up a release, and what would clear it.
+
+part of terms
+
+// Whether a new pass of the test would close the gap.
+pub spec fn can_close(test: Str, gap: Gap) -> Bool {
+  match gap {
+    :untested(criterion) => criterion.tests.has(test)
+    :failure_not_retested(failed) => failed == test
+    else => false
+  }
+}
+
+pub spec fn are_enough(reruns: [Rerun], obstacles: [Obstacle]) -> Bool {
+  every obstacle in obstacles {
+    if obstacle.gap is :untested(_) | :failure_not_retested(_) {
+      any rerun in reruns { can_close(rerun.test, obstacle.gap) }
+    }
+  }
+}
+
+// Whether each rerun's test is the only one of them that closes some gap.
+pub spec fn has_none_to_spare(reruns: [Rerun], obstacles: [Obstacle]) -> Bool {
+  every rerun in reruns {
+    any obstacle in obstacles {
+      every other in reruns {
+        can_close(other.test, obstacle.gap) == (other.test == rerun.test)
+      }
+    }
+  }
+}

@@ -1,0 +1,54 @@
+// What the runs of a test say about today's software.
+
+part of terms
+
+// Whether every change to one of these components came before `moment`.
+pub spec fn is_unchanged_since(dossier: Dossier, components: [Text], moment: Moment) -> Bool {
+  every change in dossier.changes {
+    if components.has(change.component) { change.made_at < moment }
+  }
+}
+
+// Whether the test has failed, and hasn't passed in a later run.
+pub spec fn has_open_failure(dossier: Dossier, test: Str) -> Bool {
+  any failure in dossier.runs {
+    failure.test == test and failure.outcome == :failed and every run in dossier.runs {
+      if run.test == test and run.outcome == :passed { run.started_at <= failure.started_at }
+    }
+  }
+}
+
+// Whether the test has had this outcome since the last change to anything that it covers.
+pub spec fn has_fresh_run(dossier: Dossier, test: Test, outcome: Outcome) -> Bool {
+  any run in dossier.runs {
+    run.test == test.id
+      and run.outcome == outcome
+      and is_unchanged_since(dossier, test.components, run.started_at)
+  }
+}
+
+// Whether the test with this id may support the release.
+pub spec fn is_valid_evidence(dossier: Dossier, id: Str) -> Bool {
+  not has_open_failure(dossier, id)
+    and any test in dossier.tests { test.id == id and has_fresh_run(dossier, test, :passed) }
+}
+
+// Whether the test with this id fails on today's software.
+pub spec fn is_failing(dossier: Dossier, id: Str) -> Bool {
+  has_open_failure(dossier, id)
+    and any test in dossier.tests { test.id == id and has_fresh_run(dossier, test, :failed) }
+}
+
+// Whether each criterion has valid evidence, and no failure is left unanswered.
+pub spec fn is_tested(dossier: Dossier, requirement: Requirement) -> Bool {
+  every criterion in requirement.criteria {
+    (any test in criterion.tests { is_valid_evidence(dossier, test) })
+      and every test in criterion.tests { not has_open_failure(dossier, test) }
+  }
+}
+
+pub spec fn has_failing_test(dossier: Dossier, requirement: Requirement) -> Bool {
+  any criterion in requirement.criteria {
+    any test in criterion.tests { is_failing(dossier, test) }
+  }
+}
