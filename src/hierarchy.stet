@@ -1,12 +1,21 @@
 // How the requirements are nested. Nothing here recurses, since the caller chooses the depth and
 // its thread may have little stack.
 
-import ./dossier { Dossier }
-import ./terms { has_distinct_requirements, is_child }
+import ./dossier { Dossier, Requirement }
+import ./terms { has_distinct_requirements, is_child, is_within }
 
 // Each requirement's parent and children, all as positions in the dossier's list.
-pub type Hierarchy { pub readonly parents: List<Size?>, pub readonly children: List<List<Size>> }
-  claim @children.size == @parents.size
+pub type Hierarchy {
+  pub readonly parents: List<Size?>,
+  pub readonly children: List<List<Size>>,
+  pub readonly requirements: ProofOnly<List<Requirement>>,
+}
+  claim @children.size == @parents.size and @parents.size == @requirements.size
+  claim every child in 0..@parents.size {
+    every parent in 0..@parents.size {
+      (@parents[child] == parent) == is_child(@requirements, child, parent)
+    }
+  }
   claim every child, link in @parents {
     if link is some(parent) { parent < @parents.size and @children[parent].has(child) }
   }
@@ -14,18 +23,10 @@ pub type Hierarchy { pub readonly parents: List<Size?>, pub readonly children: L
     every child in children { child < @parents.size and @parents[child] == parent }
   }
 
-pub spec fn Hierarchy.is_of(self, dossier: Dossier) -> Bool {
-  @parents.size == dossier.requirements.size and every child in 0..@parents.size {
-    every parent in 0..@parents.size {
-      (@parents[child] == parent) == is_child(dossier, child, parent)
-    }
-  }
-}
-
 // Every parent has to be declared.
 pub fn Hierarchy.of(dossier: Dossier) -> Hierarchy {
   proved require has_distinct_requirements(dossier)
-  claim result.is_of(dossier)
+  claim result.requirements == dossier.requirements
 
   var positions = Map<Text, Size>()
   for position, requirement in dossier.requirements {
@@ -35,7 +36,11 @@ pub fn Hierarchy.of(dossier: Dossier) -> Hierarchy {
   }
 
   parents = dossier.requirements.map(requirement => requirement.parent.map(id => positions[id]))
-  Hierarchy { children: children_of(parents), parents }
+  Hierarchy {
+    children: children_of(parents),
+    parents,
+    requirements: proof_only(dossier.requirements),
+  }
 }
 
 fn children_of(parents: [Size?]) -> List<List<Size>> {
@@ -69,9 +74,24 @@ pub fn Hierarchy.carry_up<T: Copy + Equal + Owned>(
     if link is some(parent) { rank(result[parent]) >= rank(result[child]) }
   }
 
-  claim every value in result { own.has(value) }
+  claim every upper, value in result {
+    any lower in 0..own.size {
+      is_within(@requirements, lower, upper) and own[lower] == value
+    }
+  }
+
+  claim every upper, value in result {
+    every lower in 0..own.size {
+      if is_within(@requirements, lower, upper) { rank(own[lower]) <= rank(value) }
+    }
+  }
 
   var highest = copy own
+  prove every i in 0..own.size { is_within(@requirements, i, i) } by {
+    terms.within_itself(@requirements, i)
+  }
+
+  spec var sources = range_list(0, own.size)
 
   // Starting from the highest values means that no requirement is raised twice.
   starts = List.filled_by(own.size, i => i).sorted_by(i => rank(own[i])).reversed()
@@ -81,15 +101,33 @@ pub fn Hierarchy.carry_up<T: Copy + Equal + Owned>(
       if @parents[i] is some(above) { rank(highest[above]) >= rank(highest[i]) }
     }
 
+    invariant sources.size == own.size and every i, source in sources {
+      0 <= source < own.size and is_within(@requirements, source, i) and own[source] == highest[i]
+    }
+
     var at = start
     while @parents[at] is some(parent) and rank(highest[parent]) < rank(highest[at]) {
       invariant every i in starts[..done + 1] {
         if i != at and @parents[i] is some(above) { rank(highest[above]) >= rank(highest[i]) }
       }
 
+      invariant sources.size == own.size and every i, source in sources {
+        0 <= source < own.size and is_within(@requirements, source, i) and own[source] == highest[i]
+      }
+
+      proof terms.within_parent(@requirements, sources[at], at, parent)
+      spec sources = sources.with_item_at(parent, sources[at])
       highest[parent] = highest[at]
       at = parent
     }
+  }
+
+  prove every upper in 0..own.size {
+    every lower in 0..own.size {
+      if is_within(@requirements, lower, upper) { rank(highest[lower]) <= rank(highest[upper]) }
+    }
+  } by {
+    terms.ranks_rise(@requirements, highest.map(value => rank(value)), lower, upper)
   }
 
   highest

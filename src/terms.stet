@@ -7,6 +7,7 @@ part terms/runs
 part terms/signatures
 part terms/statuses
 part terms/obstacles
+part proofs/nesting
 
 import ./dossier { Dossier, Exception, Outcome, Requirement, Review, Test }
 import ./report { Counts, Finding, Gap, Obstacle, Rerun }

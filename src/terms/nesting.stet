@@ -1,10 +1,24 @@
-// Which requirements are below which.
+// Which requirements are below which. Each is named by its position in the dossier's list.
 
 part of terms
 
-// Requirements are named here by their positions in the dossier.
-pub spec fn is_child(dossier: Dossier, child: Int, parent: Int) -> Bool {
-  0 <= child < dossier.requirements.size
-    and 0 <= parent < dossier.requirements.size
-    and dossier.requirements[child].parent == dossier.requirements[parent].id
+pub spec fn is_child(requirements: [Requirement], child: Int, parent: Int) -> Bool {
+  0 <= child < requirements.size
+    and 0 <= parent < requirements.size
+    and requirements[child].parent == requirements[parent].id
+}
+
+// Whether `lower` is `upper` itself, or is any number of levels below it.
+pub spec fn is_within(requirements: [Requirement], lower: Int, upper: Int) -> Bool {
+  opaque
+  any depth: Depth { is_levels_below(requirements, lower, upper, depth.levels) }
+}
+
+spec data Depth { levels: Int }
+
+spec fn is_levels_below(requirements: [Requirement], lower: Int, upper: Int, levels: Int) -> Bool {
+  if levels <= 0 { return lower == upper }
+  any child in 0..requirements.size {
+    is_child(requirements, child, upper) and is_levels_below(requirements, lower, child, levels - 1)
+  }
 }

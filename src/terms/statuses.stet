@@ -34,14 +34,14 @@ pub spec fn failures_rise(dossier: Dossier, findings: [Finding]) -> Bool {
       if has_failing_test(dossier, dossier.requirements[i])
           or is_rejected(dossier, dossier.requirements[i])
           or any child, below in findings {
-            is_child(dossier, child, i) and passes_failure_up(below)
+            is_child(dossier.requirements, child, i) and passes_failure_up(below)
           } {
         finding.status is :failed | :excused(_)
       }
     }
     and every parent, above in findings {
       every child, below in findings {
-        if is_child(dossier, child, parent) and passes_failure_up(below) {
+        if is_child(dossier.requirements, child, parent) and passes_failure_up(below) {
           has_failure_below(above.gaps)
         }
       }

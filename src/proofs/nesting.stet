@@ -1,0 +1,89 @@
+// Lemmas about `is_within`, so that no other proof has to count levels.
+
+part of terms
+
+pub proof fn within_itself(requirements: [Requirement], at: Int) {
+  claim is_within(requirements, at, at)
+
+  within_by_depth(requirements, at, at, Depth { levels: 0 })
+}
+
+pub proof fn within_parent(requirements: [Requirement], lower: Int, child: Int, parent: Int) {
+  claim if is_within(requirements, lower, child) and is_child(requirements, child, parent) {
+    is_within(requirements, lower, parent)
+  }
+
+  prove every depth: Depth {
+    if is_levels_below(requirements, lower, child, depth.levels)
+        and is_child(requirements, child, parent) {
+      is_within(requirements, lower, parent)
+    }
+  } by {
+    within_by_depth(requirements, lower, parent, Depth { levels: max(depth.levels, 0) + 1 })
+  }
+}
+
+pub proof fn within_a_child(requirements: [Requirement], lower: Int, upper: Int) {
+  claim if is_within(requirements, lower, upper) and lower != upper {
+    any child in 0..requirements.size {
+      is_child(requirements, child, upper) and is_within(requirements, lower, child)
+    }
+  }
+
+  prove every depth: Depth {
+    every child in 0..requirements.size {
+      if is_levels_below(requirements, lower, child, depth.levels - 1) {
+        is_within(requirements, lower, child)
+      }
+    }
+  } by {
+    within_by_depth(requirements, lower, child, Depth { levels: depth.levels - 1 })
+  }
+}
+
+// If no child outranks its parent, no requirement outranks one above it.
+pub proof fn ranks_rise(requirements: [Requirement], ranks: [Int], lower: Int, upper: Int) {
+  require ranks.size == requirements.size, 0 <= lower < ranks.size, 0 <= upper < ranks.size
+  require no_child_outranks(requirements, ranks)
+  claim if is_within(requirements, lower, upper) { ranks[lower] <= ranks[upper] }
+
+  prove every depth: Depth {
+    if is_levels_below(requirements, lower, upper, depth.levels) { ranks[lower] <= ranks[upper] }
+  } by {
+    ranks_rise_by_levels(requirements, ranks, lower, upper, depth.levels)
+  }
+}
+
+pub spec fn no_child_outranks(requirements: [Requirement], ranks: [Int]) -> Bool {
+  every child in 0..ranks.size {
+    every parent in 0..ranks.size {
+      if is_child(requirements, child, parent) { ranks[child] <= ranks[parent] }
+    }
+  }
+}
+
+proof fn ranks_rise_by_levels(
+  requirements: [Requirement],
+  ranks: [Int],
+  lower: Int,
+  upper: Int,
+  levels: Int,
+) {
+  require ranks.size == requirements.size, 0 <= lower < ranks.size, 0 <= upper < ranks.size
+  require no_child_outranks(requirements, ranks)
+  claim if is_levels_below(requirements, lower, upper, levels) { ranks[lower] <= ranks[upper] }
+
+  if levels > 0 {
+    prove every child in 0..ranks.size {
+      if is_levels_below(requirements, lower, child, levels - 1) { ranks[lower] <= ranks[child] }
+    } by {
+      ranks_rise_by_levels(requirements, ranks, lower, child, levels - 1)
+    }
+  }
+}
+
+proof fn within_by_depth(requirements: [Requirement], lower: Int, upper: Int, depth: Depth) {
+  claim if is_levels_below(requirements, lower, upper, depth.levels) {
+    is_within(requirements, lower, upper)
+  }
+}
