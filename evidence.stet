@@ -24,10 +24,10 @@ export fn assess(dossier: Dossier) -> Report fails Problem {
     }
   }
 
-  // **No missing review.**
+  // **No missing or stale review.**
   claim if succeeds {
     every i, finding in result.findings {
-      if finding.status is :met { terms.is_approved(dossier, dossier.requirements[i]) }
+      if finding.status is :met { terms.is_approved(dossier, i) }
     }
   }
 

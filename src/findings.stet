@@ -8,15 +8,16 @@ import ./hierarchy { Hierarchy }
 import ./report { Finding, Gap, Status, TestState }
 import ./reviews
 import ./terms {
-  failures_rise, has_distinct_requirements, has_failing_test, has_failure, has_failure_below,
-  is_approved, is_child, is_justified, is_rejected, is_tested, passes_failure_up,
+  failures_rise, has_distinct_requirements, has_distinct_tests, has_failing_test, has_failure,
+  has_failure_below, is_approved, is_child, is_justified, is_rejected, is_tested, passes_failure_up,
 }
 
 // Returns a finding for each requirement, in order. The dossier has to have been validated.
 pub fn judge(dossier: Dossier, states: Map<Text, TestState>) -> List<Finding> {
-  proved require are_states_of(states, dossier), has_distinct_requirements(dossier)
+  proved require has_distinct_requirements(dossier), has_distinct_tests(dossier)
+  proved require are_states_of(states, dossier)
   claim result.size == dossier.requirements.size
-  claim every i, finding in result { is_justified(dossier, dossier.requirements[i], finding) }
+  claim every i, finding in result { is_justified(dossier, i, finding) }
   claim failures_rise(dossier, result)
 
   requirements = dossier.requirements
@@ -68,9 +69,10 @@ fn own_gaps(
   hierarchy: Hierarchy,
   states: Map<Text, TestState>,
 ) -> List<List<Gap>> {
-  proved require are_states_of(states, dossier)
+  proved require are_states_of(states, dossier), has_distinct_tests(dossier)
+  proved require hierarchy.requirements == dossier.requirements
   claim result.size == dossier.requirements.size
-  claim every i, gaps in result { are_own_gaps(gaps, dossier, dossier.requirements[i]) }
+  claim every i, gaps in result { are_own_gaps(gaps, dossier, i) }
 
   review_gaps = reviews.gaps(dossier, hierarchy)
   var all = List<List<Gap>>()
@@ -82,19 +84,18 @@ fn own_gaps(
       gaps.push(:nothing_verifies_it)
     }
 
-    prove are_own_gaps(gaps, dossier, requirement)
+    prove are_own_gaps(gaps, dossier, i)
     all.push(gaps)
   }
 
   all
 }
 
-spec fn are_own_gaps(gaps: [Gap], dossier: Dossier, requirement: Requirement) -> Bool {
+spec fn are_own_gaps(gaps: [Gap], dossier: Dossier, at: Int) -> Bool {
+  requirement = dossier.requirements.get(at) else return false
   has_failure(gaps) == (has_failing_test(dossier, requirement) or is_rejected(dossier, requirement))
     and not has_failure_below(gaps)
-    and if gaps.is_empty() {
-      is_tested(dossier, requirement) and is_approved(dossier, requirement)
-    }
+    and if gaps.is_empty() { is_tested(dossier, requirement) and is_approved(dossier, at) }
 }
 
 // Returns the gaps that each requirement gets from its children. `own` has the status that each

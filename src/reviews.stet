@@ -4,19 +4,20 @@ import ./dossier { Change, Dossier, Requirement, Review }
 import ./freshness { latest_changes, makes_stale }
 import ./hierarchy { Hierarchy }
 import ./report { Gap }
-import ./terms { has_failure, is_approved, is_rejected }
+import ./terms {
+  has_distinct_tests, has_failure, has_fresh_approval, has_rejected, is_approved, is_in_scope,
+  is_rejected, rests_on,
+}
 
 // Returns what's wrong with each requirement's reviews, in the dossier's order.
 pub fn gaps(dossier: Dossier, hierarchy: Hierarchy) -> List<List<Gap>> {
+  proved require has_distinct_tests(dossier), hierarchy.requirements == dossier.requirements
   claim result.size == dossier.requirements.size
   claim every i, found in result {
     has_failure(found) == is_rejected(dossier, dossier.requirements[i])
   }
 
-  claim every i, found in result {
-    if found.is_empty() { is_approved(dossier, dossier.requirements[i]) }
-  }
-
+  claim every i, found in result { found.is_empty() == is_approved(dossier, i) }
   claim every found in result {
     every gap in found { gap is not :failure_below(_) }
   }
@@ -26,12 +27,28 @@ pub fn gaps(dossier: Dossier, hierarchy: Hierarchy) -> List<List<Gap>> {
   var all = List<List<Gap>>()
   for i, requirement in dossier.requirements {
     found = gaps_of(requirement, reviews, changes[i])
+    prove every reviewer in requirement.reviewers {
+      has_rejected(dossier, requirement, reviewer)
+        == (reviews.get((requirement.id, reviewer)) is some(review)
+          and review.decision is :rejected)
+    }
+
+    prove every reviewer in requirement.reviewers {
+      if reviews.get((requirement.id, reviewer)) is some(review) and review.decision is :approved {
+        has_fresh_approval(dossier, i, reviewer) == is_after(review, changes[i])
+      }
+    }
+
     prove has_failure(found) == is_rejected(dossier, requirement)
-    prove if found.is_empty() { is_approved(dossier, requirement) }
+    prove found.is_empty() == is_approved(dossier, i)
     all.push(found)
   }
 
   all
+}
+
+spec fn is_after(review: Review, change: Change?) -> Bool {
+  if change is some(made) { made.made_at < review.signed_at }
 }
 
 // The review that counts, by requirement and reviewer.
@@ -42,8 +59,10 @@ fn gaps_of(requirement: Requirement, reviews: LatestReviews, last_change: Change
     reviews.get((requirement.id, reviewer)) is some(review) and review.decision is :rejected
   }
 
-  claim if result.is_empty() {
-    every reviewer in requirement.reviewers { reviews.has((requirement.id, reviewer)) }
+  claim result.is_empty() == every reviewer in requirement.reviewers {
+    reviews.get((requirement.id, reviewer)) is some(review)
+      and review.decision is :approved
+      and is_after(review, last_change)
   }
 
   requirement.reviewers.filter_map(reviewer => {
@@ -82,22 +101,65 @@ fn supersedes(review: Review, other: Review) -> Bool {
 // Returns, for each requirement, the latest change to anything that its reviewers vouch for. That's
 // its own components, those that its tests cover, and the same for each requirement below it.
 fn last_change_in_scope(dossier: Dossier, hierarchy: Hierarchy) -> List<Change?> {
+  proved require has_distinct_tests(dossier), hierarchy.requirements == dossier.requirements
+  claim result.size == dossier.requirements.size
+  claim every i, last in result {
+    is_latest(last, dossier.changes, component => is_in_scope(dossier, i, component))
+  }
+
+  hierarchy.carry_up(last_own_changes(dossier), recency)
+}
+
+// The same, without the requirements below.
+fn last_own_changes(dossier: Dossier) -> List<Change?> {
+  proved require has_distinct_tests(dossier)
+  claim result.size == dossier.requirements.size
+  claim every i, last in result {
+    is_latest(
+      last,
+      dossier.changes,
+      component => rests_on(dossier, dossier.requirements[i], component),
+    )
+  }
+
   by_component = latest_changes(dossier.changes)
   var by_test = Map<Text, Change>()
-  for test in dossier.tests {
+  for i, test in dossier.tests {
+    invariant every id, _ in by_test {
+      any done in dossier.tests[..i] { done.id == id }
+    }
+
+    invariant every done in dossier.tests[..i] {
+      is_latest(by_test.get(done.id), dossier.changes, component => done.components.has(component))
+    }
+
     if latest_of(test.components, by_component) is some(change) { by_test[test.id] = change }
   }
 
-  own = dossier.requirements.map(requirement => {
+  dossier.requirements.map(requirement => {
     direct = latest_of(requirement.components, by_component)
     tested = latest_of(requirement.tests(), by_test)
     if recency(tested) > recency(direct) { tested } else { direct }
   })
+}
 
-  hierarchy.carry_up(own, recency)
+// Whether `last` is the latest change to a component that matters, or is none if none has changed.
+spec fn is_latest(last: Change?, changes: [Change], matters: fn(Text) -> Bool) -> Bool {
+  (if last is some(found) { changes.has(found) and matters(found.component) })
+    and every change in changes {
+      if matters(change.component) { last is some(found) and change.made_at <= found.made_at }
+    }
 }
 
 fn latest_of(names: [Text], changes: Map<Text, Change>) -> Change? {
+  claim if result is some(last) {
+    any name in names { changes.get(name) == last }
+  }
+
+  claim every name in names {
+    if changes.get(name) is some(change) { result is some(last) and change.made_at <= last.made_at }
+  }
+
   names.filter_map(name => changes.get(name)).max_by(change => change.made_at)
 }
 

@@ -39,6 +39,10 @@ pub spec fn is_failing(dossier: Dossier, id: Str) -> Bool {
     and any test in dossier.tests { test.id == id and has_fresh_run(dossier, test, :failed) }
 }
 
+pub spec fn names_test(requirement: Requirement, test: Str) -> Bool {
+  any criterion in requirement.criteria { criterion.tests.has(test) }
+}
+
 // Whether each criterion has valid evidence, and no failure is left unanswered.
 pub spec fn is_tested(dossier: Dossier, requirement: Requirement) -> Bool {
   every criterion in requirement.criteria {

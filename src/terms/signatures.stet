@@ -2,31 +2,58 @@
 
 part of terms
 
-// Whether one of its reviewers has rejected it, and hasn't approved it later.
 pub spec fn is_rejected(dossier: Dossier, requirement: Requirement) -> Bool {
+  any reviewer in requirement.reviewers { has_rejected(dossier, requirement, reviewer) }
+}
+
+// Whether the reviewer has rejected the requirement, and hasn't approved it later.
+pub spec fn has_rejected(dossier: Dossier, requirement: Requirement, reviewer: Str) -> Bool {
   any rejection in dossier.reviews {
-    rejection.requirement == requirement.id
-      and requirement.reviewers.has(rejection.reviewer)
+    is_review(rejection, requirement, reviewer)
       and rejection.decision == :rejected
       and every review in dossier.reviews {
-        if is_approval(review, requirement, rejection.reviewer) {
-          review.signed_at <= rejection.signed_at
-        }
+        if is_approval(review, requirement, reviewer) { review.signed_at <= rejection.signed_at }
       }
   }
 }
 
-// Whether each reviewer's last word is an approval. It doesn't say whether those are stale.
-pub spec fn is_approved(dossier: Dossier, requirement: Requirement) -> Bool {
-  not is_rejected(dossier, requirement) and every reviewer in requirement.reviewers {
-    any review in dossier.reviews { is_approval(review, requirement, reviewer) }
+// Whether each reviewer's last word on the requirement at this position is a fresh approval.
+pub spec fn is_approved(dossier: Dossier, at: Int) -> Bool {
+  requirement = dossier.requirements.get(at) else return false
+  not is_rejected(dossier, requirement)
+    and every reviewer in requirement.reviewers { has_fresh_approval(dossier, at, reviewer) }
+}
+
+// Whether the reviewer has approved the requirement since the last change in its scope.
+pub spec fn has_fresh_approval(dossier: Dossier, at: Int, reviewer: Str) -> Bool {
+  requirement = dossier.requirements.get(at) else return false
+  any review in dossier.reviews {
+    is_approval(review, requirement, reviewer) and every change in dossier.changes {
+      if is_in_scope(dossier, at, change.component) { change.made_at < review.signed_at }
+    }
   }
 }
 
+// Whether the requirement, or any below it, rests on the component.
+pub spec fn is_in_scope(dossier: Dossier, at: Int, component: Str) -> Bool {
+  any lower, requirement in dossier.requirements {
+    is_within(dossier.requirements, lower, at) and rests_on(dossier, requirement, component)
+  }
+}
+
+// Whether the requirement names the component, or has a test that covers it.
+pub spec fn rests_on(dossier: Dossier, requirement: Requirement, component: Str) -> Bool {
+  requirement.components.has(component) or any test in dossier.tests {
+    names_test(requirement, test.id) and test.components.has(component)
+  }
+}
+
+pub spec fn is_review(review: Review, requirement: Requirement, reviewer: Str) -> Bool {
+  review.requirement == requirement.id and review.reviewer == reviewer
+}
+
 spec fn is_approval(review: Review, requirement: Requirement, reviewer: Str) -> Bool {
-  review.requirement == requirement.id
-    and review.reviewer == reviewer
-    and review.decision == :approved
+  is_review(review, requirement, reviewer) and review.decision == :approved
 }
 
 // Whether the exception names this requirement and this release, and is fully signed.

@@ -3,11 +3,12 @@
 part of terms
 
 // Whether the dossier bears out all that the finding says in the requirement's favor.
-pub spec fn is_justified(dossier: Dossier, requirement: Requirement, finding: Finding) -> Bool {
+pub spec fn is_justified(dossier: Dossier, at: Int, finding: Finding) -> Bool {
+  requirement = dossier.requirements.get(at) else return false
   finding.requirement == requirement.id
     and (every test in finding.supported_by { is_valid_evidence(dossier, test) })
     and match finding.status {
-      :met => is_tested(dossier, requirement) and is_approved(dossier, requirement)
+      :met => is_tested(dossier, requirement) and is_approved(dossier, at)
       :excused(id) => any exception in dossier.exceptions {
         exception.id == id and excuses(dossier, exception, requirement.id)
       }
