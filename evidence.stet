@@ -44,6 +44,11 @@ export fn assess(dossier: Dossier) -> Report fails Problem {
     }
   }
 
+  // **The right status,** no better and no worse than the evidence at and below the requirement.
+  claim if succeeds {
+    every i, finding in result.findings { terms.is_finding_on(dossier, i, finding) }
+  }
+
   // **Counted once.**
   claim if succeeds {
     terms.has_distinct_requirements(dossier)
@@ -65,6 +70,7 @@ export fn assess(dossier: Dossier) -> Report fails Problem {
   }
 
   claim if succeeds { (result.verdict is :ready) == result.obstacles.is_empty() }
+  claim if succeeds { (result.verdict is :ready) == terms.is_ready(dossier) }
 
   // **Compact reruns.**
   claim if succeeds { terms.are_enough(result.reruns, result.obstacles) }

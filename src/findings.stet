@@ -9,7 +9,8 @@ import ./report { Finding, Gap, Status, TestState }
 import ./reviews
 import ./terms {
   failures_rise, has_distinct_requirements, has_distinct_tests, has_failing_test, has_failure,
-  has_failure_below, is_approved, is_child, is_justified, is_rejected, is_tested, passes_failure_up,
+  has_failure_below, fails_within, has_exception, is_child, is_finding_on, is_open_within,
+  is_refuted, is_shown, is_within,
 }
 
 // Returns a finding for each requirement, in order. The dossier has to have been validated.
@@ -17,7 +18,7 @@ pub fn judge(dossier: Dossier, states: Map<Text, TestState>) -> List<Finding> {
   proved require has_distinct_requirements(dossier), has_distinct_tests(dossier)
   proved require are_states_of(states, dossier)
   claim result.size == dossier.requirements.size
-  claim every i, finding in result { is_justified(dossier, i, finding) }
+  claim every i, finding in result { is_finding_on(dossier, i, finding) }
   claim failures_rise(dossier, result)
 
   requirements = dossier.requirements
@@ -28,10 +29,30 @@ pub fn judge(dossier: Dossier, states: Map<Text, TestState>) -> List<Finding> {
 
   below = gaps_below(dossier, hierarchy, statuses)
   has_excused_below = excused_below(hierarchy, statuses)
-  List.filled_by(
-    requirements.size,
-    i => finding_on(requirements[i], own[i] + below[i], reliefs[i], has_excused_below[i], states),
-  )
+  var findings = List<Finding>()
+  for i, requirement in requirements {
+    invariant findings.size == i
+    invariant every j, done in findings { is_finding_on(dossier, j, done) }
+    invariant every j, done in findings {
+      has_failure_below(done.gaps) == terms.fails_below(dossier, j)
+        and terms.passes_failure_up(done) == fails_within(dossier, j)
+    }
+
+    invariant every j, done in findings {
+      if is_refuted(dossier, j) or terms.fails_below(dossier, j) {
+        done.status is :failed | :excused(_)
+      }
+    }
+
+    proof terms.own_or_below(dossier, i)
+    finding = finding_on(requirement, own[i] + below[i], reliefs[i], has_excused_below[i], states)
+    prove (finding.status is :met) == terms.is_met(dossier, i)
+    prove terms.has_status(dossier, i, finding.status)
+    prove finding.relies_on_exception == terms.relies_on_exception(dossier, i)
+    findings.push(finding)
+  }
+
+  findings
 }
 
 fn finding_on(
@@ -84,6 +105,12 @@ fn own_gaps(
       gaps.push(:nothing_verifies_it)
     }
 
+    prove (requirement.criteria.is_empty()
+        and requirement.reviewers.is_empty()
+        and hierarchy.children[i].is_empty())
+      == terms.is_unverified(dossier, i)
+    prove gaps.is_empty() == is_shown(dossier, i) by { unfold is_shown(dossier, i) }
+    prove has_failure(gaps) == is_refuted(dossier, i) by { unfold is_refuted(dossier, i) }
     prove are_own_gaps(gaps, dossier, i)
     all.push(gaps)
   }
@@ -92,25 +119,36 @@ fn own_gaps(
 }
 
 spec fn are_own_gaps(gaps: [Gap], dossier: Dossier, at: Int) -> Bool {
-  requirement = dossier.requirements.get(at) else return false
-  has_failure(gaps) == (has_failing_test(dossier, requirement) or is_rejected(dossier, requirement))
+  gaps.is_empty() == is_shown(dossier, at)
+    and has_failure(gaps) == is_refuted(dossier, at)
     and not has_failure_below(gaps)
-    and if gaps.is_empty() { is_tested(dossier, requirement) and is_approved(dossier, at) }
 }
 
-// Returns the gaps that each requirement gets from its children. `own` has the status that each
-// would have by its own evidence alone.
-fn gaps_below(dossier: Dossier, hierarchy: Hierarchy, own: [Status]) -> List<List<Gap>> {
-  claim result.size == own.size
-  claim every gaps in result { has_failure(gaps) == has_failure_below(gaps) }
-  claim every child, link in hierarchy.parents {
-    if link is some(parent) and (own[child] is :failed or has_failure_below(result[child])) {
-      has_failure_below(result[parent])
-    }
+// Whether these are the statuses that the requirements would have by their own evidence alone.
+spec fn are_own_statuses(own: [Status], dossier: Dossier) -> Bool {
+  own.size == dossier.requirements.size and every i, status in own {
+    (status is :met) == is_shown(dossier, i)
+      and (status is :excused(_)) == (not is_shown(dossier, i) and has_exception(dossier, i))
+      and (status is :failed) == (is_refuted(dossier, i) and not has_exception(dossier, i))
   }
+}
+
+// Returns the gaps that each requirement gets from its children.
+fn gaps_below(dossier: Dossier, hierarchy: Hierarchy, own: [Status]) -> List<List<Gap>> {
+  proved require hierarchy.requirements == dossier.requirements, are_own_statuses(own, dossier)
+  claim result.size == own.size
+  claim every i, gaps in result { are_gaps_below(gaps, dossier, i) }
 
   worst = hierarchy.carry_up(own, severity)
+  prove every i, status in worst { (status is :failed) == fails_within(dossier, i) }
+  prove every i, status in worst { (severity(status) > 0) == is_open_within(dossier, i) }
   hierarchy.children.map(children => gaps_from(children, dossier, worst))
+}
+
+spec fn are_gaps_below(gaps: [Gap], dossier: Dossier, at: Int) -> Bool {
+  has_failure(gaps) == has_failure_below(gaps)
+    and has_failure_below(gaps) == terms.fails_below(dossier, at)
+    and gaps.is_empty() == not terms.is_open_below(dossier, at)
 }
 
 fn gaps_from(children: [Size], dossier: Dossier, worst: [Status]) -> List<Gap> {
@@ -138,6 +176,27 @@ table severity(status: Status) -> Int {
 
 // Returns whether each requirement has an excused one anywhere below it.
 fn excused_below(hierarchy: Hierarchy, own: [Status]) -> List<Bool> {
+  claim result.size == own.size
+  claim every i, has_excused in result {
+    (has_excused or own[i] is :excused(_)) == any lower, status in own {
+      is_within(hierarchy.requirements, lower, i) and status is :excused(_)
+    }
+  }
+
   excused = hierarchy.carry_up(own, status => if status is :excused(_) { 1 } else { 0 })
+  prove every i, highest in excused {
+    (highest is :excused(_)) == any lower, status in own {
+      is_within(hierarchy.requirements, lower, i) and status is :excused(_)
+    }
+  }
+
+  prove every i, highest in excused {
+    (highest is :excused(_))
+      == (own[i] is :excused(_)
+        or hierarchy.children[i].any(child => excused[child] is :excused(_)))
+  } by {
+    terms.within_by_children(hierarchy.requirements)
+  }
+
   hierarchy.children.map(children => children.any(child => excused[child] is :excused(_)))
 }

@@ -8,6 +8,7 @@ part terms/signatures
 part terms/statuses
 part terms/obstacles
 part proofs/nesting
+part proofs/statuses
 
 import ./dossier { Dossier, Exception, Outcome, Requirement, Review, Test }
-import ./report { Counts, Finding, Gap, Obstacle, Rerun }
+import ./report { Counts, Finding, Gap, Obstacle, Rerun, Status }

@@ -41,6 +41,28 @@ pub proof fn within_a_child(requirements: [Requirement], lower: Int, upper: Int)
   }
 }
 
+// The three lemmas above, for all of the requirements at once.
+pub proof fn within_by_children(requirements: [Requirement]) {
+  claim every upper in 0..requirements.size {
+    every lower in 0..requirements.size {
+      is_within(requirements, lower, upper)
+        == (lower == upper or any child in 0..requirements.size {
+          is_child(requirements, child, upper) and is_within(requirements, lower, child)
+        })
+    }
+  } by {
+    within_itself(requirements, upper)
+    within_a_child(requirements, lower, upper)
+    prove every child in 0..requirements.size {
+      if is_child(requirements, child, upper) and is_within(requirements, lower, child) {
+        is_within(requirements, lower, upper)
+      }
+    } by {
+      within_parent(requirements, lower, child, upper)
+    }
+  }
+}
+
 // If no child outranks its parent, no requirement outranks one above it.
 pub proof fn ranks_rise(requirements: [Requirement], ranks: [Int], lower: Int, upper: Int) {
   require ranks.size == requirements.size, 0 <= lower < ranks.size, 0 <= upper < ranks.size
