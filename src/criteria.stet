@@ -3,6 +3,7 @@
 import ./dossier { Criterion, Requirement }
 import ./freshness { is_open_failure }
 import ./report { Gap, TestState }
+import ./terms { lists_just, names_test }
 
 // Returns the requirement's tests that are valid evidence.
 pub fn supporting_tests(requirement: Requirement, states: Map<Text, TestState>) -> List<Text> {
@@ -24,22 +25,59 @@ pub fn gaps(requirement: Requirement, states: Map<Text, TestState>) -> List<Gap>
     criterion.tests.any(test => states.get(test) is some(:failed))
   }
 
-  claim every gap in result { gap is not :failure_below(_) }
+  claim lists_just(result, gap => is_gap(gap, requirement, states))
 
-  failures(requirement.tests(), states) + untested(requirement.criteria, states)
+  failed = failures(requirement.tests(), states)
+  prove every gap: Gap {
+    if is_gap(gap, requirement, states) and gap is not :untested(_) { failed.has(gap) }
+  }
+
+  found = failed + untested(requirement.criteria, states)
+  prove every gap: Gap {
+    if is_gap(gap, requirement, states) { found.has(gap) }
+  }
+
+  found
+}
+
+spec fn is_gap(gap: Gap, requirement: Requirement, states: Map<Text, TestState>) -> Bool {
+  match gap {
+    :test_failed(test) => names_test(requirement, test) and states.get(test) is some(:failed)
+    :failure_not_retested(test) =>
+      names_test(requirement, test) and states.get(test) is some(:stale(:failed, _))
+    :untested(criterion) => requirement.criteria.has(criterion) and lacks_results(criterion, states)
+    else => false
+  }
+}
+
+spec fn lacks_results(criterion: Criterion, states: Map<Text, TestState>) -> Bool {
+  every test in criterion.tests { states.get(test) is some(:never_run | :stale(:passed, _)) }
 }
 
 fn failures(tests: [Text], states: Map<Text, TestState>) -> List<Gap> {
   claim every test in tests { states.has(test) }
   claim result.is_empty() == every test in tests { not is_open_failure(states[test]) }
   claim result.any(gap => gap.is_failure()) == any test in tests { states[test] is :failed }
+  claim every gap in result {
+    any test in tests { failure_gap(test, states[test]) == gap }
+  }
+
+  claim every test in tests {
+    if failure_gap(test, states[test]) is some(gap) { result.has(gap) }
+  }
 
   tests.filter_map(test => failure_gap(test, states[test]))
 }
 
 fn untested(criteria: [Criterion], states: Map<Text, TestState>) -> List<Gap> {
-  claim result.is_empty() == every criterion in criteria { not is_untested(criterion, states) }
-  claim every gap in result { not gap.is_failure() }
+  claim result.is_empty() == every criterion in criteria { not lacks_results(criterion, states) }
+  claim every gap in result {
+    gap is :untested(criterion) and criteria.has(criterion) and lacks_results(criterion, states)
+  }
+
+  claim every criterion in criteria {
+    if lacks_results(criterion, states) { result.has(:untested(criterion)) }
+  }
 
   criteria
     .filter(criterion => is_untested(criterion, states))
@@ -48,6 +86,8 @@ fn untested(criteria: [Criterion], states: Map<Text, TestState>) -> List<Gap> {
 
 // A failure is a gap of its own. That test has to pass anyway, and will then show the criterion.
 fn is_untested(criterion: Criterion, states: Map<Text, TestState>) -> Bool {
+  claim result == lacks_results(criterion, states)
+
   criterion.tests.all(test => states[test] is :never_run | :stale(:passed, _))
 }
 

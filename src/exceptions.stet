@@ -2,7 +2,7 @@
 
 import ./dossier { Dossier, Exception }
 import ./report { Gap }
-import ./terms { excuses, is_signed }
+import ./terms { excuses, is_signed, is_unsigned, lists_just }
 
 // What this release's exceptions can do for one requirement.
 pub type Relief =
@@ -14,8 +14,16 @@ pub type Relief =
 pub data Unsigned { exception: Text, signer: Text }
 
 pub fn Relief.gaps(self) -> List<Gap> {
+  claim every gap: Gap { result.has(gap) == @lacks(gap) }
+
   :withheld(missing) = self else return []
   missing.map(unsigned => Gap.exception_unsigned(unsigned.exception, unsigned.signer))
+}
+
+pub spec fn Relief.lacks(self, gap: Gap) -> Bool {
+  self is :withheld(missing)
+    and gap is :exception_unsigned(id, signer)
+    and any unsigned in missing { unsigned.exception == id and unsigned.signer == signer }
 }
 
 pub spec fn Relief.is_for(self, dossier: Dossier, requirement: Str) -> Bool {
@@ -23,9 +31,9 @@ pub spec fn Relief.is_for(self, dossier: Dossier, requirement: Str) -> Bool {
     :granted(id) => any exception in dossier.exceptions {
       exception.id == id and excuses(dossier, exception, requirement)
     }
-    :withheld(_) => every exception in dossier.exceptions {
+    :withheld(_) => (every exception in dossier.exceptions {
       not excuses(dossier, exception, requirement)
-    }
+    }) and every gap: Gap { @lacks(gap) == is_unsigned(dossier, requirement, gap) }
   }
 }
 
@@ -38,6 +46,7 @@ pub fn reliefs(dossier: Dossier) -> List<Relief> {
   var all = List<Relief>()
   for requirement in dossier.requirements {
     relief = relief_from(by_requirement.get(requirement.id) else [], dossier.exception_signers)
+    prove relief.is_for(dossier, requirement.id)
     all.push(relief)
   }
 
@@ -70,6 +79,23 @@ fn relief_from(exceptions: [Exception], signers: [Text]) -> Relief {
       exception.id == id and is_signed(exception, signers)
     }
     :withheld(_) => every exception in exceptions { not is_signed(exception, signers) }
+  }
+
+  claim if result is :withheld(missing) {
+    every one in missing {
+      signers.has(one.signer) and any exception in exceptions {
+        exception.id == one.exception and not exception.signed_by.has(one.signer)
+      }
+    }
+  }
+
+  claim if result is :withheld(missing) {
+    every exception in exceptions {
+      every signer in signers {
+        exception.signed_by.has(signer)
+          or any one in missing { one.exception == exception.id and one.signer == signer }
+      }
+    }
   }
 
   var unsigned = List<Unsigned>()

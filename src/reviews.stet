@@ -5,8 +5,8 @@ import ./freshness { latest_changes, makes_stale }
 import ./hierarchy { Hierarchy }
 import ./report { Gap }
 import ./terms {
-  has_distinct_tests, has_failure, has_fresh_approval, has_rejected, is_approved, is_in_scope,
-  is_rejected, rests_on,
+  has_distinct_tests, has_failure, has_fresh_approval, has_rejected, has_review_gap, has_reviewed,
+  is_last_in_scope, lists_just, is_approved, is_in_scope, is_rejected, rests_on,
 }
 
 // Returns what's wrong with each requirement's reviews, in the dossier's order.
@@ -18,9 +18,7 @@ pub fn gaps(dossier: Dossier, hierarchy: Hierarchy) -> List<List<Gap>> {
   }
 
   claim every i, found in result { found.is_empty() == is_approved(dossier, i) }
-  claim every found in result {
-    every gap in found { gap is not :failure_below(_) }
-  }
+  claim every i, found in result { lists_just(found, gap => has_review_gap(dossier, i, gap)) }
 
   reviews = latest_reviews(dossier.reviews)
   changes = last_change_in_scope(dossier, hierarchy)
@@ -41,6 +39,13 @@ pub fn gaps(dossier: Dossier, hierarchy: Hierarchy) -> List<List<Gap>> {
 
     prove has_failure(found) == is_rejected(dossier, requirement)
     prove found.is_empty() == is_approved(dossier, i)
+    prove every reviewer in requirement.reviewers {
+      has_reviewed(dossier, requirement, reviewer) == reviews.has((requirement.id, reviewer))
+    }
+
+    prove if changes[i] is some(change) { is_last_in_scope(dossier, i, change.id) }
+    prove every gap in found { has_review_gap(dossier, i, gap) }
+    prove lists_just(found, gap => has_review_gap(dossier, i, gap))
     all.push(found)
   }
 
@@ -65,12 +70,28 @@ fn gaps_of(requirement: Requirement, reviews: LatestReviews, last_change: Change
       and is_after(review, last_change)
   }
 
-  requirement.reviewers.filter_map(reviewer => {
-    review = reviews.get((requirement.id, reviewer)) else return Gap.review_missing(reviewer)
-    if review.decision is :rejected { return Gap.rejected_by(reviewer) }
-    change = try last_change
-    if makes_stale(change, review.signed_at) { Gap.review_stale(reviewer, change.id) } else { none }
-  })
+  claim every gap in result {
+    any reviewer in requirement.reviewers {
+      gap_of(reviewer, reviews.get((requirement.id, reviewer)), last_change) == gap
+    }
+  }
+
+  claim every reviewer in requirement.reviewers {
+    if gap_of(reviewer, reviews.get((requirement.id, reviewer)), last_change) is some(gap) {
+      result.has(gap)
+    }
+  }
+
+  requirement.reviewers.filter_map(
+    reviewer => gap_of(reviewer, reviews.get((requirement.id, reviewer)), last_change)
+  )
+}
+
+fn gap_of(reviewer: Str, last_review: Review?, last_change: Change?) -> Gap? {
+  review = last_review else return :review_missing(reviewer)
+  if review.decision is :rejected { return :rejected_by(reviewer) }
+  change = try last_change
+  if makes_stale(change, review.signed_at) { :review_stale(reviewer, change.id) } else { none }
 }
 
 fn latest_reviews(reviews: [Review]) -> LatestReviews {

@@ -6,9 +6,10 @@ part terms/nesting
 part terms/runs
 part terms/signatures
 part terms/statuses
+part terms/gaps
 part terms/obstacles
 part proofs/nesting
 part proofs/statuses
 
-import ./dossier { Dossier, Exception, Outcome, Requirement, Review, Test }
+import ./dossier { Change, Dossier, Exception, Outcome, Requirement, Review, Test }
 import ./report { Counts, Finding, Gap, Obstacle, Rerun, Status }

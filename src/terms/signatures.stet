@@ -17,6 +17,10 @@ pub spec fn has_rejected(dossier: Dossier, requirement: Requirement, reviewer: S
   }
 }
 
+pub spec fn has_reviewed(dossier: Dossier, requirement: Requirement, reviewer: Str) -> Bool {
+  any review in dossier.reviews { is_review(review, requirement, reviewer) }
+}
+
 // Whether each reviewer's last word on the requirement at this position is a fresh approval.
 pub spec fn is_approved(dossier: Dossier, at: Int) -> Bool {
   requirement = dossier.requirements.get(at) else return false
