@@ -44,7 +44,8 @@ export fn assess(dossier: Dossier) -> Report fails Problem {
     }
   }
 
-  // **The right status,** no better and no worse than the evidence at and below the requirement.
+  // **Exact findings.** Each has the status that the evidence calls for, no better and no worse,
+  // and lists all of the requirement's gaps and supporting tests, and no others.
   claim if succeeds {
     every i, finding in result.findings { terms.is_finding_on(dossier, i, finding) }
   }
@@ -72,11 +73,21 @@ export fn assess(dossier: Dossier) -> Report fails Problem {
   claim if succeeds { (result.verdict is :ready) == result.obstacles.is_empty() }
   claim if succeeds { (result.verdict is :ready) == terms.is_ready(dossier) }
 
+  // **No obstacle is lost or invented.**
+  claim if succeeds { result.obstacles == terms.obstacles_of(result.findings) }
+
   // **Compact reruns.**
   claim if succeeds { terms.are_enough(result.reruns, result.obstacles) }
   claim if succeeds { terms.has_none_to_spare(result.reruns, result.obstacles) }
 
   validate(dossier)
+  prove every exception in dossier.exceptions {
+    if exception.release == dossier.release
+        and terms.is_signed(exception, dossier.exception_signers) {
+      not exception.signed_by.is_empty()
+    }
+  }
+
   states = freshness.test_states(dossier)
   findings = judge(dossier, states)
   obstacles = obstacles_in(findings)
@@ -92,6 +103,7 @@ export fn assess(dossier: Dossier) -> Report fails Problem {
 }
 
 fn obstacles_in(findings: [Finding]) -> List<Obstacle> {
+  claim result == terms.obstacles_of(findings)
   claim result.is_empty()
     == findings.all(finding => not finding.status.holds_up_release() or finding.gaps.is_empty())
 

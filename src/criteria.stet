@@ -1,13 +1,21 @@
 // Judges a requirement's criteria by the states of their tests. Every test has to have a state.
 
-import ./dossier { Criterion, Requirement }
-import ./freshness { is_open_failure }
+import ./dossier { Criterion, Dossier, Requirement }
+import ./freshness { are_states_of, is_open_failure }
 import ./report { Gap, TestState }
-import ./terms { lists_just, names_test }
+import ./terms { has_test_gap, lists_just, names_test }
 
 // Returns the requirement's tests that are valid evidence.
 pub fn supporting_tests(requirement: Requirement, states: Map<Text, TestState>) -> List<Text> {
-  claim every test in result { states.get(test) is some(:passed) }
+  claim every test in result {
+    names_test(requirement, test) and states.get(test) is some(:passed)
+  }
+
+  claim every criterion in requirement.criteria {
+    every test in criterion.tests {
+      states.get(test) is some(state) and (state is not :passed or result.has(test))
+    }
+  }
 
   requirement.tests().filter(test => states[test] is :passed)
 }
@@ -25,6 +33,7 @@ pub fn gaps(requirement: Requirement, states: Map<Text, TestState>) -> List<Gap>
     criterion.tests.any(test => states.get(test) is some(:failed))
   }
 
+  claim has_states(requirement, states)
   claim lists_just(result, gap => is_gap(gap, requirement, states))
 
   failed = failures(requirement.tests(), states)
@@ -52,6 +61,23 @@ spec fn is_gap(gap: Gap, requirement: Requirement, states: Map<Text, TestState>)
 
 spec fn lacks_results(criterion: Criterion, states: Map<Text, TestState>) -> Bool {
   every test in criterion.tests { states.get(test) is some(:never_run | :stale(:passed, _)) }
+}
+
+pub proof fn gaps_follow_the_dossier(
+  dossier: Dossier,
+  requirement: Requirement,
+  states: Map<Text, TestState>,
+) {
+  require are_states_of(states, dossier), has_states(requirement, states)
+  claim every gap: Gap {
+    is_gap(gap, requirement, states) == has_test_gap(dossier, requirement, gap)
+  }
+}
+
+pub spec fn has_states(requirement: Requirement, states: Map<Text, TestState>) -> Bool {
+  every criterion in requirement.criteria {
+    every test in criterion.tests { states.has(test) }
+  }
 }
 
 fn failures(tests: [Text], states: Map<Text, TestState>) -> List<Gap> {

@@ -10,7 +10,7 @@ import ./reviews
 import ./terms {
   failures_rise, has_distinct_requirements, has_distinct_tests, has_failing_test, has_failure,
   has_failure_below, fails_within, has_exception, is_child, is_finding_on, is_open_within,
-  is_refuted, is_shown, is_within,
+  is_refuted, is_shown, is_within, lists_just, has_gap, has_own_gap, has_gap_below,
 }
 
 // Returns a finding for each requirement, in order. The dossier has to have been validated.
@@ -49,6 +49,13 @@ pub fn judge(dossier: Dossier, states: Map<Text, TestState>) -> List<Finding> {
     prove (finding.status is :met) == terms.is_met(dossier, i)
     prove terms.has_status(dossier, i, finding.status)
     prove finding.relies_on_exception == terms.relies_on_exception(dossier, i)
+    prove every gap in finding.gaps { has_gap(dossier, i, gap) }
+    prove terms.are_gaps_of(dossier, i, finding.gaps) by {
+      unfold terms.are_gaps_of(dossier, i, finding.gaps)
+    }
+
+    prove terms.are_supporting_tests(dossier, requirement, finding.supported_by)
+    prove is_finding_on(dossier, i, finding)
     findings.push(finding)
   }
 
@@ -63,7 +70,13 @@ fn finding_on(
   states: Map<Text, TestState>,
 ) -> Finding {
   claim result.requirement == requirement.id and result.status == status_of(old gaps, relief)
-  claim every test in result.supported_by { states.get(test) is some(:passed) }
+  claim result.supported_by == criteria.supporting_tests(requirement, states)
+  claim result.relies_on_exception == (result.status is :met and has_excused_below)
+  claim every gap: Gap {
+    result.gaps.has(gap)
+      == ((old gaps).has(gap) or (result.status.holds_up_release() and relief.lacks(gap)))
+  }
+
   claim result.gaps.is_empty() == (old gaps).is_empty()
   claim has_failure_below(result.gaps) == has_failure_below(old gaps)
 
@@ -98,7 +111,10 @@ fn own_gaps(
   review_gaps = reviews.gaps(dossier, hierarchy)
   var all = List<List<Gap>>()
   for i, requirement in dossier.requirements {
-    var gaps = criteria.gaps(requirement, states) + review_gaps[i]
+    test_gaps = criteria.gaps(requirement, states)
+    proof criteria.gaps_follow_the_dossier(dossier, requirement, states)
+    prove lists_just(test_gaps, gap => terms.has_test_gap(dossier, requirement, gap))
+    var gaps = test_gaps + review_gaps[i]
     if requirement.criteria.is_empty()
         and requirement.reviewers.is_empty()
         and hierarchy.children[i].is_empty() {
@@ -111,6 +127,8 @@ fn own_gaps(
       == terms.is_unverified(dossier, i)
     prove gaps.is_empty() == is_shown(dossier, i) by { unfold is_shown(dossier, i) }
     prove has_failure(gaps) == is_refuted(dossier, i) by { unfold is_refuted(dossier, i) }
+    prove every gap in gaps { has_own_gap(dossier, i, gap) }
+    prove lists_just(gaps, gap => has_own_gap(dossier, i, gap))
     prove are_own_gaps(gaps, dossier, i)
     all.push(gaps)
   }
@@ -122,6 +140,7 @@ spec fn are_own_gaps(gaps: [Gap], dossier: Dossier, at: Int) -> Bool {
   gaps.is_empty() == is_shown(dossier, at)
     and has_failure(gaps) == is_refuted(dossier, at)
     and not has_failure_below(gaps)
+    and lists_just(gaps, gap => has_own_gap(dossier, at, gap))
 }
 
 // Whether these are the statuses that the requirements would have by their own evidence alone.
@@ -149,13 +168,20 @@ spec fn are_gaps_below(gaps: [Gap], dossier: Dossier, at: Int) -> Bool {
   has_failure(gaps) == has_failure_below(gaps)
     and has_failure_below(gaps) == terms.fails_below(dossier, at)
     and gaps.is_empty() == not terms.is_open_below(dossier, at)
+    and every gap: Gap { gaps.has(gap) == has_gap_below(dossier, at, gap) }
 }
 
 fn gaps_from(children: [Size], dossier: Dossier, worst: [Status]) -> List<Gap> {
-  proved require every child in children { child < worst.size }
+  proved require worst.size == dossier.requirements.size,
+    every child in children { child < worst.size }
   claim has_failure(result) == has_failure_below(result)
   claim has_failure_below(result) == any child in children { worst[child] is :failed }
   claim result.is_empty() == every child in children { severity(worst[child]) == 0 }
+  claim every gap: Gap {
+    result.has(gap) == any child in children {
+      gap_from(dossier.requirements[child].id, worst[child]) == gap
+    }
+  }
 
   children.filter_map(child => gap_from(dossier.requirements[child].id, worst[child]))
 }

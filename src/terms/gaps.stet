@@ -2,6 +2,12 @@
 
 part of terms
 
+// Whether these are all the gaps of the requirement at this position, and no others.
+pub spec fn are_gaps_of(dossier: Dossier, at: Int, gaps: [Gap]) -> Bool {
+  opaque
+  lists_just(gaps, gap => has_gap(dossier, at, gap))
+}
+
 pub spec fn has_gap(dossier: Dossier, at: Int, gap: Gap) -> Bool {
   requirement = dossier.requirements.get(at) else return false
   has_own_gap(dossier, at, gap)

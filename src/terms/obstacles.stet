@@ -2,6 +2,15 @@
 
 part of terms
 
+// The gaps of the findings that are failed or lack evidence, in order.
+pub spec fn obstacles_of(findings: [Finding]) -> [Obstacle] {
+  findings.flat_map(finding => match finding.status {
+    :met | :excused(_) => []
+    :failed | :lacking_evidence =>
+      finding.gaps.map(gap => Obstacle { requirement: finding.requirement, gap })
+  })
+}
+
 // Whether a new pass of the test would close the gap.
 pub spec fn can_close(test: Str, gap: Gap) -> Bool {
   match gap {

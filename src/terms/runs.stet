@@ -43,6 +43,22 @@ pub spec fn names_test(requirement: Requirement, test: Str) -> Bool {
   any criterion in requirement.criteria { criterion.tests.has(test) }
 }
 
+// Whether these are all of the requirement's tests that are valid evidence, and no others.
+pub spec fn are_supporting_tests(
+  dossier: Dossier,
+  requirement: Requirement,
+  tests: [Text],
+) -> Bool {
+  (every test in tests {
+    names_test(requirement, test) and is_valid_evidence(dossier, test)
+  })
+    and every criterion in requirement.criteria {
+      every test in criterion.tests {
+        if is_valid_evidence(dossier, test) { tests.has(test) }
+      }
+    }
+}
+
 // Whether each criterion has valid evidence, and no failure is left unanswered.
 pub spec fn is_tested(dossier: Dossier, requirement: Requirement) -> Bool {
   every criterion in requirement.criteria {

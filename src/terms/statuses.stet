@@ -80,7 +80,8 @@ pub spec fn is_finding_on(dossier: Dossier, at: Int, finding: Finding) -> Bool {
     and has_status(dossier, at, finding.status)
     and finding.gaps.is_empty() == is_met(dossier, at)
     and finding.relies_on_exception == relies_on_exception(dossier, at)
-    and every test in finding.supported_by { is_valid_evidence(dossier, test) }
+    and are_gaps_of(dossier, at, finding.gaps)
+    and are_supporting_tests(dossier, requirement, finding.supported_by)
 }
 
 pub spec fn is_ready(dossier: Dossier) -> Bool {
