@@ -79,6 +79,15 @@ export fn assess(dossier: Dossier) -> Report fails Problem {
   // **Compact reruns.**
   claim if succeeds { terms.are_enough(result.reruns, result.obstacles) }
   claim if succeeds { terms.has_none_to_spare(result.reruns, result.obstacles) }
+  claim if succeeds { result.reruns.all_distinct(rerun => rerun.test) }
+  claim if succeeds {
+    every rerun in result.reruns { terms.names_those_it_helps(rerun, result.obstacles) }
+  }
+
+  // **The right signatures.**
+  claim if succeeds {
+    terms.are_signatures_for(result.signatures, result.obstacles)
+  }
 
   validate(dossier)
   prove every exception in dossier.exceptions {

@@ -2,16 +2,34 @@
 
 import ./cover
 import ./report { Gap, Obstacle, Rerun, Signature }
-import ./terms { are_enough, can_close, has_none_to_spare }
+import ./terms {
+  are_enough, are_signatures_for, can_close, has_none_to_spare, helps, names_those_it_helps,
+}
 
 // Returns a compact set of reruns, in the order in which the obstacles first call for them.
 pub fn reruns(obstacles: [Obstacle]) -> List<Rerun> {
   claim are_enough(result, obstacles)
   claim has_none_to_spare(result, obstacles)
+  claim result.all_distinct(rerun => rerun.test)
+  claim every rerun in result { names_those_it_helps(rerun, obstacles) }
 
   chosen = choose_tests(obstacles)
   helped = requirements_helped(chosen, obstacles)
-  helped.map((test, requirements) => Rerun { test, requirements: requirements.keys() })
+  listed = helped.map((test, requirements) => Rerun { test, requirements: requirements.keys() })
+  prove every rerun in listed { chosen.has(rerun.test) }
+  prove every rerun in listed {
+    helped.get(rerun.test) is some(ids) and rerun.requirements == ids.keys()
+  }
+
+  prove every rerun in listed {
+    every obstacle in obstacles {
+      if records(helped, rerun.test, obstacle.requirement) {
+        rerun.requirements.has(obstacle.requirement)
+      }
+    }
+  }
+
+  listed
 }
 
 fn choose_tests(obstacles: [Obstacle]) -> Set<Text> {
@@ -30,31 +48,53 @@ fn choose_tests(obstacles: [Obstacle]) -> Set<Text> {
   cover.choose(obstacles.filter_map(obstacle => need_of(obstacle.gap)))
 }
 
-// Returns the requirements that have a gap which each chosen test can close.
-fn requirements_helped(chosen: Set<Text>, obstacles: [Obstacle]) -> Map<Text, Set<Text>> {
+// The requirements that have a gap which a test can close, by test.
+type Helped = Map<Text, Set<Text>>
+
+spec fn records(helped: Helped, test: Str, requirement: Str) -> Bool {
+  helped.get(test) is some(requirements) and requirements.has(requirement)
+}
+
+fn requirements_helped(chosen: Set<Text>, obstacles: [Obstacle]) -> Helped {
   claim every test, _ in result { chosen.has(test) }
+  claim every test, requirements in result {
+    every id in requirements { helps(test, id, obstacles) }
+  }
+
   claim every obstacle in obstacles {
     every test in chosen {
-      if can_close(test, obstacle.gap) { result.has(test) }
+      if can_close(test, obstacle.gap) { records(result, test, obstacle.requirement) }
     }
   }
 
-  var helped = Map<Text, Set<Text>>()
+  var helped = Helped()
   for i, obstacle in obstacles {
+    invariant every known, requirements in helped {
+      every id in requirements { helps(known, id, obstacles) }
+    }
+
     invariant every done in obstacles[..i] {
       every test in chosen {
-        if can_close(test, done.gap) { helped.has(test) }
+        if can_close(test, done.gap) { records(helped, test, done.requirement) }
       }
     }
 
     tests = need_of(obstacle.gap) else continue
     spec before = helped
     for j, test in tests {
-      invariant every known, _ in before { helped.has(known) }
-      invariant every done in tests[..j] {
-        if chosen.has(done) { helped.has(done) }
+      invariant every known, requirements in helped {
+        every id in requirements { helps(known, id, obstacles) }
       }
 
+      invariant every known, requirements in before {
+        every id in requirements { records(helped, known, id) }
+      }
+
+      invariant every done in tests[..j] {
+        if chosen.has(done) { records(helped, done, obstacle.requirement) }
+      }
+
+      prove helps(test, obstacle.requirement, obstacles)
       if chosen.has(test) { helped.get_or_insert(test, Set()).add(obstacle.requirement) }
     }
   }
@@ -74,6 +114,8 @@ fn need_of(gap: Gap) -> List<Text>? {
 
 // Returns the signatures that are missing or stale, in the order of the obstacles.
 pub fn signatures(obstacles: [Obstacle]) -> List<Signature> {
+  claim are_signatures_for(result, obstacles)
+
   obstacles.filter_map(obstacle => {
     requirement = obstacle.requirement
     match obstacle.gap {

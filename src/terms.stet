@@ -12,4 +12,4 @@ part proofs/nesting
 part proofs/statuses
 
 import ./dossier { Change, Dossier, Exception, Outcome, Requirement, Review, Test }
-import ./report { Counts, Finding, Gap, Obstacle, Rerun, Status }
+import ./report { Counts, Finding, Gap, Obstacle, Rerun, Signature, Status }

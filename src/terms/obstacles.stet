@@ -38,3 +38,35 @@ pub spec fn has_none_to_spare(reruns: [Rerun], obstacles: [Obstacle]) -> Bool {
     }
   }
 }
+
+// Whether the rerun names just the requirements in which it would close an obstacle, each once.
+pub spec fn names_those_it_helps(rerun: Rerun, obstacles: [Obstacle]) -> Bool {
+  rerun.requirements.all_distinct(id => id)
+    and (every id in rerun.requirements { helps(rerun.test, id, obstacles) })
+    and every obstacle in obstacles {
+      if can_close(rerun.test, obstacle.gap) { rerun.requirements.has(obstacle.requirement) }
+    }
+}
+
+pub spec fn helps(test: Str, requirement: Str, obstacles: [Obstacle]) -> Bool {
+  any obstacle in obstacles {
+    obstacle.requirement == requirement and can_close(test, obstacle.gap)
+  }
+}
+
+// Whether there's one signature for each obstacle that calls for one, in order, and no other.
+pub spec fn are_signatures_for(signatures: [Signature], obstacles: [Obstacle]) -> Bool {
+  unsigned = obstacles.filter(
+    obstacle => obstacle.gap is :review_missing(_) | :review_stale(_, _) | :exception_unsigned(_, _)
+  )
+  signatures.size == unsigned.size
+    and every i, signature in signatures { clears(signature, unsigned[i]) }
+}
+
+spec fn clears(signature: Signature, obstacle: Obstacle) -> Bool {
+  signature.requirement == obstacle.requirement and match signature.purpose {
+    :review =>
+      obstacle.gap is :review_missing(name) | :review_stale(name, _) and name == signature.signer
+    :exception(id) => obstacle.gap == :exception_unsigned(id, signature.signer)
+  }
+}
