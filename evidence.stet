@@ -24,6 +24,8 @@ export fn assess(dossier: Dossier) -> Report fails Problem {
     }
   }
 
+  claim if succeeds { terms.are_test_findings(dossier, result.tests) }
+
   // **No missing or stale review.**
   claim if succeeds {
     every i, finding in result.findings {

@@ -3,7 +3,7 @@
 import ./dossier { Change, Dossier, Run, Test }
 import ./report { TestState }
 import ./terms {
-  has_distinct_tests, has_fresh_run, has_open_failure, is_failing, is_valid_evidence,
+  has_distinct_tests, has_fresh_run, has_open_failure, has_state, is_failing, is_valid_evidence,
 }
 
 // Whether each of these states says what the dossier does.
@@ -20,17 +20,33 @@ pub fn test_states(dossier: Dossier) -> Map<Text, TestState> {
   proved require has_distinct_tests(dossier)
   claim every test in dossier.tests { result.has(test.id) }
   claim are_states_of(result, dossier)
+  claim result.size == dossier.tests.size and every i, entry in result.entry_list() {
+    entry.key == dossier.tests[i].id and has_state(dossier, dossier.tests[i], entry.value)
+  }
 
   changes = latest_changes(dossier.changes)
   runs = latest_runs(dossier.runs)
   var states = Map<Text, TestState>()
-  for test in dossier.tests {
+  for done, test in dossier.tests {
+    invariant states.size == done and every i, entry in states.entry_list() {
+      entry.key == dossier.tests[i].id and has_state(dossier, dossier.tests[i], entry.value)
+    }
+
     state = state_of(test, runs, changes)
     prove if not is_open_failure(state) {
       (state is :passed) == has_fresh_run(dossier, test, :passed)
     }
 
     prove if is_open_failure(state) { (state is :failed) == has_fresh_run(dossier, test, :failed) }
+    prove every _, change in changes { terms.is_last_change(dossier, change) }
+    prove if state is :stale(_, ids) {
+      runs.get(test.id) is some(last)
+        and terms.is_last_run(dossier, test, last)
+        and terms.are_changes_since(dossier, test, last.started_at, ids)
+    }
+
+    prove has_state(dossier, test, state)
+    prove not states.has(test.id)
     states[test.id] = state
   }
 
@@ -50,9 +66,26 @@ fn state_of(test: Test, runs: Map<Text, Run>, changes: Map<Text, Change>) -> Tes
       if changes.get(component) is some(change) { change.made_at < last.started_at }
     })
 
+  claim (result is :never_run) == not runs.has(test.id)
+  claim if result is :stale(_, ids) and runs.get(test.id) is some(last) {
+    not ids.is_empty() and every id: Text {
+      ids.has(id) == any component in test.components {
+        changes.get(component) is some(change)
+          and change.made_at >= last.started_at
+          and change.id == id
+      }
+    }
+  }
+
   run = runs.get(test.id) else return :never_run
   var later = Set<Text>()
-  for component in test.components {
+  for i, component in test.components {
+    invariant every id: Text {
+      later.has(id) == any done in test.components[..i] {
+        changes.get(done) is some(made) and made.made_at >= run.started_at and made.id == id
+      }
+    }
+
     if changes.get(component) is some(change) and makes_stale(change, run.started_at) {
       later.add(change.id)
     }

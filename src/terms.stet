@@ -11,5 +11,5 @@ part terms/obstacles
 part proofs/nesting
 part proofs/statuses
 
-import ./dossier { Change, Dossier, Exception, Outcome, Requirement, Review, Test }
-import ./report { Counts, Finding, Gap, Obstacle, Rerun, Signature, Status }
+import ./dossier { Change, Dossier, Exception, Outcome, Requirement, Review, Run, Test }
+import ./report { Counts, Finding, Gap, Obstacle, Rerun, Signature, Status, TestFinding, TestState }

@@ -72,3 +72,55 @@ pub spec fn has_failing_test(dossier: Dossier, requirement: Requirement) -> Bool
     any test in criterion.tests { is_failing(dossier, test) }
   }
 }
+
+// Whether there's a finding for each test, in the dossier's order, with the state that it has.
+pub spec fn are_test_findings(dossier: Dossier, findings: [TestFinding]) -> Bool {
+  findings.size == dossier.tests.size and every i, finding in findings {
+    finding.test == dossier.tests[i].id and has_state(dossier, dossier.tests[i], finding.state)
+  }
+}
+
+pub spec fn has_state(dossier: Dossier, test: Test, state: TestState) -> Bool {
+  match state {
+    :never_run => every run in dossier.runs { run.test != test.id }
+    :passed => is_valid_evidence(dossier, test.id)
+    :failed => is_failing(dossier, test.id)
+    :stale(outcome, ids) => (outcome is :failed) == has_open_failure(dossier, test.id)
+      and not ids.is_empty()
+      and any run in dossier.runs {
+        is_last_run(dossier, test, run) and are_changes_since(dossier, test, run.started_at, ids)
+      }
+  }
+}
+
+pub spec fn is_last_run(dossier: Dossier, test: Test, last: Run) -> Bool {
+  last.test == test.id and every run in dossier.runs {
+    if run.test == test.id { run.started_at <= last.started_at }
+  }
+}
+
+// Whether the ids are just those of the last change to each covered component that has changed.
+pub spec fn are_changes_since(dossier: Dossier, test: Test, moment: Moment, ids: [Text]) -> Bool {
+  (every id in ids {
+    any last in dossier.changes {
+      last.id == id and outdates(last, test, moment) and is_last_change(dossier, last)
+    }
+  })
+    and every change in dossier.changes {
+      if outdates(change, test, moment) {
+        any last in dossier.changes {
+          last.component == change.component and is_last_change(dossier, last) and ids.has(last.id)
+        }
+      }
+    }
+}
+
+spec fn outdates(change: Change, test: Test, moment: Moment) -> Bool {
+  test.components.has(change.component) and change.made_at >= moment
+}
+
+pub spec fn is_last_change(dossier: Dossier, last: Change) -> Bool {
+  every change in dossier.changes {
+    if change.component == last.component { change.made_at <= last.made_at }
+  }
+}
