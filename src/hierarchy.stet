@@ -2,7 +2,7 @@
 // its thread may have little stack.
 
 import ./dossier { Dossier, Requirement }
-import ./terms { has_distinct_requirements, is_child, is_within }
+import ./terms { has_distinct_requirements, is_child, is_rooted, is_within }
 
 // Each requirement's parent and children, all as positions in the dossier's list.
 pub type Hierarchy {
@@ -11,6 +11,7 @@ pub type Hierarchy {
   pub readonly requirements: ProofOnly<List<Requirement>>,
 }
   claim @children.size == @parents.size and @parents.size == @requirements.size
+  claim every child, link in @parents { (link is none) == (@requirements[child].parent is none) }
   claim every child in 0..@parents.size {
     every parent in 0..@parents.size {
       (@parents[child] == parent) == is_child(@requirements, child, parent)
@@ -59,6 +60,52 @@ fn children_of(parents: [Size?]) -> List<List<Size>> {
   }
 
   children
+}
+
+// Returns the members of a cycle, if there is one. Each is a child of the next.
+pub fn Hierarchy.find_cycle(self) -> List<Size>? {
+  claim (result is none) == every at in 0..@parents.size { is_rooted(@requirements, at) }
+
+  var is_seen = List.filled(@parents.size, false)
+  for start in 0..@parents.size {
+    invariant every i, seen in is_seen {
+      if seen or i < start { is_rooted(@requirements, i) }
+    }
+
+    var path = List<Size>(), at = start
+    while not is_seen[at] and @parents[at] is some(parent) {
+      decreases is_seen.count(seen => not seen)
+      invariant every i, seen in is_seen {
+        if seen { is_rooted(@requirements, i) or path.has(i) }
+      }
+
+      invariant at == start or path.has(start)
+      invariant every member in path {
+        if is_rooted(@requirements, at) { is_rooted(@requirements, member) }
+      }
+
+      invariant every member in path {
+        member < @parents.size
+          and @parents[member] is some(above)
+          and (above == at or path.has(above))
+      }
+
+      proof terms.rooted_by_parent(@requirements, at, parent)
+      is_seen[at] = true
+      path.push(at)
+      at = parent
+    }
+
+    if path.find(at) is some(first) {
+      proof terms.trapped(@requirements, path, at)
+      return path[first..]
+    }
+
+    proof terms.within_itself(@requirements, at)
+    prove is_rooted(@requirements, at)
+  }
+
+  none
 }
 
 // Takes a value for each requirement, and returns the highest-ranked at or below each one.

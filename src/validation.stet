@@ -1,8 +1,8 @@
 // Refuses a dossier whose mistakes could make bad evidence look good. For example, a change to a
 // misspelled component would make nothing stale, and a pass dated next year would never go stale.
 
-import graph
 import ./dossier { Dossier, Requirement }
+import ./hierarchy { Hierarchy }
 import ./terms { has_distinct_requirements, has_distinct_tests }
 
 // Why a dossier can't be assessed.
@@ -80,7 +80,7 @@ pub fn validate(dossier: Dossier) fails Problem {
   components = Set.of(dossier.components)
   tests = distinct_ids(dossier.tests.map(test => test.id), id => :test(id))
   requirements = distinct_ids(dossier.requirements.map(each => each.id), id => :requirement(id))
-  check_nesting(dossier.requirements, requirements)
+  check_nesting(dossier, requirements)
   for requirement in dossier.requirements { check_requirement(requirement, tests, components) }
   check_tests(dossier, components)
   check_changes(dossier, components)
@@ -102,19 +102,17 @@ fn distinct_ids(ids: [Text], entry: fn(Str) -> Entry) -> Set<Text> fails Problem
   seen
 }
 
-fn check_nesting(requirements: [Requirement], ids: Set<Text>) fails Problem {
-  var links = graph.Graph.new()
-  for requirement in requirements {
-    if requirement.parent is some(parent) {
-      entry = Entry.requirement(requirement.id)
-      links.add(ids.position(parent) else fail :undeclared(:requirement(parent), entry))
-    }
+fn check_nesting(dossier: Dossier, ids: Set<Text>) fails Problem {
+  proved require has_distinct_requirements(dossier)
 
-    links.end_node()
+  for requirement in dossier.requirements {
+    if requirement.parent is some(parent) and not ids.has(parent) {
+      fail :undeclared(:requirement(parent), :requirement(requirement.id))
+    }
   }
 
-  _ = links.reverse_toposort() catch cycle {
-    fail :cycle(cycle.nodes.map(node => requirements[node].id))
+  if Hierarchy.of(dossier).find_cycle() is some(cycle) {
+    fail :cycle(cycle.map(at => dossier.requirements[at].id))
   }
 }
 

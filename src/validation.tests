@@ -72,6 +72,21 @@ test "a cycle is refused, and only its members are named" {
   expect validate(with_requirements(ring)) fails :cycle(["A", "B", "C"])
 }
 
+test "however four requirements are nested, a cycle that's named is a real one" {
+  ids: List<Text> = ["A", "B", "C", "D"]
+  for choice in 0..625 {
+    parents = Map.of([0, 1, 2, 3], i => (ids[i], copy ids.get(choice / 5.pow(i) % 5)))
+    validate(with_requirements(parents.map((id, parent) => Requirement {
+      id,
+      parent,
+    }))) catch problem {
+      :cycle(members) = problem else panic("nothing else is wrong")
+      expect members.size > 0 and Set.of(members).size == members.size
+      for i, id in members { expect parents[id] == members[(i + 1) % members.size] }
+    }
+  }
+}
+
 test "a requirement lists each reviewer once, and only declared components" {
   twice = with_requirements([Requirement { id: "R", reviewers: ["Ada", "Ada"] }])
   expect validate(twice) fails :duplicate(:review("R", "Ada"))

@@ -63,6 +63,47 @@ pub proof fn within_by_children(requirements: [Requirement]) {
   }
 }
 
+pub proof fn rooted_by_parent(requirements: [Requirement], child: Int, parent: Int) {
+  require is_child(requirements, child, parent)
+  claim if is_rooted(requirements, parent) { is_rooted(requirements, child) }
+
+  ranks = range_list(0, requirements.size)
+    .map(at => if is_within(requirements, child, at) { 1 } else { 0 })
+  within_itself(requirements, child)
+  within_by_children(requirements)
+  prove no_child_outranks(requirements, ranks)
+  prove every top in 0..requirements.size {
+    if is_within(requirements, parent, top) { is_within(requirements, child, top) }
+  } by {
+    ranks_rise(requirements, ranks, parent, top)
+  }
+}
+
+// There's no way up out of a group in which each member's parent is a member too.
+pub proof fn trapped(requirements: [Requirement], group: [Size], at: Int) {
+  require 0 <= at < requirements.size, any member in group { member == at }
+  require every member in group {
+    member < requirements.size
+      and requirements[member].parent is not none
+      and every parent in 0..requirements.size {
+        if is_child(requirements, member, parent) {
+          any other in group { other == parent }
+        }
+      }
+  }
+
+  claim not is_rooted(requirements, at)
+
+  ranks = range_list(0, requirements.size)
+    .map(i => if any member in group { member == i } { 1 } else { 0 })
+  prove no_child_outranks(requirements, ranks)
+  prove every top in 0..requirements.size {
+    if is_within(requirements, at, top) { requirements[top].parent is not none }
+  } by {
+    ranks_rise(requirements, ranks, at, top)
+  }
+}
+
 // If no child outranks its parent, no requirement outranks one above it.
 pub proof fn ranks_rise(requirements: [Requirement], ranks: [Int], lower: Int, upper: Int) {
   require ranks.size == requirements.size, 0 <= lower < ranks.size, 0 <= upper < ranks.size

@@ -14,6 +14,13 @@ pub spec fn is_within(requirements: [Requirement], lower: Int, upper: Int) -> Bo
   any depth: Depth { is_levels_below(requirements, lower, upper, depth.levels) }
 }
 
+// Whether going up from the requirement leads to one that has no parent, and not round in a cycle.
+pub spec fn is_rooted(requirements: [Requirement], at: Int) -> Bool {
+  any top, requirement in requirements {
+    requirement.parent is none and is_within(requirements, at, top)
+  }
+}
+
 spec data Depth { levels: Int }
 
 spec fn is_levels_below(requirements: [Requirement], lower: Int, upper: Int, levels: Int) -> Bool {
