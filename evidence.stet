@@ -11,6 +11,9 @@ import ./src/validation { Problem, validate }
 
 // Says which requirements still have valid evidence, and what's holding up the release.
 export fn assess(dossier: Dossier) -> Report fails Problem {
+  // **Fair refusals.** Every well-formed dossier gets a report, and no other does.
+  claim succeeds == terms.is_well_formed(dossier)
+
   // **No stale evidence.** Only valid tests are cited, and a requirement isn't met without them.
   claim if succeeds {
     every finding in result.findings {

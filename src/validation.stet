@@ -68,10 +68,7 @@ Entry is Shown {
 
 // Fails with the first problem that it finds.
 pub fn validate(dossier: Dossier) fails Problem {
-  claim if succeeds {
-    has_distinct_tests(dossier) and has_distinct_requirements(dossier)
-  }
-
+  claim succeeds == terms.is_well_formed(dossier)
   claim if succeeds and dossier.exception_signers.is_empty() {
     every exception in dossier.exceptions { exception.release != dossier.release }
   }
@@ -89,10 +86,13 @@ pub fn validate(dossier: Dossier) fails Problem {
   check_exceptions(dossier, requirements)
 }
 
+spec fn holds_just(names: Set<Text>, is_declared: fn(Text) -> Bool) -> Bool {
+  every name: Text { names.has(name) == is_declared(name) }
+}
+
 fn distinct_ids(ids: [Text], entry: fn(Str) -> Entry) -> Set<Text> fails Problem {
-  claim if succeeds {
-    every i, id in ids { not ids[..i].has(id) }
-  }
+  claim succeeds == ids.all_distinct(id => id)
+  claim if succeeds { holds_just(result, id => ids.has(id)) }
 
   var seen = Set<Text>()
   for id in ids {
@@ -104,6 +104,8 @@ fn distinct_ids(ids: [Text], entry: fn(Str) -> Entry) -> Set<Text> fails Problem
 
 fn check_nesting(dossier: Dossier, ids: Set<Text>) fails Problem {
   proved require has_distinct_requirements(dossier)
+  proved require holds_just(ids, id => terms.declares_requirement(dossier, id))
+  claim succeeds == terms.has_sound_nesting(dossier)
 
   for requirement in dossier.requirements {
     if requirement.parent is some(parent) and not ids.has(parent) {
@@ -118,6 +120,13 @@ fn check_nesting(dossier: Dossier, ids: Set<Text>) fails Problem {
 
 fn check_requirement(requirement: Requirement, tests: Set<Text>, components: Set<Text>)
     fails Problem {
+  claim succeeds
+    == (requirement.reviewers.all_distinct(name => name)
+      and requirement.components.all(name => components.has(name))
+      and every criterion in requirement.criteria {
+        not criterion.tests.is_empty() and criterion.tests.all(test => tests.has(test))
+      })
+
   entry = Entry.requirement(requirement.id)
   _ = distinct_ids(requirement.reviewers, reviewer => :review(requirement.id, reviewer))
   for name in requirement.components {
@@ -133,6 +142,9 @@ fn check_requirement(requirement: Requirement, tests: Set<Text>, components: Set
 }
 
 fn check_tests(dossier: Dossier, components: Set<Text>) fails Problem {
+  proved require holds_just(components, name => dossier.components.has(name))
+  claim succeeds == terms.has_sound_tests(dossier)
+
   for test in dossier.tests {
     if test.components.is_empty() { fail :covers_nothing(test.id) }
     for name in test.components {
@@ -142,6 +154,9 @@ fn check_tests(dossier: Dossier, components: Set<Text>) fails Problem {
 }
 
 fn check_changes(dossier: Dossier, components: Set<Text>) fails Problem {
+  proved require holds_just(components, name => dossier.components.has(name))
+  claim succeeds == terms.has_sound_changes(dossier)
+
   for change in dossier.changes {
     entry = Entry.change(change.id)
     if not components.has(change.component) {
@@ -153,6 +168,9 @@ fn check_changes(dossier: Dossier, components: Set<Text>) fails Problem {
 }
 
 fn check_runs(dossier: Dossier, tests: Set<Text>) fails Problem {
+  proved require holds_just(tests, id => terms.declares_test(dossier, id))
+  claim succeeds == terms.has_sound_runs(dossier)
+
   for run in dossier.runs {
     entry = Entry.run(run.test, run.started_at)
     if not tests.has(run.test) { fail :undeclared(:test(run.test), entry) }
@@ -161,8 +179,10 @@ fn check_runs(dossier: Dossier, tests: Set<Text>) fails Problem {
 }
 
 fn check_reviews(dossier: Dossier) fails Problem {
-  reviewers =
-    Map.of(dossier.requirements, requirement => (requirement.id, Set.of(requirement.reviewers)))
+  proved require has_distinct_requirements(dossier)
+  claim succeeds == terms.has_sound_reviews(dossier)
+
+  reviewers = reviewers_by_requirement(dossier.requirements)
   for review in dossier.reviews {
     entry = Entry.review(review.requirement, review.reviewer)
     listed = reviewers.get(review.requirement)
@@ -175,8 +195,24 @@ fn check_reviews(dossier: Dossier) fails Problem {
   }
 }
 
+fn reviewers_by_requirement(requirements: [Requirement]) -> Map<Text, Set<Text>> {
+  claim every requirement in requirements { result.has(requirement.id) }
+  claim every id, names in result {
+    any requirement in requirements {
+      requirement.id == id and holds_just(names, name => requirement.reviewers.has(name))
+    }
+  }
+
+  var reviewers = Map<Text, Set<Text>>()
+  for requirement in requirements { reviewers[requirement.id] = Set.of(requirement.reviewers) }
+  reviewers
+}
+
 // Another release's exceptions aren't checked, since their requirements may have been retired.
 fn check_exceptions(dossier: Dossier, requirements: Set<Text>) fails Problem {
+  proved require holds_just(requirements, id => terms.declares_requirement(dossier, id))
+  claim succeeds == terms.has_sound_exceptions(dossier)
+
   current = dossier.exceptions.filter(exception => exception.release == dossier.release)
   if not current.is_empty() and dossier.exception_signers.is_empty() { fail :no_exception_signers }
   _ = distinct_ids(dossier.exception_signers, name => :exception_signer(name))

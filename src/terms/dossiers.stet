@@ -2,6 +2,19 @@
 
 part of terms
 
+pub spec fn is_well_formed(dossier: Dossier) -> Bool {
+  not dossier.requirements.is_empty()
+    and has_distinct_tests(dossier)
+    and has_distinct_requirements(dossier)
+    and has_sound_nesting(dossier)
+    and (every requirement in dossier.requirements { is_sound_requirement(dossier, requirement) })
+    and has_sound_tests(dossier)
+    and has_sound_changes(dossier)
+    and has_sound_runs(dossier)
+    and has_sound_reviews(dossier)
+    and has_sound_exceptions(dossier)
+}
+
 pub spec fn has_distinct_requirements(dossier: Dossier) -> Bool {
   every i, a in dossier.requirements {
     every j, b in dossier.requirements {
@@ -16,4 +29,70 @@ pub spec fn has_distinct_tests(dossier: Dossier) -> Bool {
       if a.id == b.id { i == j }
     }
   }
+}
+
+pub spec fn has_sound_nesting(dossier: Dossier) -> Bool {
+  declares_parents(dossier)
+    and every at in 0..dossier.requirements.size { is_rooted(dossier.requirements, at) }
+}
+
+pub spec fn declares_parents(dossier: Dossier) -> Bool {
+  every requirement in dossier.requirements {
+    if requirement.parent is some(parent) { declares_requirement(dossier, parent) }
+  }
+}
+
+pub spec fn is_sound_requirement(dossier: Dossier, requirement: Requirement) -> Bool {
+  requirement.reviewers.all_distinct(name => name)
+    and (every name in requirement.components { dossier.components.has(name) })
+    and every criterion in requirement.criteria {
+      not criterion.tests.is_empty()
+        and every test in criterion.tests { declares_test(dossier, test) }
+    }
+}
+
+pub spec fn has_sound_tests(dossier: Dossier) -> Bool {
+  every test in dossier.tests {
+    not test.components.is_empty()
+      and every name in test.components { dossier.components.has(name) }
+  }
+}
+
+pub spec fn has_sound_changes(dossier: Dossier) -> Bool {
+  every change in dossier.changes {
+    dossier.components.has(change.component) and change.made_at <= dossier.as_of
+  }
+}
+
+pub spec fn has_sound_runs(dossier: Dossier) -> Bool {
+  every run in dossier.runs {
+    declares_test(dossier, run.test) and run.started_at <= dossier.as_of
+  }
+}
+
+pub spec fn has_sound_reviews(dossier: Dossier) -> Bool {
+  every review in dossier.reviews {
+    review.signed_at <= dossier.as_of and any requirement in dossier.requirements {
+      requirement.id == review.requirement and requirement.reviewers.has(review.reviewer)
+    }
+  }
+}
+
+// Only this release's exceptions matter.
+pub spec fn has_sound_exceptions(dossier: Dossier) -> Bool {
+  current = dossier.exceptions.filter(exception => exception.release == dossier.release)
+  dossier.exception_signers.all_distinct(name => name)
+    and current.all_distinct(exception => exception.id)
+    and every exception in current {
+      declares_requirement(dossier, exception.requirement)
+        and not dossier.exception_signers.is_empty()
+    }
+}
+
+pub spec fn declares_requirement(dossier: Dossier, id: Str) -> Bool {
+  any requirement in dossier.requirements { requirement.id == id }
+}
+
+pub spec fn declares_test(dossier: Dossier, id: Str) -> Bool {
+  any test in dossier.tests { test.id == id }
 }
