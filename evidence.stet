@@ -69,6 +69,9 @@ export fn assess(dossier: Dossier) -> Report fails Problem {
   // it's excused.
   claim if succeeds { terms.failures_rise(dossier, result.findings) }
 
+  // Nothing is met above a requirement that holds up the release, however far below that is.
+  claim if succeeds { terms.nothing_hides_below(dossier, result.findings) }
+
   // **An honest verdict.** A release is held exactly when something is open, and we're told what.
   claim if succeeds {
     (result.verdict is :ready)
@@ -104,6 +107,7 @@ export fn assess(dossier: Dossier) -> Report fails Problem {
 
   states = freshness.test_states(dossier)
   findings = judge(dossier, states)
+  proof terms.exact_findings_hide_nothing(dossier, findings)
   obstacles = obstacles_in(findings)
   Report {
     verdict: if obstacles.is_empty() { :ready } else { :held },

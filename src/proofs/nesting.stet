@@ -63,19 +63,31 @@ pub proof fn within_by_children(requirements: [Requirement]) {
   }
 }
 
+pub proof fn within_an_ancestor(requirements: [Requirement], middle: Int, upper: Int) {
+  require 0 <= middle < requirements.size, 0 <= upper < requirements.size
+  claim every lower in 0..requirements.size {
+    if is_within(requirements, lower, middle) and is_within(requirements, middle, upper) {
+      is_within(requirements, lower, upper)
+    }
+  } by {
+    ranks = range_list(0, requirements.size)
+      .map(at => if is_within(requirements, lower, at) { 1 } else { 0 })
+    within_by_children(requirements)
+    prove no_child_outranks(requirements, ranks)
+    ranks_rise(requirements, ranks, middle, upper)
+  }
+}
+
 pub proof fn rooted_by_parent(requirements: [Requirement], child: Int, parent: Int) {
   require is_child(requirements, child, parent)
   claim if is_rooted(requirements, parent) { is_rooted(requirements, child) }
 
-  ranks = range_list(0, requirements.size)
-    .map(at => if is_within(requirements, child, at) { 1 } else { 0 })
   within_itself(requirements, child)
-  within_by_children(requirements)
-  prove no_child_outranks(requirements, ranks)
+  within_parent(requirements, child, child, parent)
   prove every top in 0..requirements.size {
     if is_within(requirements, parent, top) { is_within(requirements, child, top) }
   } by {
-    ranks_rise(requirements, ranks, parent, top)
+    within_an_ancestor(requirements, parent, top)
   }
 }
 

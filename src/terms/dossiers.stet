@@ -96,3 +96,8 @@ pub spec fn declares_requirement(dossier: Dossier, id: Str) -> Bool {
 pub spec fn declares_test(dossier: Dossier, id: Str) -> Bool {
   any test in dossier.tests { test.id == id }
 }
+
+pub spec fn only_adds_changes(before: Dossier, after: Dossier) -> Bool {
+  after == Dossier { ..before, as_of: after.as_of, changes: after.changes }
+    and every change in before.changes { after.changes.has(change) }
+}

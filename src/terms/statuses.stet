@@ -121,6 +121,20 @@ pub spec fn failures_rise(dossier: Dossier, findings: [Finding]) -> Bool {
     }
 }
 
+pub spec fn nothing_hides_below(dossier: Dossier, findings: [Finding]) -> Bool {
+  every upper, above in findings {
+    every lower, below in findings {
+      if is_within(dossier.requirements, lower, upper) {
+        match below.status {
+          :failed => above.status is :failed | :excused(_)
+          :lacking_evidence => above.status is not :met
+          :met | :excused(_) => true
+        }
+      }
+    }
+  }
+}
+
 pub spec fn passes_failure_up(finding: Finding) -> Bool {
   finding.status is :failed or has_failure_below(finding.gaps)
 }
