@@ -25,3 +25,33 @@ pub proof fn changes_never_help(before: Dossier, after: Dossier) {
     terms.changes_show_nothing(before, after, at)
   }
 }
+
+// Once the listed reruns have passed, no obstacle is left that another rerun could close.
+pub proof fn one_round_of_reruns_is_enough(before: Dossier, after: Dossier) {
+  require terms.only_adds_passes(before, after)
+  claim if assess(before) returns was and assess(after) returns now {
+    if terms.has_rerun(after, was.reruns, before.as_of) {
+      now.reruns.is_empty() and every obstacle in now.obstacles {
+        obstacle.gap is not :untested(_) | :failure_not_retested(_)
+      }
+    }
+  }
+
+  if assess(before) returns was
+      and assess(after) returns now
+      and terms.has_rerun(after, was.reruns, before.as_of) {
+    terms.obstacles_follow_the_dossier(before, was.findings)
+    terms.obstacles_follow_the_dossier(after, now.findings)
+    prove every obstacle in now.obstacles { not terms.calls_for_a_rerun(after, obstacle.gap) } by {
+      terms.passes_open_nothing(before, after, obstacle.gap)
+    }
+
+    prove every obstacle in now.obstacles {
+      obstacle.gap is not :untested(_) | :failure_not_retested(_)
+    }
+
+    prove if now.reruns.first() is some(rerun) {
+      any obstacle in now.obstacles { terms.can_close(rerun.test, obstacle.gap) }
+    }
+  }
+}

@@ -10,6 +10,7 @@ part terms/gaps
 part terms/obstacles
 part proofs/nesting
 part proofs/statuses
+part proofs/reruns
 
 import ./dossier { Change, Dossier, Exception, Outcome, Requirement, Review, Run, Test }
 import ./report { Counts, Finding, Gap, Obstacle, Rerun, Signature, Status, TestFinding, TestState }

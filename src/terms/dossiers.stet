@@ -101,3 +101,11 @@ pub spec fn only_adds_changes(before: Dossier, after: Dossier) -> Bool {
   after == Dossier { ..before, as_of: after.as_of, changes: after.changes }
     and every change in before.changes { after.changes.has(change) }
 }
+
+pub spec fn only_adds_passes(before: Dossier, after: Dossier) -> Bool {
+  after == Dossier { ..before, as_of: after.as_of, runs: after.runs }
+    and (every run in before.runs { after.runs.has(run) })
+    and every run in after.runs {
+      before.runs.has(run) or (run.outcome is :passed and run.started_at > before.as_of)
+    }
+}

@@ -54,6 +54,13 @@ pub spec fn helps(test: Str, requirement: Str, obstacles: [Obstacle]) -> Bool {
   }
 }
 
+// Whether each of the reruns has been run after `moment`.
+pub spec fn has_rerun(dossier: Dossier, reruns: [Rerun], moment: Moment) -> Bool {
+  every rerun in reruns {
+    any run in dossier.runs { run.test == rerun.test and run.started_at > moment }
+  }
+}
+
 // Whether there's one signature for each obstacle that calls for one, in order, and no other.
 pub spec fn are_signatures_for(signatures: [Signature], obstacles: [Obstacle]) -> Bool {
   unsigned = obstacles.filter(
