@@ -7,17 +7,34 @@ import ./terms { has_test_gap, lists_just, names_test }
 
 // Returns the requirement's tests that are valid evidence.
 pub fn supporting_tests(requirement: Requirement, states: Map<Text, TestState>) -> List<Text> {
-  claim every test in result {
-    names_test(requirement, test) and states.get(test) is some(:passed)
-  }
-
-  claim every criterion in requirement.criteria {
-    every test in criterion.tests {
-      states.get(test) is some(state) and (state is not :passed or result.has(test))
-    }
-  }
+  claim are_passed_tests(result, requirement, states)
 
   requirement.tests().filter(test => states[test] is :passed)
+}
+
+pub spec fn are_passed_tests(
+  tests: [Text],
+  requirement: Requirement,
+  states: Map<Text, TestState>,
+) -> Bool {
+  (every test in tests {
+    names_test(requirement, test) and states.get(test) is some(:passed)
+  })
+    and every criterion in requirement.criteria {
+      every test in criterion.tests {
+        states.get(test) is some(state) and (state is not :passed or tests.has(test))
+      }
+    }
+}
+
+pub proof fn support_follows_the_dossier(
+  dossier: Dossier,
+  requirement: Requirement,
+  states: Map<Text, TestState>,
+  tests: [Text],
+) {
+  require are_states_of(states, dossier), are_passed_tests(tests, requirement, states)
+  claim terms.are_supporting_tests(dossier, requirement, tests)
 }
 
 // Returns what's wrong with the requirement's test evidence.

@@ -49,12 +49,8 @@ pub fn judge(dossier: Dossier, states: Map<Text, TestState>) -> List<Finding> {
     prove (finding.status is :met) == terms.is_met(dossier, i)
     prove terms.has_status(dossier, i, finding.status)
     prove finding.relies_on_exception == terms.relies_on_exception(dossier, i)
-    prove every gap in finding.gaps { has_gap(dossier, i, gap) }
-    prove terms.are_gaps_of(dossier, i, finding.gaps) by {
-      unfold terms.are_gaps_of(dossier, i, finding.gaps)
-    }
-
-    prove terms.are_supporting_tests(dossier, requirement, finding.supported_by)
+    proof gaps_add_up(dossier, i, own[i], below[i], reliefs[i], finding.gaps)
+    proof criteria.support_follows_the_dossier(dossier, requirement, states, finding.supported_by)
     prove is_finding_on(dossier, i, finding)
     findings.push(finding)
   }
@@ -70,7 +66,7 @@ fn finding_on(
   states: Map<Text, TestState>,
 ) -> Finding {
   claim result.requirement == requirement.id and result.status == status_of(old gaps, relief)
-  claim result.supported_by == criteria.supporting_tests(requirement, states)
+  claim criteria.are_passed_tests(result.supported_by, requirement, states)
   claim result.relies_on_exception == (result.status is :met and has_excused_below)
   claim every gap: Gap {
     result.gaps.has(gap)
@@ -89,6 +85,39 @@ fn finding_on(
     gaps: gaps + unsigned,
     relies_on_exception: status is :met and has_excused_below,
   }
+}
+
+proof fn gaps_add_up(
+  dossier: Dossier,
+  at: Int,
+  own: [Gap],
+  below: [Gap],
+  relief: Relief,
+  all: [Gap],
+) {
+  require 0 <= at < dossier.requirements.size, relief.is_for(dossier, dossier.requirements[at].id)
+  require lists_just(own, gap => has_own_gap(dossier, at, gap))
+  require every gap: Gap { below.has(gap) == has_gap_below(dossier, at, gap) }
+  require every gap: Gap {
+    all.has(gap)
+      == (own.has(gap) or below.has(gap) or (not terms.is_met(dossier, at) and relief.lacks(gap)))
+  }
+
+  claim terms.are_gaps_of(dossier, at, all)
+
+  prove every gap: Gap {
+    relief.lacks(gap)
+      == (not has_exception(dossier, at)
+        and terms.is_unsigned(dossier, dossier.requirements[at].id, gap))
+  }
+
+  prove every gap in all { has_gap(dossier, at, gap) }
+  prove every gap in own { all.has(gap) }
+  prove every gap: Gap {
+    if has_gap(dossier, at, gap) { has_own_gap(dossier, at, gap) or all.has(gap) }
+  }
+
+  unfold terms.are_gaps_of(dossier, at, all)
 }
 
 fn status_of(gaps: [Gap], relief: Relief) -> Status {
