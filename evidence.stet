@@ -13,6 +13,8 @@ import ./src/validation { Problem, validate }
 export fn assess(dossier: Dossier) -> Report fails Problem {
   // **Fair refusals.** Every well-formed dossier gets a report, and no other does.
   claim succeeds == terms.is_well_formed(dossier)
+  claim never panics
+  claim terminates
 
   // **No stale evidence.** Only valid tests are cited, and a requirement isn't met without them.
   claim if succeeds {
@@ -108,6 +110,7 @@ export fn assess(dossier: Dossier) -> Report fails Problem {
   states = freshness.test_states(dossier)
   findings = judge(dossier, states)
   proof terms.exact_findings_hide_nothing(dossier, findings)
+  proof terms.obstacles_follow_the_dossier(dossier, findings)
   obstacles = obstacles_in(findings)
   Report {
     verdict: if obstacles.is_empty() { :ready } else { :held },

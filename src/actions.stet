@@ -8,6 +8,7 @@ import ./terms {
 
 // Returns a compact set of reruns, in the order in which the obstacles first call for them.
 pub fn reruns(obstacles: [Obstacle]) -> List<Rerun> {
+  proved require every obstacle in obstacles { not has_no_tests(obstacle.gap) }
   claim are_enough(result, obstacles)
   claim has_none_to_spare(result, obstacles)
   claim result.all_distinct(rerun => rerun.test)
@@ -32,7 +33,12 @@ pub fn reruns(obstacles: [Obstacle]) -> List<Rerun> {
   listed
 }
 
+spec fn has_no_tests(gap: Gap) -> Bool {
+  gap is :untested(criterion) and criterion.tests.is_empty()
+}
+
 fn choose_tests(obstacles: [Obstacle]) -> Set<Text> {
+  proved require every obstacle in obstacles { not has_no_tests(obstacle.gap) }
   claim every obstacle in obstacles {
     if obstacle.gap is :untested(_) | :failure_not_retested(_) {
       any test in result { can_close(test, obstacle.gap) }

@@ -1,4 +1,4 @@
-// Judges a requirement's criteria by the states of their tests. Every test has to have a state.
+// Judges a requirement's criteria by the states of their tests.
 
 import ./dossier { Criterion, Dossier, Requirement }
 import ./freshness { are_states_of, is_open_failure }
@@ -7,6 +7,7 @@ import ./terms { has_test_gap, lists_just, names_test }
 
 // Returns the requirement's tests that are valid evidence.
 pub fn supporting_tests(requirement: Requirement, states: Map<Text, TestState>) -> List<Text> {
+  proved require has_states(requirement, states)
   claim are_passed_tests(result, requirement, states)
 
   requirement.tests().filter(test => states[test] is :passed)
@@ -39,6 +40,7 @@ pub proof fn support_follows_the_dossier(
 
 // Returns what's wrong with the requirement's test evidence.
 pub fn gaps(requirement: Requirement, states: Map<Text, TestState>) -> List<Gap> {
+  proved require has_states(requirement, states)
   claim result.is_empty() == every criterion in requirement.criteria {
     criterion.tests.any(test => states.get(test) is some(:passed))
       and every test in criterion.tests {
@@ -50,7 +52,6 @@ pub fn gaps(requirement: Requirement, states: Map<Text, TestState>) -> List<Gap>
     criterion.tests.any(test => states.get(test) is some(:failed))
   }
 
-  claim has_states(requirement, states)
   claim lists_just(result, gap => is_gap(gap, requirement, states))
 
   failed = failures(requirement.tests(), states)
@@ -98,7 +99,7 @@ pub spec fn has_states(requirement: Requirement, states: Map<Text, TestState>) -
 }
 
 fn failures(tests: [Text], states: Map<Text, TestState>) -> List<Gap> {
-  claim every test in tests { states.has(test) }
+  proved require every test in tests { states.has(test) }
   claim result.is_empty() == every test in tests { not is_open_failure(states[test]) }
   claim result.any(gap => gap.is_failure()) == any test in tests { states[test] is :failed }
   claim every gap in result {
@@ -113,6 +114,7 @@ fn failures(tests: [Text], states: Map<Text, TestState>) -> List<Gap> {
 }
 
 fn untested(criteria: [Criterion], states: Map<Text, TestState>) -> List<Gap> {
+  proved require every criterion in criteria { criterion.tests.all(test => states.has(test)) }
   claim result.is_empty() == every criterion in criteria { not lacks_results(criterion, states) }
   claim every gap in result {
     gap is :untested(criterion) and criteria.has(criterion) and lacks_results(criterion, states)
@@ -128,7 +130,7 @@ fn untested(criteria: [Criterion], states: Map<Text, TestState>) -> List<Gap> {
 }
 
 // A failure is a gap of its own. That test has to pass anyway, and will then show the criterion.
-fn is_untested(criterion: Criterion, states: Map<Text, TestState>) -> Bool {
+inline fn is_untested(criterion: Criterion, states: Map<Text, TestState>) -> Bool {
   claim result == lacks_results(criterion, states)
 
   criterion.tests.all(test => states[test] is :never_run | :stale(:passed, _))

@@ -13,10 +13,14 @@ import ./terms {
   is_refuted, is_shown, is_within, lists_just, has_gap, has_own_gap, has_gap_below,
 }
 
-// Returns a finding for each requirement, in order. The dossier has to have been validated.
+// Returns a finding for each requirement, in order.
 pub fn judge(dossier: Dossier, states: Map<Text, TestState>) -> List<Finding> {
   proved require has_distinct_requirements(dossier), has_distinct_tests(dossier)
-  proved require are_states_of(states, dossier)
+  proved require terms.declares_parents(dossier), are_states_of(states, dossier)
+  proved require every requirement in dossier.requirements {
+    criteria.has_states(requirement, states)
+  }
+
   claim result.size == dossier.requirements.size
   claim every i, finding in result { is_finding_on(dossier, i, finding) }
   claim failures_rise(dossier, result)
@@ -65,6 +69,7 @@ fn finding_on(
   has_excused_below: Bool,
   states: Map<Text, TestState>,
 ) -> Finding {
+  proved require criteria.has_states(requirement, states)
   claim result.requirement == requirement.id and result.status == status_of(old gaps, relief)
   claim criteria.are_passed_tests(result.supported_by, requirement, states)
   claim result.relies_on_exception == (result.status is :met and has_excused_below)
@@ -134,6 +139,10 @@ fn own_gaps(
 ) -> List<List<Gap>> {
   proved require are_states_of(states, dossier), has_distinct_tests(dossier)
   proved require hierarchy.requirements == dossier.requirements
+  proved require every requirement in dossier.requirements {
+    criteria.has_states(requirement, states)
+  }
+
   claim result.size == dossier.requirements.size
   claim every i, gaps in result { are_own_gaps(gaps, dossier, i) }
 
@@ -231,6 +240,7 @@ table severity(status: Status) -> Int {
 
 // Returns whether each requirement has an excused one anywhere below it.
 fn excused_below(hierarchy: Hierarchy, own: [Status]) -> List<Bool> {
+  proved require own.size == hierarchy.parents.size
   claim result.size == own.size
   claim every i, has_excused in result {
     (has_excused or own[i] is :excused(_)) == any lower, status in own {

@@ -24,14 +24,14 @@ pub type Hierarchy {
     every child in children { child < @parents.size and @parents[child] == parent }
   }
 
-// Every parent has to be declared.
 pub fn Hierarchy.of(dossier: Dossier) -> Hierarchy {
-  proved require has_distinct_requirements(dossier)
+  proved require has_distinct_requirements(dossier), terms.declares_parents(dossier)
   claim result.requirements == dossier.requirements
 
   var positions = Map<Text, Size>()
   for position, requirement in dossier.requirements {
     invariant every id, at in positions { at < position and dossier.requirements[at].id == id }
+    invariant every done in dossier.requirements[..position] { positions.has(done.id) }
 
     positions[requirement.id] = position
   }
@@ -45,6 +45,10 @@ pub fn Hierarchy.of(dossier: Dossier) -> Hierarchy {
 }
 
 fn children_of(parents: [Size?]) -> List<List<Size>> {
+  proved require every link in parents {
+    if link is some(parent) { parent < parents.size }
+  }
+
   claim result.size == parents.size
   claim every child, link in parents {
     if link is some(parent) { parent < parents.size and result[parent].has(child) }
@@ -65,6 +69,7 @@ fn children_of(parents: [Size?]) -> List<List<Size>> {
 // Returns the members of a cycle, if there is one. Each is a child of the next.
 pub fn Hierarchy.find_cycle(self) -> List<Size>? {
   claim (result is none) == every at in 0..@parents.size { is_rooted(@requirements, at) }
+  claim if result is some(cycle) { cycle.all(at => at < @parents.size) }
 
   var is_seen = List.filled(@parents.size, false)
   for start in 0..@parents.size {
@@ -140,8 +145,12 @@ pub fn Hierarchy.carry_up<T: Copy + Equal + Owned>(
 
   spec var sources = range_list(0, own.size)
 
-  // Starting from the highest values means that no requirement is raised twice.
-  starts = List.filled_by(own.size, i => i).sorted_by(i => rank(own[i])).reversed()
+  // Starting from the highest values means that no requirement is raised twice. The ranks are
+  // looked up first, since a key that indexes would make the proofs assume a fact about the sort.
+  ranked = List.filled_by(own.size, i => (i, rank(own[i]))).sorted_by(((_, height)) => height)
+  prove every i in 0..own.size { ranked.has((i, rank(own[i]))) }
+  starts = ranked.map(((i, _)) => i).reversed()
+  prove every i in 0..own.size { starts.has(i) }
   for done, start in starts {
     // No requirement that has had its turn outranks its parent.
     invariant every i in starts[..done] {
@@ -153,7 +162,10 @@ pub fn Hierarchy.carry_up<T: Copy + Equal + Owned>(
     }
 
     var at = start
+    spec carried = highest[start]
     while @parents[at] is some(parent) and rank(highest[parent]) < rank(highest[at]) {
+      decreases highest.count(value => rank(value) < rank(carried))
+      invariant highest[at] == carried
       invariant every i in starts[..done + 1] {
         if i != at and @parents[i] is some(above) { rank(highest[above]) >= rank(highest[i]) }
       }
