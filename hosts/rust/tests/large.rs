@@ -66,3 +66,36 @@ fn one_system_test_stands_in_for_all_the_others() {
     assert_eq!(reruns.len(), 1);
     assert_eq!(reruns[0].requirements.len(), SIZE);
 }
+
+#[test]
+fn a_change_at_the_bottom_of_a_very_deep_chain_makes_every_approval_stale() {
+    let mut dossier = all_passing();
+    for (i, requirement) in dossier.requirements.iter_mut().enumerate() {
+        requirement.parent = i.checked_sub(1).map(|parent| format!("R{parent}"));
+        requirement.reviewers.push("Ada".into());
+        dossier.reviews.push(Review {
+            requirement: requirement.id.clone(),
+            reviewer: "Ada".into(),
+            signed_at: at(SIZE - 1),
+            decision: Decision::Approved,
+        });
+    }
+
+    let report = assess(&dossier).unwrap();
+    let stale = Gap::ReviewStale { reviewer: "Ada".into(), change: format!("CR{}", SIZE - 1) };
+    assert_eq!(report.signatures.len(), SIZE);
+    assert!(report.findings.iter().all(|finding| finding.gaps[0] == stale));
+}
+
+#[test]
+fn a_very_long_cycle_is_refused() {
+    let mut dossier = all_passing();
+    for (i, requirement) in dossier.requirements.iter_mut().enumerate() {
+        requirement.parent = Some(format!("R{}", (i + 1) % SIZE));
+    }
+
+    let Err(stet::Error::Failed(Problem::Cycle(members))) = assess(&dossier) else {
+        panic!("a cycle should be refused");
+    };
+    assert_eq!(members.len(), SIZE);
+}

@@ -1,0 +1,73 @@
+// The claims say what's in a finding's lists, but not in what order, or how many times.
+
+import random
+import /evidence { assess }
+import /src/dossier { Dossier, Exception, Requirement }
+import /src/samples {
+  any_of, approval, change, child, exception, failure, pass, rejection, spacecraft,
+}
+import ./generated { random_dossier }
+
+test "gaps come in the order of tests, reviews, children and exceptions" {
+  top = Requirement {
+    id: "R",
+    criteria: [any_of(["ping"]), any_of(["burn"])],
+    reviewers: ["Bo", "Ada"],
+  }
+
+  report = assess(Dossier {
+    ..spacecraft(),
+    requirements: [child("T", "R", ["dock"]), top, child("S", "R", ["dock"])],
+    runs: [failure("burn", 1)],
+    reviews: [rejection("R", "Ada", 1)],
+    exceptions: [Exception { ..exception("X", "R"), signed_by: [] }],
+  })
+
+  expect report.findings[1].gaps == [
+    :test_failed("burn"),
+    :untested(any_of(["ping"])),
+    :review_missing("Bo"),
+    :rejected_by("Ada"),
+    :evidence_lacking_below("T"),
+    :evidence_lacking_below("S"),
+    :exception_unsigned("X", "Chair"),
+    :exception_unsigned("X", "Safety"),
+  ]
+
+  expect report.reruns.map(rerun => rerun.test) == ["dock", "ping"]
+  expect report.reruns[0].requirements == ["T", "S"]
+}
+
+test "nothing is listed twice, unless it's a criterion that the dossier repeats" (seed: u64) {
+  var rng = random.new(seed)
+  for _ in 0..20 {
+    dossier = random_dossier(edit rng)
+    report = assess(dossier)
+    expect Set.of(report.signatures).size == report.signatures.size
+    for i, finding in report.findings {
+      expect Set.of(finding.supported_by).size == finding.supported_by.size
+      for gap in finding.gaps {
+        expect finding.gaps.count(other => other == gap) == match gap {
+          :untested(criterion) =>
+            dossier.requirements[i].criteria.count(other => other == criterion)
+          else => 1
+        }
+      }
+    }
+  }
+}
+
+test "two changes at the same moment make one stale review" {
+  report = assess(Dossier {
+    ..spacecraft(),
+    requirements: [
+      Requirement { id: "R", reviewers: ["Ada"], components: ["radio"] },
+      child("S", "R", ["dock"]),
+    ],
+    runs: [pass("dock", 7)],
+    reviews: [approval("R", "Ada", 5)],
+    changes: [change("nav", 6), change("radio", 6)],
+  })
+
+  expect report.findings[0].gaps == [:review_stale("Ada", "radio@6")]
+}
