@@ -21,8 +21,6 @@ pub proof fn changes_never_help(before: Dossier, after: Dossier) {
   prove every at in 0..before.requirements.size {
     terms.has_exception(after, at) == terms.has_exception(before, at)
       and if terms.is_shown(after, at) { terms.is_shown(before, at) }
-  } by {
-    terms.changes_show_nothing(before, after, at)
   }
 }
 
@@ -44,10 +42,6 @@ pub proof fn one_round_of_reruns_is_enough(before: Dossier, after: Dossier) {
     terms.obstacles_follow_the_dossier(after, now.findings)
     prove every obstacle in now.obstacles { not terms.calls_for_a_rerun(after, obstacle.gap) } by {
       terms.passes_open_nothing(before, after, obstacle.gap)
-    }
-
-    prove every obstacle in now.obstacles {
-      obstacle.gap is not :untested(_) | :failure_not_retested(_)
     }
 
     prove if now.reruns.first() is some(rerun) {

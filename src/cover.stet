@@ -67,8 +67,6 @@ fn pick_greedily(needs: [List<Text>], by_test: NeedsByTest) -> Set<Text> {
 
   var chosen = Set<Text>(), open = copy by_test
   for need in needs.sorted_by(tests => tests.size) {
-    invariant fits(open, needs), every test in chosen { by_test.has(test) }
-
     if need.any(test => chosen.has(test)) { continue }
     best = need.min_by(test => -open[test].size) else panic("a need lists at least one test")
     chosen.add(best)

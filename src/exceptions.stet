@@ -2,7 +2,7 @@
 
 import ./dossier { Dossier, Exception }
 import ./report { Gap }
-import ./terms { excuses, is_signed, is_unsigned, lists_just }
+import ./terms { excuses, is_signed, is_unsigned }
 
 // What this release's exceptions can do for one requirement.
 pub type Relief =
@@ -46,7 +46,6 @@ pub fn reliefs(dossier: Dossier) -> List<Relief> {
   var all = List<Relief>()
   for requirement in dossier.requirements {
     relief = relief_from(by_requirement.get(requirement.id) else [], dossier.exception_signers)
-    prove relief.is_for(dossier, requirement.id)
     all.push(relief)
   }
 

@@ -8,9 +8,9 @@ import ./hierarchy { Hierarchy }
 import ./report { Finding, Gap, Status, TestState }
 import ./reviews
 import ./terms {
-  failures_rise, has_distinct_requirements, has_distinct_tests, has_failing_test, has_failure,
-  has_failure_below, fails_within, has_exception, is_child, is_finding_on, is_open_within,
-  is_refuted, is_shown, is_within, lists_just, has_gap, has_own_gap, has_gap_below,
+  fails_within, failures_rise, has_distinct_requirements, has_distinct_tests, has_exception,
+  has_failure, has_failure_below, has_gap_below, has_own_gap, is_finding_on, is_open_within,
+  is_refuted, is_shown, is_within, lists_just,
 }
 
 // Returns a finding for each requirement, in order.
@@ -52,10 +52,8 @@ pub fn judge(dossier: Dossier, states: Map<Text, TestState>) -> List<Finding> {
     finding = finding_on(requirement, own[i] + below[i], reliefs[i], has_excused_below[i], states)
     prove (finding.status is :met) == terms.is_met(dossier, i)
     prove terms.has_status(dossier, i, finding.status)
-    prove finding.relies_on_exception == terms.relies_on_exception(dossier, i)
     proof gaps_add_up(dossier, i, own[i], below[i], reliefs[i], finding.gaps)
     proof criteria.support_follows_the_dossier(dossier, requirement, states, finding.supported_by)
-    prove is_finding_on(dossier, i, finding)
     findings.push(finding)
   }
 
@@ -109,20 +107,6 @@ proof fn gaps_add_up(
   }
 
   claim terms.are_gaps_of(dossier, at, all)
-
-  prove every gap: Gap {
-    relief.lacks(gap)
-      == (not has_exception(dossier, at)
-        and terms.is_unsigned(dossier, dossier.requirements[at].id, gap))
-  }
-
-  prove every gap in all { has_gap(dossier, at, gap) }
-  prove every gap in own { all.has(gap) }
-  prove every gap: Gap {
-    if has_gap(dossier, at, gap) { has_own_gap(dossier, at, gap) or all.has(gap) }
-  }
-
-  unfold terms.are_gaps_of(dossier, at, all)
 }
 
 fn status_of(gaps: [Gap], relief: Relief) -> Status {
@@ -163,9 +147,8 @@ fn own_gaps(
         and requirement.reviewers.is_empty()
         and hierarchy.children[i].is_empty())
       == terms.is_unverified(dossier, i)
-    prove gaps.is_empty() == is_shown(dossier, i) by { unfold is_shown(dossier, i) }
-    prove has_failure(gaps) == is_refuted(dossier, i) by { unfold is_refuted(dossier, i) }
-    prove every gap in gaps { has_own_gap(dossier, i, gap) }
+    prove gaps.is_empty() == is_shown(dossier, i)
+    prove has_failure(gaps) == is_refuted(dossier, i)
     prove lists_just(gaps, gap => has_own_gap(dossier, i, gap))
     prove are_own_gaps(gaps, dossier, i)
     all.push(gaps)

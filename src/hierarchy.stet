@@ -73,6 +73,7 @@ pub fn Hierarchy.find_cycle(self) -> List<Size>? {
 
   var is_seen = List.filled(@parents.size, false)
   for start in 0..@parents.size {
+    // Each earlier walk reached the top, so this one can stop where it joins one of them.
     invariant every i, seen in is_seen {
       if seen or i < start { is_rooted(@requirements, i) }
     }
@@ -107,7 +108,6 @@ pub fn Hierarchy.find_cycle(self) -> List<Size>? {
     }
 
     proof terms.within_itself(@requirements, at)
-    prove is_rooted(@requirements, at)
   }
 
   none
@@ -139,10 +139,9 @@ pub fn Hierarchy.carry_up<T: Copy + Equal + Owned>(
   }
 
   var highest = copy own
-  prove every i in 0..own.size { is_within(@requirements, i, i) } by {
-    terms.within_itself(@requirements, i)
-  }
+  prove every i in 0..own.size { is_within(@requirements, i, i) }
 
+  // The requirement that each value came from.
   spec var sources = range_list(0, own.size)
 
   // Starting from the highest values means that no requirement is raised twice. The ranks are
@@ -168,10 +167,6 @@ pub fn Hierarchy.carry_up<T: Copy + Equal + Owned>(
       invariant highest[at] == carried
       invariant every i in starts[..done + 1] {
         if i != at and @parents[i] is some(above) { rank(highest[above]) >= rank(highest[i]) }
-      }
-
-      invariant sources.size == own.size and every i, source in sources {
-        0 <= source < own.size and is_within(@requirements, source, i) and own[source] == highest[i]
       }
 
       proof terms.within_parent(@requirements, sources[at], at, parent)

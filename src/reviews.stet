@@ -6,7 +6,7 @@ import ./hierarchy { Hierarchy }
 import ./report { Gap }
 import ./terms {
   has_distinct_tests, has_failure, has_fresh_approval, has_rejected, has_review_gap, has_reviewed,
-  is_last_in_scope, lists_just, is_approved, is_in_scope, is_rejected, rests_on,
+  is_approved, is_in_scope, is_last_in_scope, is_rejected, lists_just, rests_on,
 }
 
 // Returns what's wrong with each requirement's reviews, in the dossier's order.

@@ -3,7 +3,7 @@
 
 import ./dossier { Dossier, Requirement }
 import ./hierarchy { Hierarchy }
-import ./terms { has_distinct_requirements, has_distinct_tests }
+import ./terms { has_distinct_requirements }
 
 // Why a dossier can't be assessed.
 pub type Problem =

@@ -4,8 +4,6 @@ part of terms
 
 pub proof fn within_itself(requirements: [Requirement], at: Int) {
   claim is_within(requirements, at, at)
-
-  within_by_depth(requirements, at, at, Depth { levels: 0 })
 }
 
 pub proof fn within_parent(requirements: [Requirement], lower: Int, child: Int, parent: Int) {
@@ -23,25 +21,7 @@ pub proof fn within_parent(requirements: [Requirement], lower: Int, child: Int, 
   }
 }
 
-pub proof fn within_a_child(requirements: [Requirement], lower: Int, upper: Int) {
-  claim if is_within(requirements, lower, upper) and lower != upper {
-    any child in 0..requirements.size {
-      is_child(requirements, child, upper) and is_within(requirements, lower, child)
-    }
-  }
-
-  prove every depth: Depth {
-    every child in 0..requirements.size {
-      if is_levels_below(requirements, lower, child, depth.levels - 1) {
-        is_within(requirements, lower, child)
-      }
-    }
-  } by {
-    within_by_depth(requirements, lower, child, Depth { levels: depth.levels - 1 })
-  }
-}
-
-// The three lemmas above, for all of the requirements at once.
+// What's within a requirement is itself, and whatever is within its children.
 pub proof fn within_by_children(requirements: [Requirement]) {
   claim every upper in 0..requirements.size {
     every lower in 0..requirements.size {
@@ -51,8 +31,6 @@ pub proof fn within_by_children(requirements: [Requirement]) {
         })
     }
   } by {
-    within_itself(requirements, upper)
-    within_a_child(requirements, lower, upper)
     prove every child in 0..requirements.size {
       if is_child(requirements, child, upper) and is_within(requirements, lower, child) {
         is_within(requirements, lower, upper)
@@ -73,7 +51,6 @@ pub proof fn within_an_ancestor(requirements: [Requirement], middle: Int, upper:
     ranks = range_list(0, requirements.size)
       .map(at => if is_within(requirements, lower, at) { 1 } else { 0 })
     within_by_children(requirements)
-    prove no_child_outranks(requirements, ranks)
     ranks_rise(requirements, ranks, middle, upper)
   }
 }
@@ -108,7 +85,6 @@ pub proof fn trapped(requirements: [Requirement], group: [Size], at: Int) {
 
   ranks = range_list(0, requirements.size)
     .map(i => if any member in group { member == i } { 1 } else { 0 })
-  prove no_child_outranks(requirements, ranks)
   prove every top in 0..requirements.size {
     if is_within(requirements, at, top) { requirements[top].parent is not none }
   } by {

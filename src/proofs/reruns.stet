@@ -31,8 +31,6 @@ pub proof fn obstacles_follow_the_dossier(dossier: Dossier, findings: [Finding])
             and not has_exception(dossier, at))
       }
     }
-  } by {
-    test_gaps_hold_up(dossier, at, finding)
   }
 
   obstacles_hold_up(findings)
@@ -56,18 +54,6 @@ proof fn obstacles_hold_up(findings: [Finding]) {
   }
 }
 
-proof fn test_gaps_hold_up(dossier: Dossier, at: Int, finding: Finding) {
-  require 0 <= at < dossier.requirements.size, is_finding_on(dossier, at, finding)
-  claim every gap: Gap {
-    if gap is :untested(_) | :failure_not_retested(_) {
-      holds_up(finding, gap)
-        == (has_test_gap(dossier, dossier.requirements[at], gap) and not has_exception(dossier, at))
-    }
-  }
-
-  unfold are_gaps_of(dossier, at, finding.gaps)
-}
-
 // A gap that's open after the new passes was open before, and none of them could have closed it.
 pub proof fn passes_open_nothing(before: Dossier, after: Dossier, gap: Gap) {
   require only_adds_passes(before, after),
@@ -78,20 +64,5 @@ pub proof fn passes_open_nothing(before: Dossier, after: Dossier, gap: Gap) {
     calls_for_a_rerun(before, gap) and every run in after.runs {
       if run.started_at > before.as_of { not can_close(run.test, gap) }
     }
-  }
-
-  prove every run in after.runs {
-    if run.started_at > before.as_of { is_valid_evidence(after, run.test) }
-  }
-
-  prove every test: Text {
-    is_valid_evidence(after, test)
-      or (not is_valid_evidence(before, test)
-        and has_open_failure(before, test) == has_open_failure(after, test)
-        and is_failing(before, test) == is_failing(after, test))
-  }
-
-  prove every requirement in before.requirements {
-    if has_test_gap(after, requirement, gap) { has_test_gap(before, requirement, gap) }
   }
 }

@@ -22,7 +22,6 @@ pub proof fn own_or_below(dossier: Dossier, at: Int) {
   claim fails_within(dossier, at)
     == (fails_below(dossier, at) or (is_refuted(dossier, at) and not has_exception(dossier, at)))
 
-  within_itself(dossier.requirements, at)
   within_by_children(dossier.requirements)
 }
 
@@ -30,13 +29,6 @@ pub proof fn exact_findings_hide_nothing(dossier: Dossier, findings: [Finding]) 
   require findings.size == dossier.requirements.size
   require every i, finding in findings { has_status(dossier, i, finding.status) }
   claim nothing_hides_below(dossier, findings)
-
-  prove every at in 0..findings.size {
-    not (is_refuted(dossier, at) and is_shown(dossier, at))
-  } by {
-    unfold is_refuted(dossier, at)
-    unfold is_shown(dossier, at)
-  }
 
   prove every upper in 0..findings.size {
     every lower in 0..findings.size {
@@ -48,25 +40,4 @@ pub proof fn exact_findings_hide_nothing(dossier: Dossier, findings: [Finding]) 
   } by {
     within_an_ancestor(dossier.requirements, lower, upper)
   }
-
-  prove every at, finding in findings {
-    if finding.status is :failed | :lacking_evidence { is_open_within(dossier, at) }
-  } by {
-    within_itself(dossier.requirements, at)
-  }
-}
-
-pub proof fn changes_show_nothing(before: Dossier, after: Dossier, at: Int) {
-  require only_adds_changes(before, after), 0 <= at < before.requirements.size
-  claim if is_shown(after, at) { is_shown(before, at) }
-
-  requirement = before.requirements[at]
-  prove if is_tested(after, requirement) { is_tested(before, requirement) }
-  prove every change in before.changes {
-    is_in_scope(before, at, change.component) == is_in_scope(after, at, change.component)
-  }
-
-  prove if is_approved(after, at) { is_approved(before, at) }
-  unfold is_shown(before, at)
-  unfold is_shown(after, at)
 }

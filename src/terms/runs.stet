@@ -99,7 +99,7 @@ pub spec fn is_last_run(dossier: Dossier, test: Test, last: Run) -> Bool {
   }
 }
 
-// Whether the ids are just those of the last change to each covered component that has changed.
+// Whether the ids name just the last change to each covered component that changed since `moment`.
 pub spec fn are_changes_since(dossier: Dossier, test: Test, moment: Moment, ids: [Text]) -> Bool {
   (every id in ids {
     any last in dossier.changes {
