@@ -57,32 +57,53 @@ that comes out.
   [a similar mistake](src/validation.stet) gets a `Problem` in place of a report.
 
 ## What's proved
-These hold for every report that `assess` returns. The claims are in [evidence.stet](evidence.stet),
-and their terms are in [terms.stet](src/terms.stet).
+These hold for every dossier. The claims are in [evidence.stet](evidence.stet), and those that
+compare two reports are in [proved.stet](proved.stet). Their terms, in [src/terms/](src/terms), state
+the rules above without calling any of the library's logic.
 
-- A test is only cited as support if it passed after every change to the components that it covers,
-  and hasn't failed since. A requirement is only met if each of its criteria has such a test, the
-  latest run of none of its tests failed, and each reviewer's last word is an approval.
-- A requirement is only excused by an exception that names it and this release, and that every
-  signer has signed. It always has at least one signature.
-- Every requirement has exactly one finding. Each of the four counts is the number of findings with
-  that status, and they add up to the number of requirements.
-- A requirement with a failing test or a standing rejection is failed or excused, and so is every
-  ancestor of a failed one.
-- The verdict is ready exactly when every requirement is met or excused, and exactly when no
+- **Answers.** `assess` never panics and always ends, given enough memory. It returns a report
+  exactly when the dossier is [well formed](src/terms/dossiers.stet).
+- **Tests.** A requirement cites just those of its tests that passed after every change to the
+  components that they cover, and haven't failed since. Each test is reported once, in the right
+  state, and a stale one names the last change to each covered component that changed since it ran.
+- **Met.** A requirement is met exactly when its own evidence is complete, and so is that of every
+  requirement below it that has no exception in force. Complete means that each criterion has a valid
+  test, no test's latest run failed, each reviewer's last word is an approval that isn't stale, and
+  there's at least one criterion, reviewer or child.
+- **Excused.** One that isn't met is excused exactly when an exception names it and this release, and
+  every signer has signed that exception. There's always at least one signature. A met requirement is
+  marked as relying on an exception exactly when evidence below it is incomplete.
+- **Failed.** Any other is failed exactly when a test fails or a rejection stands, in it or in a
+  requirement below it that has no exception in force. So every ancestor of a failed requirement is
+  failed or excused, and none above one that lacks evidence is met.
+- **Counts.** Every requirement has exactly one finding. Each of the four counts is the number of
+  findings with that status, and they add up to the number of requirements.
+- **Obstacles.** A finding lists all of its requirement's [gaps](src/terms/gaps.stet) and no others.
+  The obstacles are just the gaps of the findings that are failed or lack evidence, in order.
+- **Verdict.** It's ready exactly when every requirement is met or excused, and exactly when no
   obstacle is listed.
-- The reruns include a test for each listed obstacle that calls for one, and dropping any of those
-  tests would leave an obstacle without one.
+- **Reruns.** They include a test for each obstacle that calls for one. None is listed twice or can
+  be left out, and each names just the requirements in which it would close an obstacle. If they all
+  pass after the dossier's date, and nothing else changes, the next report has nothing to rerun.
+- **Signatures.** There's one for each obstacle that's a missing or stale review or an unsigned
+  exception, with the right signer, requirement and purpose, and there are no others.
+- **Changes.** Adding changes to a dossier never turns a held release into a ready one, and never
+  gets a requirement met.
+
+The proofs take the dossier at its word. They can't tell that a change was left out, that a test
+covers more than it says, or that a signature is forged.
 
 ## What's only tested
-Examples, a plain model on generated dossiers, and calls from Rust check the rest:
+Examples, generated dossiers and calls from Rust check the rest:
 
-- That good evidence is accepted, that just the bad dossiers are refused, and that no call panics.
-- Which approvals are stale, that missing evidence rises, and that a requirement which nothing
-  verifies isn't met.
-- That the obstacles and signatures are complete and name the right things, and that acting on the
-  lists leaves only what needs a fix.
-- That a change never turns a held release into a ready one.
+- Which `Problem` a refused dossier gets, what it names, and the wording of every message.
+- The order of the reruns and of the lists inside a finding, a rerun or a test's state, and which
+  change is named when several tie.
+- That no gap, supporting test, signature or change is needlessly repeated.
+- That giving the listed signatures clears their obstacles from the next report.
 - That the reruns are few. They aren't always the fewest possible, and all tests count as equally
   costly.
+- Passing values to and from Rust, and the page that the Rust tool prints.
 - Size: 100,000 requirements, side by side or nested that deep.
+
+The statuses are also compared with [a plain model](tests/model.tests), as a check on the terms.
