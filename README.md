@@ -68,8 +68,8 @@ the rules above without calling any of the library's logic.
   state, and a stale one names the last change to each covered component that changed since it ran.
 - **Met.** A requirement is met exactly when its own evidence is complete, and so is that of every
   requirement below it that has no exception in force. Complete means that each criterion has a valid
-  test, no test's latest run failed, each reviewer's last word is an approval that isn't stale, and
-  there's at least one criterion, reviewer or child.
+  test, none of its tests failed its latest run, each reviewer's last word is an approval that isn't
+  stale, and there's at least one criterion, reviewer or child.
 - **Excused.** One that isn't met is excused exactly when an exception names it and this release, and
   every signer has signed that exception. There's always at least one signature. A met requirement is
   marked as relying on an exception exactly when evidence below it is incomplete.
