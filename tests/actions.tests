@@ -1,5 +1,5 @@
 import /evidence { assess }
-import /src/dossier { Dossier, Exception, Requirement }
+import /src/dossier { Dossier, Exception, Requirement, Test }
 import /src/report { Rerun, Signature }
 import /src/samples {
   approval, change, exception, failure, pass, rejection, requirement, spacecraft,
@@ -13,6 +13,21 @@ fn overlapping() -> Dossier {
 
 test "one rerun serves two requirements" {
   expect assess(overlapping()).reruns == [Rerun { test: "dock", requirements: ["R", "S"] }]
+}
+
+test "two tests of the whole craft are rerun in place of ten subsystems' own" {
+  var dossier = Dossier { ..spacecraft(), requirements: [] }
+  dossier.tests = ["boot", "mission"].map(id => Test { id, components: ["nav"] })
+  for subsystem in 0..10 {
+    bench = "bench {subsystem}"
+    dossier.tests.push(Test { id: bench, components: ["nav"] })
+    dossier.requirements.push(requirement("{subsystem} starts", [bench, "boot"]))
+    for job in 0..10 {
+      dossier.requirements.push(requirement("{subsystem} does {job}", [bench, "mission"]))
+    }
+  }
+
+  expect assess(dossier).reruns.map(rerun => rerun.test) == ["boot", "mission"]
 }
 
 test "nothing is rerun for a requirement that's met or excused" {
