@@ -1,4 +1,4 @@
-import random
+import random { Rng }
 
 // Each word is a need, and each of its letters is a test.
 fn chosen(needs: Str) -> Text {
@@ -44,4 +44,33 @@ test "over many small cases, it picks within a tenth of the fewest tests possibl
   }
 
   expect picked * 10 <= fewest * 11
+}
+
+// Each need can be met by its subsystem's test or by its campaign's, and perhaps by one of its own.
+// The campaigns differ widely in size.
+fn overlapping_needs(subsystems: Int, campaigns: Int, edit rng: Rng) -> List<List<Text>> {
+  var needs = List<List<Text>>()
+  for campaign in 0..campaigns {
+    per_subsystem = if rng.below(2) == 0 { 1 } else { 1 + rng.below(2 * subsystems) }
+    has_own_tests = rng.below(2) == 0
+    for i in 0..subsystems * per_subsystem {
+      var need: List<Text> = ["subsystem {i % subsystems}", "campaign {campaign}"]
+      if has_own_tests { need.push("own {needs.size}") }
+      rng.shuffle(edit need)
+      needs.push(need)
+    }
+  }
+
+  if rng.below(2) == 0 { rng.shuffle(edit needs) }
+  needs
+}
+
+// No quick method can promise much better than this factor on every input.
+test "if a few tests meet n needs, it picks at most 1 + ln n times as many" (seed: u64) {
+  var rng = random.new(seed)
+  subsystems = 1 + rng.below(40)
+  campaigns = 1 + rng.below(3)
+  needs = overlapping_needs(subsystems, campaigns, edit rng)
+  enough = min(subsystems, campaigns)
+  expect F64(choose(needs).size) <= F64(enough) * (1.0 + F64(needs.size).ln())
 }
