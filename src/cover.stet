@@ -12,9 +12,11 @@ pub fn choose(needs: [List<Text>]) -> Set<Text> {
 }
 
 pub spec fn meets_all(chosen: Set<Text>, needs: [List<Text>]) -> Bool {
-  every need in needs {
-    any test in need { chosen.has(test) }
-  }
+  every need in needs { is_met(need, chosen) }
+}
+
+spec fn is_met(need: [Text], chosen: Set<Text>) -> Bool {
+  any test in need { chosen.has(test) }
 }
 
 // Whether there's a need that this test meets, and that no other chosen test does.
@@ -33,13 +35,13 @@ spec fn lists_every_need(by_test: NeedsByTest, needs: [List<Text>]) -> Bool {
   }
 }
 
-// Whether each test in a need can be looked up, and so can each need of a test.
+// Whether each test in a need can be looked up, and lists only needs that it meets.
 spec fn fits(by_test: NeedsByTest, needs: [List<Text>]) -> Bool {
   (every need in needs {
     every test in need { by_test.has(test) }
   })
-    and every _, met in by_test {
-      every i in met { i < needs.size }
+    and every test, met in by_test {
+      every i in met { i < needs.size and needs[i].has(test) }
     }
 }
 
@@ -57,35 +59,78 @@ fn needs_by_test(needs: [List<Text>]) -> NeedsByTest {
   by_test
 }
 
-// Takes the needs with the fewest choices first, so that tests which can't be avoided are counted
-// before any choice is made. Each need that's still open gets the test that closes the most.
+// Starts with the tests that can't be avoided. Each later pick closes the most open needs of any
+// test, which keeps the picks within a factor of 1 + ln(needs.size) of the fewest possible.
 fn pick_greedily(needs: [List<Text>], by_test: NeedsByTest) -> Set<Text> {
   proved require every need in needs { not need.is_empty() }
-  proved require fits(by_test, needs)
+  proved require fits(by_test, needs), lists_every_need(by_test, needs)
   claim meets_all(result, needs)
   claim every test in result { by_test.has(test) }
 
   var chosen = Set<Text>(), open = copy by_test
-  for need in needs.sorted_by(tests => tests.size) {
-    if need.any(test => chosen.has(test)) { continue }
-    best = need.min_by(test => -open[test].size) else panic("a need lists at least one test")
-    chosen.add(best)
-    close_needs(best, needs, edit open)
+  for need in needs {
+    invariant fits(open, needs) and lists_open_needs(open, chosen, needs)
+
+    if need.all(test => test == need[0]) { pick(need[0], needs, edit chosen, edit open) }
+  }
+
+  // A test is only looked at once for each need that it meets, so these loops take linear time.
+  candidates = widest_first(by_test)
+  for most in reverse 1..needs.size + 1 {
+    invariant fits(open, needs) and lists_open_needs(open, chosen, needs)
+    invariant most > 1 or meets_all(chosen, needs)
+
+    for at, candidate in candidates {
+      invariant fits(open, needs) and lists_open_needs(open, chosen, needs)
+      invariant most > 1 or every done in candidates[..at] {
+        every need in needs {
+          if need.has(done.test) { is_met(need, chosen) }
+        }
+      }
+
+      if candidate.width < most { break }
+      if open[candidate.test].size >= most { pick(candidate.test, needs, edit chosen, edit open) }
+    }
   }
 
   chosen
 }
 
-// Takes each need that `picked` meets away from every test.
-fn close_needs(picked: Str, needs: [List<Text>], edit open: NeedsByTest) {
-  proved require fits(open, needs), open.has(picked)
-  claim fits(open, needs)
+// Whether each need that isn't met yet is listed under all of its tests.
+spec fn lists_open_needs(open: NeedsByTest, chosen: Set<Text>, needs: [List<Text>]) -> Bool {
+  every i, need in needs {
+    is_met(need, chosen) or every test in need { open.get(test) is some(left) and left.has(i) }
+  }
+}
 
+// A test, and how many needs it meets.
+data Candidate { test: Text, width: Size }
+
+fn widest_first(by_test: NeedsByTest) -> List<Candidate> {
+  claim every candidate in result { by_test.has(candidate.test) }
+  claim every test, met in by_test { result.has(Candidate { test, width: met.size }) }
+  claim every j, later in result {
+    every i in 0..j { result[i].width >= later.width }
+  }
+
+  candidates = by_test.map((test, met) => Candidate { test, width: met.size })
+  candidates.sorted_by(candidate => -candidate.width)
+}
+
+// Chooses a test, and takes each need that it meets away from every test.
+fn pick(picked: Str, needs: [List<Text>], edit chosen: Set<Text>, edit open: NeedsByTest) {
+  proved require fits(open, needs), open.has(picked), lists_open_needs(open, chosen, needs)
+  claim fits(open, needs) and lists_open_needs(open, chosen, needs)
+  claim every test: Text {
+    chosen.has(test) == (test == picked or (old chosen).has(test))
+  }
+
+  chosen.add(picked)
   for i in open[picked].keys() {
-    invariant fits(open, needs)
+    invariant fits(open, needs) and lists_open_needs(open, chosen, needs)
 
     for test in needs[i] {
-      invariant fits(open, needs)
+      invariant fits(open, needs) and lists_open_needs(open, chosen, needs)
 
       open[test].swap_remove(i)
     }
