@@ -1,0 +1,85 @@
+//! Checks that the time for an assessment grows about as fast as the dossier does.
+
+use std::time::{Duration, Instant, SystemTime, UNIX_EPOCH};
+use stet_evidence::*;
+
+const SIZE: usize = 32_000;
+const PARTS: usize = 64;
+
+/// Adds the `i`th of `n` entries to a dossier.
+type Step = fn(dossier: &mut Dossier, i: usize, n: usize);
+
+/// Times one large dossier against many small ones of the same total size, so the machine's speed
+/// doesn't matter. Linear work takes about as long for both, and quadratic work `PARTS` times as
+/// long for the large one. A busy machine can spoil a measurement, so there are three tries.
+#[track_caller]
+fn assert_linear(step: Step) {
+    let (whole, part) = (grown(SIZE, step), grown(SIZE / PARTS, step));
+    let is_linear = (0..3).any(|_| time(&whole, 1) < 8 * time(&part, PARTS));
+    assert!(is_linear, "one large dossier takes far longer than {PARTS} small ones");
+}
+
+fn time(dossier: &Dossier, calls: usize) -> Duration {
+    let start = Instant::now();
+    for _ in 0..calls {
+        assess(dossier).unwrap();
+    }
+    start.elapsed()
+}
+
+/// Starts from a requirement R, whose test T covers a component C and has never run.
+fn grown(n: usize, step: Step) -> Dossier {
+    let mut dossier = Dossier {
+        components: vec!["C".into()],
+        requirements: vec![requirement("R", &["T"])],
+        tests: vec![test("T")],
+        exceptions: vec![exception("X", "R")],
+        exception_signers: vec!["Chair".into()],
+        ..Dossier::with_defaults("1.0".into(), at(n))
+    };
+    for i in 0..n {
+        step(&mut dossier, i, n);
+    }
+    dossier
+}
+
+fn at(second: usize) -> SystemTime {
+    UNIX_EPOCH + Duration::from_secs(second as u64)
+}
+
+fn requirement(id: &str, tests: &[&str]) -> Requirement {
+    Requirement { criteria: vec![any_of(tests)], ..Requirement::with_defaults(id.into()) }
+}
+
+fn any_of(tests: &[&str]) -> Criterion {
+    Criterion { name: "it works".into(), tests: tests.iter().map(|id| id.to_string()).collect() }
+}
+
+fn test(id: &str) -> Test {
+    Test { id: id.into(), components: vec!["C".into()] }
+}
+
+fn exception(id: &str, requirement: &str) -> Exception {
+    let (id, requirement) = (id.into(), requirement.into());
+    Exception { id, requirement, release: "1.0".into(), signed_by: vec![] }
+}
+
+#[test]
+fn a_criterion_with_many_tests_of_which_others_need_the_last_half() {
+    assert_linear(|dossier, i, n| {
+        let id = format!("T{i}");
+        dossier.tests.push(test(&id));
+        if i >= n / 2 {
+            dossier.requirements.push(requirement(&format!("R{i}"), &[&id]));
+        }
+        dossier.requirements[0].criteria[0].tests.push(id);
+    });
+}
+
+#[test]
+fn an_exception_with_many_signers() {
+    assert_linear(|dossier, i, _| {
+        dossier.exception_signers.push(format!("S{i}"));
+        dossier.exceptions[0].signed_by.push(format!("S{i}"));
+    });
+}
