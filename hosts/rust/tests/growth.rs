@@ -64,6 +64,14 @@ fn exception(id: &str, requirement: &str) -> Exception {
     Exception { id, requirement, release: "1.0".into(), signed_by: vec![] }
 }
 
+/// Adds a component that changed at second `i`, and returns its name.
+fn add_changed_component(dossier: &mut Dossier, i: usize) -> String {
+    let name = format!("C{i}");
+    dossier.components.push(name.clone());
+    dossier.changes.push(Change { id: format!("CR{i}"), component: name.clone(), made_at: at(i) });
+    name
+}
+
 #[test]
 fn a_criterion_with_many_tests_of_which_others_need_the_last_half() {
     assert_linear(|dossier, i, n| {
@@ -81,5 +89,66 @@ fn an_exception_with_many_signers() {
     assert_linear(|dossier, i, _| {
         dossier.exception_signers.push(format!("S{i}"));
         dossier.exceptions[0].signed_by.push(format!("S{i}"));
+    });
+}
+
+#[test]
+fn a_requirement_with_many_criteria() {
+    assert_linear(|dossier, i, _| {
+        dossier.tests.push(test(&format!("T{i}")));
+        dossier.requirements[0].criteria.push(any_of(&[&format!("T{i}")]));
+    });
+}
+
+#[test]
+fn a_requirement_with_many_reviewers_and_changed_components() {
+    assert_linear(|dossier, i, _| {
+        let component = add_changed_component(dossier, i);
+        dossier.requirements[0].components.push(component);
+        dossier.requirements[0].reviewers.push(format!("A{i}"));
+        dossier.reviews.push(Review {
+            requirement: "R".into(),
+            reviewer: format!("A{i}"),
+            signed_at: at(i),
+            decision: Decision::Approved,
+        });
+    });
+}
+
+#[test]
+fn a_requirement_with_many_exceptions() {
+    assert_linear(|dossier, i, _| dossier.exceptions.push(exception(&format!("X{i}"), "R")));
+}
+
+#[test]
+fn a_parent_with_many_children_that_each_have_an_exception() {
+    assert_linear(|dossier, i, _| {
+        let id = format!("R{i}");
+        dossier.exceptions.push(exception(&format!("X{i}"), &id));
+        let child = Requirement { parent: Some("R".into()), ..requirement(&id, &["T"]) };
+        dossier.requirements.push(child);
+    });
+}
+
+#[test]
+fn a_deep_chain_whose_lower_requirements_changed_later() {
+    assert_linear(|dossier, i, _| {
+        let child = Requirement {
+            parent: Some(dossier.requirements[i].id.clone()),
+            components: vec![add_changed_component(dossier, i)],
+            ..requirement(&format!("R{i}"), &["T"])
+        };
+        dossier.requirements.push(child);
+    });
+}
+
+#[test]
+fn a_test_with_many_runs_changed_components_and_requirements() {
+    assert_linear(|dossier, i, _| {
+        let component = add_changed_component(dossier, i);
+        dossier.tests[0].components.push(component);
+        let run = Run { test: "T".into(), started_at: at(i / 2), outcome: Outcome::Failed };
+        dossier.runs.push(run);
+        dossier.requirements.push(requirement(&format!("R{i}"), &["T"]));
     });
 }
