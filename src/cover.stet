@@ -141,21 +141,57 @@ fn pick(picked: Str, needs: [List<Text>], edit chosen: Set<Text>, edit open: Nee
 fn without_spares(picks: Set<Text>, needs: [List<Text>], by_test: NeedsByTest) -> Set<Text> {
   proved require meets_all(picks, needs), lists_every_need(by_test, needs)
   proved require every test in picks { by_test.has(test) }
-  proved require every test, met in by_test {
-    every i in met { i < needs.size and needs[i].has(test) }
-  }
-
+  proved require fits(by_test, needs)
   claim meets_all(result, needs)
   claim every test in result { is_essential(test, result, needs) }
 
   var kept = copy picks
+
+  // Searching a long need again for each of its picks would take quadratic time.
+  var kept_by_need = needs.map(need => Set.of(need.filter(test => picks.has(test))))
   for test in picks {
-    invariant meets_all(kept, needs)
+    invariant meets_all(kept, needs) and are_kept_by_need(kept_by_need, kept, needs)
     invariant every done in kept { _rest.has(done) or is_essential(done, kept, needs) }
 
-    is_spare = by_test[test].all(i => needs[i].any(other => other != test and kept.has(other)))
-    if is_spare { kept.swap_remove(test) }
+    is_spare = by_test[test].all(i => kept_by_need[i].any(other => other != test))
+    prove every i, need in needs {
+      if is_spare and need.has(test) {
+        any other in kept_by_need[i] { other != test and kept.has(other) and need.has(other) }
+      }
+    }
+
+    prove is_spare == not is_essential(test, kept, needs)
+    if is_spare {
+      kept.swap_remove(test)
+      remove_from_each(test, by_test[test], edit kept_by_need)
+    }
   }
 
   kept
+}
+
+spec fn are_kept_by_need(sets: [Set<Text>], kept: Set<Text>, needs: [List<Text>]) -> Bool {
+  sets.size == needs.size and every i, set in sets {
+    every test: Text { set.has(test) == (kept.has(test) and needs[i].has(test)) }
+  }
+}
+
+fn remove_from_each(test: Str, positions: Set<Size>, edit sets: List<Set<Text>>) {
+  proved require every i in positions { i < sets.size }
+  claim sets.size == old sets.size and every i, set in sets {
+    every name: Text {
+      set.has(name) == ((old sets)[i].has(name) and not (name == test and positions.has(i)))
+    }
+  }
+
+  for at in positions {
+    invariant sets.size == old sets.size and every i, set in sets {
+      is_done = positions.has(i) and not _rest.has(i)
+      every name: Text {
+        set.has(name) == ((old sets)[i].has(name) and not (name == test and is_done))
+      }
+    }
+
+    sets[at].swap_remove(test)
+  }
 }

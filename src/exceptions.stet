@@ -99,7 +99,8 @@ fn relief_from(exceptions: [Exception], signers: [Text]) -> Relief {
 
   var unsigned = List<Unsigned>()
   for exception in exceptions {
-    missing = signers.filter(signer => not exception.signed_by.has(signer))
+    signed = Set.of(exception.signed_by)
+    missing = signers.filter(signer => not signed.has(signer))
     if missing.is_empty() { return :granted(exception.id) }
     for signer in missing { unsigned.push(Unsigned { exception: exception.id, signer }) }
   }
