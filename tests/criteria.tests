@@ -1,5 +1,5 @@
 import /evidence { assess }
-import /src/dossier { Change, Dossier, Requirement, Run }
+import /src/dossier { Change, Criterion, Dossier, Requirement, Run }
 import /src/report { Counts, Finding, Obstacle }
 import /src/samples { any_of, change, failure, pass, requirement, spacecraft }
 
@@ -36,6 +36,14 @@ test "every criterion is needed" {
     == [Obstacle { requirement: "R", gap: :untested(any_of(["ping"])) }]
   dossier.runs.push(pass("ping", 5))
   expect assess(dossier).verdict == :ready
+}
+
+test "a criterion that's listed twice is one obstacle, but another of the same name is its own" {
+  thrust = Criterion { name: "thrust", tests: ["burn"] }
+  namesake = Criterion { ..thrust, tests: ["ping"] }
+  requirements = [Requirement { id: "R", criteria: [thrust, namesake, thrust] }]
+  obstacles = assess(Dossier { ..spacecraft(), requirements }).obstacles
+  expect obstacles.map(obstacle => obstacle.gap) == [:untested(thrust), :untested(namesake)]
 }
 
 test "a requirement with a failure and missing evidence is counted once, as failed" {
