@@ -38,22 +38,50 @@ test "gaps come in the order of tests, reviews, children and exceptions" {
   expect report.reruns[0].requirements == ["T", "S"]
 }
 
-test "nothing is listed twice, unless it's a criterion that the dossier repeats" (seed: u64) {
+test "nothing is listed twice" (seed: u64) {
   var rng = random.new(seed)
   for _ in 0..20 {
     dossier = random_dossier(edit rng)
     report = assess(dossier)
     expect Set.of(report.signatures).size == report.signatures.size
-    for i, finding in report.findings {
+    for finding in report.findings {
       expect Set.of(finding.supported_by).size == finding.supported_by.size
-      for gap in finding.gaps {
-        expect finding.gaps.count(other => other == gap) == match gap {
-          :untested(criterion) =>
-            dossier.requirements[i].criteria.count(other => other == criterion)
-          else => 1
-        }
-      }
+      expect Set.of(finding.gaps).size == finding.gaps.size
     }
+  }
+}
+
+// Doubles each list in which a repeat isn't refused, apart from a criterion's tests.
+fn repeat_entries(edit dossier: Dossier) {
+  double(edit dossier.components)
+  double(edit dossier.changes)
+  double(edit dossier.runs)
+  double(edit dossier.reviews)
+  for edit test in dossier.tests { double(edit test.components) }
+  for edit one in dossier.exceptions { double(edit one.signed_by) }
+  for edit requirement in dossier.requirements {
+    double(edit requirement.components)
+    double(edit requirement.criteria)
+  }
+}
+
+fn double<T: Copy + Owned>(edit items: List<T>) { items.append(copy items) }
+
+test "saying the same thing twice doesn't change a report" (seed: u64) {
+  var rng = random.new(seed), dossier = random_dossier(edit rng)
+  before = assess(dossier)
+  repeat_entries(edit dossier)
+  expect assess(dossier) == before
+
+  // A gap quotes its criterion as it was given, so the reports can't be compared whole after this.
+  for edit requirement in dossier.requirements {
+    for edit criterion in requirement.criteria { double(edit criterion.tests) }
+  }
+
+  after = assess(dossier)
+  expect after.obstacles.size == before.obstacles.size and after.reruns == before.reruns
+  for i, finding in after.findings {
+    expect finding.supported_by == before.findings[i].supported_by
   }
 }
 
