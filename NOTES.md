@@ -39,6 +39,6 @@ SPEC.md is silent on these. Each says what the library does until the board deci
   ignored, and so is all of another release's exception.
 - Reviews alone can verify a requirement. One with no criteria, reviewers or children lacks evidence.
 - A stale review names the latest change in its scope, or just one of them if several tie.
-- A criterion that a requirement lists twice is reported twice when it's untested.
+- A criterion that a requirement lists twice, with the same name and list of tests, is reported once.
 - Names are compared exactly. The caller has to leave out the runs of retired tests and the reviews
   of former reviewers, since they look like misspellings and are refused.

@@ -124,9 +124,8 @@ fn untested(criteria: [Criterion], states: Map<Text, TestState>) -> List<Gap> {
     if lacks_results(criterion, states) { result.has(:untested(criterion)) }
   }
 
-  criteria
-    .filter(criterion => is_untested(criterion, states))
-    .map(criterion => Gap.untested(criterion))
+  lacking = Set.of(criteria.filter(criterion => is_untested(criterion, states)))
+  lacking.map(criterion => Gap.untested(criterion))
 }
 
 // A failure is a gap of its own. That test has to pass anyway, and will then show the criterion.
