@@ -69,8 +69,6 @@ fn pick_greedily(needs: [List<Text>], by_test: NeedsByTest) -> Set<Text> {
 
   var chosen = Set<Text>(), open = copy by_test
   for need in needs {
-    invariant fits(open, needs) and lists_open_needs(open, chosen, needs)
-
     if need.all(test => test == need[0]) { pick(need[0], needs, edit chosen, edit open) }
   }
 

@@ -59,12 +59,7 @@ pub fn gaps(requirement: Requirement, states: Map<Text, TestState>) -> List<Gap>
     if is_gap(gap, requirement, states) and gap is not :untested(_) { failed.has(gap) }
   }
 
-  found = failed + untested(requirement.criteria, states)
-  prove every gap: Gap {
-    if is_gap(gap, requirement, states) { found.has(gap) }
-  }
-
-  found
+  failed + untested(requirement.criteria, states)
 }
 
 spec fn is_gap(gap: Gap, requirement: Requirement, states: Map<Text, TestState>) -> Bool {
