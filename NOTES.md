@@ -3,6 +3,19 @@
 ## Open questions for the owner
 SPEC.md is silent on these. Each says what the library does until the board decides otherwise.
 
+- **Should a failing test that no requirement names hold a release?** It doesn't, so the release can
+  be ready. The failure shows only in `Report.tests`, and not on the sample tool's page. Such a test
+  could be refused instead.
+- **Should a requirement stay met when one of its own `components` changes?** It does, if it has no
+  reviewers and its passing tests don't cover that component. It could lack evidence instead.
+- **May an approval cover no component?** Yes, and then no change ever makes it stale. It could be
+  refused, as a test that covers nothing is.
+- **Should a run have a time of its own, as well as its build's?** It has one time, for both jobs. So
+  today's failure on Monday's build is outranked by a pass on Tuesday's, even if the two builds don't
+  differ in anything that the test covers. A second time would let the failure count.
+- **Is a parent with an exception *excused* while its child fails?** Yes, even if that's its only
+  gap, and the exception's missing signatures are asked for although they can't change the verdict.
+  The child still holds the release. The parent could count as failed instead.
 - **Does a requirement need all of its tests, or any one?** The caller says. A requirement has
   criteria, all of which are needed, and each criterion lists tests, any one of which will do.
 - **Does a pass clear an earlier failure when nothing was changed in between?** Yes: a test's latest
@@ -39,6 +52,10 @@ SPEC.md is silent on these. Each says what the library does until the board deci
   ignored, and so is all of another release's exception.
 - Reviews alone can verify a requirement. One with no criteria, reviewers or children lacks evidence.
 - A stale review names the latest change in its scope, or just one of them if several tie.
-- A criterion that a requirement lists twice, with the same name and list of tests, is reported once.
-- Names are compared exactly. The caller has to leave out the runs of retired tests and the reviews
-  of former reviewers, since they look like misspellings and are refused.
+- A criterion that a requirement lists twice, with the same name and list of tests, counts once. So
+  does a repeated component, change, run, review or signature.
+- A time that's more than about 18,000 years from 1970 is refused as an invalid argument, and not
+  with a `Problem`.
+- Names are compared exactly, and an empty one is a name like any other, even for a signer.
+- The caller has to leave out the runs of retired tests and the reviews of former reviewers, since
+  they look like misspellings and are refused.

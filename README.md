@@ -43,7 +43,8 @@ that comes out.
 ## How it judges
 - **Tests.** A test's latest run counts, until a component that it covers changes. A run is taken to
   have tested the software as it stood at `started_at`, so if it used an older build, pass that
-  build's time.
+  build's time. Runs are put in order by that time too. Date a change by when it reached the software
+  under test, and not by when it was written.
 - **Criteria.** A requirement needs all of its criteria. A valid pass of any of a criterion's tests
   shows it, unless the latest run of another of them failed.
 - **Reviews.** Each of a requirement's reviewers has to approve it after the last change to its
@@ -91,7 +92,9 @@ the rules above without calling any of the library's logic.
   gets a requirement met.
 
 The proofs take the dossier at its word. They can't tell that a change was left out, that a test
-covers more than it says, or that a signature is forged.
+covers more than it says, or that a signature is forged. They also allow a release to be ready in
+some cases that may surprise a board, such as when a test that no requirement names is failing.
+[NOTES.md](NOTES.md) begins with those.
 
 ## What's only tested
 Examples, generated dossiers and calls from Rust check the rest:
@@ -101,9 +104,10 @@ Examples, generated dossiers and calls from Rust check the rest:
   change is named when several tie.
 - That no gap, supporting test, signature or change is needlessly repeated.
 - That giving the listed signatures clears their obstacles from the next report.
-- That the reruns are few. They aren't always the fewest possible, and all tests count as equally
-  costly.
+- That the reruns are few. They aren't always the fewest possible, but for n obstacles they're at
+  most 1 + ln n times as many, and usually far closer. All tests count as equally costly.
 - Passing values to and from Rust, and the page that the Rust tool prints.
-- Size: 100,000 requirements, side by side or nested that deep.
+- Size: 100,000 requirements, side by side or nested that deep, and that time grows in step with
+  each of the dossier's lists.
 
 The statuses are also compared with [a plain model](tests/model.tests), as a check on the terms.

@@ -86,7 +86,7 @@ export fn assess(dossier: Dossier) -> Report fails Problem {
   // **No obstacle is lost or invented.**
   claim if succeeds { result.obstacles == terms.obstacles_of(result.findings) }
 
-  // **Compact reruns.**
+  // **Enough reruns, and none to spare.** That they're few is only tested.
   claim if succeeds { terms.are_enough(result.reruns, result.obstacles) }
   claim if succeeds { terms.has_none_to_spare(result.reruns, result.obstacles) }
   claim if succeeds { result.reruns.all_distinct(rerun => rerun.test) }

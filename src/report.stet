@@ -45,7 +45,8 @@ pub data Finding {
   status: Status,
   // Those of its own tests that are valid evidence.
   supported_by: List<Text>,
-  // Why it isn't met. If it's excused, these are what the exception excuses.
+  // Why it isn't met. If it's excused, the exception covers these for this requirement alone, so
+  // whatever is wrong below it still holds up the release.
   gaps: List<Gap>,
   // Whether it's only met because a requirement somewhere below it is excused.
   relies_on_exception: Bool,
