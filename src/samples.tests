@@ -18,6 +18,18 @@ pub fn spacecraft() -> Dossier {
   }
 }
 
+// One requirement, which only "burn" can show. Each test covers a component of its own.
+pub fn thruster() -> Dossier {
+  Dossier {
+    ..spacecraft(),
+    components: ["valve", "radio"],
+    requirements: [
+      Requirement { id: "R", criteria: [Criterion { name: "thrust", tests: ["burn"] }] },
+    ],
+    tests: [Test { id: "burn", components: ["valve"] }, Test { id: "ping", components: ["radio"] }],
+  }
+}
+
 // A requirement with one criterion, which any of these tests can show.
 pub fn requirement(id: Str, tests: [Text]) -> Requirement {
   Requirement { id, criteria: [any_of(tests)] }

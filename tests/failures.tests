@@ -1,0 +1,74 @@
+// A failure stands until something that its test covers changes, and the test then passes.
+
+import /evidence { assess }
+import /src/dossier { Change, Dossier }
+import /src/report { Report, Rerun }
+import /src/samples { change, exception, failure, pass, thruster }
+
+test "a test can't be rerun until it passes, though its failure can be excused" {
+  runs = List.filled_by(9, i => failure("burn", u8(i + 1))) + [pass("burn", 10)]
+  var dossier = Dossier { ..thruster(), runs }
+  held = assess(dossier)
+  expect held.verdict == :held and held.tests[0].state == :failed and held.reruns == []
+  found = held.findings[0]
+  expect found.status == :failed and found.supported_by == []
+  expect found.gaps == [:test_failed("burn")] and "{found.gaps[0]}" == "test burn fails"
+
+  dossier.exceptions.push(exception("X", "R"))
+  excused = assess(dossier)
+  expect excused.verdict == :ready and excused.findings[0].status == :excused("X")
+}
+
+// The report when "burn" fails at second 2 and passes at 4.
+fn retried(only_change: Change) -> Report {
+  runs = [failure("burn", 2), pass("burn", 4)]
+  assess(Dossier { ..thruster(), runs, changes: [only_change] })
+}
+
+test "a change at or after a failure, and then a pass, answer it" {
+  report = retried(change("valve", each(2, 3)))
+  expect report.verdict == :ready and report.tests[0].state == :passed
+}
+
+test "a change before a failure, or to another component, doesn't answer it" {
+  report = retried(each(change("valve", 1), change("radio", 3)))
+  expect report.tests[0].state == :failed and report.findings[0].status == :failed
+}
+
+test "a change at the moment of the pass leaves a stale failure" {
+  report = retried(change("valve", 4))
+  expect report.tests[0].state == :stale(:failed, ["valve@4"])
+  found = report.findings[0]
+  expect found.status == :lacking_evidence and found.gaps == [:failure_not_retested("burn")]
+  expect report.reruns == [Rerun { test: "burn", requirements: ["R"] }]
+}
+
+test "another test can't stand in for one that failed and passed before the change" {
+  var dossier = Dossier {
+    ..thruster(),
+    runs: [failure("burn", 1), pass("burn", 2), pass("ping", 4)],
+    changes: [change("valve", 3)],
+  }
+
+  dossier.requirements[0].criteria[0].tests.push("ping")
+  report = assess(dossier)
+  expect report.verdict == :held and report.tests[0].state == :stale(:failed, ["valve@3"])
+  found = report.findings[0]
+  expect found.status == :lacking_evidence and found.supported_by == ["ping"]
+  expect found.gaps == [:failure_not_retested("burn")]
+  expect report.reruns == [Rerun { test: "burn", requirements: ["R"] }]
+
+  dossier.runs.push(pass("burn", 5))
+  expect assess(dossier).verdict == :ready
+}
+
+test "a failure stays answered when the pass goes stale" {
+  report = assess(Dossier {
+    ..thruster(),
+    runs: [failure("burn", 1), pass("burn", 3)],
+    changes: [change("valve", 2), change("valve", 4)],
+  })
+
+  expect report.tests[0].state == :stale(:passed, ["valve@4"])
+  expect report.findings[0].gaps.map(gap => "{gap}") == ["no valid test shows thrust"]
+}
