@@ -31,6 +31,19 @@ export fn assess(dossier: Dossier) -> Report fails Problem {
 
   claim if succeeds { terms.are_test_findings(dossier, result.tests) }
 
+  // **No buried failure.** A test that has failed isn't cited, and its requirement isn't met, while
+  // all that it covers is as it was then.
+  claim if succeeds {
+    every i, finding in result.findings {
+      every test in dossier.tests {
+        if terms.has_fresh_run(dossier, test, :failed) {
+          not finding.supported_by.has(test.id)
+            and not (finding.status is :met and terms.names_test(dossier.requirements[i], test.id))
+        }
+      }
+    }
+  }
+
   // **No missing or stale review.**
   claim if succeeds {
     every i, finding in result.findings {

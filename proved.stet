@@ -4,10 +4,17 @@ import ./evidence { assess }
 import ./src/dossier { Dossier }
 import ./src/terms
 
-// Changing the software never turns a held release into a ready one, or gets a requirement met.
-// There may be any number of new changes, with any dates.
+// Changing the software never turns a held release into a ready one, or gets a requirement met,
+// unless a change answers a standing failure with a pass that's already in the dossier. There may
+// be any number of new changes, with any dates.
 pub proof fn changes_never_help(before: Dossier, after: Dossier) {
   require terms.only_adds_changes(before, after)
+  require every run in before.runs {
+    if terms.is_standing_failure(before, run) {
+      every change in after.changes { not terms.answers(before, change, run) }
+    }
+  }
+
   claim if assess(before) returns was and assess(after) returns now {
     if was.verdict is :held { now.verdict is :held }
   }

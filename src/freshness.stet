@@ -3,13 +3,13 @@
 import ./dossier { Change, Dossier, Run, Test }
 import ./report { TestState }
 import ./terms {
-  has_distinct_tests, has_fresh_run, has_open_failure, has_state, is_failing, is_valid_evidence,
+  has_distinct_tests, has_fresh_run, has_standing_failure, has_state, is_failing, is_valid_evidence,
 }
 
 // Whether each of these states says what the dossier does.
 pub spec fn are_states_of(states: Map<Text, TestState>, dossier: Dossier) -> Bool {
   every id, state in states {
-    is_open_failure(state) == has_open_failure(dossier, id)
+    is_open_failure(state) == has_standing_failure(dossier, id)
       and (state is :passed) == is_valid_evidence(dossier, id)
       and (state is :failed) == is_failing(dossier, id)
   }

@@ -6,19 +6,34 @@ import /src/dossier { Dossier }
 import /src/report { Report }
 import /src/samples { approval, change, exception, pass }
 import ./generated { components, random_dossier, random_second }
+import ./model { would_answer_a_failure }
 
-test "a change never gets a requirement met, or a release ready" (seed: u64) {
+test "only a change that answers a failure can get a requirement met, or a release ready" (
+  seed: u64,
+) {
   var rng = random.new(seed)
   for _ in 0..20 {
     var dossier = random_dossier(edit rng)
     before = assess(dossier)
-    dossier.changes.push(change(components[rng.below(components.size)], random_second(edit rng)))
+    added = change(components[rng.below(components.size)], random_second(edit rng))
+    if would_answer_a_failure(dossier, added) { continue }
+    dossier.changes.push(added)
     after = assess(dossier)
     expect before.verdict == :ready or after.verdict == :held
     for i, finding in after.findings {
       expect before.findings[i].status is :met or finding.status is not :met
     }
   }
+}
+
+test "trying a failed test again changes nothing, if the software is the same" (seed: u64) {
+  var rng = random.new(seed), dossier = random_dossier(edit rng)
+  before = assess(dossier)
+  for found in before.tests {
+    if found.state is :failed { dossier.runs.push(pass(found.test, 50)) }
+  }
+
+  expect assess(dossier) == before
 }
 
 test "no test supports anything once every component has changed" (seed: u64) {

@@ -2,7 +2,7 @@
 
 import random
 import /evidence { assess }
-import /src/dossier { Dossier, Requirement }
+import /src/dossier { Change, Dossier, Requirement }
 import /src/report { Counts }
 import ./generated { random_dossier }
 
@@ -14,16 +14,30 @@ fn is_fresh(dossier: Dossier, components: [Text], since: Moment) -> Bool {
   dossier.changes.all(change => change.made_at < since or not components.has(change.component))
 }
 
-// The times of the test's failures that no later pass has answered.
-fn open_failures(dossier: Dossier, test: Str) -> List<Moment> {
-  runs = dossier.runs.filter(run => run.test == test)
-  times = runs.filter(run => run.outcome == :failed).map(run => run.started_at)
-  times.filter(time => not runs.any(run => run.outcome == :passed and run.started_at > time))
+// Whether the change, with a later pass, answers a failure of the test at this time.
+fn answers(dossier: Dossier, change: Change, test: Str, failed_at: Moment) -> Bool {
+  passes = dossier.runs.filter(run => run.test == test and run.outcome == :passed)
+  covered(dossier, test).has(change.component)
+    and change.made_at >= failed_at
+    and passes.any(run => run.started_at > change.made_at)
+}
+
+// The times of the test's failures that nothing has answered.
+fn standing_failures(dossier: Dossier, test: Str) -> List<Moment> {
+  failures = dossier.runs.filter(run => run.test == test and run.outcome == :failed)
+  times = failures.map(run => run.started_at)
+  times.filter(time => not dossier.changes.any(change => answers(dossier, change, test, time)))
+}
+
+pub fn would_answer_a_failure(dossier: Dossier, change: Change) -> Bool {
+  dossier.tests.any(test => {
+    standing_failures(dossier, test.id).any(time => answers(dossier, change, test.id, time))
+  })
 }
 
 fn supports(dossier: Dossier, test: Str) -> Bool {
   passes = dossier.runs.filter(run => run.test == test and run.outcome == :passed)
-  open_failures(dossier, test).is_empty()
+  standing_failures(dossier, test).is_empty()
     and passes.any(run => is_fresh(dossier, covered(dossier, test), run.started_at))
 }
 
@@ -38,7 +52,8 @@ fn tests_of(requirement: Requirement) -> List<Text> {
 
 fn fails_itself(dossier: Dossier, requirement: Requirement) -> Bool {
   for test in tests_of(requirement) {
-    if open_failures(dossier, test).any(time => is_fresh(dossier, covered(dossier, test), time)) {
+    if standing_failures(dossier, test)
+        .any(time => is_fresh(dossier, covered(dossier, test), time)) {
       return true
     }
   }
@@ -69,7 +84,7 @@ fn is_shown_itself(dossier: Dossier, requirement: Requirement) -> Bool {
       > 0
     and not fails_itself(dossier, requirement)
     and requirement.criteria.all(criterion => criterion.tests.any(test => supports(dossier, test)))
-    and tests_of(requirement).all(test => open_failures(dossier, test).is_empty())
+    and tests_of(requirement).all(test => standing_failures(dossier, test).is_empty())
     and has_fresh_approvals(dossier, requirement)
 }
 
@@ -122,6 +137,13 @@ fn expect_agreement(dossier: Dossier) {
     expect finding.supported_by == Set.of(valid).keys()
     is_shown_below = descendants(dossier, requirement).all(below => is_shown_itself(dossier, below))
     expect finding.relies_on_exception == (standings[i] == :met and not is_shown_below)
+  }
+
+  for found in report.tests {
+    failures = standing_failures(dossier, found.test)
+    expect (found.state is :failed | :stale(:failed, _)) == (failures.size > 0)
+    expect (found.state is :failed)
+      == failures.any(time => is_fresh(dossier, covered(dossier, found.test), time))
   }
 
   expect (report.verdict == :ready) == standings.all(one => one is :met | :excused)

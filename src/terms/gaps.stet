@@ -28,10 +28,10 @@ pub spec fn has_test_gap(dossier: Dossier, requirement: Requirement, gap: Gap) -
   match gap {
     :test_failed(test) => names_test(requirement, test) and is_failing(dossier, test)
     :failure_not_retested(test) => names_test(requirement, test)
-      and has_open_failure(dossier, test)
+      and has_standing_failure(dossier, test)
       and not is_failing(dossier, test)
     :untested(criterion) => requirement.criteria.has(criterion) and every test in criterion.tests {
-      not is_valid_evidence(dossier, test) and not has_open_failure(dossier, test)
+      not is_valid_evidence(dossier, test) and not has_standing_failure(dossier, test)
     }
     else => false
   }

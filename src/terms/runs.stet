@@ -9,13 +9,26 @@ pub spec fn is_unchanged_since(dossier: Dossier, components: [Text], moment: Mom
   }
 }
 
-// Whether the test has failed, and hasn't passed in a later run.
-pub spec fn has_open_failure(dossier: Dossier, test: Str) -> Bool {
-  any failure in dossier.runs {
-    failure.test == test and failure.outcome == :failed and every run in dossier.runs {
-      if run.test == test and run.outcome == :passed { run.started_at <= failure.started_at }
+pub spec fn covers(dossier: Dossier, id: Str, component: Str) -> Bool {
+  any test in dossier.tests { test.id == id and test.components.has(component) }
+}
+
+// Whether the change is to something that the failed test covers, at or after the failure, and the
+// test has passed strictly after it.
+pub spec fn answers(dossier: Dossier, change: Change, failure: Run) -> Bool {
+  covers(dossier, failure.test, change.component)
+    and failure.started_at <= change.made_at
+    and any run in dossier.runs {
+      run.test == failure.test and run.outcome == :passed and change.made_at < run.started_at
     }
-  }
+}
+
+pub spec fn is_standing_failure(dossier: Dossier, run: Run) -> Bool {
+  run.outcome == :failed and every change in dossier.changes { not answers(dossier, change, run) }
+}
+
+pub spec fn has_standing_failure(dossier: Dossier, test: Str) -> Bool {
+  any run in dossier.runs { run.test == test and is_standing_failure(dossier, run) }
 }
 
 // Whether the test has had this outcome since the last change to anything that it covers.
@@ -29,13 +42,13 @@ pub spec fn has_fresh_run(dossier: Dossier, test: Test, outcome: Outcome) -> Boo
 
 // Whether the test with this id may support the release.
 pub spec fn is_valid_evidence(dossier: Dossier, id: Str) -> Bool {
-  not has_open_failure(dossier, id)
+  not has_standing_failure(dossier, id)
     and any test in dossier.tests { test.id == id and has_fresh_run(dossier, test, :passed) }
 }
 
 // Whether the test with this id fails on today's software.
 pub spec fn is_failing(dossier: Dossier, id: Str) -> Bool {
-  has_open_failure(dossier, id)
+  has_standing_failure(dossier, id)
     and any test in dossier.tests { test.id == id and has_fresh_run(dossier, test, :failed) }
 }
 
@@ -63,7 +76,7 @@ pub spec fn are_supporting_tests(
 pub spec fn is_tested(dossier: Dossier, requirement: Requirement) -> Bool {
   every criterion in requirement.criteria {
     (any test in criterion.tests { is_valid_evidence(dossier, test) })
-      and every test in criterion.tests { not has_open_failure(dossier, test) }
+      and every test in criterion.tests { not has_standing_failure(dossier, test) }
   }
 }
 
@@ -85,7 +98,7 @@ pub spec fn has_state(dossier: Dossier, test: Test, state: TestState) -> Bool {
     :never_run => every run in dossier.runs { run.test != test.id }
     :passed => is_valid_evidence(dossier, test.id)
     :failed => is_failing(dossier, test.id)
-    :stale(outcome, ids) => (outcome is :failed) == has_open_failure(dossier, test.id)
+    :stale(outcome, ids) => (outcome is :failed) == has_standing_failure(dossier, test.id)
       and not ids.is_empty()
       and any run in dossier.runs {
         is_last_run(dossier, test, run) and are_changes_since(dossier, test, run.started_at, ids)
