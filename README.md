@@ -41,12 +41,18 @@ fn main() -> Result<(), Box<dyn std::error::Error>> {
 that comes out.
 
 ## How it judges
-- **Tests.** A test's latest run counts, until a component that it covers changes. A run is taken to
+- **Tests.** A test's latest pass counts, until a component that it covers changes. A run is taken to
   have tested the software as it stood at `started_at`, so if it used an older build, pass that
   build's time. Runs are put in order by that time too. Date a change by when it reached the software
   under test, and not by when it was written.
+- **Failures.** A failure *stands* until it's answered: a component that the test covers changes at
+  or after the failure, and the test passes strictly after that change. Until then the test supports
+  nothing, whatever its latest run was. It's *failed* if nothing that it covers has changed at or
+  after its latest failure. Otherwise it's a stale failure, and that very test has to be rerun.
+- **Voided runs.** Leave out a run that the board has voided, as for a rig fault, since every run in
+  the dossier counts.
 - **Criteria.** A requirement needs all of its criteria. A valid pass of any of a criterion's tests
-  shows it, unless the latest run of another of them failed.
+  shows it, unless another of them has a standing failure.
 - **Reviews.** Each of a requirement's reviewers has to approve it after the last change to its
   components, those that its tests cover, and those of every requirement below it.
 - **Nesting.** Failures and missing evidence rise to every ancestor, unless they're excused where
@@ -65,11 +71,11 @@ the rules above without calling any of the library's logic.
 - **Answers.** `assess` never panics and always ends, given enough memory. It returns a report
   exactly when the dossier is [well formed](src/terms/dossiers.stet).
 - **Tests.** A requirement cites just those of its tests that passed after every change to the
-  components that they cover, and haven't failed since. Each test is reported once, in the right
+  components that they cover, and have no standing failure. Each test is reported once, in the right
   state, and a stale one names the last change to each covered component that changed since it ran.
 - **Met.** A requirement is met exactly when its own evidence is complete, and so is that of every
   requirement below it that has no exception in force. Complete means that each criterion has a valid
-  test, none of its tests failed its latest run, each reviewer's last word is an approval that isn't
+  test, none of its tests has a standing failure, each reviewer's last word is an approval that isn't
   stale, and there's at least one criterion, reviewer or child.
 - **Excused.** One that isn't met is excused exactly when an exception names it and this release, and
   every signer has signed that exception. There's always at least one signature. A met requirement is
@@ -89,7 +95,8 @@ the rules above without calling any of the library's logic.
 - **Signatures.** There's one for each obstacle that's a missing or stale review or an unsigned
   exception, with the right signer, requirement and purpose, and there are no others.
 - **Changes.** Adding changes to a dossier never turns a held release into a ready one, and never
-  gets a requirement met.
+  gets a requirement met, unless one of them answers a standing failure with a pass that's already
+  there.
 
 The proofs take the dossier at its word. They can't tell that a change was left out, that a test
 covers more than it says, or that a signature is forged. They also allow a release to be ready in

@@ -48,7 +48,7 @@ pub fn Requirement.tests(self) -> List<Text> {
   tests.into_list()
 }
 
-// One thing to show. A valid pass of any of its tests shows it, unless another of them has failed.
+// One thing to show. A valid pass of any of its tests shows it, unless another's failure stands.
 pub data Criterion { name: Text, tests: List<Text> }
 
 // A test, and the components that it covers.

@@ -2,6 +2,7 @@
 
 import ./dossier { Change, Dossier, Run, Test }
 import ./report { TestState }
+import ./runs { deciding_runs }
 import ./terms {
   has_distinct_tests, has_fresh_run, has_standing_failure, has_state, is_failing, is_valid_evidence,
 }
@@ -25,14 +26,14 @@ pub fn test_states(dossier: Dossier) -> Map<Text, TestState> {
   }
 
   changes = latest_changes(dossier.changes)
-  runs = latest_runs(dossier.runs)
+  runs = deciding_runs(dossier)
   var states = Map<Text, TestState>()
   for done, test in dossier.tests {
     invariant states.size == done and every i, entry in states.entry_list() {
       entry.key == dossier.tests[i].id and has_state(dossier, dossier.tests[i], entry.value)
     }
 
-    state = state_of(test, runs, changes)
+    state = state_of(test, runs[done], changes)
     prove if not is_open_failure(state) {
       (state is :passed) == has_fresh_run(dossier, test, :passed)
     }
@@ -40,8 +41,8 @@ pub fn test_states(dossier: Dossier) -> Map<Text, TestState> {
     prove if is_open_failure(state) { (state is :failed) == has_fresh_run(dossier, test, :failed) }
     prove every _, change in changes { terms.is_last_change(dossier, change) }
     prove if state is :stale(_, ids) {
-      runs.get(test.id) is some(last)
-        and terms.is_last_run(dossier, test, last)
+      runs[done] is some(last)
+        and terms.is_last_with_its_outcome(dossier, test, last)
         and terms.are_changes_since(dossier, test, last.started_at, ids)
     }
 
@@ -53,21 +54,21 @@ pub fn test_states(dossier: Dossier) -> Map<Text, TestState> {
   states
 }
 
-// Whether the test's latest run failed, however long ago that was.
+// Whether the test has a standing failure, stale or not.
 pub fn is_open_failure(state: TestState) -> Bool { state is :failed | :stale(:failed, _) }
 
 // A tie counts as stale, since nothing shows that the evidence saw the change.
 pub fn makes_stale(change: Change, evidence_at: Moment) -> Bool { change.made_at >= evidence_at }
 
-fn state_of(test: Test, runs: Map<Text, Run>, changes: Map<Text, Change>) -> TestState {
-  claim is_open_failure(result) == (runs.get(test.id) is some(last) and last.outcome == :failed)
+fn state_of(test: Test, deciding: Run?, changes: Map<Text, Change>) -> TestState {
+  claim is_open_failure(result) == (deciding is some(last) and last.outcome == :failed)
   claim (result is :passed | :failed)
-    == (runs.get(test.id) is some(last) and every component in test.components {
+    == (deciding is some(last) and every component in test.components {
       if changes.get(component) is some(change) { change.made_at < last.started_at }
     })
 
-  claim (result is :never_run) == not runs.has(test.id)
-  claim if result is :stale(_, ids) and runs.get(test.id) is some(last) {
+  claim (result is :never_run) == (deciding is none)
+  claim if result is :stale(_, ids) and deciding is some(last) {
     not ids.is_empty() and every id: Text {
       ids.has(id) == any component in test.components {
         changes.get(component) is some(change)
@@ -77,7 +78,7 @@ fn state_of(test: Test, runs: Map<Text, Run>, changes: Map<Text, Change>) -> Tes
     }
   }
 
-  run = runs.get(test.id) else return :never_run
+  run = deciding else return :never_run
   var later = Set<Text>()
   for i, component in test.components {
     invariant every id: Text {
@@ -109,26 +110,4 @@ pub fn latest_changes(changes: [Change]) -> Map<Text, Change> {
   }
 
   latest
-}
-
-// Returns the run that counts for each test that has one.
-fn latest_runs(runs: [Run]) -> Map<Text, Run> {
-  claim every test, run in result { run.test == test and runs.has(run) }
-  claim every run in runs {
-    result.get(run.test) is some(last) and not supersedes(run, last)
-  }
-
-  var latest = Map<Text, Run>()
-  for run in runs {
-    if latest.get(run.test) is some(known) and not supersedes(run, known) { continue }
-    latest[run.test] = run
-  }
-
-  latest
-}
-
-// A failure wins a tie, so that the order of the list can't hide one.
-fn supersedes(run: Run, other: Run) -> Bool {
-  if run.started_at != other.started_at { return run.started_at > other.started_at }
-  run.outcome == :failed and other.outcome == :passed
 }

@@ -40,6 +40,19 @@ test "the latest run counts, wherever it's listed" {
   expect state([pass("burn", 5), failure("burn", 7), pass("burn", 6)], []) == :failed
 }
 
+test "the change that answers a failure is found among others, in an unsorted list" {
+  runs = [pass("burn", 6), failure("burn", 4)]
+  others = [change("nav", 9), change("nav", 1), change("nav", 6), change("nav", 3)]
+  expect state(runs, others) == :stale(:failed, ["nav@9"])
+  answer = change(each("nav", "valve"), each(4, 5))
+  expect state(runs, others + [answer]) == :stale(:passed, ["nav@9"])
+}
+
+test "answering one failure does nothing for a later one" {
+  runs = [failure("burn", 1), pass("burn", 3), failure("burn", 4), pass("burn", 5)]
+  expect state(runs, [change("nav", 2)]) == :failed
+}
+
 test "a failure wins a tie with a pass" {
   expect state([pass("burn", 5), failure("burn", 5)], []) == :failed
   expect state([failure("burn", 5), pass("burn", 5)], []) == :failed

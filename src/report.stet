@@ -66,9 +66,9 @@ pub fn Status.holds_up_release(self) -> Bool { self is :failed | :lacking_eviden
 
 // A reason why a requirement isn't met.
 pub type Gap =
-  // This test fails on today's software.
+  // This test has failed on today's software, whether or not it has also passed.
   | test_failed(Text)
-  // This test's latest run failed, and a component that it covers has changed since.
+  // This test failed, and hasn't run since a component that it covers then changed.
   | failure_not_retested(Text)
   // Each of the criterion's tests has never run, or has only a stale pass.
   | untested(Criterion)
@@ -111,7 +111,9 @@ pub fn Gap.is_failure(self) -> Bool {
 
 pub data TestFinding { test: Text, state: TestState }
 
-// What a test's latest run says about today's software.
+// What a test's runs say about today's software. A failure stands until a component that the test
+// covers changes, and the test passes after that. The run that counts is the latest failure if one
+// stands, and otherwise the latest pass.
 pub type TestState =
   | never_run
   | passed

@@ -101,14 +101,16 @@ pub spec fn has_state(dossier: Dossier, test: Test, state: TestState) -> Bool {
     :stale(outcome, ids) => (outcome is :failed) == has_standing_failure(dossier, test.id)
       and not ids.is_empty()
       and any run in dossier.runs {
-        is_last_run(dossier, test, run) and are_changes_since(dossier, test, run.started_at, ids)
+        run.outcome == outcome
+          and is_last_with_its_outcome(dossier, test, run)
+          and are_changes_since(dossier, test, run.started_at, ids)
       }
   }
 }
 
-pub spec fn is_last_run(dossier: Dossier, test: Test, last: Run) -> Bool {
+pub spec fn is_last_with_its_outcome(dossier: Dossier, test: Test, last: Run) -> Bool {
   last.test == test.id and every run in dossier.runs {
-    if run.test == test.id { run.started_at <= last.started_at }
+    if run.test == test.id and run.outcome == last.outcome { run.started_at <= last.started_at }
   }
 }
 

@@ -152,3 +152,18 @@ fn a_test_with_many_runs_changed_components_and_requirements() {
         dossier.requirements.push(requirement(&format!("R{i}"), &["T"]));
     });
 }
+
+#[test]
+fn many_tests_that_failed_and_passed_between_two_of_a_component_s_many_changes() {
+    assert_linear(|dossier, i, n| {
+        let id = format!("T{i}");
+        dossier.tests.push(test(&id));
+        for (second, outcome) in [(n / 2, Outcome::Failed), (n / 2 + 1, Outcome::Passed)] {
+            dossier.runs.push(Run { test: id.clone(), started_at: at(second), outcome });
+        }
+        if i != n / 2 {
+            let made_at = at(n - i);
+            dossier.changes.push(Change { id: format!("CR{i}"), component: "C".into(), made_at });
+        }
+    });
+}

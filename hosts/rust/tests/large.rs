@@ -99,3 +99,20 @@ fn a_very_long_cycle_is_refused() {
     };
     assert_eq!(members.len(), SIZE);
 }
+
+#[test]
+fn a_test_can_have_a_great_many_runs_and_its_component_as_many_changes() {
+    let mut dossier = all_passing();
+    for (i, (run, change)) in dossier.runs.iter_mut().zip(&mut dossier.changes).enumerate() {
+        let outcome = if i % 2 == 0 { Outcome::Failed } else { Outcome::Passed };
+        *run = Run { test: "T0".into(), started_at: at(i), outcome };
+        change.component = "C0".into();
+    }
+
+    let stale = |outcome| TestState::Stale { outcome, changes: vec![format!("CR{}", SIZE - 1)] };
+    assert_eq!(assess(&dossier).unwrap().tests[0].state, stale(Outcome::Passed));
+
+    // This is the one change between the last failure and the last pass.
+    dossier.changes.remove(SIZE - 2);
+    assert_eq!(assess(&dossier).unwrap().tests[0].state, stale(Outcome::Failed));
+}
