@@ -61,7 +61,8 @@ that comes out.
   exception for this release, *failed* if a test fails or a reviewer rejects it, there or below, and
   else *lacking evidence*.
 - **Refusals.** A dossier with an undeclared name, a duplicate id, a cycle, a date after its own or
-  [a similar mistake](src/validation.stet) gets a `Problem` in place of a report.
+  [a similar mistake](src/validation.stet) gets a `Problem` in place of a report. If it has several,
+  just one is named.
 
 ## What's proved
 These hold for every dossier. The claims are in [evidence.stet](evidence.stet), and those that
@@ -70,6 +71,8 @@ the rules above without calling any of the library's logic.
 
 - **Answers.** `assess` never panics and always ends, given enough memory. It returns a report
   exactly when the dossier is [well formed](src/terms/dossiers.stet).
+- **Refusals.** A refused dossier [really has](src/terms/refusals.stet) the `Problem` that it gets,
+  in the very entries that are named.
 - **Tests.** A requirement cites just those of its tests that passed after every change to the
   components that they cover, and have no standing failure. Each test is reported once, in the right
   state, and a stale one names the last change to each covered component that changed since it ran.
@@ -106,7 +109,7 @@ some cases that may surprise a board, such as when a test that no requirement na
 ## What's only tested
 Examples, generated dossiers and calls from Rust check the rest:
 
-- Which `Problem` a refused dossier gets, what it names, and the wording of every message.
+- The wording of every message.
 - The order of the reruns and of the lists inside a finding, a rerun or a test's state, and which
   change is named when several tie.
 - That no gap, supporting test, signature or change is needlessly repeated.

@@ -16,6 +16,9 @@ export fn assess(dossier: Dossier) -> Report fails Problem {
   claim never panics
   claim terminates
 
+  // **True refusals.** The entry that's blamed really has the fault that it's blamed for.
+  claim if fails problem { terms.has_problem(dossier, problem) }
+
   // **No stale evidence.** Only valid tests are cited, and a requirement isn't met without them.
   claim if succeeds {
     every finding in result.findings {

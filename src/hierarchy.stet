@@ -70,6 +70,7 @@ fn children_of(parents: [Size?]) -> List<List<Size>> {
 pub fn Hierarchy.find_cycle(self) -> List<Size>? {
   claim (result is none) == every at in 0..@parents.size { is_rooted(@requirements, at) }
   claim if result is some(cycle) { cycle.all(at => at < @parents.size) }
+  claim if result is some(cycle) { cycle.first() is some(first) and @is_path(cycle, first) }
 
   var is_seen = List.filled(@parents.size, false)
   for start in 0..@parents.size {
@@ -85,6 +86,7 @@ pub fn Hierarchy.find_cycle(self) -> List<Size>? {
         if seen { is_rooted(@requirements, i) or path.has(i) }
       }
 
+      invariant @is_path(path, at) and every member in path { is_seen[member] }
       invariant at == start or path.has(start)
       invariant every member in path {
         if is_rooted(@requirements, at) { is_rooted(@requirements, member) }
@@ -111,6 +113,13 @@ pub fn Hierarchy.find_cycle(self) -> List<Size>? {
   }
 
   none
+}
+
+// Whether each is a child of the next, the last is a child of `end`, and none is repeated.
+pub spec fn Hierarchy.is_path(self, path: [Size], end: Size) -> Bool {
+  path.all_distinct(at => at) and every i, at in path {
+    at < @parents.size and @parents[at] == (path.get(i + 1) else end)
+  }
 }
 
 // Takes a value for each requirement, and returns the highest-ranked at or below each one.

@@ -2,6 +2,7 @@
 // calls none of the code that it judges.
 
 part terms/dossiers
+part terms/refusals
 part terms/nesting
 part terms/runs
 part terms/signatures
@@ -14,3 +15,4 @@ part proofs/reruns
 
 import ./dossier { Change, Dossier, Exception, Outcome, Requirement, Review, Run, Test }
 import ./report { Counts, Finding, Gap, Obstacle, Rerun, Signature, Status, TestFinding, TestState }
+import ./validation { Entry, Problem }

@@ -3,7 +3,7 @@
 
 import ./dossier { Dossier, Requirement }
 import ./hierarchy { Hierarchy }
-import ./terms { has_distinct_requirements }
+import ./terms { has_distinct_requirements, has_problem }
 
 // Why a dossier can't be assessed.
 pub type Problem =
@@ -69,6 +69,7 @@ Entry is Shown {
 // Fails with the first problem that it finds.
 pub fn validate(dossier: Dossier) fails Problem {
   claim succeeds == terms.is_well_formed(dossier)
+  claim if fails problem { has_problem(dossier, problem) }
   claim if succeeds and dossier.exception_signers.is_empty() {
     every exception in dossier.exceptions { exception.release != dossier.release }
   }
@@ -78,7 +79,10 @@ pub fn validate(dossier: Dossier) fails Problem {
   tests = distinct_ids(dossier.tests.map(test => test.id), id => :test(id))
   requirements = distinct_ids(dossier.requirements.map(each => each.id), id => :requirement(id))
   check_nesting(dossier, requirements)
-  for requirement in dossier.requirements { check_requirement(requirement, tests, components) }
+  for requirement in dossier.requirements {
+    check_requirement(dossier, requirement, tests, components)
+  }
+
   check_tests(dossier, components)
   check_changes(dossier, components)
   check_runs(dossier, tests)
@@ -93,6 +97,11 @@ spec fn holds_just(names: Set<Text>, is_declared: fn(Text) -> Bool) -> Bool {
 fn distinct_ids(ids: [Text], entry: fn(Str) -> Entry) -> Set<Text> fails Problem {
   claim succeeds == ids.all_distinct(id => id)
   claim if succeeds { holds_just(result, id => ids.has(id)) }
+  claim if fails problem {
+    any id in ids {
+      problem == :duplicate(entry(id)) and terms.has_twice(ids, id)
+    }
+  }
 
   var seen = Set<Text>()
   for id in ids {
@@ -106,6 +115,7 @@ fn check_nesting(dossier: Dossier, ids: Set<Text>) fails Problem {
   proved require has_distinct_requirements(dossier)
   proved require holds_just(ids, id => terms.declares_requirement(dossier, id))
   claim succeeds == terms.has_sound_nesting(dossier)
+  claim if fails problem { has_problem(dossier, problem) }
 
   for requirement in dossier.requirements {
     if requirement.parent is some(parent) and not ids.has(parent) {
@@ -118,14 +128,17 @@ fn check_nesting(dossier: Dossier, ids: Set<Text>) fails Problem {
   }
 }
 
-fn check_requirement(requirement: Requirement, tests: Set<Text>, components: Set<Text>)
-    fails Problem {
-  claim succeeds
-    == (requirement.reviewers.all_distinct(name => name)
-      and requirement.components.all(name => components.has(name))
-      and every criterion in requirement.criteria {
-        not criterion.tests.is_empty() and criterion.tests.all(test => tests.has(test))
-      })
+fn check_requirement(
+  dossier: Dossier,
+  requirement: Requirement,
+  tests: Set<Text>,
+  components: Set<Text>,
+) fails Problem {
+  proved require dossier.requirements.has(requirement)
+  proved require holds_just(tests, id => terms.declares_test(dossier, id))
+  proved require holds_just(components, name => dossier.components.has(name))
+  claim succeeds == terms.is_sound_requirement(dossier, requirement)
+  claim if fails problem { has_problem(dossier, problem) }
 
   entry = Entry.requirement(requirement.id)
   _ = distinct_ids(requirement.reviewers, reviewer => :review(requirement.id, reviewer))
@@ -144,6 +157,7 @@ fn check_requirement(requirement: Requirement, tests: Set<Text>, components: Set
 fn check_tests(dossier: Dossier, components: Set<Text>) fails Problem {
   proved require holds_just(components, name => dossier.components.has(name))
   claim succeeds == terms.has_sound_tests(dossier)
+  claim if fails problem { has_problem(dossier, problem) }
 
   for test in dossier.tests {
     if test.components.is_empty() { fail :covers_nothing(test.id) }
@@ -156,6 +170,7 @@ fn check_tests(dossier: Dossier, components: Set<Text>) fails Problem {
 fn check_changes(dossier: Dossier, components: Set<Text>) fails Problem {
   proved require holds_just(components, name => dossier.components.has(name))
   claim succeeds == terms.has_sound_changes(dossier)
+  claim if fails problem { has_problem(dossier, problem) }
 
   for change in dossier.changes {
     entry = Entry.change(change.id)
@@ -170,6 +185,7 @@ fn check_changes(dossier: Dossier, components: Set<Text>) fails Problem {
 fn check_runs(dossier: Dossier, tests: Set<Text>) fails Problem {
   proved require holds_just(tests, id => terms.declares_test(dossier, id))
   claim succeeds == terms.has_sound_runs(dossier)
+  claim if fails problem { has_problem(dossier, problem) }
 
   for run in dossier.runs {
     entry = Entry.run(run.test, run.started_at)
@@ -181,6 +197,7 @@ fn check_runs(dossier: Dossier, tests: Set<Text>) fails Problem {
 fn check_reviews(dossier: Dossier) fails Problem {
   proved require has_distinct_requirements(dossier)
   claim succeeds == terms.has_sound_reviews(dossier)
+  claim if fails problem { has_problem(dossier, problem) }
 
   reviewers = reviewers_by_requirement(dossier.requirements)
   for review in dossier.reviews {
@@ -212,6 +229,7 @@ fn reviewers_by_requirement(requirements: [Requirement]) -> Map<Text, Set<Text>>
 fn check_exceptions(dossier: Dossier, requirements: Set<Text>) fails Problem {
   proved require holds_just(requirements, id => terms.declares_requirement(dossier, id))
   claim succeeds == terms.has_sound_exceptions(dossier)
+  claim if fails problem { has_problem(dossier, problem) }
 
   current = dossier.exceptions.filter(exception => exception.release == dossier.release)
   if not current.is_empty() and dossier.exception_signers.is_empty() { fail :no_exception_signers }

@@ -1,5 +1,5 @@
 import ./dossier { Criterion, Exception, Review, Test }
-import ./samples { approval, at, change, child, exception, pass, requirement, spacecraft }
+import ./samples { approval, at, change, child, exception, pass, requirement, spacecraft, thruster }
 
 test "entries may be dated up to the dossier's own time" {
   expect validate(Dossier {
@@ -126,6 +126,23 @@ test "an exception needs an id of its own, a declared requirement and someone to
 test "an old release's exception may name a retired requirement" {
   retired = Exception { ..exception("X", "S"), release: "1.0" }
   expect validate(Dossier { ..spacecraft(), exceptions: [retired], exception_signers: [] }) succeeds
+}
+
+fn refusal(dossier: Dossier) -> Text? {
+  validate(dossier) catch problem { return message(problem) }
+  none
+}
+
+test "the criterion that's blamed is the empty one" {
+  var dossier = thruster()
+  dossier.requirements[0].criteria.push(Criterion { name: "timing", tests: [] })
+  expect refusal(dossier) == "criterion timing of requirement R lists no tests"
+}
+
+test "the exception that's blamed is the one whose requirement isn't declared" {
+  exceptions = [exception("X1", "R"), exception("X2", "GONE")]
+  expect refusal(Dossier { ..thruster(), exception_signers: ["Chair"], exceptions })
+    == "exception X2 names requirement GONE, which isn't declared"
 }
 
 fn message(problem: Problem) -> Text { "{problem}" }
