@@ -145,6 +145,11 @@ test "the exception that's blamed is the one whose requirement isn't declared" {
     == "exception X2 names requirement GONE, which isn't declared"
 }
 
+test "a reviewer who's listed twice isn't mistaken for a review that is" {
+  twice = with_requirements([Requirement { id: "R", reviewers: ["Ada", "Ada"] }])
+  expect refusal(twice) == "Ada is listed twice as a reviewer of requirement R"
+}
+
 fn message(problem: Problem) -> Text { "{problem}" }
 
 test message {
