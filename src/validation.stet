@@ -7,6 +7,7 @@ import ./terms { has_distinct_requirements, has_problem }
 
 // Why a dossier can't be assessed.
 pub type Problem =
+  // For a review, it's the requirement that asks for it twice, by repeating the reviewer's name.
   | duplicate(Entry)
   | undeclared(entry: Entry, named_by: Entry)
   // The entry is dated after the dossier's `as_of`.
@@ -38,6 +39,7 @@ pub type Entry =
 Problem is Shown {
   fn text(self) -> Text {
     match self {
+      :duplicate(:review(id, name)) => "{name} is listed twice as a reviewer of requirement {id}"
       :duplicate(entry) => "{entry} is listed twice"
       :undeclared(entry, named_by) => "{named_by} names {entry}, which isn't declared"
       :in_the_future(entry) => "{entry} is dated after the dossier"
