@@ -1,5 +1,7 @@
 import ./dossier { Criterion, Exception, Review, Test }
-import ./samples { approval, at, change, child, exception, pass, requirement, spacecraft, thruster }
+import ./samples {
+  approval, at, change, child, exception, failure, pass, requirement, spacecraft, thruster,
+}
 
 test "entries may be dated up to the dossier's own time" {
   expect validate(Dossier {
@@ -148,6 +150,23 @@ test "the exception that's blamed is the one whose requirement isn't declared" {
 test "a reviewer who's listed twice isn't mistaken for a review that is" {
   twice = with_requirements([Requirement { id: "R", reviewers: ["Ada", "Ada"] }])
   expect refusal(twice) == "Ada is listed twice as a reviewer of requirement R"
+}
+
+test "a blank signer is refused, whether or not anything is signed" {
+  failing = Dossier { ..thruster(), runs: [failure("burn", 1)] }
+  exceptions = [Exception { ..exception("X", "R"), signed_by: [""] }]
+  dossier = each(
+    Dossier { ..failing, exception_signers: [""], exceptions },
+    Dossier { ..failing, exception_signers: ["Chair", " "] },
+    Dossier { ..failing, exception_signers: ["", ""] },
+  )
+  expect refusal(dossier) == "an exception signer is blank"
+}
+
+test "a blank reviewer is refused, and its requirement is named" {
+  var dossier = Dossier { ..thruster(), runs: [failure("burn", 1)], exception_signers: ["Chair"] }
+  dossier.requirements[0].reviewers = [each("Ada", ""), ""]
+  expect refusal(dossier) == "a reviewer of requirement R is blank"
 }
 
 fn message(problem: Problem) -> Text { "{problem}" }

@@ -1,7 +1,7 @@
 import /evidence { assess }
 import /src/dossier { Dossier, Exception, Requirement, Run }
 import /src/report { Counts, Report, Status }
-import /src/samples { child, exception, failure, pass, spacecraft }
+import /src/samples { child, exception, failure, pass, spacecraft, thruster }
 
 // Thrust is below flight, which is below the mission. Only thrust has a test.
 fn mission(exceptions: [Exception], runs: [Run] = [failure("burn", 1)]) -> Report {
@@ -56,4 +56,18 @@ test "a requirement that's met needs no exception, signed or not" {
   expect mission([exception("X", "thrust")], passed) == mission([], passed)
   expect mission([Exception { ..exception("X", "thrust"), signed_by: [] }], passed)
     == mission([], passed)
+}
+
+test "a blank signature is ignored, and no name is trimmed" {
+  var dossier = Dossier {
+    ..thruster(),
+    runs: [failure("burn", 1)],
+    exception_signers: ["Chair"],
+    exceptions: [Exception { ..exception("X", "R"), signed_by: ["", "Chair"] }],
+  }
+
+  expect statuses(assess(dossier)) == [:excused("X")]
+  expect statuses(assess(Dossier { ..dossier, exception_signers: ["Chair "] })) == [:failed]
+  dossier.exceptions[0].signed_by = ["", " Chair"]
+  expect statuses(assess(dossier)) == [:failed]
 }
