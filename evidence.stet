@@ -61,7 +61,7 @@ export fn assess(dossier: Dossier) -> Report fails Problem {
         any exception in dossier.exceptions {
           exception.id == id
             and terms.excuses(dossier, exception, finding.requirement)
-            and not exception.signed_by.is_empty()
+            and any name in exception.signed_by { terms.names_someone(name) }
         }
       }
     }
@@ -119,7 +119,7 @@ export fn assess(dossier: Dossier) -> Report fails Problem {
   prove every exception in dossier.exceptions {
     if exception.release == dossier.release
         and terms.is_signed(exception, dossier.exception_signers) {
-      not exception.signed_by.is_empty()
+      any name in exception.signed_by { terms.names_someone(name) }
     }
   }
 

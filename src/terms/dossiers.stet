@@ -44,6 +44,7 @@ pub spec fn declares_parents(dossier: Dossier) -> Bool {
 
 pub spec fn is_sound_requirement(dossier: Dossier, requirement: Requirement) -> Bool {
   requirement.reviewers.all_distinct(name => name)
+    and not has_blank(requirement.reviewers)
     and (every name in requirement.components { dossier.components.has(name) })
     and every criterion in requirement.criteria {
       not criterion.tests.is_empty()
@@ -82,11 +83,21 @@ pub spec fn has_sound_reviews(dossier: Dossier) -> Bool {
 pub spec fn has_sound_exceptions(dossier: Dossier) -> Bool {
   current = dossier.exceptions.filter(exception => exception.release == dossier.release)
   dossier.exception_signers.all_distinct(name => name)
+    and not has_blank(dossier.exception_signers)
     and current.all_distinct(exception => exception.id)
     and every exception in current {
       declares_requirement(dossier, exception.requirement)
         and not dossier.exception_signers.is_empty()
     }
+}
+
+// Whether the name has anything besides spaces, tabs and line breaks.
+pub spec fn names_someone(name: Str) -> Bool {
+  any c in name.chars { not c.is_space() }
+}
+
+pub spec fn has_blank(names: [Text]) -> Bool {
+  any name in names { not names_someone(name) }
 }
 
 pub spec fn declares_requirement(dossier: Dossier, id: Str) -> Bool {
