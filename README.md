@@ -60,9 +60,9 @@ that comes out.
 - **Status.** A requirement with no gaps is *met*. Otherwise it's *excused* if it has a fully signed
   exception for this release, *failed* if a test fails or a reviewer rejects it, there or below, and
   else *lacking evidence*.
-- **Refusals.** A dossier with an undeclared name, a duplicate id, a cycle, a date after its own or
-  [a similar mistake](src/validation.stet) gets a `Problem` in place of a report. If it has several,
-  just one is named.
+- **Refusals.** A dossier with an undeclared name, a duplicate id, a cycle, a date after its own, a
+  blank signer or reviewer or [a similar mistake](src/validation.stet) gets a `Problem` in place of a
+  report. If it has several, just one is named.
 
 ## What's proved
 These hold for every dossier. The claims are in [evidence.stet](evidence.stet), and those that
@@ -81,8 +81,8 @@ the rules above without calling any of the library's logic.
   test, none of its tests has a standing failure, each reviewer's last word is an approval that isn't
   stale, and there's at least one criterion, reviewer or child.
 - **Excused.** One that isn't met is excused exactly when an exception names it and this release, and
-  every signer has signed that exception. There's always at least one signature. A met requirement is
-  marked as relying on an exception exactly when evidence below it is incomplete.
+  every signer has signed that exception. There's always at least one signer, and none is blank. A met
+  requirement is marked as relying on an exception exactly when evidence below it is incomplete.
 - **Failed.** Any other is failed exactly when a test fails or a rejection stands, in it or in a
   requirement below it that has no exception in force. So every ancestor of a failed requirement is
   failed or excused, and none above one that lacks evidence is met.

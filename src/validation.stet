@@ -24,6 +24,10 @@ pub type Problem =
   | no_exception_signers
   // A dossier without requirements would be ready without any evidence.
   | no_requirements
+  // An exception signer is blank, so nobody's signature would count as one.
+  | blank_signer
+  // One of this requirement's reviewers is blank.
+  | blank_reviewer(Text)
 
 // Something that a dossier lists.
 pub type Entry =
@@ -49,6 +53,8 @@ Problem is Shown {
       :unlisted_reviewer(id, reviewer) => "{reviewer} isn't a reviewer of requirement {id}"
       :no_exception_signers => "this release has exceptions, but nobody is listed to sign them"
       :no_requirements => "the dossier has no requirements"
+      :blank_signer => "an exception signer is blank"
+      :blank_reviewer(id) => "a reviewer of requirement {id} is blank"
     }
   }
 }
@@ -113,6 +119,13 @@ fn distinct_ids(ids: [Text], entry: fn(Str) -> Entry) -> Set<Text> fails Problem
   seen
 }
 
+// `Str.is_blank` would also count characters that aren't spaces, such as a zero-width joiner.
+fn is_blank(name: Str) -> Bool {
+  claim result == not terms.names_someone(name)
+
+  name.chars.all(c => c.is_space())
+}
+
 fn check_nesting(dossier: Dossier, ids: Set<Text>) fails Problem {
   proved require has_distinct_requirements(dossier)
   proved require holds_just(ids, id => terms.declares_requirement(dossier, id))
@@ -143,6 +156,7 @@ fn check_requirement(
   claim if fails problem { has_problem(dossier, problem) }
 
   entry = Entry.requirement(requirement.id)
+  if requirement.reviewers.any(name => is_blank(name)) { fail :blank_reviewer(requirement.id) }
   _ = distinct_ids(requirement.reviewers, reviewer => :review(requirement.id, reviewer))
   for name in requirement.components {
     if not components.has(name) { fail :undeclared(:component(name), entry) }
@@ -235,6 +249,7 @@ fn check_exceptions(dossier: Dossier, requirements: Set<Text>) fails Problem {
 
   current = dossier.exceptions.filter(exception => exception.release == dossier.release)
   if not current.is_empty() and dossier.exception_signers.is_empty() { fail :no_exception_signers }
+  if dossier.exception_signers.any(name => is_blank(name)) { fail :blank_signer }
   _ = distinct_ids(dossier.exception_signers, name => :exception_signer(name))
   _ = distinct_ids(current.map(exception => exception.id), id => :exception(id))
   for exception in current {

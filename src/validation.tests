@@ -169,6 +169,15 @@ test "a blank reviewer is refused, and its requirement is named" {
   expect refusal(dossier) == "a reviewer of requirement R is blank"
 }
 
+test is_blank {
+  ""                         => true
+  " \t\r\n"                  => true
+  "\u{b}\u{c}\u{85}\u{2028}" => true
+  "\u{a0}\u{3000}"           => true
+  " Ada\n"                   => false
+  "李"                       => false
+}
+
 fn message(problem: Problem) -> Text { "{problem}" }
 
 test message {
