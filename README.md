@@ -54,7 +54,8 @@ that comes out.
 - **Criteria.** A requirement needs all of its criteria. A valid pass of any of a criterion's tests
   shows it, unless another of them has a standing failure.
 - **Reviews.** Each of a requirement's reviewers has to approve it after the last change to its
-  components, those that its tests cover, and those of every requirement below it.
+  components, those that its tests cover, and those of every requirement below it. Only reviews go
+  by a requirement's list of components, so one that lists any needs a reviewer, there or above it.
 - **Nesting.** Failures and missing evidence rise to every ancestor, unless they're excused where
   they arise. An exception on a parent does nothing for its children.
 - **Status.** A requirement with no gaps is *met*. Otherwise it's *excused* if it has a fully signed
@@ -80,6 +81,8 @@ the rules above without calling any of the library's logic.
   requirement below it that has no exception in force. Complete means that each criterion has a valid
   test, none of its tests has a standing failure, each reviewer's last word is an approval that isn't
   stale, and there's at least one criterion, reviewer or child.
+- **Own components.** If every requirement is met, then after each change to a component that one of
+  them lists, somebody has approved that requirement or one above it.
 - **Excused.** One that isn't met is excused exactly when an exception names it and this release, and
   every signer has signed that exception. There's always at least one signer, and none is blank. A met
   requirement is marked as relying on an exception exactly when evidence below it is incomplete.

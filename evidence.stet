@@ -54,6 +54,11 @@ export fn assess(dossier: Dossier) -> Report fails Problem {
     }
   }
 
+  // **No unseen change** to a requirement's own components.
+  claim if succeeds and result.findings.all(finding => finding.status is :met) {
+    terms.has_no_unseen_change(dossier)
+  }
+
   // **Narrow exceptions.** An exception has to name the requirement and release, and be signed.
   claim if succeeds {
     every finding in result.findings {
@@ -125,6 +130,7 @@ export fn assess(dossier: Dossier) -> Report fails Problem {
 
   states = freshness.test_states(dossier)
   findings = judge(dossier, states)
+  proof terms.approvals_see_every_change(dossier)
   proof terms.exact_findings_hide_nothing(dossier, findings)
   proof terms.obstacles_follow_the_dossier(dossier, findings)
   obstacles = obstacles_in(findings)

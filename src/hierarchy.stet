@@ -195,3 +195,64 @@ pub fn Hierarchy.carry_up<T: Copy + Equal + Owned>(
 
   highest
 }
+
+// Takes a mark for each requirement, and returns whether each is at or below one that's marked.
+pub fn Hierarchy.carry_down(self, marks: [Bool]) -> List<Bool> {
+  require marks.size == @parents.size
+  claim result.size == marks.size
+  claim every at, reached in result { reached == @is_within_marked(at, marks) }
+
+  var pending = List<Size>()
+  for at, is_marked in marks {
+    if is_marked { pending.push(at) }
+  }
+
+  prove every i in 0..marks.size { is_within(@requirements, i, i) }
+  var is_reached = List.filled(marks.size, false)
+  while pending.pop() is some(at) {
+    decreases (is_reached.count(reached => not reached), pending.size)
+    invariant every i in pending { i < marks.size and @is_within_marked(i, marks) }
+    invariant every i, reached in is_reached {
+      if reached { @is_within_marked(i, marks) }
+    }
+
+    invariant every i, link in @parents {
+      if marks[i] or (link is some(parent) and is_reached[parent]) {
+        is_reached[i] or pending.has(i)
+      }
+    }
+
+    if is_reached[at] { continue }
+    prove every child in @children[at] {
+      every top in 0..marks.size {
+        if is_within(@requirements, at, top) { is_within(@requirements, child, top) }
+      }
+    } by {
+      terms.within_itself(@requirements, child)
+      terms.within_parent(@requirements, child, child, at)
+      terms.within_an_ancestor(@requirements, at, top)
+    }
+
+    is_reached[at] = true
+    pending.extend(@children[at])
+  }
+
+  prove every upper in 0..marks.size {
+    every lower in 0..marks.size {
+      if is_within(@requirements, lower, upper) and is_reached[upper] { is_reached[lower] }
+    }
+  } by {
+    terms.ranks_rise(
+      @requirements,
+      is_reached.map(reached => if reached { 0 } else { 1 }),
+      lower,
+      upper,
+    )
+  }
+
+  is_reached
+}
+
+pub spec fn Hierarchy.is_within_marked(self, at: Int, marks: [Bool]) -> Bool {
+  any upper, is_marked in marks { is_marked and is_within(@requirements, at, upper) }
+}

@@ -28,6 +28,9 @@ pub type Problem =
   | blank_signer
   // One of this requirement's reviewers is blank.
   | blank_reviewer(Text)
+  // This requirement lists components, but neither it nor any above it has a reviewer. Only reviews
+  // go by that list, so nothing would notice a change to them.
+  | unreviewed_components(Text)
 
 // Something that a dossier lists.
 pub type Entry =
@@ -55,6 +58,8 @@ Problem is Shown {
       :no_requirements => "the dossier has no requirements"
       :blank_signer => "an exception signer is blank"
       :blank_reviewer(id) => "a reviewer of requirement {id} is blank"
+      :unreviewed_components(id) =>
+        "requirement {id} lists components, but neither it nor any above it has a reviewer"
     }
   }
 }
@@ -86,7 +91,7 @@ pub fn validate(dossier: Dossier) fails Problem {
   components = Set.of(dossier.components)
   tests = distinct_ids(dossier.tests.map(test => test.id), id => :test(id))
   requirements = distinct_ids(dossier.requirements.map(each => each.id), id => :requirement(id))
-  check_nesting(dossier, requirements)
+  hierarchy = check_nesting(dossier, requirements)
   for requirement in dossier.requirements {
     check_requirement(dossier, requirement, tests, components)
   }
@@ -96,6 +101,7 @@ pub fn validate(dossier: Dossier) fails Problem {
   check_runs(dossier, tests)
   check_reviews(dossier)
   check_exceptions(dossier, requirements)
+  check_components_are_reviewed(dossier, hierarchy)
 }
 
 spec fn holds_just(names: Set<Text>, is_declared: fn(Text) -> Bool) -> Bool {
@@ -126,10 +132,11 @@ fn is_blank(name: Str) -> Bool {
   name.chars.all(c => c.is_space())
 }
 
-fn check_nesting(dossier: Dossier, ids: Set<Text>) fails Problem {
+fn check_nesting(dossier: Dossier, ids: Set<Text>) -> Hierarchy fails Problem {
   proved require has_distinct_requirements(dossier)
   proved require holds_just(ids, id => terms.declares_requirement(dossier, id))
   claim succeeds == terms.has_sound_nesting(dossier)
+  claim if succeeds { result.requirements == dossier.requirements }
   claim if fails problem { has_problem(dossier, problem) }
 
   for requirement in dossier.requirements {
@@ -138,8 +145,26 @@ fn check_nesting(dossier: Dossier, ids: Set<Text>) fails Problem {
     }
   }
 
-  if Hierarchy.of(dossier).find_cycle() is some(cycle) {
+  hierarchy = Hierarchy.of(dossier)
+  if hierarchy.find_cycle() is some(cycle) {
     fail :cycle(cycle.map(at => dossier.requirements[at].id))
+  }
+
+  hierarchy
+}
+
+fn check_components_are_reviewed(dossier: Dossier, hierarchy: Hierarchy) fails Problem {
+  proved require hierarchy.requirements == dossier.requirements
+  claim succeeds == terms.has_reviewed_components(dossier)
+  claim if fails problem { has_problem(dossier, problem) }
+
+  has_reviewer = dossier.requirements.map(requirement => not requirement.reviewers.is_empty())
+  is_reviewed = hierarchy.carry_down(has_reviewer)
+  prove every i, reviewed in is_reviewed { reviewed == terms.is_under_review(dossier, i) }
+  for i, requirement in dossier.requirements {
+    if not requirement.components.is_empty() and not is_reviewed[i] {
+      fail :unreviewed_components(requirement.id)
+    }
   }
 }
 

@@ -169,6 +169,17 @@ test "a blank reviewer is refused, and its requirement is named" {
   expect refusal(dossier) == "a reviewer of requirement R is blank"
 }
 
+test "a reviewer below or beside a requirement doesn't do for its components, nor does a test" {
+  dossier = with_requirements([
+    Requirement { id: "top" },
+    Requirement { ..child("beside", "top"), reviewers: ["Ada"], components: ["nav"] },
+    Requirement { ..child("R", "top", ["dock"]), components: ["nav"] },
+    Requirement { ..child("below", "R"), reviewers: ["Ada"] },
+  ])
+  expect refusal(dossier)
+    == "requirement R lists components, but neither it nor any above it has a reviewer"
+}
+
 test is_blank {
   ""                         => true
   " \t\r\n"                  => true

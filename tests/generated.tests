@@ -30,15 +30,22 @@ pub fn random_dossier(edit rng: Rng) -> Dossier {
 }
 
 fn random_requirements(edit rng: Rng) -> List<Requirement> {
-  var requirements = List<Requirement>()
+  var requirements = List<Requirement>(), under_review = Set<Text>()
   for i in 0..=rng.below(6) {
-    requirements.push(Requirement {
+    var requirement = Requirement {
       id: "R{i}",
       parent: if i > 0 and rng.below(4) > 0 { "R{rng.below(i)}" } else { none },
       criteria: List.filled_by(rng.below(3), _ => any_of(some_of(tests, 1, edit rng))),
       reviewers: if rng.below(3) == 0 { some_of(["Ada", "Bo"], 1, edit rng) } else { [] },
-      components: if rng.below(4) == 0 { some_of(components, 1, edit rng) } else { [] },
-    })
+    }
+
+    if not requirement.reviewers.is_empty()
+        or (requirement.parent is some(parent) and under_review.has(parent)) {
+      under_review.add(requirement.id)
+      if rng.below(2) == 0 { requirement.components = some_of(components, 1, edit rng) }
+    }
+
+    requirements.push(requirement)
   }
 
   rng.shuffle(edit requirements)

@@ -1,7 +1,7 @@
 import /evidence { assess }
 import /src/dossier { Change, Dossier, Requirement, Review }
 import /src/report { Finding }
-import /src/samples { approval, change, child, pass, rejection, spacecraft }
+import /src/samples { approval, change, child, pass, rejection, spacecraft, thruster }
 
 // The finding on R, which Ada reviews. R has the radio, and its child's test covers "nav".
 fn finding(reviews: [Review], changes: [Change] = []) -> Finding {
@@ -50,4 +50,18 @@ test "reviews alone can verify a requirement, if every reviewer approves that on
   reviews = [approval("R", "Ada", 5), approval("R", "Bo", 5), approval("S", "Ada", 5)]
   findings = assess(Dossier { ..spacecraft(), requirements, reviews }).findings
   expect findings[0].status == :met and findings[1].gaps == [:review_missing("Bo")]
+}
+
+test "a requirement's own components need a reviewer, however far above it" {
+  var dossier = Dossier { ..thruster(), runs: [pass("burn", 1)], changes: [change("radio", 2)] }
+  dossier.requirements[0].components = ["radio"]
+  expect assess(dossier) fails :unreviewed_components("R")
+
+  dossier.requirements[0].parent = "MID"
+  dossier.requirements += [child("MID", "TOP"), Requirement { id: "TOP", reviewers: ["Ada"] }]
+  dossier.reviews.push(approval("TOP", "Ada", 1))
+  report = assess(dossier)
+  expect report.verdict == :held
+  expect report.findings.map(found => found.status) == [:met, :met, :lacking_evidence]
+  expect report.findings[2].gaps == [:review_stale("Ada", "radio@2")]
 }

@@ -41,3 +41,10 @@ pub proof fn exact_findings_hide_nothing(dossier: Dossier, findings: [Finding]) 
     within_an_ancestor(dossier.requirements, lower, upper)
   }
 }
+
+pub proof fn approvals_see_every_change(dossier: Dossier) {
+  require has_reviewed_components(dossier)
+  claim if every at in 0..dossier.requirements.size { is_approved(dossier, at) } {
+    has_no_unseen_change(dossier)
+  }
+}

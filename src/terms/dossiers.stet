@@ -13,6 +13,7 @@ pub spec fn is_well_formed(dossier: Dossier) -> Bool {
     and has_sound_runs(dossier)
     and has_sound_reviews(dossier)
     and has_sound_exceptions(dossier)
+    and has_reviewed_components(dossier)
 }
 
 pub spec fn has_distinct_requirements(dossier: Dossier) -> Bool {
@@ -50,6 +51,19 @@ pub spec fn is_sound_requirement(dossier: Dossier, requirement: Requirement) -> 
       not criterion.tests.is_empty()
         and every test in criterion.tests { declares_test(dossier, test) }
     }
+}
+
+pub spec fn has_reviewed_components(dossier: Dossier) -> Bool {
+  every at, requirement in dossier.requirements {
+    requirement.components.is_empty() or is_under_review(dossier, at)
+  }
+}
+
+// Whether the requirement at this position, or any above it, has a reviewer.
+pub spec fn is_under_review(dossier: Dossier, at: Int) -> Bool {
+  any upper, requirement in dossier.requirements {
+    is_within(dossier.requirements, at, upper) and not requirement.reviewers.is_empty()
+  }
 }
 
 pub spec fn has_sound_tests(dossier: Dossier) -> Bool {

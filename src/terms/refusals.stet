@@ -35,6 +35,11 @@ pub spec fn has_problem(dossier: Dossier, problem: Problem) -> Bool {
     :blank_reviewer(id) => any requirement in dossier.requirements {
       requirement.id == id and has_blank(requirement.reviewers)
     }
+    :unreviewed_components(id) => any at, requirement in dossier.requirements {
+      requirement.id == id
+        and not requirement.components.is_empty()
+        and not is_under_review(dossier, at)
+    }
   }
 }
 

@@ -38,6 +38,25 @@ pub spec fn has_fresh_approval(dossier: Dossier, at: Int, reviewer: Str) -> Bool
   }
 }
 
+pub spec fn has_no_unseen_change(dossier: Dossier) -> Bool {
+  every at, requirement in dossier.requirements {
+    every change in dossier.changes {
+      if requirement.components.has(change.component) {
+        is_approved_after(dossier, at, change.made_at)
+      }
+    }
+  }
+}
+
+// Whether anyone approved the requirement, or one above it, after `moment`.
+spec fn is_approved_after(dossier: Dossier, at: Int, moment: Moment) -> Bool {
+  any upper, requirement in dossier.requirements {
+    is_within(dossier.requirements, at, upper) and any review in dossier.reviews {
+      is_approval(review, requirement, review.reviewer) and review.signed_at > moment
+    }
+  }
+}
+
 // Whether the requirement, or any below it, rests on the component.
 pub spec fn is_in_scope(dossier: Dossier, at: Int, component: Str) -> Bool {
   any lower, requirement in dossier.requirements {

@@ -133,6 +133,7 @@ fn a_parent_with_many_children_that_each_have_an_exception() {
 #[test]
 fn a_deep_chain_whose_lower_requirements_changed_later() {
     assert_linear(|dossier, i, _| {
+        dossier.requirements[0].reviewers = vec!["Ada".into()];
         let child = Requirement {
             parent: Some(dossier.requirements[i].id.clone()),
             components: vec![add_changed_component(dossier, i)],
