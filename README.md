@@ -53,6 +53,9 @@ that comes out.
   the dossier counts.
 - **Criteria.** A requirement needs all of its criteria. A valid pass of any of a criterion's tests
   shows it, unless another of them has a standing failure.
+- **Unnamed failures.** A test with a standing failure that no criterion names isn't an obstacle or a
+  rerun, and doesn't hold the release. It's in `Report.unnamed_failures`, which the sample tool
+  prints straight after the counts.
 - **Reviews.** Each of a requirement's reviewers has to approve it after the last change to its
   components, those that its tests cover, and those of every requirement below it. Only reviews go
   by a requirement's list of components, so one that lists any needs a reviewer, there or above it.
@@ -77,6 +80,9 @@ the rules above without calling any of the library's logic.
 - **Tests.** A requirement cites just those of its tests that passed after every change to the
   components that they cover, and have no standing failure. Each test is reported once, in the right
   state, and a stale one names the last change to each covered component that changed since it ran.
+- **Standing failures.** Every test that has one shows in a requirement's gaps or among the unnamed
+  failures, and never in both. That list has just those that no criterion names, once each, in the
+  order of the dossier's tests.
 - **Met.** A requirement is met exactly when its own evidence is complete, and so is that of every
   requirement below it that has no exception in force. Complete means that each criterion has a valid
   test, none of its tests has a standing failure, each reviewer's last word is an approval that isn't
@@ -104,10 +110,8 @@ the rules above without calling any of the library's logic.
   gets a requirement met, unless one of them answers a standing failure with a pass that's already
   there.
 
-The proofs take the dossier at its word. They can't tell that a change was left out, that a test
-covers more than it says, or that a signature is forged. They also allow a release to be ready in
-some cases that may surprise a board, such as when a test that no requirement names is failing.
-[NOTES.md](NOTES.md) begins with those.
+The proofs take the dossier at its word. They can't tell that a change or a run was left out, that a
+test covers more than it says, or that a signature is forged.
 
 ## What's only tested
 Examples, generated dossiers and calls from Rust check the rest:

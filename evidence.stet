@@ -2,6 +2,7 @@
 // the board makes the decision.
 
 import ./src/actions
+import ./src/criteria
 import ./src/dossier { Dossier }
 import ./src/findings { judge }
 import ./src/freshness
@@ -45,6 +46,22 @@ export fn assess(dossier: Dossier) -> Report fails Problem {
         }
       }
     }
+  }
+
+  // **No lost failure.** One that stands is in a requirement's gaps or listed apart, but not both.
+  claim if succeeds {
+    every test in dossier.tests {
+      if terms.has_standing_failure(dossier, test.id) {
+        terms.shows_failure_of(result.findings, test.id) != result.unnamed_failures.has(test.id)
+      }
+    }
+  }
+
+  claim if succeeds {
+    result.unnamed_failures
+      == dossier.tests
+        .filter(test => terms.is_unnamed_failure(dossier, test.id))
+        .map(test => test.id)
   }
 
   // **No missing or stale review.**
@@ -131,6 +148,7 @@ export fn assess(dossier: Dossier) -> Report fails Problem {
   states = freshness.test_states(dossier)
   findings = judge(dossier, states)
   proof terms.approvals_see_every_change(dossier)
+  proof terms.named_failures_show(dossier, findings)
   proof terms.exact_findings_hide_nothing(dossier, findings)
   proof terms.obstacles_follow_the_dossier(dossier, findings)
   obstacles = obstacles_in(findings)
@@ -142,6 +160,7 @@ export fn assess(dossier: Dossier) -> Report fails Problem {
     obstacles,
     findings,
     tests: states.map((test, state) => TestFinding { test, state }),
+    unnamed_failures: criteria.unnamed_failures(dossier, states),
   }
 }
 

@@ -93,6 +93,26 @@ pub spec fn has_states(requirement: Requirement, states: Map<Text, TestState>) -
   }
 }
 
+// Returns the tests that have a standing failure but are in no criterion, in the dossier's order.
+pub fn unnamed_failures(dossier: Dossier, states: Map<Text, TestState>) -> List<Text> {
+  proved require are_states_of(states, dossier), every test in dossier.tests { states.has(test.id) }
+  claim result
+    == dossier.tests.filter(test => terms.is_unnamed_failure(dossier, test.id)).map(test => test.id)
+
+  named = named_tests(dossier.requirements)
+  dossier.tests
+    .filter(test => is_open_failure(states[test.id]) and not named.has(test.id))
+    .map(test => test.id)
+}
+
+fn named_tests(requirements: [Requirement]) -> Set<Text> {
+  claim every test: Text {
+    result.has(test) == any requirement in requirements { names_test(requirement, test) }
+  }
+
+  Set.of(requirements.flat_map(requirement => requirement.tests()))
+}
+
 fn failures(tests: [Text], states: Map<Text, TestState>) -> List<Gap> {
   proved require every test in tests { states.has(test) }
   claim result.is_empty() == every test in tests { not is_open_failure(states[test]) }

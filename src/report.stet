@@ -17,6 +17,9 @@ pub data Report {
   findings: List<Finding>,
   // One for each test, in the dossier's order.
   tests: List<TestFinding>,
+  // The tests that have a standing failure, stale or not, and that no criterion names, in the
+  // dossier's order. They don't hold up the release.
+  unnamed_failures: List<Text>,
 }
 
 // A release is ready if it has no obstacles.

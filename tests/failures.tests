@@ -1,7 +1,7 @@
 // A failure stands until something that its test covers changes, and the test then passes.
 
 import /evidence { assess }
-import /src/dossier { Change, Dossier }
+import /src/dossier { Change, Dossier, Test }
 import /src/report { Report, Rerun }
 import /src/samples { change, exception, failure, pass, thruster }
 
@@ -71,4 +71,25 @@ test "a failure stays answered when the pass goes stale" {
 
   expect report.tests[0].state == :stale(:passed, ["valve@4"])
   expect report.findings[0].gaps.map(gap => "{gap}") == ["no valid test shows thrust"]
+}
+
+test "a failure that no criterion names is listed until it's answered, and holds nothing up" {
+  var dossier = Dossier { ..thruster(), runs: [pass("burn", 1), failure("ping", 2)] }
+  fresh = assess(dossier)
+  dossier.changes.push(change("radio", 3))
+  stale = assess(dossier)
+  for report in [fresh, stale] {
+    expect report.verdict == :ready and report.obstacles == [] and report.reruns == []
+    expect report.unnamed_failures == ["ping"]
+  }
+
+  dossier.runs.push(pass("ping", 4))
+  expect assess(dossier).unnamed_failures == []
+}
+
+test "those failures are listed once, in the order of the tests, without an excused one" {
+  runs = [failure("dock", 1), failure("ping", 2), failure("burn", 3), failure("dock", 4)]
+  var dossier = Dossier { ..thruster(), runs, exceptions: [exception("X", "R")] }
+  dossier.tests.push(Test { id: "dock", components: ["valve"] })
+  expect assess(dossier).unnamed_failures == ["ping", "dock"]
 }

@@ -146,6 +146,10 @@ fn expect_agreement(dossier: Dossier) {
       == failures.any(time => is_fresh(dossier, covered(dossier, found.test), time))
   }
 
+  named = dossier.requirements.flat_map(requirement => tests_of(requirement))
+  unnamed = dossier.tests.map(test => test.id).filter(id => not named.has(id))
+  expect report.unnamed_failures == unnamed.filter(id => standing_failures(dossier, id).size > 0)
+
   expect (report.verdict == :ready) == standings.all(one => one is :met | :excused)
   expect report.counts == Counts {
     met: standings.count(one => one == :met),

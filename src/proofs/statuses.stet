@@ -48,3 +48,21 @@ pub proof fn approvals_see_every_change(dossier: Dossier) {
     has_no_unseen_change(dossier)
   }
 }
+
+pub proof fn named_failures_show(dossier: Dossier, findings: [Finding]) {
+  require findings.size == dossier.requirements.size
+  require every at, finding in findings { are_gaps_of(dossier, at, finding.gaps) }
+  claim every test in dossier.tests {
+    if has_standing_failure(dossier, test.id) {
+      shows_failure_of(findings, test.id) != is_unnamed_failure(dossier, test.id)
+    }
+  }
+
+  prove every at, finding in findings {
+    every test in dossier.tests {
+      (finding.gaps.has(:test_failed(test.id)) or finding.gaps.has(:failure_not_retested(test.id)))
+        == (names_test(dossier.requirements[at], test.id)
+          and has_standing_failure(dossier, test.id))
+    }
+  }
+}

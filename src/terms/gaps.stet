@@ -37,6 +37,14 @@ pub spec fn has_test_gap(dossier: Dossier, requirement: Requirement, gap: Gap) -
   }
 }
 
+pub spec fn shows_failure_of(findings: [Finding], test: Str) -> Bool {
+  any finding in findings {
+    any gap in finding.gaps {
+      gap is :test_failed(id) | :failure_not_retested(id) and id == test
+    }
+  }
+}
+
 pub spec fn has_review_gap(dossier: Dossier, at: Int, gap: Gap) -> Bool {
   requirement = dossier.requirements.get(at) else return false
   match gap {

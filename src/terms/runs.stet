@@ -56,6 +56,11 @@ pub spec fn names_test(requirement: Requirement, test: Str) -> Bool {
   any criterion in requirement.criteria { criterion.tests.has(test) }
 }
 
+pub spec fn is_unnamed_failure(dossier: Dossier, test: Str) -> Bool {
+  has_standing_failure(dossier, test)
+    and every requirement in dossier.requirements { not names_test(requirement, test) }
+}
+
 // Whether these are all of the requirement's tests that are valid evidence, and no others.
 pub spec fn are_supporting_tests(
   dossier: Dossier,

@@ -19,6 +19,11 @@ pub fn write(out: &mut impl Write, release: &str, report: &Report) -> Result<()>
     let obstacles = report.obstacles.iter().map(|it| format!("{}: {}", it.requirement, it.gap));
     let reruns =
         report.reruns.iter().map(|it| format!("{}, for {}", it.test, it.requirements.join(", ")));
+    section(
+        out,
+        "Failed tests that no requirement names",
+        report.unnamed_failures.iter().cloned(),
+    )?;
     section(out, "Requirements", report.findings.iter().map(finding_line))?;
     section(out, "Stale tests", report.tests.iter().filter_map(stale_line))?;
     section(out, "Obstacles", obstacles)?;

@@ -1,0 +1,49 @@
+//! Checks the parts of the page that the sample lander doesn't show.
+
+#[path = "../src/page.rs"]
+mod page;
+
+use std::time::{Duration, SystemTime, UNIX_EPOCH};
+use stet_evidence::*;
+
+fn at(second: u64) -> SystemTime {
+    UNIX_EPOCH + Duration::from_secs(second)
+}
+
+fn run(test: &str, second: u64, outcome: Outcome) -> Run {
+    Run { test: test.into(), started_at: at(second), outcome }
+}
+
+/// What's printed above the list of requirements.
+fn top_of_page(dossier: &Dossier) -> String {
+    let mut out = Vec::new();
+    page::write(&mut out, &dossier.release, &assess(dossier).unwrap()).unwrap();
+    String::from_utf8(out).unwrap().split_once("\nRequirements\n").unwrap().0.into()
+}
+
+#[test]
+fn a_failure_that_no_requirement_names_follows_the_counts_until_it_is_answered() {
+    let mut dossier = Dossier {
+        components: vec!["valve".into(), "radio".into()],
+        requirements: vec![Requirement {
+            criteria: vec![Criterion { name: "thrust".into(), tests: vec!["burn".into()] }],
+            ..Requirement::with_defaults("R".into())
+        }],
+        tests: vec![
+            Test { id: "burn".into(), components: vec!["valve".into()] },
+            Test { id: "ping".into(), components: vec!["radio".into()] },
+        ],
+        runs: vec![run("burn", 1, Outcome::Passed), run("ping", 2, Outcome::Failed)],
+        ..Dossier::with_defaults("2.0".into(), at(100))
+    };
+
+    let counts = "Release 2.0: READY\n1 met, 0 excused, 0 failed, 0 lacking evidence\n";
+    let with_ping = format!("{counts}\nFailed tests that no requirement names\n  ping\n");
+    assert_eq!(top_of_page(&dossier), with_ping);
+
+    dossier.changes.push(Change { id: "CR-1".into(), component: "radio".into(), made_at: at(3) });
+    assert_eq!(top_of_page(&dossier), with_ping);
+
+    dossier.runs.push(run("ping", 4, Outcome::Passed));
+    assert_eq!(top_of_page(&dossier), counts);
+}
