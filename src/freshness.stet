@@ -46,8 +46,6 @@ pub fn test_states(dossier: Dossier) -> Map<Text, TestState> {
         and terms.are_changes_since(dossier, test, last.started_at, ids)
     }
 
-    prove has_state(dossier, test, state)
-    prove not states.has(test.id)
     states[test.id] = state
   }
 

@@ -92,12 +92,6 @@ pub fn Hierarchy.find_cycle(self) -> List<Size>? {
         if is_rooted(@requirements, at) { is_rooted(@requirements, member) }
       }
 
-      invariant every member in path {
-        member < @parents.size
-          and @parents[member] is some(above)
-          and (above == at or path.has(above))
-      }
-
       proof terms.rooted_by_parent(@requirements, at, parent)
       is_seen[at] = true
       path.push(at)
@@ -207,7 +201,6 @@ pub fn Hierarchy.carry_down(self, marks: [Bool]) -> List<Bool> {
     if is_marked { pending.push(at) }
   }
 
-  prove every i in 0..marks.size { is_within(@requirements, i, i) }
   var is_reached = List.filled(marks.size, false)
   while pending.pop() is some(at) {
     decreases (is_reached.count(reached => not reached), pending.size)

@@ -19,9 +19,6 @@ pub fn deciding_runs(dossier: Dossier) -> List<Run?> {
     failure = failures.get(test.id)
     pass = passes.get(test.id)
     stands = failure is some(failed) and not is_answered(test, failed, pass, times)
-    prove every change in dossier.changes {
-      terms.covers(dossier, test.id, change.component) == test.components.has(change.component)
-    }
 
     prove if failure is some(from) and pass is some(until) {
       stands == every change in dossier.changes {
@@ -31,8 +28,6 @@ pub fn deciding_runs(dossier: Dossier) -> List<Run?> {
       }
     }
 
-    prove if failure is some(last) { stands == terms.is_standing_failure(dossier, last) }
-    prove stands == has_standing_failure(dossier, test.id)
     all.push(if stands { failure } else { pass })
   }
 

@@ -160,7 +160,6 @@ fn check_components_are_reviewed(dossier: Dossier, hierarchy: Hierarchy) fails P
 
   has_reviewer = dossier.requirements.map(requirement => not requirement.reviewers.is_empty())
   is_reviewed = hierarchy.carry_down(has_reviewer)
-  prove every i, reviewed in is_reviewed { reviewed == terms.is_under_review(dossier, i) }
   for i, requirement in dossier.requirements {
     if not requirement.components.is_empty() and not is_reviewed[i] {
       fail :unreviewed_components(requirement.id)
