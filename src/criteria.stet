@@ -110,7 +110,12 @@ fn named_tests(requirements: [Requirement]) -> Set<Text> {
     result.has(test) == any requirement in requirements { names_test(requirement, test) }
   }
 
-  Set.of(requirements.flat_map(requirement => requirement.tests()))
+  var named = Set<Text>()
+  for requirement in requirements {
+    for criterion in requirement.criteria { named.extend(criterion.tests) }
+  }
+
+  named
 }
 
 fn failures(tests: [Text], states: Map<Text, TestState>) -> List<Gap> {
