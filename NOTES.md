@@ -23,8 +23,8 @@
 - If an approval and a rejection have the same time, the rejection counts.
 - A rejection never goes stale. Nor does an exception, which lasts for its release whatever changes.
 - An approval may cover no component, as for a document, and then no change makes it stale.
-- A test that fails on today's software, or a reviewer's rejection, is an obstacle that needs a fix
-  or an exception. It isn't listed among the reruns or the signatures.
+- A criterion's test that fails on today's software, or a reviewer's rejection, is an obstacle that
+  needs a fix or an exception. It isn't listed among the reruns or the signatures.
 - Nothing is asked for on behalf of an excused requirement. While an exception still lacks a
   signature, both that signature and the requirement's reruns and reviews are listed.
 - A requirement that has no gaps is met, even if it has an exception.

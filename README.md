@@ -124,7 +124,8 @@ Examples, generated dossiers and calls from Rust check the rest:
 - That the reruns are few. They aren't always the fewest possible, but for n obstacles they're at
   most 1 + ln n times as many, and usually far closer. All tests count as equally costly.
 - Passing values to and from Rust, and the page that the Rust tool prints.
-- Size: 100,000 requirements, side by side or nested that deep, and that time grows in step with
-  each of the dossier's lists.
+- Size: 100,000 requirements, side by side or nested that deep, 100,000 runs of one test with as many
+  changes to its component, and that time grows about in step with each of the dossier's lists.
 
-The statuses are also compared with [a plain model](tests/model.tests), as a check on the terms.
+The statuses and standing failures are also compared with [a plain model](tests/model.tests), as a
+check on the terms.
