@@ -1,7 +1,8 @@
 # Notes
 
 ## Rules that must always hold
-1. A test never supports a release if a component it covers has changed since it ran.
+1. No test supports a release, and no approval counts, once a change has reached anything that it
+   covers, however long the chain of dependencies.
 2. An exception covers only its named requirement and release, and only once it's fully signed.
 3. Every requirement is counted exactly once as met, excused, failed or lacking evidence.
 4. A failure that isn't excused shows in every requirement above it.
@@ -9,17 +10,21 @@
 6. The listed reruns close every gap that a rerun can close, and none of them can be left out.
 7. Changing the software never turns a held release into a ready one, or gets a requirement met. The
    one exception is a change that, with a later pass already in the dossier, answers a failure.
-8. A test that has failed never supports a release until something that it covers has changed and it
-   has passed since.
+8. A test that has failed never supports a release until a component that it lists has itself
+   changed and the test has passed since.
 9. Every test with a standing failure shows in a requirement's gaps or in the report's list of
    failures that no criterion names, and never in both.
 10. What a refusal says of the dossier is true.
+11. Declaring a dependency never turns a held release into a ready one, gets a requirement met, or
+    clears a standing failure.
+12. Every chain in the report's list of changes that came through dependencies follows declared
+    dependencies, and ends where its change was really made.
 
 ## Other rules
 - Times are compared to the microsecond. A change at the very moment of a run or an approval makes
   it stale.
 - A run has one time, which is its build's. So today's failure on Monday's build is answered by
-  yesterday's pass on Tuesday's, if a component that the test covers changed between the builds.
+  yesterday's pass on Tuesday's, if a component that the test lists changed between the builds.
 - If an approval and a rejection have the same time, the rejection counts.
 - A rejection never goes stale. Nor does an exception, which lasts for its release whatever changes.
 - An approval may cover no component, as for a document, and then no change makes it stale.
@@ -34,9 +39,12 @@
   their signatures. A signature that's blank or isn't a listed signer's is ignored, and so is all of
   another release's exception.
 - Reviews alone can verify a requirement. One with no criteria, reviewers or children lacks evidence.
-- A stale review names the latest change in its scope, or just one of them if several tie.
+- A stale review names the latest change that reaches its scope. If the last changes of several
+  components there tie, it names just one of them, which needn't be the fewest steps away.
+- A change that's listed for several components under one id is a separate change to each. So if
+  CR-1 changes valve at 2 and maths at 3, and valve uses maths, the list has `valve: CR-1 to maths`.
 - A criterion that a requirement lists twice, with the same name and list of tests, counts once. So
-  does a repeated component, change, run, review or signature.
+  does a repeated component, dependency, change, run, review or signature.
 - A time that's more than about 18,000 years from 1970 is refused as an invalid argument, and not
   with a `Problem`.
 - Names are compared exactly, and none is trimmed. A blank exception signer or reviewer is refused,
