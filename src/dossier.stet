@@ -8,6 +8,7 @@ pub data Dossier {
   as_of: Moment,
   // The name of every component that the rest of the dossier mentions.
   components: List<Text> = [],
+  dependencies: List<Dependency> = [],
   requirements: List<Requirement> = [],
   tests: List<Test> = [],
   changes: List<Change> = [],
@@ -18,6 +19,10 @@ pub data Dossier {
   // All of these people have to sign an exception before it's in force.
   exception_signers: List<Text> = [],
 }
+
+// One component uses another, and is taken to have always done so. Repeats and rings are allowed,
+// and a component may use itself.
+pub data Dependency { user: Text, used: Text }
 
 // Something that the software has to do.
 pub data Requirement {

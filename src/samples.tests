@@ -1,6 +1,8 @@
 // Short ways to write a dossier's records in tests. Times are in seconds.
 
-import ./dossier { Change, Criterion, Dossier, Exception, Requirement, Review, Run, Test }
+import ./dossier {
+  Change, Criterion, Dependency, Dossier, Exception, Requirement, Review, Run, Test,
+}
 
 // One requirement, and three tests that have never run.
 pub fn spacecraft() -> Dossier {
@@ -29,6 +31,17 @@ pub fn thruster() -> Dossier {
     tests: [Test { id: "burn", components: ["valve"] }, Test { id: "ping", components: ["radio"] }],
   }
 }
+
+// The same, but the valve uses a filter, which uses maths.
+pub fn layered_thruster() -> Dossier {
+  Dossier {
+    ..thruster(),
+    components: ["valve", "radio", "filter", "maths"],
+    dependencies: [dependency("valve", "filter"), dependency("filter", "maths")],
+  }
+}
+
+pub fn dependency(user: Str, used: Str) -> Dependency { Dependency { user, used } }
 
 // A requirement with one criterion, which any of these tests can show.
 pub fn requirement(id: Str, tests: [Text]) -> Requirement {

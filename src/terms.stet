@@ -4,6 +4,7 @@
 part terms/dossiers
 part terms/refusals
 part terms/nesting
+part terms/dependencies
 part terms/runs
 part terms/signatures
 part terms/statuses
@@ -13,6 +14,6 @@ part proofs/nesting
 part proofs/statuses
 part proofs/reruns
 
-import ./dossier { Change, Dossier, Exception, Outcome, Requirement, Review, Run, Test }
+import ./dossier { Change, Dependency, Dossier, Exception, Outcome, Requirement, Review, Run, Test }
 import ./report { Counts, Finding, Gap, Obstacle, Rerun, Signature, Status, TestFinding, TestState }
 import ./validation { Entry, Problem }

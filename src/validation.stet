@@ -42,6 +42,7 @@ pub type Entry =
   | review(requirement: Text, reviewer: Text)
   | exception(Text)
   | exception_signer(Text)
+  | dependency(user: Text, used: Text)
 
 Problem is Shown {
   fn text(self) -> Text {
@@ -75,6 +76,7 @@ Entry is Shown {
       :review(requirement, reviewer) => "the review of {requirement} by {reviewer}"
       :exception(id) => "exception {id}"
       :exception_signer(name) => "exception signer {name}"
+      :dependency(user, used) => "the dependency of {user} on {used}"
     }
   }
 }
@@ -97,6 +99,7 @@ pub fn validate(dossier: Dossier) fails Problem {
   }
 
   check_tests(dossier, components)
+  check_dependencies(dossier, components)
   check_changes(dossier, components)
   check_runs(dossier, tests)
   check_reviews(dossier)
@@ -204,6 +207,18 @@ fn check_tests(dossier: Dossier, components: Set<Text>) fails Problem {
     for name in test.components {
       if not components.has(name) { fail :undeclared(:component(name), :test(test.id)) }
     }
+  }
+}
+
+fn check_dependencies(dossier: Dossier, components: Set<Text>) fails Problem {
+  proved require holds_just(components, name => dossier.components.has(name))
+  claim succeeds == terms.has_sound_dependencies(dossier)
+  claim if fails problem { has_problem(dossier, problem) }
+
+  for dependency in dossier.dependencies {
+    entry = Entry.dependency(dependency.user, dependency.used)
+    if not components.has(dependency.user) { fail :undeclared(:component(dependency.user), entry) }
+    if not components.has(dependency.used) { fail :undeclared(:component(dependency.used), entry) }
   }
 }
 

@@ -1,6 +1,7 @@
 import ./dossier { Criterion, Exception, Review, Test }
 import ./samples {
-  approval, at, change, child, exception, failure, pass, requirement, spacecraft, thruster,
+  approval, at, change, child, dependency, exception, failure, layered_thruster, pass, requirement,
+  spacecraft, thruster,
 }
 
 test "entries may be dated up to the dossier's own time" {
@@ -145,6 +146,17 @@ test "the exception that's blamed is the one whose requirement isn't declared" {
   exceptions = [exception("X1", "R"), exception("X2", "GONE")]
   expect refusal(Dossier { ..thruster(), exception_signers: ["Chair"], exceptions })
     == "exception X2 names requirement GONE, which isn't declared"
+}
+
+test "both ends of a dependency have to be declared" {
+  var dossier = layered_thruster()
+  expect refusal(dossier) is none
+  dossier.dependencies.push(dependency("valve", "math"))
+  expect refusal(dossier)
+    == "the dependency of valve on math names component math, which isn't declared"
+  dossier.dependencies[2] = dependency("pump", "maths")
+  expect refusal(dossier)
+    == "the dependency of pump on maths names component pump, which isn't declared"
 }
 
 test "a reviewer who's listed twice isn't mistaken for a review that is" {

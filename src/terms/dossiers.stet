@@ -9,6 +9,7 @@ pub spec fn is_well_formed(dossier: Dossier) -> Bool {
     and has_sound_nesting(dossier)
     and (every requirement in dossier.requirements { is_sound_requirement(dossier, requirement) })
     and has_sound_tests(dossier)
+    and has_sound_dependencies(dossier)
     and has_sound_changes(dossier)
     and has_sound_runs(dossier)
     and has_sound_reviews(dossier)
@@ -70,6 +71,12 @@ pub spec fn has_sound_tests(dossier: Dossier) -> Bool {
   every test in dossier.tests {
     not test.components.is_empty()
       and every name in test.components { dossier.components.has(name) }
+  }
+}
+
+pub spec fn has_sound_dependencies(dossier: Dossier) -> Bool {
+  every dependency in dossier.dependencies {
+    dossier.components.has(dependency.user) and dossier.components.has(dependency.used)
   }
 }
 

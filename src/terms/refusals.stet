@@ -73,6 +73,8 @@ spec fn mentions_component(dossier: Dossier, entry: Entry, name: Str) -> Bool {
     }
     :test(id) => covers(dossier, id, name)
     :change(id) => any change in dossier.changes { change.id == id and change.component == name }
+    :dependency(user, used) =>
+      uses_directly(dossier.dependencies, user, used) and (name == user or name == used)
     else => false
   }
 }

@@ -10,6 +10,7 @@ pub fn lander() -> Dossier {
         release: "4.2".into(),
         as_of: december(31),
         components: names(&["guidance", "throttle", "radio", "heater", "camera"]),
+        dependencies: vec![],
         requirements: vec![
             Requirement {
                 reviewers: names(&["Okafor"]),
