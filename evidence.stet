@@ -2,6 +2,7 @@
 // the board makes the decision.
 
 import ./src/actions
+import ./src/changes { LastChanges }
 import ./src/criteria
 import ./src/dossier { Dossier }
 import ./src/findings { judge }
@@ -145,7 +146,8 @@ export fn assess(dossier: Dossier) -> Report fails Problem {
     }
   }
 
-  states = freshness.test_states(dossier)
+  changes = LastChanges.of(dossier)
+  states = freshness.test_states(dossier, changes)
   findings = judge(dossier, states)
   proof terms.approvals_see_every_change(dossier)
   proof terms.named_failures_show(dossier, findings)

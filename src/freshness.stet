@@ -1,5 +1,6 @@
 // Works out which test results still say something about today's software.
 
+import ./changes { LastChanges }
 import ./dossier { Change, Dossier, Run, Test }
 import ./report { TestState }
 import ./runs { deciding_runs }
@@ -17,7 +18,7 @@ pub spec fn are_states_of(states: Map<Text, TestState>, dossier: Dossier) -> Boo
 }
 
 // Returns each test's state, by its id.
-pub fn test_states(dossier: Dossier) -> Map<Text, TestState> {
+pub fn test_states(dossier: Dossier, changes: LastChanges) -> Map<Text, TestState> {
   proved require has_distinct_tests(dossier)
   claim every test in dossier.tests { result.has(test.id) }
   claim are_states_of(result, dossier)
@@ -25,7 +26,6 @@ pub fn test_states(dossier: Dossier) -> Map<Text, TestState> {
     entry.key == dossier.tests[i].id and has_state(dossier, dossier.tests[i], entry.value)
   }
 
-  changes = latest_changes(dossier.changes)
   runs = deciding_runs(dossier)
   var states = Map<Text, TestState>()
   for done, test in dossier.tests {
@@ -39,11 +39,10 @@ pub fn test_states(dossier: Dossier) -> Map<Text, TestState> {
     }
 
     prove if is_open_failure(state) { (state is :failed) == has_fresh_run(dossier, test, :failed) }
-    prove every _, change in changes { terms.is_last_change(dossier, change) }
     prove if state is :stale(_, ids) {
       runs[done] is some(last)
         and terms.is_last_with_its_outcome(dossier, test, last)
-        and terms.are_changes_since(dossier, test, last.started_at, ids)
+        and terms.are_changes_since(dossier, test, last, ids)
     }
 
     states[test.id] = state
@@ -58,18 +57,20 @@ pub fn is_open_failure(state: TestState) -> Bool { state is :failed | :stale(:fa
 // A tie counts as stale, since nothing shows that the evidence saw the change.
 pub fn makes_stale(change: Change, evidence_at: Moment) -> Bool { change.made_at >= evidence_at }
 
-fn state_of(test: Test, deciding: Run?, changes: Map<Text, Change>) -> TestState {
+fn state_of(test: Test, deciding: Run?, changes: LastChanges) -> TestState {
   claim is_open_failure(result) == (deciding is some(last) and last.outcome == :failed)
   claim (result is :passed | :failed)
     == (deciding is some(last) and every component in test.components {
-      if changes.get(component) is some(change) { change.made_at < last.started_at }
+      if change_against(last, component, changes) is some(change) {
+        change.made_at < last.started_at
+      }
     })
 
   claim (result is :never_run) == (deciding is none)
   claim if result is :stale(_, ids) and deciding is some(last) {
     not ids.is_empty() and every id: Text {
       ids.has(id) == any component in test.components {
-        changes.get(component) is some(change)
+        change_against(last, component, changes) is some(change)
           and change.made_at >= last.started_at
           and change.id == id
       }
@@ -81,11 +82,14 @@ fn state_of(test: Test, deciding: Run?, changes: Map<Text, Change>) -> TestState
   for i, component in test.components {
     invariant every id: Text {
       later.has(id) == any done in test.components[..i] {
-        changes.get(done) is some(made) and made.made_at >= run.started_at and made.id == id
+        change_against(run, done, changes) is some(made)
+          and made.made_at >= run.started_at
+          and made.id == id
       }
     }
 
-    if changes.get(component) is some(change) and makes_stale(change, run.started_at) {
+    if change_against(run, component, changes) is some(change)
+        and makes_stale(change, run.started_at) {
       later.add(change.id)
     }
   }
@@ -94,18 +98,11 @@ fn state_of(test: Test, deciding: Run?, changes: Map<Text, Change>) -> TestState
   if run.outcome == :passed { :passed } else { :failed }
 }
 
-// Returns the latest change to each component that has one.
-pub fn latest_changes(changes: [Change]) -> Map<Text, Change> {
-  claim every component, change in result { change.component == component and changes.has(change) }
-  claim every change in changes {
-    result.get(change.component) is some(last) and change.made_at <= last.made_at
+// Returns the change that decides whether the run still says anything about the component.
+// Dependencies make no difference to a failure, or any change to shared code would buy another try.
+fn change_against(run: Run, component: Str, changes: LastChanges) -> read Change? {
+  match run.outcome {
+    :passed => changes.reaching(component)
+    :failed => changes.made_to(component)
   }
-
-  var latest = Map<Text, Change>()
-  for change in changes {
-    if latest.get(change.component) is some(known) and known.made_at >= change.made_at { continue }
-    latest[change.component] = change
-  }
-
-  latest
 }

@@ -2,7 +2,8 @@ import ./samples { at, change, failure, pass, spacecraft }
 
 // The state of "burn", which covers "nav" and "valve".
 fn state(runs: [Run], changes: [Change]) -> TestState {
-  test_states(Dossier { ..spacecraft(), runs, changes })["burn"]
+  dossier = Dossier { ..spacecraft(), runs, changes }
+  test_states(dossier, LastChanges.of(dossier))["burn"]
 }
 
 test "another test's run says nothing about this one" {

@@ -115,11 +115,12 @@ pub fn Gap.is_failure(self) -> Bool {
 pub data TestFinding { test: Text, state: TestState }
 
 // What a test's runs say about today's software. A failure stands until a component that the test
-// covers changes, and the test passes after that. The run that counts is the latest failure if one
-// stands, and otherwise the latest pass.
+// lists is itself changed, and the test passes after that. The run that counts is the latest
+// failure if one stands, and otherwise the latest pass.
 pub type TestState =
   | never_run
   | passed
   | failed
-  // `changes` has the id of the latest change to each covered component that changed since the run.
+  // `changes` has the id of each covered component's last change, if that's at or after the run.
+  // For a pass, that may have come through dependencies. For a failure, they're ignored.
   | stale(outcome: Outcome, changes: List<Text>)

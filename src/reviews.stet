@@ -1,7 +1,8 @@
 // Judges the reviewers' signatures on each requirement.
 
+import ./changes { latest_changes }
 import ./dossier { Change, Dossier, Requirement, Review }
-import ./freshness { latest_changes, makes_stale }
+import ./freshness { makes_stale }
 import ./hierarchy { Hierarchy }
 import ./report { Gap }
 import ./terms {

@@ -9,6 +9,13 @@ pub spec fn is_unchanged_since(dossier: Dossier, components: [Text], moment: Mom
   }
 }
 
+// Whether every change that reaches one of these components came before `moment`.
+pub spec fn is_unreached_since(dossier: Dossier, components: [Text], moment: Moment) -> Bool {
+  every change in dossier.changes {
+    if reaches_any(dossier.dependencies, change.component, components) { change.made_at < moment }
+  }
+}
+
 pub spec fn covers(dossier: Dossier, id: Str, component: Str) -> Bool {
   any test in dossier.tests { test.id == id and test.components.has(component) }
 }
@@ -31,12 +38,14 @@ pub spec fn has_standing_failure(dossier: Dossier, test: Str) -> Bool {
   any run in dossier.runs { run.test == test and is_standing_failure(dossier, run) }
 }
 
-// Whether the test has had this outcome since the last change to anything that it covers.
+// Whether the test has had this outcome since the last change to anything that it covers. Only a
+// pass is affected by dependencies.
 pub spec fn has_fresh_run(dossier: Dossier, test: Test, outcome: Outcome) -> Bool {
   any run in dossier.runs {
-    run.test == test.id
-      and run.outcome == outcome
-      and is_unchanged_since(dossier, test.components, run.started_at)
+    run.test == test.id and run.outcome == outcome and match outcome {
+      :passed => is_unreached_since(dossier, test.components, run.started_at)
+      :failed => is_unchanged_since(dossier, test.components, run.started_at)
+    }
   }
 }
 
@@ -108,7 +117,7 @@ pub spec fn has_state(dossier: Dossier, test: Test, state: TestState) -> Bool {
       and any run in dossier.runs {
         run.outcome == outcome
           and is_last_with_its_outcome(dossier, test, run)
-          and are_changes_since(dossier, test, run.started_at, ids)
+          and are_changes_since(dossier, test, run, ids)
       }
   }
 }
@@ -119,17 +128,54 @@ pub spec fn is_last_with_its_outcome(dossier: Dossier, test: Test, last: Run) ->
   }
 }
 
-// Whether the ids name just the last change to each covered component that changed since `moment`.
-pub spec fn are_changes_since(dossier: Dossier, test: Test, moment: Moment, ids: [Text]) -> Bool {
+// Whether these are the changes that the run has to name, if it's stale.
+pub spec fn are_changes_since(dossier: Dossier, test: Test, run: Run, ids: [Text]) -> Bool {
+  match run.outcome {
+    :passed => are_reaching_changes_since(dossier, test, run.started_at, ids)
+    :failed => are_own_changes_since(dossier, test, run.started_at, ids)
+  }
+}
+
+// Whether the ids name just the last change of each covered component that's been reached since
+// then.
+spec fn are_reaching_changes_since(
+  dossier: Dossier,
+  test: Test,
+  moment: Moment,
+  ids: [Text],
+) -> Bool {
   (every id in ids {
     any last in dossier.changes {
-      last.id == id and outdates(last, test, moment) and is_last_change(dossier, last)
+      last.id == id
+        and last.made_at >= moment
+        and any component in test.components { is_last_to_reach(dossier, last, component) }
+    }
+  })
+    and every component in test.components {
+      every change in dossier.changes {
+        if reaches(dossier.dependencies, change.component, component) and change.made_at >= moment {
+          any last in dossier.changes {
+            is_last_to_reach(dossier, last, component) and ids.has(last.id)
+          }
+        }
+      }
+    }
+}
+
+// Whether the ids name just the latest change to each covered component that changed since
+// `moment`.
+spec fn are_own_changes_since(dossier: Dossier, test: Test, moment: Moment, ids: [Text]) -> Bool {
+  (every id in ids {
+    any last in dossier.changes {
+      last.id == id and outdates(last, test, moment) and is_latest_own_change(dossier, last)
     }
   })
     and every change in dossier.changes {
       if outdates(change, test, moment) {
         any last in dossier.changes {
-          last.component == change.component and is_last_change(dossier, last) and ids.has(last.id)
+          last.component == change.component
+            and is_latest_own_change(dossier, last)
+            and ids.has(last.id)
         }
       }
     }
@@ -139,7 +185,7 @@ spec fn outdates(change: Change, test: Test, moment: Moment) -> Bool {
   test.components.has(change.component) and change.made_at >= moment
 }
 
-pub spec fn is_last_change(dossier: Dossier, last: Change) -> Bool {
+pub spec fn is_latest_own_change(dossier: Dossier, last: Change) -> Bool {
   every change in dossier.changes {
     if change.component == last.component { change.made_at <= last.made_at }
   }

@@ -1,0 +1,87 @@
+// A change reaches the components that use the changed one. Here the valve, which "burn" covers,
+// uses the filter, which uses maths.
+
+import /evidence { assess }
+import /src/dossier { Change, Dossier, Run }
+import /src/report { Report, Rerun }
+import /src/samples { at, dependency, failure, layered_thruster, pass }
+
+fn cr(number: Int, component: Str, second: u8) -> Change {
+  Change { id: "CR-{number}", component, made_at: at(second) }
+}
+
+fn history(runs: [Run], changes: [Change]) -> Dossier {
+  Dossier { ..layered_thruster(), runs, changes }
+}
+
+fn obstacles(report: Report) -> List<Text> {
+  report.obstacles.map(obstacle => "{obstacle.requirement}: {obstacle.gap}")
+}
+
+test "a change to shared code makes a pass stale, at or after it" {
+  report = assess(history([pass("burn", 2), pass("ping", 2)], [cr(1, "maths", each(2, 3))]))
+  expect report.verdict == :held and report.findings[0].status == :lacking_evidence
+  expect report.tests.map(found => found.state) == [:stale(:passed, ["CR-1"]), :passed]
+  expect obstacles(report) == ["R: no valid test shows thrust"]
+  expect report.reruns == [Rerun { test: "burn", requirements: ["R"] }]
+}
+
+test "a pass outlasts an earlier change to shared code" {
+  report = assess(history([pass("burn", 2), pass("ping", 2)], [cr(1, "maths", 1)]))
+  expect report.verdict == :ready
+}
+
+test "a change only travels along a dependency, and never the other way" {
+  var dossier = history([pass("burn", 2), pass("ping", 2)], [cr(1, "maths", 3)])
+  dossier.dependencies = if each(true, false) { [] } else { [dependency("maths", "valve")] }
+  report = assess(dossier)
+  expect report.verdict == :ready
+}
+
+test "a stale pass names the last change of each covered component, once" {
+  changes = [cr(1, "valve", 3), cr(2, "maths", 5), cr(3, "radio", 4)]
+  var dossier = history([pass("burn", 2)], changes)
+  dossier.tests[0].components.push("radio")
+  apart = assess(dossier)
+  expect apart.tests[0].state == :stale(:passed, ["CR-2", "CR-3"])
+
+  dossier.dependencies.push(dependency("radio", "maths"))
+  joined = assess(dossier)
+  expect joined.tests[0].state == :stale(:passed, ["CR-2"])
+}
+
+test "a change to shared code only answers a failure if the test lists that code" {
+  var dossier = history([failure("burn", 1), pass("burn", 3)], [cr(1, "maths", 2)])
+  held = assess(dossier)
+  expect held.verdict == :held and held.reruns == []
+  expect held.tests[0].state == :failed and held.findings[0].status == :failed
+
+  dossier.tests[0].components.push("maths")
+  fixed = assess(dossier)
+  expect fixed.verdict == :ready and fixed.tests[0].state == :passed
+}
+
+test "a stale failure ignores shared code, but the pass that answers it doesn't" {
+  var dossier = history([failure("burn", 1)], [cr(1, "valve", 2), cr(2, "maths", 4)])
+  failed = assess(dossier)
+  expect failed.tests[0].state == :stale(:failed, ["CR-1"])
+  expect failed.findings[0].status == :lacking_evidence
+  expect failed.findings[0].gaps == [:failure_not_retested("burn")]
+
+  dossier.runs.push(pass("burn", 3))
+  answered = assess(dossier)
+  expect answered.tests[0].state == :stale(:passed, ["CR-2"])
+  expect obstacles(answered) == ["R: no valid test shows thrust"]
+
+  dossier.runs.push(pass("burn", 5))
+  expect assess(dossier).verdict == :ready
+}
+
+test "repeats, rings and a component that uses itself are allowed" {
+  var dossier = history([pass("burn", 2), pass("ping", 2)], [cr(1, "filter", 3)])
+  dossier.dependencies += layered_thruster().dependencies
+  dossier.dependencies += [dependency("maths", "valve"), dependency("radio", "radio")]
+  report = assess(dossier)
+  expect report.verdict == :held
+  expect report.tests.map(found => found.state) == [:stale(:passed, ["CR-1"]), :passed]
+}
