@@ -72,7 +72,7 @@ export fn assess(dossier: Dossier) -> Report fails Problem {
     }
   }
 
-  // **No unseen change** to a requirement's own components.
+  // **No unseen change** to a requirement's own components, or to those that they use.
   claim if succeeds and result.findings.all(finding => finding.status is :met) {
     terms.has_no_unseen_change(dossier)
   }
@@ -148,7 +148,7 @@ export fn assess(dossier: Dossier) -> Report fails Problem {
 
   changes = LastChanges.of(dossier)
   states = freshness.test_states(dossier, changes)
-  findings = judge(dossier, states)
+  findings = judge(dossier, changes, states)
   proof terms.approvals_see_every_change(dossier)
   proof terms.named_failures_show(dossier, findings)
   proof terms.exact_findings_hide_nothing(dossier, findings)

@@ -78,7 +78,7 @@ fn sources_by_time(own: Map<Text, Change>, users: Users) -> Map<Moment, List<Tex
 }
 
 // Returns the latest change to each component that has one.
-pub fn latest_changes(changes: [Change]) -> Map<Text, Change> {
+fn latest_changes(changes: [Change]) -> Map<Text, Change> {
   claim every component, change in result { change.component == component and changes.has(change) }
   claim every change in changes {
     result.get(change.component) is some(last) and change.made_at <= last.made_at

@@ -34,8 +34,8 @@ pub data Requirement {
   // All of these people have to approve it.
   reviewers: List<Text> = [],
   // What the reviewers look at, beyond the components that its tests cover and those of the
-  // requirements below it. A change to any of them makes an approval stale. If there are any, it or
-  // a requirement above it has to have a reviewer.
+  // requirements below it. A change that reaches any of them makes an approval stale. If there are
+  // any, it or a requirement above it has to have a reviewer.
   components: List<Text> = [],
 }
 

@@ -1,5 +1,6 @@
 // Gives each requirement its one status.
 
+import ./changes { LastChanges }
 import ./criteria
 import ./dossier { Dossier, Requirement }
 import ./exceptions { Relief }
@@ -14,7 +15,11 @@ import ./terms {
 }
 
 // Returns a finding for each requirement, in order.
-pub fn judge(dossier: Dossier, states: Map<Text, TestState>) -> List<Finding> {
+pub fn judge(
+  dossier: Dossier,
+  changes: LastChanges,
+  states: Map<Text, TestState>,
+) -> List<Finding> {
   proved require has_distinct_requirements(dossier), has_distinct_tests(dossier)
   proved require terms.declares_parents(dossier), are_states_of(states, dossier)
   proved require every requirement in dossier.requirements {
@@ -27,7 +32,7 @@ pub fn judge(dossier: Dossier, states: Map<Text, TestState>) -> List<Finding> {
 
   requirements = dossier.requirements
   hierarchy = Hierarchy.of(dossier)
-  own = own_gaps(dossier, hierarchy, states)
+  own = own_gaps(dossier, hierarchy, changes, states)
   reliefs = exceptions.reliefs(dossier)
   statuses = List.filled_by(requirements.size, i => status_of(own[i], reliefs[i]))
 
@@ -119,6 +124,7 @@ fn status_of(gaps: [Gap], relief: Relief) -> Status {
 fn own_gaps(
   dossier: Dossier,
   hierarchy: Hierarchy,
+  changes: LastChanges,
   states: Map<Text, TestState>,
 ) -> List<List<Gap>> {
   proved require are_states_of(states, dossier), has_distinct_tests(dossier)
@@ -130,7 +136,7 @@ fn own_gaps(
   claim result.size == dossier.requirements.size
   claim every i, gaps in result { are_own_gaps(gaps, dossier, i) }
 
-  review_gaps = reviews.gaps(dossier, hierarchy)
+  review_gaps = reviews.gaps(dossier, hierarchy, changes)
   var all = List<List<Gap>>()
   for i, requirement in dossier.requirements {
     test_gaps = criteria.gaps(requirement, states)

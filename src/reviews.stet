@@ -1,6 +1,6 @@
 // Judges the reviewers' signatures on each requirement.
 
-import ./changes { latest_changes }
+import ./changes { LastChanges }
 import ./dossier { Change, Dossier, Requirement, Review }
 import ./freshness { makes_stale }
 import ./hierarchy { Hierarchy }
@@ -11,7 +11,7 @@ import ./terms {
 }
 
 // Returns what's wrong with each requirement's reviews, in the dossier's order.
-pub fn gaps(dossier: Dossier, hierarchy: Hierarchy) -> List<List<Gap>> {
+pub fn gaps(dossier: Dossier, hierarchy: Hierarchy, last_changes: LastChanges) -> List<List<Gap>> {
   proved require has_distinct_tests(dossier), hierarchy.requirements == dossier.requirements
   claim result.size == dossier.requirements.size
   claim every i, found in result {
@@ -22,7 +22,7 @@ pub fn gaps(dossier: Dossier, hierarchy: Hierarchy) -> List<List<Gap>> {
   claim every i, found in result { lists_just(found, gap => has_review_gap(dossier, i, gap)) }
 
   reviews = latest_reviews(dossier.reviews)
-  changes = last_change_in_scope(dossier, hierarchy)
+  changes = last_change_in_scope(dossier, hierarchy, last_changes)
   var all = List<List<Gap>>()
   for i, requirement in dossier.requirements {
     found = gaps_of(requirement, reviews, changes[i])
@@ -120,20 +120,25 @@ fn supersedes(review: Review, other: Review) -> Bool {
   review.decision == :rejected and other.decision == :approved
 }
 
-// Returns, for each requirement, the latest change to anything that its reviewers vouch for. That's
-// its own components, those that its tests cover, and the same for each requirement below it.
-fn last_change_in_scope(dossier: Dossier, hierarchy: Hierarchy) -> List<Change?> {
+// Returns, for each requirement, the latest change that reaches what its reviewers vouch for.
+// That's its own components, those that its tests cover, and the same for each requirement below
+// it.
+fn last_change_in_scope(
+  dossier: Dossier,
+  hierarchy: Hierarchy,
+  changes: LastChanges,
+) -> List<Change?> {
   proved require has_distinct_tests(dossier), hierarchy.requirements == dossier.requirements
   claim result.size == dossier.requirements.size
   claim every i, last in result {
     is_latest(last, dossier.changes, component => is_in_scope(dossier, i, component))
   }
 
-  hierarchy.carry_up(last_own_changes(dossier), recency)
+  hierarchy.carry_up(last_own_changes(dossier, changes), recency)
 }
 
 // The same, without the requirements below.
-fn last_own_changes(dossier: Dossier) -> List<Change?> {
+fn last_own_changes(dossier: Dossier, changes: LastChanges) -> List<Change?> {
   proved require has_distinct_tests(dossier)
   claim result.size == dossier.requirements.size
   claim every i, last in result {
@@ -144,7 +149,6 @@ fn last_own_changes(dossier: Dossier) -> List<Change?> {
     )
   }
 
-  by_component = latest_changes(dossier.changes)
   var by_test = Map<Text, Change>()
   for i, test in dossier.tests {
     invariant every id, _ in by_test {
@@ -155,12 +159,14 @@ fn last_own_changes(dossier: Dossier) -> List<Change?> {
       is_latest(by_test.get(done.id), dossier.changes, component => done.components.has(component))
     }
 
-    if latest_of(test.components, by_component) is some(change) { by_test[test.id] = change }
+    if latest_of(test.components, name => changes.reaching(name)) is some(change) {
+      by_test[test.id] = change
+    }
   }
 
   dossier.requirements.map(requirement => {
-    direct = latest_of(requirement.components, by_component)
-    tested = latest_of(requirement.tests(), by_test)
+    direct = latest_of(requirement.components, name => changes.reaching(name))
+    tested = latest_of(requirement.tests(), id => by_test.get(id))
     if recency(tested) > recency(direct) { tested } else { direct }
   })
 }
@@ -173,16 +179,16 @@ spec fn is_latest(last: Change?, changes: [Change], matters: fn(Text) -> Bool) -
     }
 }
 
-fn latest_of(names: [Text], changes: Map<Text, Change>) -> Change? {
+fn latest_of(names: [Text], change_of: pure fn(Text) -> Change?) -> Change? {
   claim if result is some(last) {
-    any name in names { changes.get(name) == last }
+    any name in names { change_of(name) == last }
   }
 
   claim every name in names {
-    if changes.get(name) is some(change) { result is some(last) and change.made_at <= last.made_at }
+    if change_of(name) is some(change) { result is some(last) and change.made_at <= last.made_at }
   }
 
-  names.filter_map(name => changes.get(name)).max_by(change => change.made_at)
+  names.filter_map(name => change_of(name)).max_by(change => change.made_at)
 }
 
 // Ranks changes by time, with no change at all below any of them.

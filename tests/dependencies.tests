@@ -2,9 +2,9 @@
 // uses the filter, which uses maths.
 
 import /evidence { assess }
-import /src/dossier { Change, Dossier, Run }
-import /src/report { Report, Rerun }
-import /src/samples { at, dependency, failure, layered_thruster, pass }
+import /src/dossier { Change, Dossier, Requirement, Run }
+import /src/report { Report, Rerun, Signature }
+import /src/samples { approval, at, dependency, failure, layered_thruster, pass }
 
 fn cr(number: Int, component: Str, second: u8) -> Change {
   Change { id: "CR-{number}", component, made_at: at(second) }
@@ -84,4 +84,28 @@ test "repeats, rings and a component that uses itself are allowed" {
   report = assess(dossier)
   expect report.verdict == :held
   expect report.tests.map(found => found.state) == [:stale(:passed, ["CR-1"]), :passed]
+}
+
+test "a change to shared code makes an approval stale, from a requirement below it" {
+  var dossier = history([pass("burn", 4)], [cr(1, "maths", 3)])
+  dossier.requirements[0].parent = "TOP"
+  dossier.requirements.push(Requirement { id: "TOP", reviewers: ["Ada"] })
+  dossier.reviews.push(approval("TOP", "Ada", 2))
+  report = assess(dossier)
+  expect report.verdict == :held
+  expect report.findings.map(found => found.status) == [:met, :lacking_evidence]
+  expect obstacles(report) == ["TOP: Ada hasn't approved it since change CR-1"]
+  expect report.signatures == [Signature { signer: "Ada", requirement: "TOP", purpose: :review }]
+}
+
+test "an approval goes stale with what its component uses, and not with what uses it" {
+  var dossier = Dossier {
+    ..history([], [cr(1, "maths", each(2, 3))]),
+    requirements: [Requirement { id: "R", reviewers: ["Ada"], components: ["filter"] }],
+    reviews: [approval("R", "Ada", 2)],
+  }
+
+  expect assess(dossier).findings[0].gaps == [:review_stale("Ada", "CR-1")]
+  dossier.changes[0].component = "valve"
+  expect assess(dossier).verdict == :ready
 }

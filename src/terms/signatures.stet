@@ -41,7 +41,7 @@ pub spec fn has_fresh_approval(dossier: Dossier, at: Int, reviewer: Str) -> Bool
 pub spec fn has_no_unseen_change(dossier: Dossier) -> Bool {
   every at, requirement in dossier.requirements {
     every change in dossier.changes {
-      if requirement.components.has(change.component) {
+      if reaches_any(dossier.dependencies, change.component, requirement.components) {
         is_approved_after(dossier, at, change.made_at)
       }
     }
@@ -64,11 +64,14 @@ pub spec fn is_in_scope(dossier: Dossier, at: Int, component: Str) -> Bool {
   }
 }
 
-// Whether the requirement names the component, or has a test that covers it.
+// Whether a change to the component reaches one that the requirement names, or that its tests
+// cover.
 pub spec fn rests_on(dossier: Dossier, requirement: Requirement, component: Str) -> Bool {
-  requirement.components.has(component) or any test in dossier.tests {
-    names_test(requirement, test.id) and test.components.has(component)
-  }
+  reaches_any(dossier.dependencies, component, requirement.components)
+    or any test in dossier.tests {
+      names_test(requirement, test.id)
+        and reaches_any(dossier.dependencies, component, test.components)
+    }
 }
 
 pub spec fn is_review(review: Review, requirement: Requirement, reviewer: Str) -> Bool {
