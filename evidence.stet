@@ -163,6 +163,7 @@ export fn assess(dossier: Dossier) -> Report fails Problem {
     findings,
     tests: states.map((test, state) => TestFinding { test, state }),
     unnamed_failures: criteria.unnamed_failures(dossier, states),
+    indirect_changes: changes.explain(dossier),
   }
 }
 

@@ -2,6 +2,7 @@
 // chooses how long a chain of dependencies is.
 
 import ./dossier { Change, Dependency, Dossier }
+import ./report { IndirectChange }
 
 pub type LastChanges {
   // The latest change that was made to each component itself.
@@ -32,6 +33,20 @@ pub fn LastChanges.made_to(self, component: Str) -> read Change? { @own.get(comp
 // Returns the latest change that reaches the component, and the nearest of any that tie.
 pub fn LastChanges.reaching(self, component: Str) -> read Change? {
   if @indirect.get(component) is some(arrival) { arrival.change } else { @own.get(component) }
+}
+
+// Says how each component's last change reached it, if that was made to another.
+pub fn LastChanges.explain(self, dossier: Dossier) -> List<IndirectChange> {
+  reached = Set.of(dossier.components.filter(component => @indirect.has(component)))
+  reached.map(component => {
+    arrival = @indirect[component]
+    IndirectChange {
+      component,
+      change: arrival.change.id,
+      changed: arrival.change.component,
+      next_step: arrival.next_step,
+    }
+  })
 }
 
 // Carries the changes of components that changed at the same time as far as they go. They move in

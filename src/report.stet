@@ -20,6 +20,9 @@ pub data Report {
   // The tests that have a standing failure, stale or not, and that no criterion names, in the
   // dossier's order. They don't hold up the release.
   unnamed_failures: List<Text>,
+  // One for each component whose last change was made to another, in the order in which the dossier
+  // first lists them, whether or not any evidence went stale.
+  indirect_changes: List<IndirectChange>,
 }
 
 // A release is ready if it has no obstacles.
@@ -124,3 +127,15 @@ pub type TestState =
   // `changes` has the id of each covered component's last change, if that's at or after the run.
   // For a pass, that may have come through dependencies. For a failure, they're ignored.
   | stale(outcome: Outcome, changes: List<Text>)
+
+// A component's last change, which came through its dependencies.
+pub data IndirectChange {
+  component: Text,
+  // The change's id.
+  change: Text,
+  // The component that the change was made to.
+  changed: Text,
+  // The one that `component` uses directly, on a shortest chain to `changed`. Unless it's `changed`
+  // itself, it has an entry for the same change.
+  next_step: Text,
+}

@@ -18,24 +18,34 @@ fn obstacles(report: Report) -> List<Text> {
   report.obstacles.map(obstacle => "{obstacle.requirement}: {obstacle.gap}")
 }
 
+// The indirect changes, in the page's words.
+fn reasons(report: Report) -> List<Text> {
+  report.indirect_changes.map(entry => {
+    line = "{entry.component}: {entry.change} to {entry.changed}"
+    if entry.next_step == entry.changed { line } else { "{line}, through {entry.next_step}" }
+  })
+}
+
 test "a change to shared code makes a pass stale, at or after it" {
   report = assess(history([pass("burn", 2), pass("ping", 2)], [cr(1, "maths", each(2, 3))]))
   expect report.verdict == :held and report.findings[0].status == :lacking_evidence
   expect report.tests.map(found => found.state) == [:stale(:passed, ["CR-1"]), :passed]
   expect obstacles(report) == ["R: no valid test shows thrust"]
   expect report.reruns == [Rerun { test: "burn", requirements: ["R"] }]
+  expect reasons(report) == ["valve: CR-1 to maths, through filter", "filter: CR-1 to maths"]
 }
 
 test "a pass outlasts an earlier change to shared code" {
   report = assess(history([pass("burn", 2), pass("ping", 2)], [cr(1, "maths", 1)]))
   expect report.verdict == :ready
+  expect reasons(report) == ["valve: CR-1 to maths, through filter", "filter: CR-1 to maths"]
 }
 
 test "a change only travels along a dependency, and never the other way" {
   var dossier = history([pass("burn", 2), pass("ping", 2)], [cr(1, "maths", 3)])
   dossier.dependencies = if each(true, false) { [] } else { [dependency("maths", "valve")] }
   report = assess(dossier)
-  expect report.verdict == :ready
+  expect report.verdict == :ready and reasons(report) == []
 }
 
 test "a stale pass names the last change of each covered component, once" {
@@ -44,10 +54,13 @@ test "a stale pass names the last change of each covered component, once" {
   dossier.tests[0].components.push("radio")
   apart = assess(dossier)
   expect apart.tests[0].state == :stale(:passed, ["CR-2", "CR-3"])
+  expect reasons(apart) == ["valve: CR-2 to maths, through filter", "filter: CR-2 to maths"]
 
   dossier.dependencies.push(dependency("radio", "maths"))
   joined = assess(dossier)
   expect joined.tests[0].state == :stale(:passed, ["CR-2"])
+  expect reasons(joined)
+    == ["valve: CR-2 to maths, through filter", "radio: CR-2 to maths", "filter: CR-2 to maths"]
 }
 
 test "a change to shared code only answers a failure if the test lists that code" {
@@ -84,6 +97,34 @@ test "repeats, rings and a component that uses itself are allowed" {
   report = assess(dossier)
   expect report.verdict == :held
   expect report.tests.map(found => found.state) == [:stale(:passed, ["CR-1"]), :passed]
+  expect reasons(report) == ["valve: CR-1 to filter", "maths: CR-1 to filter, through valve"]
+}
+
+test "the next step is on a shortest chain" {
+  var dossier = history([], [cr(1, "maths", 3)])
+  dossier.dependencies.push(dependency("valve", "maths"))
+  expect reasons(assess(dossier)) == ["valve: CR-1 to maths", "filter: CR-1 to maths"]
+}
+
+test "of two changes at the same moment, the nearer is the last" {
+  var dossier = history([], [cr(1, "maths", 3), cr(2, "filter", 3)])
+  if each(false, true) { dossier.changes.reverse() }
+  if each(false, true) { dossier.dependencies.reverse() }
+  expect reasons(assess(dossier)) == ["valve: CR-2 to filter"]
+}
+
+test "one id on two components is a separate change to each" {
+  var dossier = history([], [cr(1, "valve", 2), cr(1, "filter", 3)])
+  expect reasons(assess(dossier)) == ["valve: CR-1 to filter"]
+  dossier.changes[0].made_at = at(3)
+  expect reasons(assess(dossier)) == []
+}
+
+test "a component that's listed twice has one entry, where it's first listed" {
+  var dossier = history([], [cr(1, "maths", 3)])
+  dossier.components.insert(0, "filter")
+  expect reasons(assess(dossier))
+    == ["filter: CR-1 to maths", "valve: CR-1 to maths, through filter"]
 }
 
 test "a change to shared code makes an approval stale, from a requirement below it" {

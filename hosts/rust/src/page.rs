@@ -1,7 +1,9 @@
 //! Lays a report out as text.
 
 use std::io::{Result, Write};
-use stet_evidence::{Finding, Purpose, Report, Signature, Status, TestFinding, TestState, Verdict};
+use stet_evidence::{
+    Finding, IndirectChange, Purpose, Report, Signature, Status, TestFinding, TestState, Verdict,
+};
 
 pub fn write(out: &mut impl Write, release: &str, report: &Report) -> Result<()> {
     let verdict = match report.verdict {
@@ -26,6 +28,11 @@ pub fn write(out: &mut impl Write, release: &str, report: &Report) -> Result<()>
     )?;
     section(out, "Requirements", report.findings.iter().map(finding_line))?;
     section(out, "Stale tests", report.tests.iter().filter_map(stale_line))?;
+    section(
+        out,
+        "Changes that came through dependencies",
+        report.indirect_changes.iter().map(indirect_change_line),
+    )?;
     section(out, "Obstacles", obstacles)?;
     section(out, "Reruns", reruns)?;
     section(out, "Signatures", report.signatures.iter().map(signature_line))
@@ -54,6 +61,15 @@ fn finding_line(finding: &Finding) -> String {
 fn stale_line(finding: &TestFinding) -> Option<String> {
     let TestState::Stale { changes, .. } = &finding.state else { return None };
     Some(format!("{}, since {}", finding.test, changes.join(", ")))
+}
+
+fn indirect_change_line(entry: &IndirectChange) -> String {
+    let IndirectChange { component, change, changed, next_step } = entry;
+    if next_step == changed {
+        format!("{component}: {change} to {changed}")
+    } else {
+        format!("{component}: {change} to {changed}, through {next_step}")
+    }
 }
 
 fn signature_line(Signature { signer, requirement, purpose }: &Signature) -> String {

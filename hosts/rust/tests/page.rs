@@ -14,16 +14,20 @@ fn run(test: &str, second: u64, outcome: Outcome) -> Run {
     Run { test: test.into(), started_at: at(second), outcome }
 }
 
-/// What's printed above the list of requirements.
-fn top_of_page(dossier: &Dossier) -> String {
+fn whole_page(dossier: &Dossier) -> String {
     let mut out = Vec::new();
     page::write(&mut out, &dossier.release, &assess(dossier).unwrap()).unwrap();
-    String::from_utf8(out).unwrap().split_once("\nRequirements\n").unwrap().0.into()
+    String::from_utf8(out).unwrap()
 }
 
-#[test]
-fn a_failure_that_no_requirement_names_follows_the_counts_until_it_is_answered() {
-    let mut dossier = Dossier {
+/// What's printed above the list of requirements.
+fn top_of_page(dossier: &Dossier) -> String {
+    whole_page(dossier).split_once("\nRequirements\n").unwrap().0.into()
+}
+
+/// One requirement, which only "burn" can show. Each test covers a component of its own.
+fn thruster() -> Dossier {
+    Dossier {
         components: vec!["valve".into(), "radio".into()],
         requirements: vec![Requirement {
             criteria: vec![Criterion { name: "thrust".into(), tests: vec!["burn".into()] }],
@@ -33,9 +37,14 @@ fn a_failure_that_no_requirement_names_follows_the_counts_until_it_is_answered()
             Test { id: "burn".into(), components: vec!["valve".into()] },
             Test { id: "ping".into(), components: vec!["radio".into()] },
         ],
-        runs: vec![run("burn", 1, Outcome::Passed), run("ping", 2, Outcome::Failed)],
         ..Dossier::with_defaults("2.0".into(), at(100))
-    };
+    }
+}
+
+#[test]
+fn a_failure_that_no_requirement_names_follows_the_counts_until_it_is_answered() {
+    let mut dossier = thruster();
+    dossier.runs = vec![run("burn", 1, Outcome::Passed), run("ping", 2, Outcome::Failed)];
 
     let counts = "Release 2.0: READY\n1 met, 0 excused, 0 failed, 0 lacking evidence\n";
     let with_ping = format!("{counts}\nFailed tests that no requirement names\n  ping\n");
@@ -46,4 +55,49 @@ fn a_failure_that_no_requirement_names_follows_the_counts_until_it_is_answered()
 
     dossier.runs.push(run("ping", 4, Outcome::Passed));
     assert_eq!(top_of_page(&dossier), counts);
+}
+
+#[test]
+fn changes_that_came_through_dependencies_follow_the_stale_tests_if_there_are_any() {
+    let mut dossier = thruster();
+    for (user, used) in [("valve", "filter"), ("filter", "maths")] {
+        dossier.components.push(used.into());
+        dossier.dependencies.push(Dependency { user: user.into(), used: used.into() });
+    }
+    dossier.runs = vec![run("burn", 2, Outcome::Passed), run("ping", 2, Outcome::Passed)];
+    dossier.changes.push(Change { id: "CR-1".into(), component: "maths".into(), made_at: at(3) });
+
+    let held = "\
+Release 2.0: HELD
+0 met, 0 excused, 0 failed, 1 lacking evidence
+
+Requirements
+  R: lacking evidence
+
+Stale tests
+  burn, since CR-1
+
+Changes that came through dependencies
+  valve: CR-1 to maths, through filter
+  filter: CR-1 to maths
+
+Obstacles
+  R: no valid test shows thrust
+
+Reruns
+  burn, for R
+";
+    assert_eq!(whole_page(&dossier), held);
+
+    let ready = "\
+Release 2.0: READY
+1 met, 0 excused, 0 failed, 0 lacking evidence
+
+Requirements
+  R: met
+";
+    dossier.dependencies.clear();
+    assert_eq!(whole_page(&dossier), ready);
+    dossier.dependencies.push(Dependency { user: "maths".into(), used: "valve".into() });
+    assert_eq!(whole_page(&dossier), ready);
 }
