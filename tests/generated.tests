@@ -1,8 +1,10 @@
 // Makes small valid dossiers. There are few names and times, so overlaps and ties are common.
 
 import random { Rng }
-import /src/dossier { Dossier, Exception, Requirement, Test }
-import /src/samples { any_of, approval, change, exception, failure, pass, rejection, spacecraft }
+import /src/dossier { Dependency, Dossier, Exception, Requirement, Test }
+import /src/samples {
+  any_of, approval, change, dependency, exception, failure, pass, rejection, spacecraft,
+}
 
 pub const components: List<Text> = ["nav", "valve", "radio"]
 const tests: List<Text> = ["t1", "t2", "t3", "t4", "t5"]
@@ -26,7 +28,31 @@ pub fn random_dossier(edit rng: Rng) -> Dossier {
     add_signatures(edit dossier, requirement, edit rng)
   }
 
+  for _ in 0..rng.below(4) {
+    dossier.dependencies.push(random_dependency(components, edit rng))
+  }
+
   dossier
+}
+
+// The same, with shared code that no test lists, so that there are long chains, forks and rings.
+pub fn random_layered_dossier(edit rng: Rng) -> Dossier {
+  var dossier = random_dossier(edit rng)
+  for name in ["filter", "maths", "log", "bus", "clock"] {
+    dossier.components.push(name)
+    if rng.below(2) == 0 { dossier.changes.push(change(name, random_second(edit rng))) }
+  }
+
+  rng.shuffle(edit dossier.components)
+  for _ in 0..rng.below(16) {
+    dossier.dependencies.push(random_dependency(dossier.components, edit rng))
+  }
+
+  dossier
+}
+
+pub fn random_dependency(names: [Text], edit rng: Rng) -> Dependency {
+  dependency(names[rng.below(names.size)], names[rng.below(names.size)])
 }
 
 fn random_requirements(edit rng: Rng) -> List<Requirement> {

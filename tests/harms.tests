@@ -5,7 +5,9 @@ import /evidence { assess }
 import /src/dossier { Dossier }
 import /src/report { Report }
 import /src/samples { approval, change, exception, pass }
-import ./generated { components, random_dossier, random_second }
+import ./generated {
+  components, random_dependency, random_dossier, random_layered_dossier, random_second,
+}
 import ./model { would_answer_a_failure }
 
 test "only a change that answers a failure can get a requirement met, or a release ready" (
@@ -22,6 +24,24 @@ test "only a change that answers a failure can get a requirement met, or a relea
     expect before.verdict == :ready or after.verdict == :held
     for i, finding in after.findings {
       expect before.findings[i].status is :met or finding.status is not :met
+    }
+  }
+}
+
+test "a new dependency gets nothing met or ready, and leaves each failure as it was" (seed: u64) {
+  var rng = random.new(seed)
+  for _ in 0..10 {
+    var dossier = random_layered_dossier(edit rng)
+    before = assess(dossier)
+    dossier.dependencies.push(random_dependency(dossier.components, edit rng))
+    after = assess(dossier)
+    expect before.verdict == :ready or after.verdict == :held
+    for i, finding in after.findings {
+      expect before.findings[i].status is :met or finding.status is not :met
+    }
+
+    for i, found in before.tests {
+      if found.state is :failed | :stale(:failed, _) { expect after.tests[i] == found }
     }
   }
 }
@@ -88,6 +108,7 @@ test "the order of the evidence doesn't affect a status or an action" (seed: u64
   var rng = random.new(seed), dossier = random_dossier(edit rng)
   before = assess(dossier)
   rng.shuffle(edit dossier.tests)
+  rng.shuffle(edit dossier.dependencies)
   rng.shuffle(edit dossier.changes)
   rng.shuffle(edit dossier.runs)
   rng.shuffle(edit dossier.reviews)

@@ -54,6 +54,7 @@ test "nothing is listed twice" (seed: u64) {
 // Doubles each list in which a repeat isn't refused, apart from a criterion's tests.
 fn repeat_entries(edit dossier: Dossier) {
   double(edit dossier.components)
+  double(edit dossier.dependencies)
   double(edit dossier.changes)
   double(edit dossier.runs)
   double(edit dossier.reviews)

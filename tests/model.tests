@@ -3,8 +3,8 @@
 import random
 import /evidence { assess }
 import /src/dossier { Change, Dossier, Requirement }
-import /src/report { Counts }
-import ./generated { random_dossier }
+import /src/report { Counts, Report }
+import ./generated { random_dossier, random_layered_dossier }
 
 fn covered(dossier: Dossier, id: Str) -> List<Text> {
   dossier.tests.filter(test => test.id == id).flat_map(test => test.components)
@@ -12,6 +12,32 @@ fn covered(dossier: Dossier, id: Str) -> List<Text> {
 
 fn is_fresh(dossier: Dossier, components: [Text], since: Moment) -> Bool {
   dossier.changes.all(change => change.made_at < since or not components.has(change.component))
+}
+
+// These components and all that they use, with the fewest steps to each.
+fn distances(dossier: Dossier, components: [Text]) -> Map<Text, Int> {
+  var found = Map.of(components, name => (name, 0))
+  for steps in 0..dossier.components.size {
+    for dependency in dossier.dependencies {
+      if found.get(dependency.user) == steps and not found.has(dependency.used) {
+        found[dependency.used] = steps + 1
+      }
+    }
+  }
+
+  found
+}
+
+fn is_unreached(dossier: Dossier, components: [Text], since: Moment) -> Bool {
+  is_fresh(dossier, distances(dossier, components).keys(), since)
+}
+
+// The changes that tie to be the component's last.
+fn last_changes(dossier: Dossier, component: Str) -> List<Change> {
+  steps = distances(dossier, [component])
+  reaching = dossier.changes.filter(change => steps.has(change.component))
+  latest = reaching.filter(change => reaching.all(other => other.made_at <= change.made_at))
+  latest.filter(change => latest.all(other => steps[change.component] <= steps[other.component]))
 }
 
 // Whether the change, with a later pass, answers a failure of the test at this time.
@@ -38,7 +64,7 @@ pub fn would_answer_a_failure(dossier: Dossier, change: Change) -> Bool {
 fn supports(dossier: Dossier, test: Str) -> Bool {
   passes = dossier.runs.filter(run => run.test == test and run.outcome == :passed)
   standing_failures(dossier, test).is_empty()
-    and passes.any(run => is_fresh(dossier, covered(dossier, test), run.started_at))
+    and passes.any(run => is_unreached(dossier, covered(dossier, test), run.started_at))
 }
 
 fn descendants(dossier: Dossier, top: Requirement) -> List<Requirement> {
@@ -73,7 +99,7 @@ fn has_fresh_approvals(dossier: Dossier, requirement: Requirement) -> Bool {
   approvals = dossier.reviews.filter(review => {
     review.requirement == requirement.id
       and review.decision == :approved
-      and is_fresh(dossier, scope, review.signed_at)
+      and is_unreached(dossier, scope, review.signed_at)
   })
 
   requirement.reviewers.all(name => approvals.any(review => review.reviewer == name))
@@ -110,6 +136,17 @@ test "the library agrees with the model" (seed: u64) {
   for _ in 0..20 { expect_agreement(random_dossier(edit rng)) }
 }
 
+test "the library agrees with the model on shared code" (seed: u64) {
+  var rng = random.new(seed)
+  for _ in 0..10 {
+    dossier = random_layered_dossier(edit rng)
+    expect_agreement(dossier)
+    report = assess(dossier)
+    expect_stale_passes_name_last_changes(dossier, report)
+    expect_shortest_chains(dossier, report)
+  }
+}
+
 test "a dossier that has lost a declaration is refused or judged rightly" (seed: u64) {
   var rng = random.new(seed), dossier = random_dossier(edit rng)
   match rng.below(3) {
@@ -141,6 +178,7 @@ fn expect_agreement(dossier: Dossier) {
 
   for found in report.tests {
     failures = standing_failures(dossier, found.test)
+    expect (found.state is :passed) == supports(dossier, found.test)
     expect (found.state is :failed | :stale(:failed, _)) == (failures.size > 0)
     expect (found.state is :failed)
       == failures.any(time => is_fresh(dossier, covered(dossier, found.test), time))
@@ -156,5 +194,40 @@ fn expect_agreement(dossier: Dossier) {
     excused: standings.count(one => one == :excused),
     failed: standings.count(one => one == :failed),
     lacking_evidence: standings.count(one => one == :lacking_evidence),
+  }
+}
+
+fn expect_stale_passes_name_last_changes(dossier: Dossier, report: Report) {
+  for found in report.tests {
+    :stale(:passed, ids) = found.state else continue
+    passes = dossier.runs.filter(run => run.test == found.test and run.outcome == :passed)
+    choices = covered(dossier, found.test).map(component => {
+      last_changes(dossier, component)
+        .filter(change => passes.all(run => run.started_at <= change.made_at))
+        .map(change => change.id)
+    })
+
+    expect Set.of(ids).size == ids.size and ids.all(id => choices.any(tied => tied.has(id)))
+    expect choices.all(tied => tied.is_empty() or tied.any(id => ids.has(id)))
+  }
+}
+
+fn expect_shortest_chains(dossier: Dossier, report: Report) {
+  entries = report.indirect_changes
+  expect entries.map(entry => entry.component) == dossier.components.filter(component => {
+    last_changes(dossier, component).any(change => change.component != component)
+  })
+
+  for entry in entries {
+    named = (entry.change, entry.changed)
+    expect last_changes(dossier, entry.component).any(last => (last.id, last.component) == named)
+    steps = distances(dossier, [entry.component])
+    expect steps[entry.next_step] == 1
+    expect distances(dossier, [entry.next_step])[entry.changed] == steps[entry.changed] - 1
+    if entries.first_where(other => other.component == entry.next_step) is some(next) {
+      expect (next.change, next.changed) == named
+    } else {
+      expect entry.next_step == entry.changed
+    }
   }
 }
