@@ -168,3 +168,32 @@ fn many_tests_that_failed_and_passed_between_two_of_a_component_s_many_changes()
         }
     });
 }
+
+/// Adds a component that changed at second `i` and uses these others, and a test that passed then.
+fn add_user(dossier: &mut Dossier, i: usize, others: &[usize]) {
+    let user = add_changed_component(dossier, i);
+    for other in others {
+        dossier.dependencies.push(Dependency { user: user.clone(), used: format!("C{other}") });
+    }
+    dossier.tests.push(Test { id: format!("T{i}"), components: vec![user] });
+    dossier.runs.push(Run { test: format!("T{i}"), started_at: at(i), outcome: Outcome::Passed });
+}
+
+#[test]
+fn a_chain_of_components_that_each_use_one_that_changed_later() {
+    assert_linear(|dossier, i, n| add_user(dossier, i, &[(i + 1).min(n - 1)]));
+}
+
+#[test]
+fn a_ring_of_components_that_each_use_both_neighbors() {
+    assert_linear(|dossier, i, n| add_user(dossier, i, &[(i + 1) % n, (i + n - 1) % n]));
+}
+
+#[test]
+fn many_users_of_a_component_with_many_changes() {
+    assert_linear(|dossier, i, _| {
+        add_user(dossier, i, &[0]);
+        let made_at = at(i + 1);
+        dossier.changes.push(Change { id: format!("N{i}"), component: "C0".into(), made_at });
+    });
+}

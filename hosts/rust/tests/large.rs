@@ -116,3 +116,45 @@ fn a_test_can_have_a_great_many_runs_and_its_component_as_many_changes() {
     dossier.changes.remove(SIZE - 2);
     assert_eq!(assess(&dossier).unwrap().tests[0].state, stale(Outcome::Failed));
 }
+
+/// Adds dependencies to `all_passing`, and dates the last component's change after all the passes.
+fn with_dependencies(pairs: impl Iterator<Item = (usize, usize)>) -> Dossier {
+    let mut dossier = all_passing();
+    dossier.dependencies = pairs
+        .map(|(user, used)| Dependency { user: format!("C{user}"), used: format!("C{used}") })
+        .collect();
+    dossier.changes[SIZE - 1].made_at = at(SIZE + 1);
+    dossier
+}
+
+/// Checks, on a small stack, that the last component's change reaches all the others by these steps.
+#[track_caller]
+fn assert_all_reached(dossier: Dossier, next_step: fn(usize) -> usize) {
+    let thread = std::thread::Builder::new().stack_size(256 << 10);
+    let report = thread.spawn(move || assess(&dossier).unwrap()).unwrap().join().unwrap();
+
+    let (change, changed) = (format!("CR{}", SIZE - 1), format!("C{}", SIZE - 1));
+    let stale = TestState::Stale { outcome: Outcome::Passed, changes: vec![change.clone()] };
+    assert!(report.tests.iter().all(|finding| finding.state == stale));
+    assert!(report.indirect_changes.into_iter().eq((0..SIZE - 1).map(|i| IndirectChange {
+        component: format!("C{i}"),
+        change: change.clone(),
+        changed: changed.clone(),
+        next_step: format!("C{}", next_step(i)),
+    })));
+}
+
+#[test]
+fn a_change_reaches_the_far_end_of_a_very_long_chain_of_dependencies() {
+    assert_all_reached(with_dependencies((1..SIZE).map(|i| (i - 1, i))), |i| i + 1);
+}
+
+#[test]
+fn a_change_goes_once_round_a_very_long_ring_of_dependencies() {
+    assert_all_reached(with_dependencies((0..SIZE).map(|i| (i, (i + 1) % SIZE))), |i| i + 1);
+}
+
+#[test]
+fn a_change_reaches_a_great_many_users() {
+    assert_all_reached(with_dependencies((0..SIZE).map(|i| (i, SIZE - 1))), |_| SIZE - 1);
+}
