@@ -1,30 +1,78 @@
 // Finds the last change that reaches each component. Nothing here recurses, since the caller
 // chooses how long a chain of dependencies is.
 
+part proofs/changes
+
 import ./dossier { Change, Dependency, Dossier }
 import ./report { IndirectChange }
+import ./terms { Steps, is_last_to_reach, is_last_to_reach_in, reaches, reaches_in, uses_directly }
 
 pub type LastChanges {
   // The latest change that was made to each component itself.
   own: Map<Text, Change>,
   // The components that a later change than that reaches through a dependency.
   indirect: Map<Text, Arrival>,
+  dependencies: ProofOnly<List<Dependency>>,
 }
 
-// A change, and the directly used component that it came through.
-type Arrival { change: Change, next_step: Text }
+// A change, the directly used component that it came through, and how far it has come.
+type Arrival { change: Change, next_step: Text, steps: ProofOnly<Steps> }
 
 // Spreads the latest changes first, and nearest first, so the first change that arrives at a
 // component is the one that stays, and each dependency is followed at most once.
 pub fn LastChanges.of(dossier: Dossier) -> LastChanges {
-  var last = LastChanges { own: latest_changes(dossier.changes), indirect: Map() }
-  users = users_by_component(dossier.dependencies)
-  sources = sources_by_time(last.own, users)
-  for time in reverse sources.keys().sorted() {
-    last.spread(sources[time].filter(source => not last.indirect.has(source)), users)
+  claim result.is_for(dossier)
+  claim result.is_settled(dossier)
+
+  var last = LastChanges {
+    own: latest_changes(dossier.changes),
+    indirect: Map(),
+    dependencies: proof_only(dossier.dependencies),
   }
 
+  users = users_by_component(dossier.dependencies)
+  sources = sources_by_time(last.own, users)
+  times = latest_first(sources)
+  spec own = last.own
+  for done, time in times {
+    invariant identical(last.own, own) and last.dependencies == dossier.dependencies
+    invariant last.is_sound()
+    invariant every _, arrival in last.indirect {
+      every left in times[done..] { left < arrival.change.made_at }
+    }
+
+    invariant every dependency in dossier.dependencies {
+      last.is_followed(dependency)
+        or (last.reaching(dependency.used) is some(change) and times[done..].has(change.made_at))
+    }
+
+    frontier = sources[time].filter(source => not last.indirect.has(source))
+    prove last.has_spread_to(frontier, time, 0)
+    last.spread(frontier, time, users)
+  }
+
+  prove last.is_settled(dossier)
+  proof settled_changes_are_last(last, dossier)
   last
+}
+
+// Whether `made_to` and `reaching` say what the dossier does.
+pub spec fn LastChanges.is_for(self, dossier: Dossier) -> Bool {
+  are_latest(@own, dossier.changes)
+    and (every component: Text {
+      if @reaching(component) is some(last) {
+        dossier.changes.has(last)
+          and reaches(dossier.dependencies, last.component, component)
+          and is_last_to_reach(dossier, last, component)
+      }
+    })
+    and every change in dossier.changes {
+      every component: Text {
+        if reaches(dossier.dependencies, change.component, component) {
+          @is_reached_since(component, change.made_at)
+        }
+      }
+    }
 }
 
 // Returns the latest change that was made to the component itself.
@@ -49,20 +97,65 @@ pub fn LastChanges.explain(self, dossier: Dossier) -> List<IndirectChange> {
   })
 }
 
-// Carries the changes of components that changed at the same time as far as they go. They move in
+// Carries the changes of components that changed at `time` as far as they go. They move in
 // step, so that the nearest wins a tie.
-fn LastChanges.spread(edit self, take frontier: List<Text>, users: Users) {
-  while not frontier.is_empty() { frontier = @advance(frontier, users) }
+fn LastChanges.spread(edit self, take frontier: List<Text>, time: Moment, users: Users) {
+  proved require are_users(users, @dependencies), @is_sound(), @has_spread_to(frontier, time, 0)
+  claim identical(@own, old @own) and @dependencies == old @dependencies
+  claim @is_sound()
+  claim every _, arrival in @indirect { arrival.change.made_at >= time }
+  claim every dependency in @dependencies {
+    if @is_reached_since(dependency.used, time) { @is_followed(dependency) }
+  }
+
+  spec var steps = 0
+  while not frontier.is_empty() {
+    decreases (@unreached_users(time), frontier.size)
+    invariant identical(@own, old @own) and @dependencies == old @dependencies
+    invariant steps >= 0 and @is_sound() and @has_spread_to(frontier, time, steps)
+
+    spec before = self
+    reached = @advance(frontier, time, users)
+    proof one_step_further(before, self, frontier, reached, time, steps)
+    proof fewer_are_unreached(before, self, frontier, reached, time)
+    spec steps += 1
+    frontier = reached
+  }
 }
 
 // Passes each component's last change to its users, and returns those that had none as late.
-fn LastChanges.advance(edit self, frontier: [Text], users: Users) -> List<Text> {
+fn LastChanges.advance(edit self, frontier: [Text], time: Moment, users: Users) -> List<Text> {
+  proved require are_users(users, @dependencies)
+  proved require every used in frontier { @is_reached_since(used, time) }
+  claim @only_adds(result, old self, frontier, time)
+  claim every dependency in @dependencies {
+    if frontier.has(dependency.used) { @is_reached_since(dependency.user, time) }
+  }
+
   var reached = List<Text>()
-  for used in frontier {
+  for i, used in frontier {
+    invariant @only_adds(reached, old self, frontier, time)
+    invariant every dependency in @dependencies {
+      if frontier[..i].has(dependency.used) { @is_reached_since(dependency.user, time) }
+    }
+
     change = copy (@reaching(used) else panic("a change has reached the whole frontier"))
-    for user in users.get(used) else [] {
-      if @reaching(user) is some(known) and known.made_at >= change.made_at { continue }
-      @indirect[user] = Arrival { change, next_step: used }
+    direct = users.get(used) else continue
+    for j, user in direct {
+      invariant @only_adds(reached, old self, frontier, time)
+      invariant every dependency in @dependencies {
+        if frontier[..i].has(dependency.used) { @is_reached_since(dependency.user, time) }
+      }
+
+      invariant every done in direct[..j] { @is_reached_since(done, time) }
+
+      if @is_reached_since(user, time) { continue }
+      @indirect[user] = Arrival {
+        change,
+        next_step: used,
+        steps: proof_only(Steps { count: @distance(used) + 1 }),
+      }
+
       reached.push(user)
     }
   }
@@ -70,10 +163,16 @@ fn LastChanges.advance(edit self, frontier: [Text], users: Users) -> List<Text> 
   reached
 }
 
+fn LastChanges.is_reached_since(self, component: Str, time: Moment) -> Bool {
+  @reaching(component) is some(change) and change.made_at >= time
+}
+
 // The components that use each component directly.
 type Users = Map<Text, List<Text>>
 
 fn users_by_component(dependencies: [Dependency]) -> Users {
+  claim are_users(result, dependencies)
+
   var users = Users()
   for dependency in dependencies {
     users.get_or_insert(dependency.used, []).push(dependency.user)
@@ -84,6 +183,16 @@ fn users_by_component(dependencies: [Dependency]) -> Users {
 
 // Returns the changed components that have users, by the time of their own latest change.
 fn sources_by_time(own: Map<Text, Change>, users: Users) -> Map<Moment, List<Text>> {
+  claim every time, names in result {
+    every name in names { own.get(name) is some(change) and change.made_at == time }
+  }
+
+  claim every used, _ in users {
+    if own.get(used) is some(change) {
+      result.get(change.made_at) is some(names) and names.has(used)
+    }
+  }
+
   var sources = Map<Moment, List<Text>>()
   for used, _ in users {
     if own.get(used) is some(change) { sources.get_or_insert(change.made_at, []).push(used) }
@@ -92,12 +201,18 @@ fn sources_by_time(own: Map<Text, Change>, users: Users) -> Map<Moment, List<Tex
   sources
 }
 
+fn latest_first(sources: Map<Moment, List<Text>>) -> List<Moment> {
+  claim every time: Moment { result.has(time) == sources.has(time) }
+  claim every j, earlier in result {
+    every i in 0..j { result[i] > earlier }
+  }
+
+  sources.keys().sorted().reversed()
+}
+
 // Returns the latest change to each component that has one.
 fn latest_changes(changes: [Change]) -> Map<Text, Change> {
-  claim every component, change in result { change.component == component and changes.has(change) }
-  claim every change in changes {
-    result.get(change.component) is some(last) and change.made_at <= last.made_at
-  }
+  claim are_latest(result, changes)
 
   var latest = Map<Text, Change>()
   for change in changes {

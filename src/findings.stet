@@ -21,7 +21,9 @@ pub fn judge(
   states: Map<Text, TestState>,
 ) -> List<Finding> {
   proved require has_distinct_requirements(dossier), has_distinct_tests(dossier)
-  proved require terms.declares_parents(dossier), are_states_of(states, dossier)
+  proved require terms.declares_parents(dossier),
+    changes.is_for(dossier),
+    are_states_of(states, dossier)
   proved require every requirement in dossier.requirements {
     criteria.has_states(requirement, states)
   }
@@ -128,7 +130,7 @@ fn own_gaps(
   states: Map<Text, TestState>,
 ) -> List<List<Gap>> {
   proved require are_states_of(states, dossier), has_distinct_tests(dossier)
-  proved require hierarchy.requirements == dossier.requirements
+  proved require hierarchy.requirements == dossier.requirements, changes.is_for(dossier)
   proved require every requirement in dossier.requirements {
     criteria.has_states(requirement, states)
   }

@@ -19,7 +19,7 @@ pub spec fn are_states_of(states: Map<Text, TestState>, dossier: Dossier) -> Boo
 
 // Returns each test's state, by its id.
 pub fn test_states(dossier: Dossier, changes: LastChanges) -> Map<Text, TestState> {
-  proved require has_distinct_tests(dossier)
+  proved require has_distinct_tests(dossier), changes.is_for(dossier)
   claim every test in dossier.tests { result.has(test.id) }
   claim are_states_of(result, dossier)
   claim result.size == dossier.tests.size and every i, entry in result.entry_list() {

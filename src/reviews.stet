@@ -13,6 +13,7 @@ import ./terms {
 // Returns what's wrong with each requirement's reviews, in the dossier's order.
 pub fn gaps(dossier: Dossier, hierarchy: Hierarchy, last_changes: LastChanges) -> List<List<Gap>> {
   proved require has_distinct_tests(dossier), hierarchy.requirements == dossier.requirements
+  proved require last_changes.is_for(dossier)
   claim result.size == dossier.requirements.size
   claim every i, found in result {
     has_failure(found) == is_rejected(dossier, dossier.requirements[i])
@@ -129,6 +130,7 @@ fn last_change_in_scope(
   changes: LastChanges,
 ) -> List<Change?> {
   proved require has_distinct_tests(dossier), hierarchy.requirements == dossier.requirements
+  proved require changes.is_for(dossier)
   claim result.size == dossier.requirements.size
   claim every i, last in result {
     is_latest(last, dossier.changes, component => is_in_scope(dossier, i, component))
@@ -139,7 +141,7 @@ fn last_change_in_scope(
 
 // The same, without the requirements below.
 fn last_own_changes(dossier: Dossier, changes: LastChanges) -> List<Change?> {
-  proved require has_distinct_tests(dossier)
+  proved require has_distinct_tests(dossier), changes.is_for(dossier)
   claim result.size == dossier.requirements.size
   claim every i, last in result {
     is_latest(
@@ -156,7 +158,11 @@ fn last_own_changes(dossier: Dossier, changes: LastChanges) -> List<Change?> {
     }
 
     invariant every done in dossier.tests[..i] {
-      is_latest(by_test.get(done.id), dossier.changes, component => done.components.has(component))
+      is_latest(
+        by_test.get(done.id),
+        dossier.changes,
+        component => terms.reaches_any(dossier.dependencies, component, done.components),
+      )
     }
 
     if latest_of(test.components, name => changes.reaching(name)) is some(change) {

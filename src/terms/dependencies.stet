@@ -21,6 +21,8 @@ pub spec fn reaches_in(
   component: Str,
   steps: Int,
 ) -> Bool {
+  decreases steps
+
   if steps <= 0 { return steps == 0 and component == changed }
   any dependency in dependencies {
     dependency.user == component and reaches_in(dependencies, changed, dependency.used, steps - 1)
