@@ -77,6 +77,18 @@ export fn assess(dossier: Dossier) -> Report fails Problem {
     terms.has_no_unseen_change(dossier)
   }
 
+  // **True reasons.** Each change that came through dependencies is listed, with a real chain.
+  claim if succeeds {
+    terms.lists_indirect_changes(dossier, result.indirect_changes)
+  }
+
+  claim if succeeds {
+    every entry in result.indirect_changes {
+      terms.names_last_change(dossier, entry)
+        and terms.leads_to_its_change(dossier, result.indirect_changes, entry)
+    }
+  }
+
   // **Narrow exceptions.** An exception has to name the requirement and release, and be signed.
   claim if succeeds {
     every finding in result.findings {

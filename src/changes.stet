@@ -85,8 +85,14 @@ pub fn LastChanges.reaching(self, component: Str) -> read Change? {
 
 // Says how each component's last change reached it, if that was made to another.
 pub fn LastChanges.explain(self, dossier: Dossier) -> List<IndirectChange> {
+  proved require @is_settled(dossier), terms.has_sound_dependencies(dossier)
+  claim terms.lists_indirect_changes(dossier, result)
+  claim every entry in result {
+    terms.names_last_change(dossier, entry) and terms.leads_to_its_change(dossier, result, entry)
+  }
+
   reached = Set.of(dossier.components.filter(component => @indirect.has(component)))
-  reached.map(component => {
+  entries = reached.map(component => {
     arrival = @indirect[component]
     IndirectChange {
       component,
@@ -95,6 +101,21 @@ pub fn LastChanges.explain(self, dossier: Dossier) -> List<IndirectChange> {
       next_step: arrival.next_step,
     }
   })
+
+  prove every component, _ in @indirect { dossier.components.has(component) }
+  prove every component, _ in @indirect { reached.has(component) }
+  prove every component in reached {
+    any entry in entries { entry.component == component }
+  }
+
+  proof entries_are_complete(self, dossier, entries)
+  prove every entry in entries {
+    terms.names_last_change(dossier, entry) and terms.leads_to_its_change(dossier, entries, entry)
+  } by {
+    entry_is_true(self, dossier, entries, entry)
+  }
+
+  entries
 }
 
 // Carries the changes of components that changed at `time` as far as they go. They move in

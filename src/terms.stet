@@ -15,5 +15,7 @@ part proofs/statuses
 part proofs/reruns
 
 import ./dossier { Change, Dependency, Dossier, Exception, Outcome, Requirement, Review, Run, Test }
-import ./report { Counts, Finding, Gap, Obstacle, Rerun, Signature, Status, TestFinding, TestState }
+import ./report {
+  Counts, Finding, Gap, IndirectChange, Obstacle, Rerun, Signature, Status, TestFinding, TestState,
+}
 import ./validation { Entry, Problem }

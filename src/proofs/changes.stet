@@ -238,3 +238,59 @@ proof fn settled_changes_are_last(last: LastChanges, dossier: Dossier) {
     settled_change_is_last(last, dossier, component)
   }
 }
+
+// Whether there's an entry for each arrival, which says what it does, and no other.
+spec fn LastChanges.is_listed_in(self, entries: [IndirectChange]) -> Bool {
+  (every entry in entries {
+    @indirect.get(entry.component) is some(arrival)
+      and entry.change == arrival.change.id
+      and entry.changed == arrival.change.component
+      and entry.next_step == arrival.next_step
+  })
+    and every component, _ in @indirect {
+      any entry in entries { entry.component == component }
+    }
+}
+
+proof fn entries_are_complete(last: LastChanges, dossier: Dossier, entries: [IndirectChange]) {
+  require last.is_settled(dossier), last.is_listed_in(entries)
+  require entries.all_distinct(entry => entry.component)
+  claim terms.lists_indirect_changes(dossier, entries)
+
+  prove every component: Text {
+    last.indirect.has(component) == terms.has_indirect_change(dossier, component)
+  } by {
+    settled_change_is_last(last, dossier, component)
+  }
+}
+
+proof fn entry_is_true(
+  last: LastChanges,
+  dossier: Dossier,
+  entries: [IndirectChange],
+  entry: IndirectChange,
+) {
+  require last.is_settled(dossier), last.is_listed_in(entries), entries.has(entry)
+  claim terms.names_last_change(dossier, entry)
+  claim terms.leads_to_its_change(dossier, entries, entry)
+
+  settled_change_is_last(last, dossier, entry.component)
+  chain_is_real(last, dossier, entry.next_step)
+  next_steps_end(last, dossier, entries, entry)
+}
+
+proof fn next_steps_end(
+  last: LastChanges,
+  dossier: Dossier,
+  entries: [IndirectChange],
+  entry: IndirectChange,
+) {
+  require last.is_settled(dossier), last.is_listed_in(entries), entries.has(entry)
+  decreases last.distance(entry.component)
+  claim terms.leads_to_its_change_in(dossier, entries, entry, last.distance(entry.component))
+
+  chain_is_real(last, dossier, entry.component)
+  if entries.first_where(other => other.component == entry.next_step) is some(next) {
+    next_steps_end(last, dossier, entries, next)
+  }
+}

@@ -55,3 +55,69 @@ pub spec fn is_last_to_reach_in(
       }
     }
 }
+
+// Whether a change reaches the component that's later than any that was made to it.
+pub spec fn has_indirect_change(dossier: Dossier, component: Str) -> Bool {
+  any last in dossier.changes {
+    reaches(dossier.dependencies, last.component, component) and every own in dossier.changes {
+      if own.component == component { own.made_at < last.made_at }
+    }
+  }
+}
+
+// Whether there's one entry for each such component, and no other.
+pub spec fn lists_indirect_changes(dossier: Dossier, entries: [IndirectChange]) -> Bool {
+  entries.all_distinct(entry => entry.component)
+    and (every entry in entries { has_indirect_change(dossier, entry.component) })
+    and every component in dossier.components {
+      if has_indirect_change(dossier, component) {
+        any entry in entries { entry.component == component }
+      }
+    }
+}
+
+// Whether the entry has its component's last change, and the next step of a shortest chain to it.
+pub spec fn names_last_change(dossier: Dossier, entry: IndirectChange) -> Bool {
+  any last in dossier.changes {
+    last.id == entry.change and last.component == entry.changed and any steps: Steps {
+      is_last_to_reach_in(dossier, last, entry.component, steps.count)
+        and uses_directly(dossier.dependencies, entry.component, entry.next_step)
+        and reaches_in(dossier.dependencies, entry.changed, entry.next_step, steps.count - 1)
+    }
+  }
+}
+
+// Whether the next steps from this entry follow declared dependencies, pass only entries for the
+// same change, and end where it was made.
+pub spec fn leads_to_its_change(
+  dossier: Dossier,
+  entries: [IndirectChange],
+  entry: IndirectChange,
+) -> Bool {
+  any steps: Steps { leads_to_its_change_in(dossier, entries, entry, steps.count) }
+}
+
+pub spec fn leads_to_its_change_in(
+  dossier: Dossier,
+  entries: [IndirectChange],
+  entry: IndirectChange,
+  steps: Int,
+) -> Bool {
+  decreases steps
+
+  if not uses_directly(dossier.dependencies, entry.component, entry.next_step) { return false }
+  if steps <= 1 {
+    return entry.next_step == entry.changed
+      and (every other in entries { other.component != entry.changed })
+      and any change in dossier.changes {
+        change.id == entry.change and change.component == entry.changed
+      }
+  }
+
+  any next in entries {
+    next.component == entry.next_step
+      and next.change == entry.change
+      and next.changed == entry.changed
+      and leads_to_its_change_in(dossier, entries, next, steps - 1)
+  }
+}
