@@ -31,6 +31,38 @@ pub proof fn changes_never_help(before: Dossier, after: Dossier) {
   }
 }
 
+// Declaring any number of dependencies never turns a held release into a ready one, gets a
+// requirement met, or clears a standing failure. Nor does it make a failure stale.
+pub proof fn dependencies_never_help(before: Dossier, after: Dossier) {
+  require terms.only_adds_dependencies(before, after)
+  claim if assess(before) returns was and assess(after) returns now {
+    if was.verdict is :held { now.verdict is :held }
+  }
+
+  claim if assess(before) returns was and assess(after) returns now {
+    every i, finding in now.findings {
+      if finding.status is :met { was.findings[i].status is :met }
+    }
+  }
+
+  claim if assess(before) returns was and assess(after) returns now {
+    every i, finding in now.tests {
+      (finding.state is :failed) == (was.tests[i].state is :failed)
+        and (finding.state is :stale(:failed, _)) == (was.tests[i].state is :stale(:failed, _))
+    }
+  }
+
+  terms.dependencies_show_nothing(before, after)
+  prove every at in 0..before.requirements.size {
+    terms.has_exception(after, at) == terms.has_exception(before, at)
+  }
+
+  prove every test in before.tests {
+    terms.has_standing_failure(after, test.id) == terms.has_standing_failure(before, test.id)
+      and terms.is_failing(after, test.id) == terms.is_failing(before, test.id)
+  }
+}
+
 // Once the listed reruns have passed, no obstacle is left that another rerun could close.
 pub proof fn one_round_of_reruns_is_enough(before: Dossier, after: Dossier) {
   require terms.only_adds_passes(before, after)

@@ -11,6 +11,7 @@ part terms/statuses
 part terms/gaps
 part terms/obstacles
 part proofs/nesting
+part proofs/dependencies
 part proofs/statuses
 part proofs/reruns
 

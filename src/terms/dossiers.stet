@@ -134,6 +134,11 @@ pub spec fn only_adds_changes(before: Dossier, after: Dossier) -> Bool {
     and every change in before.changes { after.changes.has(change) }
 }
 
+pub spec fn only_adds_dependencies(before: Dossier, after: Dossier) -> Bool {
+  after == Dossier { ..before, dependencies: after.dependencies }
+    and every dependency in before.dependencies { after.dependencies.has(dependency) }
+}
+
 pub spec fn only_adds_passes(before: Dossier, after: Dossier) -> Bool {
   after == Dossier { ..before, as_of: after.as_of, runs: after.runs }
     and (every run in before.runs { after.runs.has(run) })
