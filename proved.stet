@@ -1,7 +1,7 @@
-// Rules that compare two assessments.
+// Rules that compare two assessments, or that hold for any chain of dependencies.
 
 import ./evidence { assess }
-import ./src/dossier { Dossier }
+import ./src/dossier { Change, Dossier }
 import ./src/terms
 
 // Changing the software never turns a held release into a ready one, or gets a requirement met,
@@ -85,6 +85,48 @@ pub proof fn one_round_of_reruns_is_enough(before: Dossier, after: Dossier) {
 
     prove if now.reruns.first() is some(rerun) {
       any obstacle in now.obstacles { terms.can_close(rerun.test, obstacle.gap) }
+    }
+  }
+}
+
+// However long the chain from a change to a component, nothing that covers that component counts
+// unless it came after the change. This is stated without `reaches`, as a check on that term.
+pub proof fn no_chain_hides_a_change(
+  dossier: Dossier,
+  change: Change,
+  chain: [Text],
+  component: Str,
+) {
+  require dossier.changes.has(change)
+  require terms.is_chain(dossier.dependencies, chain, change.component, component)
+  claim if assess(dossier) returns report {
+    every finding in report.findings {
+      every test in finding.supported_by {
+        if terms.covers(dossier, test, component) {
+          any run in dossier.runs {
+            run.test == test and run.outcome is :passed and run.started_at > change.made_at
+          }
+        }
+      }
+    }
+  }
+
+  claim if assess(dossier) returns report {
+    every at, requirement in dossier.requirements {
+      if report.findings[at].status is :met and terms.vouches_for(dossier, at, component) {
+        every reviewer in requirement.reviewers {
+          any review in dossier.reviews {
+            terms.is_approval(review, requirement, reviewer) and review.signed_at > change.made_at
+          }
+        }
+      }
+    }
+  }
+
+  terms.chain_reaches(dossier.dependencies, chain, change.component, component)
+  prove every at in 0..dossier.requirements.size {
+    if terms.vouches_for(dossier, at, component) {
+      terms.is_in_scope(dossier, at, change.component)
     }
   }
 }

@@ -1,6 +1,29 @@
-// Lemmas about what more dependencies can do.
+// Lemmas about `reaches`.
 
 part of terms
+
+pub proof fn chain_reaches(
+  dependencies: [Dependency],
+  chain: [Text],
+  changed: Str,
+  component: Str,
+) {
+  require is_chain(dependencies, chain, changed, component)
+  claim reaches(dependencies, changed, component)
+
+  reaches_along(dependencies, chain, Steps { count: chain.size - 1 })
+}
+
+proof fn reaches_along(dependencies: [Dependency], chain: [Text], steps: Steps) {
+  require 0 <= steps.count < chain.size
+  require every i in 1..chain.size { uses_directly(dependencies, chain[i], chain[i - 1]) }
+  decreases steps.count
+  claim reaches_in(dependencies, chain[0], chain[steps.count], steps.count)
+
+  if steps.count > 0 {
+    reaches_along(dependencies, chain, Steps { count: steps.count - 1 })
+  }
+}
 
 pub proof fn dependencies_show_nothing(before: Dossier, after: Dossier) {
   require only_adds_dependencies(before, after)

@@ -6,6 +6,19 @@ pub spec fn uses_directly(dependencies: [Dependency], user: Str, used: Str) -> B
   any dependency in dependencies { dependency.user == user and dependency.used == used }
 }
 
+// Whether the chain goes from `changed` to `component`, and each member uses the one before it.
+pub spec fn is_chain(
+  dependencies: [Dependency],
+  chain: [Text],
+  changed: Str,
+  component: Str,
+) -> Bool {
+  not chain.is_empty()
+    and chain[0] == changed
+    and chain[chain.size - 1] == component
+    and every i in 1..chain.size { uses_directly(dependencies, chain[i], chain[i - 1]) }
+}
+
 // Whether `component` is `changed` itself, or uses it directly or through any number of others.
 pub spec fn reaches(dependencies: [Dependency], changed: Str, component: Str) -> Bool {
   opaque

@@ -74,11 +74,21 @@ pub spec fn rests_on(dossier: Dossier, requirement: Requirement, component: Str)
     }
 }
 
+// Whether the requirement, or any below it, names the component or has a test that covers it.
+pub spec fn vouches_for(dossier: Dossier, at: Int, component: Str) -> Bool {
+  any lower, requirement in dossier.requirements {
+    is_within(dossier.requirements, lower, at)
+      and (requirement.components.has(component) or any test in dossier.tests {
+        names_test(requirement, test.id) and test.components.has(component)
+      })
+  }
+}
+
 pub spec fn is_review(review: Review, requirement: Requirement, reviewer: Str) -> Bool {
   review.requirement == requirement.id and review.reviewer == reviewer
 }
 
-spec fn is_approval(review: Review, requirement: Requirement, reviewer: Str) -> Bool {
+pub spec fn is_approval(review: Review, requirement: Requirement, reviewer: Str) -> Bool {
   is_review(review, requirement, reviewer) and review.decision == :approved
 }
 
