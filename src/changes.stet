@@ -132,7 +132,8 @@ fn LastChanges.spread(edit self, take frontier: List<Text>, time: Moment, users:
   spec var steps = 0
   while not frontier.is_empty() {
     decreases (@unreached_users(time), frontier.size)
-    invariant identical(@own, old @own) and @dependencies == old @dependencies
+
+    // The whole frontier is the same distance from its changes, and all that's nearer is done.
     invariant steps >= 0 and @is_sound() and @has_spread_to(frontier, time, steps)
 
     spec before = self

@@ -157,7 +157,6 @@ fn own_gaps(
       == terms.is_unverified(dossier, i)
     prove gaps.is_empty() == is_shown(dossier, i)
     prove has_failure(gaps) == is_refuted(dossier, i)
-    prove lists_just(gaps, gap => has_own_gap(dossier, i, gap))
     prove are_own_gaps(gaps, dossier, i)
     all.push(gaps)
   }

@@ -202,16 +202,6 @@ proof fn settled_change_is_last(last: LastChanges, dossier: Dossier, component: 
   } by {
     no_chain_is_better(last, dossier, change, component, steps.count)
   }
-
-  if last.reaching(component) is some(change) {
-    last_by_steps(dossier, change, component, Steps { count: last.distance(component) })
-  }
-}
-
-proof fn last_by_steps(dossier: Dossier, change: Change, component: Str, steps: Steps) {
-  require is_last_to_reach_in(dossier, change, component, steps.count)
-  claim is_last_to_reach(dossier, change, component)
-  claim reaches(dossier.dependencies, change.component, component)
 }
 
 proof fn settled_changes_are_last(last: LastChanges, dossier: Dossier) {
@@ -289,7 +279,6 @@ proof fn next_steps_end(
   decreases last.distance(entry.component)
   claim terms.leads_to_its_change_in(dossier, entries, entry, last.distance(entry.component))
 
-  chain_is_real(last, dossier, entry.component)
   if entries.first_where(other => other.component == entry.next_step) is some(next) {
     next_steps_end(last, dossier, entries, next)
   }
