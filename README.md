@@ -41,14 +41,22 @@ fn main() -> Result<(), Box<dyn std::error::Error>> {
 that comes out.
 
 ## How it judges
-- **Tests.** A test's latest pass counts, until a component that it covers changes. A run is taken to
-  have tested the software as it stood at `started_at`, so if it used an older build, pass that
-  build's time. Runs are put in order by that time too. Date a change by when it reached the software
-  under test, and not by when it was written.
-- **Failures.** A failure *stands* until it's answered: a component that the test covers changes at
+- **Dependencies.** A `Dependency { user, used }` says that one component uses another, and is taken
+  to have always held. Repeats, rings and a component that uses itself are allowed. A change
+  *reaches* its own component and all that use it, directly or through others, and never travels the
+  other way. A component's *last change* is the latest that reaches it, and of several that tie, the
+  one that's fewest steps away.
+- **Tests.** A test's latest pass counts, until a change reaches a component that it covers. A run is
+  taken to have tested the software as it stood at `started_at`, so if it used an older build, pass
+  that build's time. Runs are put in order by that time too. Date a change by when it entered the
+  software under test, and not by when it was written.
+- **Failures.** A failure *stands* until it's answered: a component that the test lists changes at
   or after the failure, and the test passes strictly after that change. Until then the test supports
-  nothing, whatever its latest run was. It's *failed* if nothing that it covers has changed at or
+  nothing, whatever its latest run was. It's *failed* if nothing that it lists has changed at or
   after its latest failure. Otherwise it's a stale failure, and that very test has to be rerun.
+- **Fixes in shared code.** Dependencies make no difference to a failure, or a nightly change to
+  logging would let any test be rerun until it passes. Where the fix really was in shared code, add
+  that component to the test's list.
 - **Voided runs.** Leave out a run that the board has voided, as for a rig fault, since every run in
   the dossier counts.
 - **Criteria.** A requirement needs all of its criteria. A valid pass of any of a criterion's tests
@@ -56,9 +64,13 @@ that comes out.
 - **Unnamed failures.** A test with a standing failure that no criterion names isn't an obstacle or a
   rerun, and doesn't hold the release. It's in `Report.unnamed_failures`, which the sample tool
   prints straight after the counts.
-- **Reviews.** Each of a requirement's reviewers has to approve it after the last change to its
-  components, those that its tests cover, and those of every requirement below it. Only reviews go
+- **Reviews.** Each of a requirement's reviewers has to approve it after every change that reaches
+  its components, those that its tests cover, or those of any requirement below it. Only reviews go
   by a requirement's list of components, so one that lists any needs a reviewer, there or above it.
+- **Saying why.** `Report.indirect_changes` has each component whose last change was made to another,
+  whether or not any evidence went stale. An entry gives that change, the changed component, and the
+  next step on a shortest chain to it. The sample tool prints them straight after the stale tests, as
+  in `valve: CR-1 to maths, through filter`.
 - **Nesting.** Failures and missing evidence rise to every ancestor, unless they're excused where
   they arise. An exception on a parent does nothing for its children.
 - **Status.** A requirement with no gaps is *met*. Otherwise it's *excused* if it has a fully signed
@@ -70,16 +82,23 @@ that comes out.
 
 ## What's proved
 These hold for every dossier. The claims are in [evidence.stet](evidence.stet), and those that
-compare two reports are in [proved.stet](proved.stet). Their terms, in [src/terms/](src/terms), state
-the rules above without calling any of the library's logic.
+compare two reports or follow a chain of dependencies are in [proved.stet](proved.stet). Their terms,
+in [src/terms/](src/terms), state the rules above without calling any of the library's logic.
 
 - **Answers.** `assess` never panics and always ends, given enough memory. It returns a report
   exactly when the dossier is [well formed](src/terms/dossiers.stet).
 - **Refusals.** A refused dossier [really has](src/terms/refusals.stet) the `Problem` that it gets,
   in the very entries that are named.
-- **Tests.** A requirement cites just those of its tests that passed after every change to the
-  components that they cover, and have no standing failure. Each test is reported once, in the right
-  state, and a stale one names the last change to each covered component that changed since it ran.
+- **Tests.** A requirement cites just those of its tests that passed after every change that reaches
+  a component that they cover, and have no standing failure. Each test is reported once, in the right
+  state. A stale pass names the last change of each covered component that's been reached since it
+  ran. A stale failure names only the latest change made to each since then.
+- **Any chain.** However long the chain from a change to a component, a test that covers that
+  component is cited only if it has passed since. A requirement that has it in scope is met only if
+  each of its reviewers has approved since.
+- **Saying why.** That list has one entry for each component whose last change was made to another,
+  and no others. Each names that change, and a next step on a shortest chain. The next steps follow
+  declared dependencies, pass only entries for the same change, and end where it was made.
 - **Standing failures.** Every test that has one shows in a requirement's gaps or among the unnamed
   failures, and never in both. That list has just those that no criterion names, once each, in the
   order of the dossier's tests.
@@ -87,8 +106,8 @@ the rules above without calling any of the library's logic.
   requirement below it that has no exception in force. Complete means that each criterion has a valid
   test, none of its tests has a standing failure, each reviewer's last word is an approval that isn't
   stale, and there's at least one criterion, reviewer or child.
-- **Own components.** If every requirement is met, then after each change to a component that one of
-  them lists, somebody has approved that requirement or one above it.
+- **Own components.** If every requirement is met, then after each change that reaches a component
+  that one of them lists, somebody has approved that requirement or one above it.
 - **Excused.** One that isn't met is excused exactly when an exception names it and this release, and
   every signer has signed that exception. There's always at least one signer, and none is blank. A met
   requirement is marked as relying on an exception exactly when evidence below it is incomplete.
@@ -109,23 +128,26 @@ the rules above without calling any of the library's logic.
 - **Changes.** Adding changes to a dossier never turns a held release into a ready one, and never
   gets a requirement met, unless one of them answers a standing failure with a pass that's already
   there.
+- **Dependencies.** Adding dependencies never turns a held release into a ready one or gets a
+  requirement met. A failed test stays failed, and a stale failure stays a stale failure.
 
-The proofs take the dossier at its word. They can't tell that a change or a run was left out, that a
-test covers more than it says, or that a signature is forged.
+The proofs take the dossier at its word. They can't tell that a change, a run or a dependency was
+left out, that a test covers more than it says, or that a signature is forged.
 
 ## What's only tested
 Examples, generated dossiers and calls from Rust check the rest:
 
 - The wording of every message.
-- The order of the reruns and of the lists inside a finding, a rerun or a test's state, and which
-  change is named when several tie.
+- The order of the reruns, of the changes that came through dependencies, and of the lists inside a
+  finding, a rerun or a test's state, and which change is named when the rules leave a tie.
 - That no gap, supporting test, signature or change is needlessly repeated.
 - That giving the listed signatures clears their obstacles from the next report.
 - That the reruns are few. They aren't always the fewest possible, but for n obstacles they're at
   most 1 + ln n times as many, and usually far closer. All tests count as equally costly.
 - Passing values to and from Rust, and the page that the Rust tool prints.
 - Size: 100,000 requirements, side by side or nested that deep, 100,000 runs of one test with as many
-  changes to its component, and that time grows about in step with each of the dossier's lists.
+  changes to its component, 100,000 components in a chain, in a ring or all using one, and that time
+  grows about in step with each of the dossier's lists.
 
-The statuses and standing failures are also compared with [a plain model](tests/model.tests), as a
-check on the terms.
+The statuses, standing failures, stale passes and chains are also compared with
+[a plain model](tests/model.tests), as a check on the terms.

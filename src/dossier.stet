@@ -61,7 +61,7 @@ pub data Criterion { name: Text, tests: List<Text> }
 pub data Test { id: Text, components: List<Text> }
 
 // A change to one component. A change to several is listed once for each, under the same id.
-// `made_at` is when it reached the software under test, since any later run is taken to include it.
+// `made_at` is when it entered the software under test, since any later run is taken to include it.
 pub data Change { id: Text, component: Text, made_at: Moment }
 
 // One run of a test, on the software as it stood at `started_at`.
