@@ -1,5 +1,12 @@
 # Notes
 
+## Open question
+- Should a reserved test be a rerun when nothing else can close a gap? That happens if all of a
+  criterion's tests are reserved, or if a reserved test's own failure has to be retested. The ticket
+  on reserved tests says to leave them out, but rule 6 says that the reruns close every gap that a
+  rerun can. Rule 6 is kept, so the test is listed, or the board could pass every rerun and only then
+  learn that it needs a rig. Neither the report nor the page marks it as reserved.
+
 ## Rules that must always hold
 1. No test supports a release, and no approval counts, once a change has reached anything that it
    covers, however long the chain of dependencies.
@@ -19,6 +26,9 @@
     clears a standing failure.
 12. Every chain in the report's list of changes that came through dependencies follows declared
     dependencies, and ends where its change was really made.
+13. Reserving a declared test changes nothing in the report but the reruns.
+14. A dossier with no reserved tests gets the report that it got before tests could be reserved.
+15. A reserved test is a rerun only if it's needed for a gap that no unreserved test can close.
 
 ## Other rules
 - Times are compared to the microsecond. A change at the very moment of a run or an approval makes
@@ -30,6 +40,9 @@
 - An approval may cover no component, as for a document, and then no change makes it stale.
 - A criterion's test that fails on today's software, or a reviewer's rejection, is an obstacle that
   needs a fix or an exception. It isn't listed among the reruns or the signatures.
+- A reserved test that has to be rerun names every requirement in which it would close a gap, and no
+  other test is rerun for those gaps. As few reserved tests are sought as will do, even if more of
+  them would shorten the list.
 - Nothing is asked for on behalf of an excused requirement. While an exception still lacks a
   signature, both that signature and the requirement's reruns and reviews are listed.
 - A requirement that has no gaps is met, even if it has an exception.
@@ -52,5 +65,5 @@
   Unicode's White_Space characters. Any other name may be blank.
 - A requirement that lists components is refused unless it, or one above it, has a reviewer. Tests
   that cover those components make no difference, and nor does an exception.
-- The caller has to leave out the runs of retired tests and the reviews of former reviewers, since
-  they look like misspellings and are refused.
+- The caller has to leave out the runs and reservations of retired tests and the reviews of former
+  reviewers, since they look like misspellings and are refused.
