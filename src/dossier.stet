@@ -18,6 +18,8 @@ pub data Dossier {
   exceptions: List<Exception> = [],
   // All of these people have to sign an exception before it's in force.
   exception_signers: List<Text> = [],
+  // The ids of the tests that need something scarce, such as a rig. A repeat counts once.
+  reserved_tests: List<Text> = [],
 }
 
 // One component uses another, and is taken to have always done so. Repeats and rings are allowed,

@@ -43,6 +43,7 @@ pub type Entry =
   | exception(Text)
   | exception_signer(Text)
   | dependency(user: Text, used: Text)
+  | reserved_tests
 
 Problem is Shown {
   fn text(self) -> Text {
@@ -77,6 +78,7 @@ Entry is Shown {
       :exception(id) => "exception {id}"
       :exception_signer(name) => "exception signer {name}"
       :dependency(user, used) => "the dependency of {user} on {used}"
+      :reserved_tests => "the list of reserved tests"
     }
   }
 }
@@ -105,6 +107,7 @@ pub fn validate(dossier: Dossier) fails Problem {
   check_reviews(dossier)
   check_exceptions(dossier, requirements)
   check_components_are_reviewed(dossier, hierarchy)
+  check_reserved_tests(dossier, tests)
 }
 
 spec fn holds_just(names: Set<Text>, is_declared: fn(Text) -> Bool) -> Bool {
@@ -246,6 +249,16 @@ fn check_runs(dossier: Dossier, tests: Set<Text>) fails Problem {
     entry = Entry.run(run.test, run.started_at)
     if not tests.has(run.test) { fail :undeclared(:test(run.test), entry) }
     if run.started_at > dossier.as_of { fail :in_the_future(entry) }
+  }
+}
+
+fn check_reserved_tests(dossier: Dossier, tests: Set<Text>) fails Problem {
+  proved require holds_just(tests, id => terms.declares_test(dossier, id))
+  claim succeeds == terms.declares_reserved_tests(dossier)
+  claim if fails problem { has_problem(dossier, problem) }
+
+  for test in dossier.reserved_tests {
+    if not tests.has(test) { fail :undeclared(:test(test), :reserved_tests) }
   }
 }
 

@@ -159,6 +159,13 @@ test "both ends of a dependency have to be declared" {
     == "the dependency of pump on maths names component pump, which isn't declared"
 }
 
+test "a reserved test has to be declared, but may be repeated or named by no criterion" {
+  var dossier = Dossier { ..thruster(), reserved_tests: ["ping", "burn", "ping"] }
+  expect refusal(dossier) is none
+  dossier.reserved_tests.push("rigg")
+  expect refusal(dossier) == "the list of reserved tests names test rigg, which isn't declared"
+}
+
 test "a reviewer who's listed twice isn't mistaken for a review that is" {
   twice = with_requirements([Requirement { id: "R", reviewers: ["Ada", "Ada"] }])
   expect refusal(twice) == "Ada is listed twice as a reviewer of requirement R"

@@ -15,6 +15,7 @@ pub spec fn is_well_formed(dossier: Dossier) -> Bool {
     and has_sound_reviews(dossier)
     and has_sound_exceptions(dossier)
     and has_reviewed_components(dossier)
+    and declares_reserved_tests(dossier)
 }
 
 pub spec fn has_distinct_requirements(dossier: Dossier) -> Bool {
@@ -90,6 +91,10 @@ pub spec fn has_sound_runs(dossier: Dossier) -> Bool {
   every run in dossier.runs {
     declares_test(dossier, run.test) and run.started_at <= dossier.as_of
   }
+}
+
+pub spec fn declares_reserved_tests(dossier: Dossier) -> Bool {
+  every test in dossier.reserved_tests { declares_test(dossier, test) }
 }
 
 pub spec fn has_sound_reviews(dossier: Dossier) -> Bool {

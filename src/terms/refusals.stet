@@ -97,6 +97,7 @@ spec fn mentions_test(dossier: Dossier, entry: Entry, named: Str) -> Bool {
       requirement.id == id and names_test(requirement, named)
     }
     :run(test, time) => test == named and has_run(dossier, test, time)
+    :reserved_tests => dossier.reserved_tests.has(named)
     else => false
   }
 }

@@ -54,6 +54,7 @@ pub fn lander() -> Dossier {
             exception("EX-8", "SURF-3", "4.2", &["Chair", "Safety"]),
         ],
         exception_signers: names(&["Chair", "Safety"]),
+        reserved_tests: vec![],
     }
 }
 
