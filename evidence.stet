@@ -169,7 +169,7 @@ export fn assess(dossier: Dossier) -> Report fails Problem {
   Report {
     verdict: if obstacles.is_empty() { :ready } else { :held },
     counts: count(findings),
-    reruns: actions.reruns(obstacles),
+    reruns: actions.reruns(obstacles, dossier.reserved_tests),
     signatures: actions.signatures(obstacles),
     obstacles,
     findings,

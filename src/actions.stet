@@ -7,14 +7,14 @@ import ./terms {
 }
 
 // Returns a compact set of reruns, in the order in which the obstacles first call for them.
-pub fn reruns(obstacles: [Obstacle]) -> List<Rerun> {
+pub fn reruns(obstacles: [Obstacle], reserved: [Text]) -> List<Rerun> {
   proved require every obstacle in obstacles { not has_no_tests(obstacle.gap) }
   claim are_enough(result, obstacles)
   claim has_none_to_spare(result, obstacles)
   claim result.all_distinct(rerun => rerun.test)
   claim every rerun in result { names_those_it_helps(rerun, obstacles) }
 
-  chosen = choose_tests(obstacles)
+  chosen = choose_tests(obstacles, reserved)
   helped = requirements_helped(chosen, obstacles)
   listed = helped.map((test, requirements) => Rerun { test, requirements: requirements.keys() })
   prove every rerun in listed { chosen.has(rerun.test) }
@@ -37,7 +37,7 @@ spec fn has_no_tests(gap: Gap) -> Bool {
   gap is :untested(criterion) and criterion.tests.is_empty()
 }
 
-fn choose_tests(obstacles: [Obstacle]) -> Set<Text> {
+fn choose_tests(obstacles: [Obstacle], reserved: [Text]) -> Set<Text> {
   proved require every obstacle in obstacles { not has_no_tests(obstacle.gap) }
   claim every obstacle in obstacles {
     if obstacle.gap is :untested(_) | :failure_not_retested(_) {
@@ -51,7 +51,7 @@ fn choose_tests(obstacles: [Obstacle]) -> Set<Text> {
     }
   }
 
-  cover.choose(obstacles.filter_map(obstacle => need_of(obstacle.gap)))
+  cover.choose_avoiding(Set.of(reserved), obstacles.filter_map(obstacle => need_of(obstacle.gap)))
 }
 
 // The requirements that have a gap which a test can close, by test.

@@ -1,6 +1,19 @@
 // Picks a few tests that between them meet every need. A need is a list of tests, any one of which
 // will do. Finding the very fewest is set cover, which is NP-hard, so this is a heuristic.
 
+// Like `choose`, but a reserved test is only picked for a need that no other kind can meet.
+pub fn choose_avoiding(reserved: Set<Text>, take needs: List<List<Text>>) -> Set<Text> {
+  proved require every need in needs { not need.is_empty() }
+  claim meets_all(result, old needs)
+  claim every test in result { is_essential(test, result, old needs) }
+
+  // These are picked first, since they have to run anyway and may meet other needs too.
+  unavoidable = choose(needs.filter(need => need.all(test => reserved.has(test))))
+  needs.retain(need => not need.any(test => unavoidable.has(test)))
+  for edit need in needs { need.retain(test => not reserved.has(test)) }
+  choose(needs).union(unavoidable)
+}
+
 // Returns tests that meet every need, with none to spare.
 pub fn choose(needs: [List<Text>]) -> Set<Text> {
   proved require every need in needs { not need.is_empty() }

@@ -18,7 +18,8 @@ pub data Dossier {
   exceptions: List<Exception> = [],
   // All of these people have to sign an exception before it's in force.
   exception_signers: List<Text> = [],
-  // The ids of the tests that need something scarce, such as a rig. A repeat counts once.
+  // The ids of the tests that need something scarce, such as a rig. One is only a rerun if no
+  // unreserved test can close some gap. A repeat counts once.
   reserved_tests: List<Text> = [],
 }
 

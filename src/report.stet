@@ -9,7 +9,8 @@ pub data Report {
   // Everything that holds up the release, in the order of the requirements.
   obstacles: List<Obstacle>,
   // A compact set of tests that would close every `untested` and `failure_not_retested` obstacle by
-  // passing. None of them can be left out.
+  // passing. None of them can be left out, and a reserved one is only here for an obstacle that no
+  // unreserved test can close.
   reruns: List<Rerun>,
   // The missing and stale signatures among the obstacles.
   signatures: List<Signature>,
