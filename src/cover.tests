@@ -24,6 +24,12 @@ test "a tie goes to the test that's listed first, however often another is liste
   expect chosen("ba") == "b" and chosen("baa") == "b"
 }
 
+test "with nothing reserved, the choice is the plain one" (seed: u64) {
+  var rng = random.new(seed)
+  needs = List.filled_by(12, _ => List.filled_by(1 + rng.below(4), _ => "{rng.below(8)}"))
+  expect choose_avoiding(Set(), needs) == choose(needs)
+}
+
 // Tries every set of the tests 0 to 7.
 fn fewest_possible(needs: [List<Int>]) -> Int {
   var fewest = 8

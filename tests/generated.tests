@@ -32,6 +32,7 @@ pub fn random_dossier(edit rng: Rng) -> Dossier {
     dossier.dependencies.push(random_dependency(components, edit rng))
   }
 
+  dossier.reserved_tests = some_of(tests, 0, edit rng)
   dossier
 }
 

@@ -73,6 +73,32 @@ test "an exception never clears a gap in another requirement's own evidence" (se
   }
 }
 
+test "reserving tests changes nothing but the reruns" (seed: u64) {
+  var rng = random.new(seed)
+  for _ in 0..10 {
+    dossier = random_layered_dossier(edit rng)
+    before = assess(Dossier { ..dossier, reserved_tests: [] })
+    expect Report { ..assess(dossier), reruns: before.reruns } == before
+  }
+}
+
+test "a reserved rerun is still needed after every unreserved test has passed" (seed: u64) {
+  var rng = random.new(seed)
+  for _ in 0..10 {
+    dossier = random_dossier(edit rng)
+    booked = assess(dossier).reruns
+      .map(rerun => rerun.test)
+      .filter(test => dossier.reserved_tests.has(test))
+    for skipped in booked {
+      others = dossier.tests
+        .map(test => test.id)
+        .filter(id => id != skipped and (booked.has(id) or not dossier.reserved_tests.has(id)))
+      runs = dossier.runs + others.map(id => pass(id, 50))
+      expect assess(Dossier { ..dossier, runs }).reruns.any(rerun => rerun.test == skipped)
+    }
+  }
+}
+
 // Passes each rerun and gives each signature that the report asks for.
 fn follow(report: Report, edit dossier: Dossier) {
   for rerun in report.reruns { dossier.runs.push(pass(rerun.test, 50)) }
@@ -112,6 +138,7 @@ test "the order of the evidence doesn't affect a status or an action" (seed: u64
   rng.shuffle(edit dossier.changes)
   rng.shuffle(edit dossier.runs)
   rng.shuffle(edit dossier.reviews)
+  rng.shuffle(edit dossier.reserved_tests)
   after = assess(dossier)
   expect after.findings.map(finding => finding.status)
     == before.findings.map(finding => finding.status)

@@ -58,6 +58,7 @@ fn repeat_entries(edit dossier: Dossier) {
   double(edit dossier.changes)
   double(edit dossier.runs)
   double(edit dossier.reviews)
+  double(edit dossier.reserved_tests)
   for edit test in dossier.tests { double(edit test.components) }
   for edit one in dossier.exceptions { double(edit one.signed_by) }
   for edit requirement in dossier.requirements {

@@ -188,12 +188,45 @@ fn expect_agreement(dossier: Dossier) {
   unnamed = dossier.tests.map(test => test.id).filter(id => not named.has(id))
   expect report.unnamed_failures == unnamed.filter(id => standing_failures(dossier, id).size > 0)
 
+  expect_reserved_tests_only_where_needed(dossier, report)
   expect (report.verdict == :ready) == standings.all(one => one is :met | :excused)
   expect report.counts == Counts {
     met: standings.count(one => one == :met),
     excused: standings.count(one => one == :excused),
     failed: standings.count(one => one == :failed),
     lacking_evidence: standings.count(one => one == :lacking_evidence),
+  }
+}
+
+// For each gap that a rerun can close, the tests that would close it.
+fn rerun_choices(dossier: Dossier) -> List<List<Text>> {
+  unexcused = dossier.requirements.filter(requirement => not has_exception(dossier, requirement))
+  var choices = List<List<Text>>()
+  for criterion in unexcused.flat_map(requirement => requirement.criteria) {
+    failed = criterion.tests.filter(test => standing_failures(dossier, test).size > 0)
+    if failed.is_empty() and not criterion.tests.any(test => supports(dossier, test)) {
+      choices.push(criterion.tests)
+    }
+
+    for test in failed {
+      times = standing_failures(dossier, test)
+      if not times.any(time => is_fresh(dossier, covered(dossier, test), time)) {
+        choices.push([test])
+      }
+    }
+  }
+
+  choices
+}
+
+fn expect_reserved_tests_only_where_needed(dossier: Dossier, report: Report) {
+  choices = rerun_choices(dossier)
+  listed = report.reruns.map(rerun => rerun.test)
+  expect choices.all(tests => tests.any(test => listed.has(test)))
+  only_reserved = choices.filter(tests => tests.all(test => dossier.reserved_tests.has(test)))
+  for test in listed {
+    reasons = if dossier.reserved_tests.has(test) { only_reserved } else { choices }
+    expect reasons.any(tests => listed.filter(other => tests.has(other)) == [test])
   }
 }
 
