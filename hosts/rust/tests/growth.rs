@@ -197,3 +197,24 @@ fn many_users_of_a_component_with_many_changes() {
         dossier.changes.push(Change { id: format!("N{i}"), component: "C0".into(), made_at });
     });
 }
+
+#[test]
+fn many_reserved_tests_of_which_half_have_to_run() {
+    assert_linear(|dossier, i, _| {
+        let (rig, unit) = (format!("rig {i}"), format!("unit {i}"));
+        dossier.tests.extend([test(&rig), test(&unit)]);
+        let tests: &[&str] = if i % 2 == 0 { &[&rig] } else { &[&rig, &unit] };
+        dossier.requirements.push(requirement(&format!("R{i}"), tests));
+        dossier.reserved_tests.push(rig);
+    });
+}
+
+#[test]
+fn a_criterion_with_many_reserved_tests_and_one_other() {
+    assert_linear(|dossier, i, _| {
+        let id = format!("T{i}");
+        dossier.tests.push(test(&id));
+        dossier.requirements[0].criteria[0].tests.push(id.clone());
+        dossier.reserved_tests.push(id);
+    });
+}

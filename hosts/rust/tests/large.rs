@@ -158,3 +158,23 @@ fn a_change_goes_once_round_a_very_long_ring_of_dependencies() {
 fn a_change_reaches_a_great_many_users() {
     assert_all_reached(with_dependencies((0..SIZE).map(|i| (i, SIZE - 1))), |_| SIZE - 1);
 }
+
+#[test]
+fn a_great_many_reserved_tests_are_left_out_unless_nothing_else_will_do() {
+    let mut dossier = all_passing();
+    dossier.runs.clear();
+    for (i, requirement) in dossier.requirements.iter_mut().enumerate() {
+        let rig = format!("rig {i}");
+        requirement.criteria[0].tests.insert(0, rig.clone());
+        dossier.tests.push(Test { id: rig.clone(), components: vec![format!("C{i}")] });
+        dossier.reserved_tests.push(rig);
+    }
+
+    let reruns = |dossier: &Dossier| assess(dossier).unwrap().reruns.into_iter().map(|it| it.test);
+    assert!(reruns(&dossier).eq((0..SIZE).map(|i| format!("T{i}"))));
+
+    for requirement in &mut dossier.requirements {
+        requirement.criteria[0].tests.pop();
+    }
+    assert!(reruns(&dossier).eq((0..SIZE).map(|i| format!("rig {i}"))));
+}

@@ -101,3 +101,14 @@ Requirements
     dossier.dependencies.push(Dependency { user: "maths".into(), used: "valve".into() });
     assert_eq!(whole_page(&dossier), ready);
 }
+
+#[test]
+fn reserving_a_test_changes_only_the_reruns_on_the_page() {
+    let mut dossier = thruster();
+    dossier.requirements[0].criteria[0].tests.push("ping".into());
+    let before = whole_page(&dossier);
+    assert!(before.ends_with("\nReruns\n  burn, for R\n"));
+
+    dossier.reserved_tests.push("burn".into());
+    assert_eq!(whole_page(&dossier), before.replace("burn, for R", "ping, for R"));
+}
