@@ -145,6 +145,11 @@ export fn assess(dossier: Dossier) -> Report fails Problem {
     every rerun in result.reruns { terms.names_those_it_helps(rerun, result.obstacles) }
   }
 
+  // **No needless rig time.** A reserved test is only rerun where nothing else will do.
+  claim if succeeds {
+    terms.needs_each_reserved(result.reruns, result.obstacles, dossier.reserved_tests)
+  }
+
   // **The right signatures.**
   claim if succeeds {
     terms.are_signatures_for(result.signatures, result.obstacles)

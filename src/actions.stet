@@ -4,6 +4,7 @@ import ./cover
 import ./report { Gap, Obstacle, Rerun, Signature }
 import ./terms {
   are_enough, are_signatures_for, can_close, has_none_to_spare, helps, names_those_it_helps,
+  needs_each_reserved, only_these_can_close,
 }
 
 // Returns a compact set of reruns, in the order in which the obstacles first call for them.
@@ -11,6 +12,7 @@ pub fn reruns(obstacles: [Obstacle], reserved: [Text]) -> List<Rerun> {
   proved require every obstacle in obstacles { not has_no_tests(obstacle.gap) }
   claim are_enough(result, obstacles)
   claim has_none_to_spare(result, obstacles)
+  claim needs_each_reserved(result, obstacles, reserved)
   claim result.all_distinct(rerun => rerun.test)
   claim every rerun in result { names_those_it_helps(rerun, obstacles) }
 
@@ -47,7 +49,8 @@ fn choose_tests(obstacles: [Obstacle], reserved: [Text]) -> Set<Text> {
 
   claim every test in result {
     any obstacle in obstacles {
-      every other in result { can_close(other, obstacle.gap) == (other == test) }
+      (not reserved.has(test) or only_these_can_close(reserved, obstacle.gap))
+        and every other in result { can_close(other, obstacle.gap) == (other == test) }
     }
   }
 

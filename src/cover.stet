@@ -1,17 +1,64 @@
 // Picks a few tests that between them meet every need. A need is a list of tests, any one of which
 // will do. Finding the very fewest is set cover, which is NP-hard, so this is a heuristic.
 
-// Like `choose`, but a reserved test is only picked for a need that no other kind can meet.
+// Like `choose`, but a reserved test is only picked for a need that no unreserved one can meet.
 pub fn choose_avoiding(reserved: Set<Text>, take needs: List<List<Text>>) -> Set<Text> {
   proved require every need in needs { not need.is_empty() }
   claim meets_all(result, old needs)
-  claim every test in result { is_essential(test, result, old needs) }
+  claim every test in result {
+    any need in old needs {
+      is_met_only_by(test, need, result) and (not reserved.has(test) or is_all_in(need, reserved))
+    }
+  }
 
   // These are picked first, since they have to run anyway and may meet other needs too.
   unavoidable = choose(needs.filter(need => need.all(test => reserved.has(test))))
+  prove every test in unavoidable {
+    any need in needs {
+      is_met_only_by(test, need, unavoidable) and is_all_in(need, reserved)
+    }
+  }
+
   needs.retain(need => not need.any(test => unavoidable.has(test)))
+  spec open = needs
   for edit need in needs { need.retain(test => not reserved.has(test)) }
-  choose(needs).union(unavoidable)
+  var chosen = choose(needs)
+  spec others = chosen
+  prove every test in others { not reserved.has(test) }
+  prove every test in others {
+    any need in open { is_met_only_by(test, need, others) }
+  }
+
+  prove every test in others {
+    any need in old needs {
+      is_met_only_by(test, need, others) and not is_met(need, unavoidable)
+    }
+  }
+
+  chosen.add_all(unavoidable)
+  prove every test: Text {
+    chosen.has(test) == (others.has(test) or unavoidable.has(test))
+  }
+
+  prove every test in others {
+    any need in old needs { is_met_only_by(test, need, chosen) }
+  }
+
+  prove every test in unavoidable {
+    any need in old needs {
+      is_met_only_by(test, need, chosen) and is_all_in(need, reserved)
+    }
+  }
+
+  chosen
+}
+
+spec fn is_all_in(need: [Text], tests: Set<Text>) -> Bool {
+  every test in need { tests.has(test) }
+}
+
+spec fn is_met_only_by(test: Str, need: [Text], chosen: Set<Text>) -> Bool {
+  need.has(test) and every other in need { other == test or not chosen.has(other) }
 }
 
 // Returns tests that meet every need, with none to spare.
@@ -34,9 +81,7 @@ spec fn is_met(need: [Text], chosen: Set<Text>) -> Bool {
 
 // Whether there's a need that this test meets, and that no other chosen test does.
 pub spec fn is_essential(test: Str, chosen: Set<Text>, needs: [List<Text>]) -> Bool {
-  any need in needs {
-    need.has(test) and every other in need { other == test or not chosen.has(other) }
-  }
+  any need in needs { is_met_only_by(test, need, chosen) }
 }
 
 // The positions of the needs that each test meets.

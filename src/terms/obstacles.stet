@@ -39,6 +39,25 @@ pub spec fn has_none_to_spare(reruns: [Rerun], obstacles: [Obstacle]) -> Bool {
   }
 }
 
+// Whether each reserved rerun is the only rerun for some gap that no unreserved test can close.
+pub spec fn needs_each_reserved(reruns: [Rerun], obstacles: [Obstacle], reserved: [Text]) -> Bool {
+  every rerun in reruns {
+    if reserved.has(rerun.test) {
+      any obstacle in obstacles {
+        only_these_can_close(reserved, obstacle.gap) and every other in reruns {
+          can_close(other.test, obstacle.gap) == (other.test == rerun.test)
+        }
+      }
+    }
+  }
+}
+
+pub spec fn only_these_can_close(tests: [Text], gap: Gap) -> Bool {
+  every test: Text {
+    if can_close(test, gap) { tests.has(test) }
+  }
+}
+
 // Whether the rerun names just the requirements in which it would close an obstacle, each once.
 pub spec fn names_those_it_helps(rerun: Rerun, obstacles: [Obstacle]) -> Bool {
   rerun.requirements.all_distinct(id => id)
