@@ -63,6 +63,33 @@ pub proof fn dependencies_never_help(before: Dossier, after: Dossier) {
   }
 }
 
+// Reserving declared tests gets no dossier refused, and the report on it is still exactly right for
+// the dossier without them. That the two reports agree on order and on ties is only tested.
+pub proof fn reserving_changes_no_judgment(before: Dossier, after: Dossier) {
+  require terms.differs_only_in_reserved_tests(before, after), terms.declares_reserved_tests(after)
+  claim if terms.is_well_formed(before) { terms.is_well_formed(after) }
+  claim if assess(before) returns was and assess(after) returns now {
+    now.verdict == was.verdict and now.unnamed_failures == was.unnamed_failures
+  }
+
+  claim if assess(after) returns now { terms.are_test_findings(before, now.tests) }
+  claim if assess(after) returns now {
+    every i, finding in now.findings { terms.is_finding_on(before, i, finding) }
+  }
+
+  if assess(after) returns now {
+    prove every i, finding in now.tests {
+      terms.has_state(before, before.tests[i], finding.state)
+    } by {
+      terms.state_ignores_reserving(before, after, before.tests[i], finding.state)
+    }
+
+    prove every i, finding in now.findings { terms.is_finding_on(before, i, finding) } by {
+      terms.finding_ignores_reserving(before, after, i, finding)
+    }
+  }
+}
+
 // Once the listed reruns have passed, no obstacle is left that another rerun could close.
 pub proof fn one_round_of_reruns_is_enough(before: Dossier, after: Dossier) {
   require terms.only_adds_passes(before, after)

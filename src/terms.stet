@@ -14,6 +14,7 @@ part proofs/nesting
 part proofs/dependencies
 part proofs/statuses
 part proofs/reruns
+part proofs/reserved
 
 import ./dossier { Change, Dependency, Dossier, Exception, Outcome, Requirement, Review, Run, Test }
 import ./report {

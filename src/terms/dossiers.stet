@@ -144,6 +144,10 @@ pub spec fn only_adds_dependencies(before: Dossier, after: Dossier) -> Bool {
     and every dependency in before.dependencies { after.dependencies.has(dependency) }
 }
 
+pub spec fn differs_only_in_reserved_tests(before: Dossier, after: Dossier) -> Bool {
+  after == Dossier { ..before, reserved_tests: after.reserved_tests }
+}
+
 pub spec fn only_adds_passes(before: Dossier, after: Dossier) -> Bool {
   after == Dossier { ..before, as_of: after.as_of, runs: after.runs }
     and (every run in before.runs { after.runs.has(run) })
