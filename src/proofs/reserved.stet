@@ -10,20 +10,6 @@ pub proof fn state_ignores_reserving(
 ) {
   require differs_only_in_reserved_tests(before, after)
   claim if has_state(after, test, state) { has_state(before, test, state) }
-
-  prove every change in before.changes {
-    every component: Text {
-      is_last_to_reach(after, change, component) == is_last_to_reach(before, change, component)
-    }
-  }
-
-  prove has_standing_failure(after, test.id) == has_standing_failure(before, test.id)
-
-  if state is :stale(_, ids) {
-    prove every run in before.runs {
-      if are_changes_since(after, test, run, ids) { are_changes_since(before, test, run, ids) }
-    }
-  }
 }
 
 pub proof fn finding_ignores_reserving(before: Dossier, after: Dossier, at: Int, finding: Finding) {
@@ -38,7 +24,6 @@ pub proof fn finding_ignores_reserving(before: Dossier, after: Dossier, at: Int,
 
   prove every gap: Gap { has_own_gap(after, at, gap) == has_own_gap(before, at, gap) }
   prove every gap: Gap { has_gap(after, at, gap) == has_gap(before, at, gap) }
-  prove are_gaps_of(after, at, finding.gaps) == are_gaps_of(before, at, finding.gaps)
 }
 
 proof fn evidence_ignores_reserving(before: Dossier, after: Dossier) {
