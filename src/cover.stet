@@ -5,52 +5,64 @@
 pub fn choose_avoiding(reserved: Set<Text>, take needs: List<List<Text>>) -> Set<Text> {
   proved require every need in needs { not need.is_empty() }
   claim meets_all(result, old needs)
-  claim every test in result {
-    any need in old needs {
-      is_met_only_by(test, need, result) and (not reserved.has(test) or is_all_in(need, reserved))
-    }
-  }
+  claim every test in result { is_called_for(test, result, old needs, reserved) }
 
   // These are picked first, since they have to run anyway and may meet other needs too.
   unavoidable = choose(needs.filter(need => need.all(test => reserved.has(test))))
-  prove every test in unavoidable {
+  needs.retain(need => not need.any(test => unavoidable.has(test)))
+  spec open = needs
+  for edit need in needs { need.retain(test => not reserved.has(test)) }
+  var chosen = choose(needs)
+
+  // None of these picks is reserved, so each is still essential with the reserved tests put back.
+  prove every test in chosen { not reserved.has(test) }
+  prove every test in chosen {
+    any need in open { is_met_only_by(test, need, chosen) }
+  }
+
+  spec others = chosen
+  chosen.add_all(unavoidable)
+  proof picks_stay_essential(old needs, reserved, unavoidable, others, chosen)
+  chosen
+}
+
+// Whether the test is essential, and if it's reserved, to a need that only reserved tests meet.
+spec fn is_called_for(
+  test: Str,
+  chosen: Set<Text>,
+  needs: [List<Text>],
+  reserved: Set<Text>,
+) -> Bool {
+  any need in needs {
+    is_met_only_by(test, need, chosen) and (not reserved.has(test) or is_all_in(need, reserved))
+  }
+}
+
+// Neither round of picks makes one from the other round unnecessary.
+proof fn picks_stay_essential(
+  needs: [List<Text>],
+  reserved: Set<Text>,
+  unavoidable: Set<Text>,
+  others: Set<Text>,
+  chosen: Set<Text>,
+) {
+  require every test: Text {
+    chosen.has(test) == (others.has(test) or unavoidable.has(test))
+  }
+
+  require every test in unavoidable {
     any need in needs {
       is_met_only_by(test, need, unavoidable) and is_all_in(need, reserved)
     }
   }
 
-  needs.retain(need => not need.any(test => unavoidable.has(test)))
-  spec open = needs
-  for edit need in needs { need.retain(test => not reserved.has(test)) }
-  var chosen = choose(needs)
-  spec others = chosen
-  prove every test in others { not reserved.has(test) }
-  prove every test in others {
-    any need in open { is_met_only_by(test, need, others) }
-  }
-
-  prove every test in others {
-    any need in old needs {
+  require every test in others {
+    not reserved.has(test) and any need in needs {
       is_met_only_by(test, need, others) and not is_met(need, unavoidable)
     }
   }
 
-  chosen.add_all(unavoidable)
-  prove every test: Text {
-    chosen.has(test) == (others.has(test) or unavoidable.has(test))
-  }
-
-  prove every test in others {
-    any need in old needs { is_met_only_by(test, need, chosen) }
-  }
-
-  prove every test in unavoidable {
-    any need in old needs {
-      is_met_only_by(test, need, chosen) and is_all_in(need, reserved)
-    }
-  }
-
-  chosen
+  claim every test in chosen { is_called_for(test, chosen, needs, reserved) }
 }
 
 spec fn is_all_in(need: [Text], tests: Set<Text>) -> Bool {
