@@ -40,9 +40,8 @@
 - An approval may cover no component, as for a document, and then no change makes it stale.
 - A criterion's test that fails on today's software, or a reviewer's rejection, is an obstacle that
   needs a fix or an exception. It isn't listed among the reruns or the signatures.
-- A reserved test that has to be rerun names every requirement in which it would close a gap, and no
-  other test is rerun for those gaps. As few reserved tests are sought as will do, even if more of
-  them would shorten the list.
+- The reserved tests that have to be rerun are a compact set for the gaps that only they can close,
+  even if another choice of them would make the whole list shorter.
 - Nothing is asked for on behalf of an excused requirement. While an exception still lacks a
   signature, both that signature and the requirement's reruns and reviews are listed.
 - A requirement that has no gaps is met, even if it has an exception.

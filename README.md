@@ -64,6 +64,13 @@ that comes out.
 - **Unnamed failures.** A test with a standing failure that no criterion names isn't an obstacle or a
   rerun, and doesn't hold the release. It's in `Report.unnamed_failures`, which the sample tool
   prints straight after the counts.
+- **Reserved tests.** To save a scarce rig, list the ids of the tests that need it in the dossier, as
+  in `reserved_tests: vec!["burn".into()]`. Order and repeats don't matter. The reruns are then
+  chosen from the other tests, even if that takes more of them. Nothing else in the report changes,
+  so a reserved test's passes and failures count as usual. An undeclared id is refused.
+- **When the rig is still needed.** A reserved test is a rerun after all if no unreserved test can
+  close some gap, because all of a criterion's tests are reserved, or its own failure has to be
+  retested. No other test is then rerun just for the gaps that it closes.
 - **Reviews.** Each of a requirement's reviewers has to approve it after every change that reaches
   its components, those that its tests cover, or those of any requirement below it. Only reviews go
   by a requirement's list of components, so one that lists any needs a reviewer, there or above it.
@@ -123,6 +130,10 @@ in [src/terms/](src/terms), state the rules above without calling any of the lib
 - **Reruns.** They include a test for each obstacle that calls for one. None is listed twice or can
   be left out, and each names just the requirements in which it would close an obstacle. If they all
   pass after the dossier's date, and nothing else changes, the next report has nothing to rerun.
+- **Reserved tests.** A reserved test is a rerun only if it's the one rerun for some obstacle that no
+  unreserved test can close. Reserving declared tests never gets a dossier refused, or changes its
+  verdict or unnamed failures, and each finding and test's state is still just what the rules above
+  give without them.
 - **Signatures.** There's one for each obstacle that's a missing or stale review or an unsigned
   exception, with the right signer, requirement and purpose, and there are no others.
 - **Changes.** Adding changes to a dossier never turns a held release into a ready one, and never
@@ -143,11 +154,15 @@ Examples, generated dossiers and calls from Rust check the rest:
 - That no gap, supporting test, signature or change is needlessly repeated.
 - That giving the listed signatures clears their obstacles from the next report.
 - That the reruns are few. They aren't always the fewest possible, but for n obstacles they're at
-  most 1 + ln n times as many, and usually far closer. All tests count as equally costly.
+  most 1 + ln n times as many, and usually far closer. If tests are reserved, that goes first for the
+  reserved ones that have to run, and then for the others, on the obstacles that are left. Otherwise
+  all tests count as equally costly.
+- That reserving tests leaves all but the reruns identical, down to order and ties, and that with
+  none reserved the reruns are chosen as they were before tests could be reserved.
 - Passing values to and from Rust, and the page that the Rust tool prints.
 - Size: 100,000 requirements, side by side or nested that deep, 100,000 runs of one test with as many
-  changes to its component, 100,000 components in a chain, in a ring or all using one, and that time
-  grows about in step with each of the dossier's lists.
+  changes to its component, 100,000 components in a chain, in a ring or all using one, 100,000
+  reserved tests, and that time grows about in step with each of the dossier's lists.
 
-The statuses, standing failures, stale passes and chains are also compared with
+The statuses, standing failures, stale passes, chains and reruns are also compared with
 [a plain model](tests/model.tests), as a check on the terms.
