@@ -96,44 +96,49 @@ in [src/terms/](src/terms), state the rules above without calling any of the lib
   exactly when the dossier is [well formed](src/terms/dossiers.stet).
 - **Refusals.** A refused dossier [really has](src/terms/refusals.stet) the `Problem` that it gets,
   in the very entries that are named.
-- **Tests.** A requirement cites just those of its tests that passed after every change that reaches
-  a component that they cover, and have no standing failure. Each test is reported once, in the right
-  state. A stale pass names the last change of each covered component that's been reached since it
-  ran. A stale failure names only the latest change made to each since then.
+- **Tests.** A requirement is supported by just those of its tests that are *valid*: they have no
+  standing failure, and passed after every change that reaches a component that they cover. Each test
+  is reported once, in the right state. A stale pass names the last change of each covered component
+  that's been reached since it ran. A stale failure does the same, but ignores dependencies.
 - **Any chain.** However long the chain from a change to a component, a test that covers that
-  component is cited only if it has passed since. A requirement that has it in scope is met only if
-  each of its reviewers has approved since.
-- **Saying why.** That list has one entry for each component whose last change was made to another,
-  and no others. Each names that change, and a next step on a shortest chain. The next steps follow
-  declared dependencies, pass only entries for the same change, and end where it was made.
-- **Standing failures.** Every test that has one shows in a requirement's gaps or among the unnamed
-  failures, and never in both. That list has just those that no criterion names, once each, in the
-  order of the dossier's tests.
+  component supports nothing until it has passed since. If a requirement's review takes in that
+  component, it's met only if each of its reviewers has approved since.
+- **Saying why.** `Report.indirect_changes` has one entry for each component whose last change was
+  made to another, and no others. Each names that change, and a next step on a shortest chain. The
+  next steps follow declared dependencies, pass only entries for the same change, and end where it
+  was made.
+- **Standing failures.** Every test that has one shows in a requirement's gaps or in
+  `Report.unnamed_failures`, and never in both. The second has just those that no criterion names,
+  once each, in the order of the dossier's tests.
 - **Met.** A requirement is met exactly when its own evidence is complete, and so is that of every
   requirement below it that has no exception in force. Complete means that each criterion has a valid
   test, none of its tests has a standing failure, each reviewer's last word is an approval that isn't
   stale, and there's at least one criterion, reviewer or child.
 - **Own components.** If every requirement is met, then after each change that reaches a component
-  that one of them lists, somebody has approved that requirement or one above it.
-- **Excused.** One that isn't met is excused exactly when an exception names it and this release, and
-  every signer has signed that exception. There's always at least one signer, and none is blank. A met
-  requirement is marked as relying on an exception exactly when evidence below it is incomplete.
-- **Failed.** Any other is failed exactly when a test fails or a rejection stands, in it or in a
-  requirement below it that has no exception in force. So every ancestor of a failed requirement is
-  failed or excused, and none above one that lacks evidence is met.
+  that one of them lists, somebody has approved that requirement or one above it. A ready release
+  isn't enough: if the reviewer is on an excused parent, the child can be met with the change unseen.
+- **Excused.** A requirement that isn't met is excused exactly when an exception names it and this
+  release, and every signer has signed that exception. There's then at least one signer, and none is
+  blank. A met requirement is marked as relying on an exception exactly when evidence below it is
+  incomplete.
+- **Failed.** One that's neither met nor excused is failed exactly when a test fails or a rejection
+  stands, in it or in a requirement below it that has no exception in force. So every ancestor of a
+  failed requirement is failed or excused, and none above one that lacks evidence is met.
 - **Counts.** Every requirement has exactly one finding. Each of the four counts is the number of
   findings with that status, and they add up to the number of requirements.
 - **Obstacles.** A finding lists all of its requirement's [gaps](src/terms/gaps.stet) and no others.
-  The obstacles are just the gaps of the findings that are failed or lack evidence, in order.
+  The obstacles are just the gaps of the findings that are failed or lack evidence, in order. So an
+  excused requirement's failing test is no obstacle, and the sample tool doesn't print that gap.
 - **Verdict.** It's ready exactly when every requirement is met or excused, and exactly when no
   obstacle is listed.
-- **Reruns.** They include a test for each obstacle that calls for one. None is listed twice or can
-  be left out, and each names just the requirements in which it would close an obstacle. If they all
-  pass after the dossier's date, and nothing else changes, the next report has nothing to rerun.
-- **Reserved tests.** A reserved test is a rerun only if it's the one rerun for some obstacle that no
-  unreserved test can close. Reserving declared tests never gets a dossier refused, or changes its
-  verdict or unnamed failures, and each finding and test's state is still just what the rules above
-  give without them.
+- **Reruns.** They include a test for each obstacle that's an untested criterion or a stale failure.
+  None is listed twice or can be left out, and each names just the requirements in which it would
+  close an obstacle. If they all pass after the dossier's date, and nothing else changes, the next
+  report has nothing to rerun. Failed tests and reviews may still hold the release.
+- **Reserved tests.** A reserved test is a rerun only if some obstacle needs it: no unreserved test
+  can close that obstacle, and no other rerun does. Reserving declared tests never gets a dossier
+  refused, or changes its verdict or unnamed failures. Findings and test states follow the same
+  rules whatever is reserved.
 - **Signatures.** There's one for each obstacle that's a missing or stale review or an unsigned
   exception, with the right signer, requirement and purpose, and there are no others.
 - **Changes.** Adding changes to a dossier never turns a held release into a ready one, and never
@@ -144,6 +149,9 @@ in [src/terms/](src/terms), state the rules above without calling any of the lib
 
 The proofs take the dossier at its word. They can't tell that a change, a run or a dependency was
 left out, that a test covers more than it says, or that a signature is forged.
+
+They also count a change as coming after a run that has the same time. So date a build later than
+the changes that are in it, or one of them could answer a failure on that very build.
 
 ## What's only tested
 Examples, generated dossiers and calls from Rust check the rest:
