@@ -51,3 +51,63 @@ is first. Unless it says otherwise, R has one criterion, which lists burn, and b
    blank, so an exception "signed" by it is in force. That could come from an empty settings file. A
    blank release name is accepted, and matches an exception with a blank release. The page prints a
    line break in a name as it is, so an id can add a false line such as `R: met`.
+
+## 2027-01-08, at 50f9b42
+**No bug was found.** The code is the same as in the review above, so this one looked elsewhere.
+
+### What I tried
+It went through the released crate and the sample tool's page, from a Rust caller that isn't
+committed.
+
+- 60,000 random dossiers, half of them with the same names for components, tests and requirements.
+  With nothing reserved, each report was identical to that of a build from before tests could be
+  reserved (77a5d2f). `borrowed::assess` agreed with `assess`.
+- On the same dossiers, what README.md says is only tested: the order of the reruns and of the
+  indirect changes, and that nothing is repeated. Doubling the lists that allow repeats changed
+  nothing, and nor did reserving a test that closes no gap.
+- Two projects in one dossier got the same findings and reruns as they did apart. One that was nested
+  inside another kept its findings, and still held the release.
+- The caller's side: 29,000 calls under memory limits, 9,000 short-lived threads, 300 at once, a fork
+  during calls, and a call as a thread ends. None gave a wrong report or leaked. A thread with a
+  48 KB stack or less gets an error in place of a report, and 64 KB was enough.
+- The wording of refusals that give a time, from before year 0 to after year 10,000.
+- 11 more shapes at 25,000, 100,000 and 400,000 entries, with the page printed, among them names that
+  are nearly alike, overlapping criteria and a cycle of every requirement. Time grew about in step,
+  and was at most 4 s at 100,000. Pending exceptions do cost their number times that of the signers,
+  but 4,000 of each took only 0.9 s.
+
+### For the owner to decide
+These go on from the seven above, with the same R, burn and valve, and the likeliest to do harm is
+first. Each follows the rules as they're written.
+
+8. **Reserving a rig can leave a changed component untested.** R's criterion lists burn and unit, and
+   unit covers only radio. Both pass at 1, and valve and radio both change at 2. The rerun is burn,
+   but with burn reserved it's unit. Once unit passes it's *ready*, though no test of valve has run
+   since it changed. If only valve changes, it's *ready* at once, reserved or not. The one sign is
+   that burn is among the stale tests. Should a criterion's tests be allowed to cover different
+   components with no warning?
+9. **README.md's advice on fixes in shared code lets a test be rerun until it passes.** Valve uses
+   logging, which changes nightly. Burn fails nine times and then passes, with valve unchanged, and
+   it's held. Add logging to burn's list, as is advised after a real fix there, and it's *ready*, with
+   no trace of the failures. While logging stays on the list, any change to it can answer any failure
+   of burn. A system test that lists a busy component has the same weakness.
+10. **A change that's entered twice can answer a failure.** CR-1 changes valve at 1, and burn fails
+    at 2 and passes at 4, so it's held. List CR-1 to valve again at 3, as two exports with different
+    dates might, and it's *ready*. That's right for two commits under one id, but README.md says that
+    "a duplicate id" is refused, and doesn't say that a change's id isn't.
+11. **An approval covers requirements that were added after it.** Ada approves TOP at 2. Later a child
+    is added below it, with a passing test and a component of its own, neither changed since 2. It's
+    *ready*, and Ada isn't asked, although hers is the only review of that component. Requirements
+    have no dates, so the library can't tell.
+12. **Replacing a reviewer drops her rejection.** Ada rejects R, Bo replaces her, and he approves it.
+    The dossier is refused until her review is left out, as NOTES.md says it must be. Then it's
+    *ready*, and nothing says that R was ever rejected.
+13. **The list of signatures can ask for too many or too few.** With two pending exceptions for R, it
+    has the missing signatures of both, though either would do. If Ada rejected R, and valve has since
+    been fixed and burn has passed, it's held with no rerun and no signature listed. Only her approval
+    is missing, and only the obstacle "Ada rejected it" points to that. A signed exception for "v4.2"
+    in a dossier for "4.2" isn't mentioned at all, and the release stays held.
+14. **The order of a criterion's tests can change the number of reruns a lot.** I built 3,000
+    requirements that 300 tests cover exactly, ten each, and added 1,500 tests that each cover about
+    ten at random. With the 300 listed first in their criteria, there are 300 reruns, and with them
+    listed last there are 515. That's within README.md's bound.
