@@ -61,6 +61,10 @@ pub fn change(component: Str, second: u8) -> Change {
   Change { id: "{component}@{second}", component, made_at: at(second) }
 }
 
+pub fn cr(number: Int, component: Str, second: u8) -> Change {
+  Change { id: "CR-{number}", component, made_at: at(second) }
+}
+
 pub fn pass(test: Str, second: u8) -> Run { Run { test, started_at: at(second), outcome: :passed } }
 
 pub fn failure(test: Str, second: u8) -> Run {

@@ -4,11 +4,7 @@
 import /evidence { assess }
 import /src/dossier { Change, Dossier, Requirement, Run }
 import /src/report { Report, Rerun, Signature }
-import /src/samples { approval, at, dependency, failure, layered_thruster, pass }
-
-fn cr(number: Int, component: Str, second: u8) -> Change {
-  Change { id: "CR-{number}", component, made_at: at(second) }
-}
+import /src/samples { approval, at, cr, dependency, failure, layered_thruster, pass }
 
 fn history(runs: [Run], changes: [Change]) -> Dossier {
   Dossier { ..layered_thruster(), runs, changes }

@@ -1,9 +1,9 @@
 // A failure stands until something that its test covers changes, and the test then passes.
 
 import /evidence { assess }
-import /src/dossier { Change, Dossier, Test }
+import /src/dossier { Change, Dossier, Run, Test }
 import /src/report { Report, Rerun }
-import /src/samples { change, exception, failure, pass, thruster }
+import /src/samples { at, change, cr, exception, failure, pass, thruster }
 
 test "a test can't be rerun until it passes, though its failure can be excused" {
   runs = List.filled_by(9, i => failure("burn", u8(i + 1))) + [pass("burn", 10)]
@@ -25,9 +25,41 @@ fn retried(only_change: Change) -> Report {
   assess(Dossier { ..thruster(), runs, changes: [only_change] })
 }
 
-test "a change at or after a failure, and then a pass, answer it" {
-  report = retried(change("valve", each(2, 3)))
+test "a change after a failure, and then a pass, answer it" {
+  report = retried(change("valve", 3))
   expect report.verdict == :ready and report.tests[0].state == :passed
+}
+
+test "a change on a failure's own build neither answers it nor makes it stale" {
+  runs: List<Run> = each([failure("burn", 2), pass("burn", 3)], [failure("burn", 2)])
+  report = assess(Dossier { ..thruster(), runs, changes: [cr(1, "valve", 2)] })
+  expect report.verdict == :held and report.tests[0].state == :failed and report.reruns == []
+  expect report.findings[0].status == :failed and report.findings[0].gaps == [:test_failed("burn")]
+}
+
+test "a change a microsecond after a failure can answer it" {
+  fix = Change { id: "CR-1", component: "valve", made_at: at(2) + 1us }
+  runs = [failure("burn", 2), pass("burn", 3)]
+  expect assess(Dossier { ..thruster(), runs, changes: [fix] }).verdict == :ready
+}
+
+test "a change on a pass's own build makes it stale" {
+  report = assess(Dossier { ..thruster(), runs: [pass("burn", 2)], changes: [cr(1, "valve", 2)] })
+  expect report.tests[0].state == :stale(:passed, ["CR-1"])
+}
+
+test "a stale failure names only the changes after its own build" {
+  changes = [cr(1, "valve", 2), cr(2, "radio", 3)]
+  var dossier = Dossier { ..thruster(), runs: [failure("burn", 2)], changes }
+  dossier.tests[0].components.push("radio")
+  if each(false, true) { dossier.runs.push(pass("burn", 3)) }
+  report = assess(dossier)
+  expect report.tests[0].state == :stale(:failed, ["CR-2"])
+  expect report.findings[0].status == :lacking_evidence
+  expect report.reruns == [Rerun { test: "burn", requirements: ["R"] }]
+
+  dossier.runs.push(pass("burn", 4))
+  expect assess(dossier).verdict == :ready
 }
 
 test "a change before a failure, or to another component, doesn't answer it" {
