@@ -49,6 +49,23 @@ export fn assess(dossier: Dossier) -> Report fails Problem {
     }
   }
 
+  // A test that has ever failed is only cited if its software was then changed, and it then passed.
+  claim if succeeds {
+    every finding in result.findings {
+      every failure in dossier.runs {
+        if failure.outcome is :failed and finding.supported_by.has(failure.test) {
+          any fix in dossier.changes {
+            terms.covers(dossier, failure.test, fix.component) and any pass in dossier.runs {
+              pass.test == failure.test
+                and pass.outcome is :passed
+                and failure.started_at < fix.made_at < pass.started_at
+            }
+          }
+        }
+      }
+    }
+  }
+
   // **No lost failure.** One that stands is in a requirement's gaps or listed apart, but not both.
   claim if succeeds {
     every test in dossier.tests {

@@ -10,8 +10,10 @@ fn covered(dossier: Dossier, id: Str) -> List<Text> {
   dossier.tests.filter(test => test.id == id).flat_map(test => test.components)
 }
 
-fn is_fresh(dossier: Dossier, components: [Text], since: Moment) -> Bool {
-  dossier.changes.all(change => change.made_at < since or not components.has(change.component))
+// The changes that were made to what the test lists, strictly after this time.
+fn changes_after(dossier: Dossier, test: Str, time: Moment) -> List<Change> {
+  listed = covered(dossier, test)
+  dossier.changes.filter(change => listed.has(change.component) and change.made_at > time)
 }
 
 // These components and all that they use, with the fewest steps to each.
@@ -29,7 +31,8 @@ fn distances(dossier: Dossier, components: [Text]) -> Map<Text, Int> {
 }
 
 fn is_unreached(dossier: Dossier, components: [Text], since: Moment) -> Bool {
-  is_fresh(dossier, distances(dossier, components).keys(), since)
+  used = distances(dossier, components)
+  dossier.changes.all(change => change.made_at < since or not used.has(change.component))
 }
 
 // The changes that tie to be the component's last.
@@ -44,7 +47,7 @@ fn last_changes(dossier: Dossier, component: Str) -> List<Change> {
 fn answers(dossier: Dossier, change: Change, test: Str, failed_at: Moment) -> Bool {
   passes = dossier.runs.filter(run => run.test == test and run.outcome == :passed)
   covered(dossier, test).has(change.component)
-    and change.made_at >= failed_at
+    and change.made_at > failed_at
     and passes.any(run => run.started_at > change.made_at)
 }
 
@@ -53,6 +56,10 @@ fn standing_failures(dossier: Dossier, test: Str) -> List<Moment> {
   failures = dossier.runs.filter(run => run.test == test and run.outcome == :failed)
   times = failures.map(run => run.started_at)
   times.filter(time => not dossier.changes.any(change => answers(dossier, change, test, time)))
+}
+
+fn fails_today(dossier: Dossier, test: Str) -> Bool {
+  standing_failures(dossier, test).any(time => changes_after(dossier, test, time).is_empty())
 }
 
 pub fn would_answer_a_failure(dossier: Dossier, change: Change) -> Bool {
@@ -77,13 +84,7 @@ fn tests_of(requirement: Requirement) -> List<Text> {
 }
 
 fn fails_itself(dossier: Dossier, requirement: Requirement) -> Bool {
-  for test in tests_of(requirement) {
-    if standing_failures(dossier, test)
-        .any(time => is_fresh(dossier, covered(dossier, test), time)) {
-      return true
-    }
-  }
-
+  if tests_of(requirement).any(test => fails_today(dossier, test)) { return true }
   reviews = dossier.reviews.filter(review => review.requirement == requirement.id)
   approvals = reviews.filter(review => review.decision == :approved)
   reviews.filter(review => review.decision == :rejected).any(no => {
@@ -180,8 +181,13 @@ fn expect_agreement(dossier: Dossier) {
     failures = standing_failures(dossier, found.test)
     expect (found.state is :passed) == supports(dossier, found.test)
     expect (found.state is :failed | :stale(:failed, _)) == (failures.size > 0)
-    expect (found.state is :failed)
-      == failures.any(time => is_fresh(dossier, covered(dossier, found.test), time))
+    expect (found.state is :failed) == fails_today(dossier, found.test)
+    if found.state is :stale(:failed, ids) {
+      for time in failures {
+        later = changes_after(dossier, found.test, time)
+        expect ids.all(id => later.any(change => change.id == id))
+      }
+    }
   }
 
   named = dossier.requirements.flat_map(requirement => tests_of(requirement))
@@ -209,10 +215,7 @@ fn rerun_choices(dossier: Dossier) -> List<List<Text>> {
     }
 
     for test in failed {
-      times = standing_failures(dossier, test)
-      if not times.any(time => is_fresh(dossier, covered(dossier, test), time)) {
-        choices.push([test])
-      }
+      if not fails_today(dossier, test) { choices.push([test]) }
     }
   }
 

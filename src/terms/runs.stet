@@ -2,10 +2,10 @@
 
 part of terms
 
-// Whether every change to one of these components came before `moment`.
+// Whether no change to one of these components came after `moment`.
 pub spec fn is_unchanged_since(dossier: Dossier, components: [Text], moment: Moment) -> Bool {
   every change in dossier.changes {
-    if components.has(change.component) { change.made_at < moment }
+    if components.has(change.component) { change.made_at <= moment }
   }
 }
 
@@ -20,11 +20,11 @@ pub spec fn covers(dossier: Dossier, id: Str, component: Str) -> Bool {
   any test in dossier.tests { test.id == id and test.components.has(component) }
 }
 
-// Whether the change is to something that the failed test covers, at or after the failure, and the
-// test has passed strictly after it.
+// Whether the change is to something that the failed test covers, strictly after the failure, and
+// the test has passed strictly after it.
 pub spec fn answers(dossier: Dossier, change: Change, failure: Run) -> Bool {
   covers(dossier, failure.test, change.component)
-    and failure.started_at <= change.made_at
+    and failure.started_at < change.made_at
     and any run in dossier.runs {
       run.test == failure.test and run.outcome == :passed and change.made_at < run.started_at
     }
@@ -39,7 +39,7 @@ pub spec fn has_standing_failure(dossier: Dossier, test: Str) -> Bool {
 }
 
 // Whether the test has had this outcome since the last change to anything that it covers. Only a
-// pass is affected by dependencies.
+// pass is affected by dependencies, or by a change at its own moment.
 pub spec fn has_fresh_run(dossier: Dossier, test: Test, outcome: Outcome) -> Bool {
   any run in dossier.runs {
     run.test == test.id and run.outcome == outcome and match outcome {
@@ -162,7 +162,7 @@ spec fn are_reaching_changes_since(
     }
 }
 
-// Whether the ids name just the latest change to each covered component that changed since
+// Whether the ids name just the latest change to each covered component that changed after
 // `moment`.
 spec fn are_own_changes_since(dossier: Dossier, test: Test, moment: Moment, ids: [Text]) -> Bool {
   (every id in ids {
@@ -182,7 +182,7 @@ spec fn are_own_changes_since(dossier: Dossier, test: Test, moment: Moment, ids:
 }
 
 spec fn outdates(change: Change, test: Test, moment: Moment) -> Bool {
-  test.components.has(change.component) and change.made_at >= moment
+  test.components.has(change.component) and change.made_at > moment
 }
 
 pub spec fn is_latest_own_change(dossier: Dossier, last: Change) -> Bool {
