@@ -18,7 +18,7 @@
 7. Changing the software never turns a held release into a ready one, or gets a requirement met. The
    one exception is a change that, with a later pass already in the dossier, answers a failure.
 8. A test that has failed never supports a release until a component that it lists has itself
-   changed and the test has passed since.
+   changed strictly later, and the test has passed since.
 9. Every test with a standing failure shows in a requirement's gaps or in the report's list of
    failures that no criterion names, and never in both.
 10. What a refusal says of the dossier is true.
@@ -31,8 +31,8 @@
 15. A reserved test is a rerun only if it's needed for a gap that no unreserved test can close.
 
 ## Other rules
-- Times are compared to the microsecond. A change at the very moment of a run or an approval makes
-  it stale.
+- Times are compared to the microsecond. A change at the very moment of a pass or an approval makes
+  it stale. One at the very moment of a failure neither answers it nor makes it stale.
 - A run has one time, which is its build's. So today's failure on Monday's build is answered by
   yesterday's pass on Tuesday's, if a component that the test lists changed between the builds.
 - If an approval and a rejection have the same time, the rejection counts.

@@ -50,10 +50,11 @@ that comes out.
   taken to have tested the software as it stood at `started_at`, so if it used an older build, pass
   that build's time. Runs are put in order by that time too. Date a change by when it entered the
   software under test, and not by when it was written.
-- **Failures.** A failure *stands* until it's answered: a component that the test lists changes at
-  or after the failure, and the test passes strictly after that change. Until then the test supports
-  nothing, whatever its latest run was. It's *failed* if nothing that it lists has changed at or
-  after its latest failure. Otherwise it's a stale failure, and that very test has to be rerun.
+- **Failures.** A failure *stands* until it's answered: a component that the test lists changes
+  strictly after the failure, and the test passes strictly after that change. Until then the test
+  supports nothing, whatever its latest run was. It's *failed* if nothing that it lists has changed
+  strictly after its latest failure. Otherwise it's a stale failure, and that very test has to be
+  rerun.
 - **Fixes in shared code.** Dependencies make no difference to a failure, or a nightly change to
   logging would let any test be rerun until it passes. Where the fix really was in shared code, add
   that component to the test's list.
@@ -99,7 +100,10 @@ in [src/terms/](src/terms), state the rules above without calling any of the lib
 - **Tests.** A requirement is supported by just those of its tests that are *valid*: they have no
   standing failure, and passed after every change that reaches a component that they cover. Each test
   is reported once, in the right state. A stale pass names the last change of each covered component
-  that's been reached since it ran. A stale failure does the same, but ignores dependencies.
+  that's been reached since it ran. A stale failure does the same, but ignores dependencies, and a
+  change at its own moment.
+- **No buried failure.** A test that has ever failed supports nothing, unless a component that it
+  lists changed strictly later, and it passed strictly after that.
 - **Any chain.** However long the chain from a change to a component, a test that covers that
   component supports nothing until it has passed since. If a requirement's review takes in that
   component, it's met only if each of its reviewers has approved since.
@@ -150,8 +154,8 @@ in [src/terms/](src/terms), state the rules above without calling any of the lib
 The proofs take the dossier at its word. They can't tell that a change, a run or a dependency was
 left out, that a test covers more than it says, or that a signature is forged.
 
-They also count a change as coming after a run that has the same time. So date a build later than
-the changes that are in it, or one of them could answer a failure on that very build.
+They also count a change as coming after a pass that has the same time. So date a build later than
+the changes that are in it, or every pass on that build is stale.
 
 ## What's only tested
 Examples, generated dossiers and calls from Rust check the rest:

@@ -54,25 +54,20 @@ pub fn test_states(dossier: Dossier, changes: LastChanges) -> Map<Text, TestStat
 // Whether the test has a standing failure, stale or not.
 pub fn is_open_failure(state: TestState) -> Bool { state is :failed | :stale(:failed, _) }
 
-// A tie counts as stale, since nothing shows that the evidence saw the change.
+// For a pass or an approval, a tie counts as stale, since nothing shows that it saw the change.
 pub fn makes_stale(change: Change, evidence_at: Moment) -> Bool { change.made_at >= evidence_at }
 
 fn state_of(test: Test, deciding: Run?, changes: LastChanges) -> TestState {
   claim is_open_failure(result) == (deciding is some(last) and last.outcome == :failed)
   claim (result is :passed | :failed)
-    == (deciding is some(last) and every component in test.components {
-      if change_against(last, component, changes) is some(change) {
-        change.made_at < last.started_at
-      }
-    })
+    == (deciding is some(last)
+      and every component in test.components { change_since(last, component, changes) is none })
 
   claim (result is :never_run) == (deciding is none)
   claim if result is :stale(_, ids) and deciding is some(last) {
     not ids.is_empty() and every id: Text {
       ids.has(id) == any component in test.components {
-        change_against(last, component, changes) is some(change)
-          and change.made_at >= last.started_at
-          and change.id == id
+        change_since(last, component, changes) is some(change) and change.id == id
       }
     }
   }
@@ -82,27 +77,29 @@ fn state_of(test: Test, deciding: Run?, changes: LastChanges) -> TestState {
   for i, component in test.components {
     invariant every id: Text {
       later.has(id) == any done in test.components[..i] {
-        change_against(run, done, changes) is some(made)
-          and made.made_at >= run.started_at
-          and made.id == id
+        change_since(run, done, changes) is some(made) and made.id == id
       }
     }
 
-    if change_against(run, component, changes) is some(change)
-        and makes_stale(change, run.started_at) {
-      later.add(change.id)
-    }
+    if change_since(run, component, changes) is some(change) { later.add(change.id) }
   }
 
   if not later.is_empty() { return :stale(run.outcome, later.into_list()) }
   if run.outcome == :passed { :passed } else { :failed }
 }
 
-// Returns the change that decides whether the run still says anything about the component.
-// Dependencies make no difference to a failure, or any change to shared code would buy another try.
-fn change_against(run: Run, component: Str, changes: LastChanges) -> read Change? {
+// Returns the component's last change, if that makes the run stale.
+fn change_since(run: Run, component: Str, changes: LastChanges) -> read Change? {
   match run.outcome {
-    :passed => changes.reaching(component)
-    :failed => changes.made_to(component)
+    :passed => {
+      change = try changes.reaching(component)
+      if makes_stale(change, run.started_at) { change } else { none }
+    }
+    // Dependencies make no difference, or any change to shared code would buy another try. Nor does
+    // a change at the failure's own moment, which may be the very one that broke the test.
+    :failed => {
+      change = try changes.made_to(component)
+      if change.made_at > run.started_at { change } else { none }
+    }
   }
 }

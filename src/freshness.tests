@@ -22,8 +22,9 @@ test "a later change to any covered component makes a result stale" {
   expect state([failure("burn", 5)], [change(component, 6)]) == :stale(:failed, ["{component}@6"])
 }
 
-test "a change at the moment that a run starts makes it stale" {
+test "a change at the moment that a run starts makes a pass stale, but not a failure" {
   expect state([pass("burn", 5)], [change("nav", 5)]) == :stale(:passed, ["nav@5"])
+  expect state([failure("burn", 5)], [change("nav", 5)]) == :failed
 }
 
 test "a stale result names each component's latest change, from an unsorted list" {
@@ -43,10 +44,12 @@ test "the latest run counts, wherever it's listed" {
 
 test "the change that answers a failure is found among others, in an unsorted list" {
   runs = [pass("burn", 6), failure("burn", 4)]
-  others = [change("nav", 9), change("nav", 1), change("nav", 6), change("nav", 3)]
+  others: List<Change> = [change("nav", 9), change("nav", 1), change("nav", 6), change("nav", 3)]
   expect state(runs, others) == :stale(:failed, ["nav@9"])
-  answer = change(each("nav", "valve"), each(4, 5))
-  expect state(runs, others + [answer]) == :stale(:passed, ["nav@9"])
+  component = each("nav", "valve")
+  tied = others + [change(component, 4)]
+  expect state(runs, tied) == :stale(:failed, ["nav@9"])
+  expect state(runs, each(others, tied) + [change(component, 5)]) == :stale(:passed, ["nav@9"])
 }
 
 test "answering one failure does nothing for a later one" {

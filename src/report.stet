@@ -119,14 +119,15 @@ pub fn Gap.is_failure(self) -> Bool {
 pub data TestFinding { test: Text, state: TestState }
 
 // What a test's runs say about today's software. A failure stands until a component that the test
-// lists is itself changed, and the test passes after that. The run that counts is the latest
-// failure if one stands, and otherwise the latest pass.
+// lists is itself changed strictly later, and the test passes after that. The run that counts is
+// the latest failure if one stands, and otherwise the latest pass.
 pub type TestState =
   | never_run
   | passed
   | failed
   // `changes` has the id of each covered component's last change, if that's at or after the run.
-  // For a pass, that may have come through dependencies. For a failure, they're ignored.
+  // For a pass, that may have come through dependencies. For a failure, they're ignored, and the
+  // change has to be strictly later.
   | stale(outcome: Outcome, changes: List<Text>)
 
 // A component's last change, which came through its dependencies.

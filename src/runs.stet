@@ -23,7 +23,7 @@ pub fn deciding_runs(dossier: Dossier) -> List<Run?> {
     prove if failure is some(from) and pass is some(until) {
       stands == every change in dossier.changes {
         if test.components.has(change.component) {
-          not (from.started_at <= change.made_at < until.started_at)
+          not (from.started_at < change.made_at < until.started_at)
         }
       }
     }
@@ -93,19 +93,19 @@ fn is_answered(test: Test, failure: Run, last_pass: Run?, changes: ChangeTimes) 
   claim result
     == (last_pass is some(last) and any component in test.components {
       changes.get(component) is some(times)
-        and any time in times { failure.started_at <= time < last.started_at }
+        and any time in times { failure.started_at < time < last.started_at }
     })
 
   pass = last_pass else return false
   test.components.any(component => {
     changes.get(component) is some(times)
-      and has_time_in(times, failure.started_at, pass.started_at)
+      and has_time_between(times, failure.started_at, pass.started_at)
   })
 }
 
-fn has_time_in(times: [Moment], from: Moment, until: Moment) -> Bool {
+fn has_time_between(times: [Moment], from: Moment, until: Moment) -> Bool {
   proved require times.is_sorted()
-  claim result == any time in times { from <= time < until }
+  claim result == any time in times { from < time < until }
 
-  times.get(times.partition_point(time => time < from)) is some(first) and first < until
+  times.get(times.partition_point(time => time <= from)) is some(first) and first < until
 }

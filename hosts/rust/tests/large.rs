@@ -105,8 +105,9 @@ fn a_test_can_have_a_great_many_runs_and_its_component_as_many_changes() {
     let mut dossier = all_passing();
     for (i, (run, change)) in dossier.runs.iter_mut().zip(&mut dossier.changes).enumerate() {
         let outcome = if i % 2 == 0 { Outcome::Failed } else { Outcome::Passed };
-        *run = Run { test: "T0".into(), started_at: at(i), outcome };
+        *run = Run { test: "T0".into(), started_at: at(2 * i), outcome };
         change.component = "C0".into();
+        change.made_at = at(2 * i + 1);
     }
 
     let stale = |outcome| TestState::Stale { outcome, changes: vec![format!("CR{}", SIZE - 1)] };
