@@ -14,6 +14,16 @@ fn run(test: &str, second: u64, outcome: Outcome) -> Run {
     Run { test: test.into(), started_at: at(second), outcome }
 }
 
+fn review(reviewer: &str, second: u64, decision: Decision) -> Review {
+    Review { requirement: "R".into(), reviewer: reviewer.into(), signed_at: at(second), decision }
+}
+
+/// An exception for the thruster's release, which the chair has signed.
+fn exception(id: &str, requirement: &str) -> Exception {
+    let (id, requirement) = (id.into(), requirement.into());
+    Exception { id, requirement, release: "2.0".into(), signed_by: vec!["Chair".into()] }
+}
+
 fn whole_page(dossier: &Dossier) -> String {
     let mut out = Vec::new();
     page::write(&mut out, &dossier.release, &assess(dossier).unwrap()).unwrap();
@@ -37,6 +47,7 @@ fn thruster() -> Dossier {
             Test { id: "burn".into(), components: vec!["valve".into()] },
             Test { id: "ping".into(), components: vec!["radio".into()] },
         ],
+        exception_signers: vec!["Chair".into()],
         ..Dossier::with_defaults("2.0".into(), at(100))
     }
 }
@@ -111,4 +122,24 @@ fn reserving_a_test_changes_only_the_reruns_on_the_page() {
 
     dossier.reserved_tests.push("burn".into());
     assert_eq!(whole_page(&dossier), before.replace("burn, for R", "ping, for R"));
+}
+
+#[test]
+fn what_an_exception_excuses_is_printed_under_its_requirement() {
+    let mut dossier = thruster();
+    dossier.requirements[0].reviewers.push("Ada".into());
+    dossier.runs.push(run("burn", 3, Outcome::Failed));
+    dossier.reviews.push(review("Ada", 4, Decision::Rejected));
+    dossier.exceptions.push(exception("X", "R"));
+
+    let page = "\
+Release 2.0: READY
+0 met, 1 excused, 0 failed, 0 lacking evidence
+
+Requirements
+  R: excused by X
+    test burn fails
+    Ada rejected it
+";
+    assert_eq!(whole_page(&dossier), page);
 }
