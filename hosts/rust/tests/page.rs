@@ -14,6 +14,10 @@ fn run(test: &str, second: u64, outcome: Outcome) -> Run {
     Run { test: test.into(), started_at: at(second), outcome }
 }
 
+fn change(id: &str, component: &str, second: u64) -> Change {
+    Change { id: id.into(), component: component.into(), made_at: at(second) }
+}
+
 fn review(reviewer: &str, second: u64, decision: Decision) -> Review {
     Review { requirement: "R".into(), reviewer: reviewer.into(), signed_at: at(second), decision }
 }
@@ -61,7 +65,7 @@ fn a_failure_that_no_requirement_names_follows_the_counts_until_it_is_answered()
     let with_ping = format!("{counts}\nFailed tests that no requirement names\n  ping\n");
     assert_eq!(top_of_page(&dossier), with_ping);
 
-    dossier.changes.push(Change { id: "CR-1".into(), component: "radio".into(), made_at: at(3) });
+    dossier.changes.push(change("CR-1", "radio", 3));
     assert_eq!(top_of_page(&dossier), with_ping);
 
     dossier.runs.push(run("ping", 4, Outcome::Passed));
@@ -76,7 +80,7 @@ fn changes_that_came_through_dependencies_follow_the_stale_tests_if_there_are_an
         dossier.dependencies.push(Dependency { user: user.into(), used: used.into() });
     }
     dossier.runs = vec![run("burn", 2, Outcome::Passed), run("ping", 2, Outcome::Passed)];
-    dossier.changes.push(Change { id: "CR-1".into(), component: "maths".into(), made_at: at(3) });
+    dossier.changes.push(change("CR-1", "maths", 3));
 
     let held = "\
 Release 2.0: HELD
@@ -142,4 +146,56 @@ Requirements
     Ada rejected it
 ";
     assert_eq!(whole_page(&dossier), page);
+}
+
+/// R is below TOP, beside a requirement that nothing verifies. Between them, the 256 choices of
+/// what to add give every kind of gap, and excuse each kind that can be excused.
+fn nested_thruster(choice: u8) -> Dossier {
+    let additions: [fn(&mut Dossier); 8] = [
+        |dossier| dossier.runs.push(run("burn", 1, Outcome::Failed)),
+        |dossier| dossier.reviews.push(review("Ada", 1, Decision::Approved)),
+        |dossier| dossier.reviews.push(review("Ada", 2, Decision::Rejected)),
+        |dossier| dossier.changes.push(change("CR-1", "valve", 3)),
+        |dossier| dossier.exceptions.push(exception("X1", "R")),
+        |dossier| dossier.exceptions.push(exception("X2", "TOP")),
+        |dossier| dossier.exceptions.push(exception("X3", "BARE")),
+        |dossier| dossier.exceptions.push(Exception { signed_by: vec![], ..exception("X4", "R") }),
+    ];
+
+    let mut dossier = thruster();
+    dossier.requirements[0].reviewers.push("Ada".into());
+    dossier.requirements.extend(["TOP", "BARE"].map(|id| Requirement::with_defaults(id.into())));
+    dossier.requirements[0].parent = Some("TOP".into());
+    dossier.requirements[2].parent = Some("TOP".into());
+    for (bit, add) in additions.iter().enumerate() {
+        if choice >> bit & 1 == 1 {
+            add(&mut dossier);
+        }
+    }
+    dossier
+}
+
+/// What a reader finds against a requirement: under its own line, and then among the obstacles.
+fn gaps_on<'a>(page: &'a str, requirement: &str) -> Vec<&'a str> {
+    let start = format!("  {requirement}: ");
+    let section = |title| page.lines().skip_while(move |line| *line != title);
+    let under_it = section("Requirements")
+        .skip_while(|line| !line.starts_with(&start))
+        .skip(1)
+        .map_while(|line| line.strip_prefix("    "));
+    let obstacles = section("Obstacles")
+        .take_while(|line| !line.is_empty())
+        .filter_map(|line| line.strip_prefix(&start));
+    under_it.chain(obstacles).collect()
+}
+
+#[test]
+fn every_gap_in_the_report_is_on_the_page_once_and_in_order() {
+    for dossier in (0..=u8::MAX).map(nested_thruster) {
+        let page = whole_page(&dossier);
+        for finding in assess(&dossier).unwrap().findings {
+            let gaps: Vec<_> = finding.gaps.iter().map(Gap::to_string).collect();
+            assert_eq!(gaps_on(&page, &finding.requirement), gaps, "{page}");
+        }
+    }
 }
