@@ -83,7 +83,8 @@ that comes out.
   they arise. An exception on a parent does nothing for its children.
 - **Status.** A requirement with no gaps is *met*. Otherwise it's *excused* if it has a fully signed
   exception for this release, *failed* if a test fails or a reviewer rejects it, there or below, and
-  else *lacking evidence*.
+  else *lacking evidence*. An excused requirement's gaps aren't obstacles, but they stay in its
+  finding, and the sample tool prints them under its line.
 - **Refusals.** A dossier with an undeclared name, a duplicate id, a cycle, a date after its own, a
   blank signer or reviewer or [a similar mistake](src/validation.stet) gets a `Problem` in place of a
   report. If it has several, just one is named.
@@ -132,7 +133,7 @@ in [src/terms/](src/terms), state the rules above without calling any of the lib
   findings with that status, and they add up to the number of requirements.
 - **Obstacles.** A finding lists all of its requirement's [gaps](src/terms/gaps.stet) and no others.
   The obstacles are just the gaps of the findings that are failed or lack evidence, in order. So an
-  excused requirement's failing test is no obstacle, and the sample tool doesn't print that gap.
+  excused requirement's failing test is no obstacle.
 - **Verdict.** It's ready exactly when every requirement is met or excused, and exactly when no
   obstacle is listed.
 - **Reruns.** They include a test for each obstacle that's an untested criterion or a stale failure.

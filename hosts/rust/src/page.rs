@@ -1,6 +1,7 @@
 //! Lays a report out as text.
 
 use std::io::{Result, Write};
+use std::iter;
 use stet_evidence::{
     Finding, IndirectChange, Purpose, Report, Signature, Status, TestFinding, TestState, Verdict,
 };
@@ -26,7 +27,7 @@ pub fn write(out: &mut impl Write, release: &str, report: &Report) -> Result<()>
         "Failed tests that no requirement names",
         report.unnamed_failures.iter().cloned(),
     )?;
-    section(out, "Requirements", report.findings.iter().map(finding_line))?;
+    section(out, "Requirements", report.findings.iter().flat_map(finding_lines))?;
     section(out, "Stale tests", report.tests.iter().filter_map(stale_line))?;
     section(
         out,
@@ -47,7 +48,16 @@ fn section(out: &mut impl Write, title: &str, lines: impl Iterator<Item = String
     lines.try_for_each(|line| writeln!(out, "  {line}"))
 }
 
-fn finding_line(finding: &Finding) -> String {
+/// An excused requirement's gaps aren't among the obstacles, so they go under its own line.
+fn finding_lines(finding: &Finding) -> impl Iterator<Item = String> + '_ {
+    let excused = match finding.status {
+        Status::Excused(_) => &finding.gaps[..],
+        _ => &[],
+    };
+    iter::once(status_line(finding)).chain(excused.iter().map(|gap| format!("  {gap}")))
+}
+
+fn status_line(finding: &Finding) -> String {
     let status = match &finding.status {
         Status::Met if finding.relies_on_exception => "met, with an exception below it",
         Status::Met => "met",

@@ -9,6 +9,7 @@ Requirements
   SURF-1: met
   SURF-2: failed
   SURF-3: excused by EX-8
+    no valid test shows a panorama
 
 Stale tests
   terrain-sim, since CR-91
