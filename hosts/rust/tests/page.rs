@@ -118,6 +118,36 @@ Requirements
 }
 
 #[test]
+fn changes_that_nothing_covers_come_just_before_the_requirements_if_there_are_any() {
+    let mut dossier = thruster();
+    dossier.components.push("maths".into());
+    dossier.runs = vec![run("burn", 1, Outcome::Passed), run("ping", 5, Outcome::Failed)];
+    dossier.changes =
+        vec![change("CR-1", "maths", 2), change("CR-2", "radio", 3), change("CR-3", "radio", 4)];
+
+    let page = "\
+Release 2.0: READY
+1 met, 0 excused, 0 failed, 0 lacking evidence
+
+Failed tests that no requirement names
+  ping
+
+Changes that no requirement covers
+  radio: CR-3
+  maths: CR-1
+
+Requirements
+  R: met
+";
+    assert_eq!(whole_page(&dossier), page);
+
+    dossier.requirements[0].criteria[0].tests.push("ping".into());
+    dossier.dependencies.push(Dependency { user: "radio".into(), used: "maths".into() });
+    let counts = "Release 2.0: HELD\n0 met, 0 excused, 1 failed, 0 lacking evidence\n";
+    assert_eq!(top_of_page(&dossier), counts);
+}
+
+#[test]
 fn reserving_a_test_changes_only_the_reruns_on_the_page() {
     let mut dossier = thruster();
     dossier.requirements[0].criteria[0].tests.push("ping".into());
