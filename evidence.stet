@@ -106,6 +106,11 @@ export fn assess(dossier: Dossier) -> Report fails Problem {
     }
   }
 
+  // **No unmentioned change.** Each that no requirement covers has its component listed.
+  claim if succeeds {
+    terms.lists_uncovered_changes(dossier, result.uncovered_changes)
+  }
+
   // **Narrow exceptions.** An exception has to name the requirement and release, and be signed.
   claim if succeeds {
     every finding in result.findings {
@@ -198,6 +203,7 @@ export fn assess(dossier: Dossier) -> Report fails Problem {
     tests: states.map((test, state) => TestFinding { test, state }),
     unnamed_failures: criteria.unnamed_failures(dossier, states),
     indirect_changes: changes.explain(dossier),
+    uncovered_changes: [],
   }
 }
 

@@ -24,6 +24,9 @@ pub data Report {
   // One for each component whose last change was made to another, in the order in which the dossier
   // first lists them, whether or not any evidence went stale.
   indirect_changes: List<IndirectChange>,
+  // One for each component to which an uncovered change was made, in the order in which the dossier
+  // first lists them. They don't hold up the release.
+  uncovered_changes: List<UncoveredChange>,
 }
 
 // A release is ready if it has no obstacles.
@@ -140,4 +143,12 @@ pub data IndirectChange {
   // The one that `component` uses directly, on a shortest chain to `changed`. Unless it's `changed`
   // itself, it has an entry for the same change.
   next_step: Text,
+}
+
+// A change that reaches no component that a requirement lists, and none that's covered by a test
+// which a criterion names.
+pub data UncoveredChange {
+  component: Text,
+  // The id of the latest change that was made to it.
+  change: Text,
 }

@@ -7,6 +7,7 @@ part terms/nesting
 part terms/dependencies
 part terms/runs
 part terms/signatures
+part terms/uncovered
 part terms/statuses
 part terms/gaps
 part terms/obstacles
@@ -19,5 +20,6 @@ part proofs/reserved
 import ./dossier { Change, Dependency, Dossier, Exception, Outcome, Requirement, Review, Run, Test }
 import ./report {
   Counts, Finding, Gap, IndirectChange, Obstacle, Rerun, Signature, Status, TestFinding, TestState,
+  UncoveredChange,
 }
 import ./validation { Entry, Problem }

@@ -62,6 +62,23 @@ test "no test supports anything once every component has changed" (seed: u64) {
   expect assess(dossier).findings.all(finding => finding.supported_by.is_empty())
 }
 
+test "a new change is either listed as uncovered, or sets some requirement's evidence back" (
+  seed: u64,
+) {
+  var rng = random.new(seed), dossier = random_layered_dossier(edit rng)
+  dossier.runs = dossier.tests.map(test => pass(test.id, 10))
+  dossier.reviews = dossier.requirements.flat_map(requirement => {
+    requirement.reviewers.map(name => approval(requirement.id, name, 10))
+  })
+
+  before = assess(dossier)
+  for component in dossier.components {
+    after = assess(Dossier { ..dossier, changes: dossier.changes + [change(component, 20)] })
+    is_listed = after.uncovered_changes.any(entry => entry.component == component)
+    expect is_listed == (after.findings == before.findings)
+  }
+}
+
 test "an exception never clears a gap in another requirement's own evidence" (seed: u64) {
   var rng = random.new(seed), dossier = random_dossier(edit rng)
   before = assess(dossier)

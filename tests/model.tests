@@ -194,6 +194,7 @@ fn expect_agreement(dossier: Dossier) {
   unnamed = dossier.tests.map(test => test.id).filter(id => not named.has(id))
   expect report.unnamed_failures == unnamed.filter(id => standing_failures(dossier, id).size > 0)
 
+  expect_uncovered_changes(dossier, report)
   expect_reserved_tests_only_where_needed(dossier, report)
   expect (report.verdict == :ready) == standings.all(one => one is :met | :excused)
   expect report.counts == Counts {
@@ -201,6 +202,21 @@ fn expect_agreement(dossier: Dossier) {
     excused: standings.count(one => one == :excused),
     failed: standings.count(one => one == :failed),
     lacking_evidence: standings.count(one => one == :lacking_evidence),
+  }
+}
+
+fn expect_uncovered_changes(dossier: Dossier, report: Report) {
+  checked = dossier.requirements.flat_map(requirement => {
+    requirement.components + tests_of(requirement).flat_map(test => covered(dossier, test))
+  })
+
+  used = distances(dossier, checked)
+  uncovered = dossier.changes.filter(change => not used.has(change.component))
+  expect report.uncovered_changes.map(entry => entry.component)
+    == dossier.components.filter(name => uncovered.any(change => change.component == name))
+  for entry in report.uncovered_changes {
+    own = dossier.changes.filter(change => change.component == entry.component)
+    expect own.any(last => last.id == entry.change and own.all(one => one.made_at <= last.made_at))
   }
 }
 
