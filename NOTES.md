@@ -29,6 +29,7 @@
 13. Reserving a declared test changes nothing in the report but the reruns.
 14. A dossier with no reserved tests gets the report that it got before tests could be reserved.
 15. A reserved test is a rerun only if it's needed for a gap that no unreserved test can close.
+16. The report's list of uncovered changes has just the components to which one was made.
 
 ## Other rules
 - Times are compared to the microsecond. A change at the very moment of a pass or an approval makes

@@ -65,6 +65,11 @@ that comes out.
 - **Unnamed failures.** A test with a standing failure that no criterion names isn't an obstacle or a
   rerun, and doesn't hold the release. It's in `Report.unnamed_failures`, which the sample tool
   prints straight after the counts.
+- **Uncovered changes.** A change is *uncovered* if it reaches no component that a requirement lists,
+  and none that's covered by a test which a criterion names. Runs, reviews, exceptions and
+  reservations make no difference. It doesn't hold the release. `Report.uncovered_changes` has each
+  component to which one was made, with the id of its latest own change. The sample tool prints them
+  just before the requirements, as in `radio: CR-1`.
 - **Reserved tests.** To save a scarce rig, list the ids of the tests that need it in the dossier, as
   in `reserved_tests: vec!["burn".into()]`. Order and repeats don't matter. The reruns are then
   chosen from the other tests, even if that takes more of them. Nothing else in the report changes,

@@ -9,6 +9,7 @@ import ./src/findings { judge }
 import ./src/freshness
 import ./src/report { Counts, Finding, Obstacle, Report, TestFinding }
 import ./src/terms
+import ./src/uncovered { uncovered_changes }
 import ./src/validation { Problem, validate }
 
 // Says which requirements still have valid evidence, and what's holding up the release.
@@ -203,7 +204,7 @@ export fn assess(dossier: Dossier) -> Report fails Problem {
     tests: states.map((test, state) => TestFinding { test, state }),
     unnamed_failures: criteria.unnamed_failures(dossier, states),
     indirect_changes: changes.explain(dossier),
-    uncovered_changes: [],
+    uncovered_changes: uncovered_changes(dossier, changes),
   }
 }
 

@@ -105,7 +105,7 @@ pub fn unnamed_failures(dossier: Dossier, states: Map<Text, TestState>) -> List<
     .map(test => test.id)
 }
 
-fn named_tests(requirements: [Requirement]) -> Set<Text> {
+pub fn named_tests(requirements: [Requirement]) -> Set<Text> {
   claim every test: Text {
     result.has(test) == any requirement in requirements { names_test(requirement, test) }
   }

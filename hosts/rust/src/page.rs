@@ -27,6 +27,11 @@ pub fn write(out: &mut impl Write, release: &str, report: &Report) -> Result<()>
         "Failed tests that no requirement names",
         report.unnamed_failures.iter().cloned(),
     )?;
+    section(
+        out,
+        "Changes that no requirement covers",
+        report.uncovered_changes.iter().map(|it| format!("{}: {}", it.component, it.change)),
+    )?;
     section(out, "Requirements", report.findings.iter().flat_map(finding_lines))?;
     section(out, "Stale tests", report.tests.iter().filter_map(stale_line))?;
     section(

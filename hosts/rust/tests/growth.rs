@@ -190,6 +190,16 @@ fn a_ring_of_components_that_each_use_both_neighbors() {
 }
 
 #[test]
+fn a_ring_of_changed_components_that_a_tested_one_uses_and_as_many_that_are_uncovered() {
+    assert_linear(|dossier, i, n| {
+        add_user(dossier, i, &[(i + 2) % n]);
+        if i % 2 == 0 {
+            dossier.dependencies.push(Dependency { user: "C".into(), used: format!("C{i}") });
+        }
+    });
+}
+
+#[test]
 fn many_users_of_a_component_with_many_changes() {
     assert_linear(|dossier, i, _| {
         add_user(dossier, i, &[0]);

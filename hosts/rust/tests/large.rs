@@ -179,3 +179,14 @@ fn a_great_many_reserved_tests_are_left_out_unless_nothing_else_will_do() {
     }
     assert!(reruns(&dossier).eq((0..SIZE).map(|i| format!("rig {i}"))));
 }
+
+#[test]
+fn one_requirement_covers_all_that_it_uses_in_a_very_long_chain_and_none_of_the_rest() {
+    let mut dossier = with_dependencies((1..SIZE).map(|i| (i - 1, i)));
+    dossier.requirements = vec![dossier.requirements.swap_remove(SIZE / 2)];
+
+    let thread = std::thread::Builder::new().stack_size(256 << 10);
+    let report = thread.spawn(move || assess(&dossier).unwrap()).unwrap().join().unwrap();
+    let entry = |i| UncoveredChange { component: format!("C{i}"), change: format!("CR{i}") };
+    assert!(report.uncovered_changes.into_iter().eq((0..SIZE / 2).map(entry)));
+}

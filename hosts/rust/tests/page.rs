@@ -66,10 +66,11 @@ fn a_failure_that_no_requirement_names_follows_the_counts_until_it_is_answered()
     assert_eq!(top_of_page(&dossier), with_ping);
 
     dossier.changes.push(change("CR-1", "radio", 3));
-    assert_eq!(top_of_page(&dossier), with_ping);
+    let uncovered = "\nChanges that no requirement covers\n  radio: CR-1\n";
+    assert_eq!(top_of_page(&dossier), with_ping + uncovered);
 
     dossier.runs.push(run("ping", 4, Outcome::Passed));
-    assert_eq!(top_of_page(&dossier), counts);
+    assert_eq!(top_of_page(&dossier), format!("{counts}{uncovered}"));
 }
 
 #[test]
@@ -107,6 +108,9 @@ Reruns
     let ready = "\
 Release 2.0: READY
 1 met, 0 excused, 0 failed, 0 lacking evidence
+
+Changes that no requirement covers
+  maths: CR-1
 
 Requirements
   R: met
