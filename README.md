@@ -120,6 +120,8 @@ in [src/terms/](src/terms), state the rules above without calling any of the lib
 - **Standing failures.** Every test that has one shows in a requirement's gaps or in
   `Report.unnamed_failures`, and never in both. The second has just those that no criterion names,
   once each, in the order of the dossier's tests.
+- **Uncovered changes.** `Report.uncovered_changes` has one entry for each component to which an
+  uncovered change was made, and no others. Each names the latest change that was made to it.
 - **Met.** A requirement is met exactly when its own evidence is complete, and so is that of every
   requirement below it that has no exception in force. Complete means that each criterion has a valid
   test, none of its tests has a standing failure, each reviewer's last word is an approval that isn't
@@ -167,8 +169,9 @@ the changes that are in it, or every pass on that build is stale.
 Examples, generated dossiers and calls from Rust check the rest:
 
 - The wording of every message.
-- The order of the reruns, of the changes that came through dependencies, and of the lists inside a
-  finding, a rerun or a test's state, and which change is named when the rules leave a tie.
+- The order of the reruns, of the uncovered changes and those that came through dependencies, and of
+  the lists inside a finding, a rerun or a test's state, and which change is named when the rules
+  leave a tie.
 - That no gap, supporting test, signature or change is needlessly repeated.
 - That giving the listed signatures clears their obstacles from the next report.
 - That the reruns are few. They aren't always the fewest possible, but for n obstacles they're at
@@ -182,5 +185,5 @@ Examples, generated dossiers and calls from Rust check the rest:
   changes to its component, 100,000 components in a chain, in a ring or all using one, 100,000
   reserved tests, and that time grows about in step with each of the dossier's lists.
 
-The statuses, standing failures, stale passes, chains and reruns are also compared with
-[a plain model](tests/model.tests), as a check on the terms.
+The statuses, standing failures, stale passes, chains, uncovered changes and reruns are also compared
+with [a plain model](tests/model.tests), as a check on the terms.

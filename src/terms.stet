@@ -13,6 +13,7 @@ part terms/gaps
 part terms/obstacles
 part proofs/nesting
 part proofs/dependencies
+part proofs/uncovered
 part proofs/statuses
 part proofs/reruns
 part proofs/reserved

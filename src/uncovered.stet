@@ -5,36 +5,63 @@ import ./changes { LastChanges }
 import ./criteria { named_tests }
 import ./dossier { Dependency, Dossier }
 import ./report { UncoveredChange }
-import ./terms { reaches_any, uses_directly }
+import ./terms { reaches_any }
 
 // Returns the latest change to each component whose changes are uncovered, in the dossier's order.
 pub fn uncovered_changes(dossier: Dossier, changes: LastChanges) -> List<UncoveredChange> {
   proved require changes.is_for(dossier), terms.has_sound_changes(dossier)
   claim terms.lists_uncovered_changes(dossier, result)
 
-  covered = with_all_they_use(checked_components(dossier), dossier.dependencies)
+  checked = checked_components(dossier)
+  covered = with_all_they_use(checked, dossier.dependencies)
   prove every change in dossier.changes {
     covered.has(change.component) == not terms.is_uncovered(dossier, change)
+  } by {
+    terms.covered_changes_reach_a_checked_component(dossier, checked, change)
   }
 
   uncovered = Set.of(
     dossier.components.filter(name => not covered.has(name) and changes.made_to(name) is not none)
   )
-  uncovered.map(component => {
+  prove every change in dossier.changes {
+    uncovered.has(change.component) == terms.is_uncovered(dossier, change)
+  }
+
+  entries = uncovered.map(component => {
     last = changes.made_to(component) else panic("each of these has changed")
     UncoveredChange { component, change: last.id }
   })
+
+  prove every component in uncovered {
+    any entry in entries { entry.component == component }
+  }
+
+  prove every entry in entries {
+    uncovered.has(entry.component)
+      and changes.made_to(entry.component) is some(last)
+      and last.id == entry.change
+  }
+
+  prove every entry in entries { terms.names_uncovered_change(dossier, entry) } by {
+    entry_is_true(dossier, changes, entry)
+  }
+
+  entries
+}
+
+proof fn entry_is_true(dossier: Dossier, changes: LastChanges, entry: UncoveredChange) {
+  require changes.is_for(dossier)
+  require changes.made_to(entry.component) is some(last) and last.id == entry.change
+  require every change in dossier.changes {
+    if change.component == entry.component { terms.is_uncovered(dossier, change) }
+  }
+
+  claim terms.names_uncovered_change(dossier, entry)
 }
 
 // Returns the components that a requirement lists, or that a test in a criterion covers.
 fn checked_components(dossier: Dossier) -> List<Text> {
-  claim every name: Text {
-    result.has(name) == any requirement in dossier.requirements {
-      requirement.components.has(name) or any test in dossier.tests {
-        terms.names_test(requirement, test.id) and test.components.has(name)
-      }
-    }
-  }
+  claim every name: Text { result.has(name) == terms.is_checked(dossier, name) }
 
   named = named_tests(dossier.requirements)
   dossier.requirements.flat_map(requirement => requirement.components)
@@ -50,12 +77,52 @@ fn with_all_they_use(components: [Text], dependencies: [Dependency]) -> Set<Text
 
   by_user = dependencies.group_by(dependency => dependency.user)
   var found = Set.of(components), pending = found.keys()
+  proof terms.each_reaches_itself(dependencies, components)
   while pending.pop() is some(user) {
-    direct = by_user.get(user) else continue
-    for dependency in direct {
-      if found.add(dependency.used) { pending.push(dependency.used) }
+    decreases (unfound(dependencies, found), pending.size)
+    invariant every name in components { found.has(name) }
+    invariant every name in pending { found.has(name) }
+    invariant every name in found { reaches_any(dependencies, name, components) }
+    invariant every dependency in dependencies {
+      if found.has(dependency.user) { pending.has(dependency.user) or found.has(dependency.used) }
     }
+
+    direct = by_user.get(user) else continue
+    spec before = found
+    proof terms.reaches_through(dependencies, user, components)
+    added = add_used(edit found, direct)
+    prove if added.first() is some(used) {
+      any dependency in dependencies {
+        dependency.used == used and found.has(used) and not before.has(used)
+      }
+    }
+
+    pending.append(added)
   }
 
+  proof terms.closed_set_has_all_that_reach(dependencies, found, components)
   found
+}
+
+// Adds the components that these dependencies use, and returns those that are new.
+fn add_used(edit found: Set<Text>, direct: [Dependency]) -> List<Text> {
+  claim every name: Text {
+    found.has(name) == ((old found).has(name) or result.has(name))
+  }
+
+  claim every dependency in direct { found.has(dependency.used) }
+  claim every name in result {
+    not (old found).has(name) and any dependency in direct { dependency.used == name }
+  }
+
+  var added = List<Text>()
+  for dependency in direct {
+    if found.add(dependency.used) { added.push(dependency.used) }
+  }
+
+  added
+}
+
+spec fn unfound(dependencies: [Dependency], found: Set<Text>) -> Int {
+  dependencies.count(dependency => not found.has(dependency.used))
 }
