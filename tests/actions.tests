@@ -2,7 +2,7 @@ import /evidence { assess }
 import /src/dossier { Dossier, Exception, Requirement, Test }
 import /src/report { Rerun, Signature }
 import /src/samples {
-  approval, change, exception, failure, pass, rejection, requirement, spacecraft,
+  approval, change, cr, exception, failure, pass, rejection, requirement, spacecraft, thruster,
 }
 
 // "dock" can show both requirements.
@@ -61,4 +61,24 @@ test "missing and stale signatures are listed, until an exception is in force" {
 
   dossier.exceptions[0].signed_by.push("Chair")
   expect assess(dossier).signatures == []
+}
+
+test "a reviewer who rejected is asked to sign, and the rejection stands until she approves" {
+  var dossier = Dossier {
+    ..thruster(),
+    runs: [pass("burn", 4)],
+    reviews: [rejection("R", "Ada", 2)],
+  }
+
+  dossier.requirements[0].reviewers = ["Ada", "Bo"]
+  if each(true, false) { dossier.changes.push(cr(1, "valve", 3)) }
+  report = assess(dossier)
+  expect report.verdict == :held and report.findings[0].status == :failed and report.reruns == []
+  expect report.signatures == [
+    Signature { signer: "Ada", requirement: "R", purpose: :review },
+    Signature { signer: "Bo", requirement: "R", purpose: :review },
+  ]
+
+  dossier.reviews += [approval("R", "Ada", 5), approval("R", "Bo", 5)]
+  expect assess(dossier).verdict == :ready
 }
