@@ -141,7 +141,7 @@ test "after the listed reruns and signatures, only what needs a fix is left" (se
     expect after.reruns == [] and after.signatures == []
     for obstacle in after.obstacles {
       if obstacle.gap is :failure_below(_) | :evidence_lacking_below(_) { continue }
-      expect obstacle.gap is :test_failed(_) | :rejected_by(_) | :nothing_verifies_it
+      expect obstacle.gap is :test_failed(_) | :nothing_verifies_it
       expect before.obstacles.has(obstacle)
     }
   }
