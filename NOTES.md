@@ -30,6 +30,7 @@
 14. A dossier with no reserved tests gets the report that it got before tests could be reserved.
 15. A reserved test is a rerun only if it's needed for a gap that no unreserved test can close.
 16. The report's list of uncovered changes has just the components to which one was made.
+17. Every obstacle that's a missing, stale or rejecting review has its signature listed.
 
 ## Other rules
 - Times are compared to the microsecond. A change at the very moment of a pass or an approval makes
@@ -39,8 +40,10 @@
 - If an approval and a rejection have the same time, the rejection counts.
 - A rejection never goes stale. Nor does an exception, which lasts for its release whatever changes.
 - An approval may cover no component, as for a document, and then no change makes it stale.
-- A criterion's test that fails on today's software, or a reviewer's rejection, is an obstacle that
-  needs a fix or an exception. It isn't listed among the reruns or the signatures.
+- A criterion's test that fails on today's software is an obstacle that needs a fix or an exception.
+  It isn't listed among the reruns.
+- A reviewer who rejected is among the signatures whether or not anything has been fixed. Until that
+  reviewer approves, the rejection stands.
 - The reserved tests that have to be rerun are a compact set for the gaps that only they can close,
   even if another choice of them would make the whole list shorter.
 - Nothing is asked for on behalf of an excused requirement. While an exception still lacks a

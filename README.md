@@ -151,8 +151,9 @@ in [src/terms/](src/terms), state the rules above without calling any of the lib
   can close that obstacle, and no other rerun does. Reserving declared tests never gets a dossier
   refused, or changes its verdict or unnamed failures. Findings and test states follow the same
   rules whatever is reserved.
-- **Signatures.** There's one for each obstacle that's a missing or stale review or an unsigned
-  exception, with the right signer, requirement and purpose, and there are no others.
+- **Signatures.** There's one for each obstacle that's a missing, stale or rejecting review or an
+  unsigned exception, in the obstacles' order and with the right signer, requirement and purpose.
+  There are no others.
 - **Changes.** Adding changes to a dossier never turns a held release into a ready one, and never
   gets a requirement met, unless one of them answers a standing failure with a pass that's already
   there.

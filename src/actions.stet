@@ -121,14 +121,15 @@ fn need_of(gap: Gap) -> List<Text>? {
   }
 }
 
-// Returns the signatures that are missing or stale, in the order of the obstacles.
+// Returns the signatures that the obstacles are waiting for, in order. A reviewer who rejected is
+// always asked, since a dossier can't show whether the objection has been met.
 pub fn signatures(obstacles: [Obstacle]) -> List<Signature> {
   claim are_signatures_for(result, obstacles)
 
   obstacles.filter_map(obstacle => {
     requirement = obstacle.requirement
     match obstacle.gap {
-      :review_missing(signer) | :review_stale(signer, _) => Signature {
+      :review_missing(signer) | :review_stale(signer, _) | :rejected_by(signer) => Signature {
         signer,
         requirement,
         purpose: :review,

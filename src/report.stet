@@ -12,7 +12,8 @@ pub data Report {
   // passing. None of them can be left out, and a reserved one is only here for an obstacle that no
   // unreserved test can close.
   reruns: List<Rerun>,
-  // The missing and stale signatures among the obstacles.
+  // One for each obstacle that's a missing, stale or rejecting review, or an unsigned exception, in
+  // order.
   signatures: List<Signature>,
   // One for each requirement, in the dossier's order.
   findings: List<Finding>,

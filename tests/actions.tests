@@ -42,7 +42,7 @@ test "a failed test is rerun once the software has changed, whatever else has pa
   expect assess(dossier).reruns == [Rerun { test: "burn", requirements: ["R"] }]
 }
 
-test "missing and stale signatures are listed, until an exception is in force" {
+test "missing, stale and rejecting signatures are listed, until an exception is in force" {
   var dossier = Dossier {
     ..spacecraft(),
     requirements: [
@@ -56,6 +56,7 @@ test "missing and stale signatures are listed, until an exception is in force" {
   expect assess(dossier).signatures == [
     Signature { signer: "Ada", requirement: "R", purpose: :review },
     Signature { signer: "Bo", requirement: "R", purpose: :review },
+    Signature { signer: "Di", requirement: "R", purpose: :review },
     Signature { signer: "Chair", requirement: "R", purpose: :exception("X") },
   ]
 
