@@ -111,7 +111,18 @@ test "a reserved rerun is still needed after every unreserved test has passed" (
         .map(test => test.id)
         .filter(id => id != skipped and (booked.has(id) or not dossier.reserved_tests.has(id)))
       runs = dossier.runs + others.map(id => pass(id, 50))
-      expect assess(Dossier { ..dossier, runs }).reruns.any(rerun => rerun.test == skipped)
+      after = assess(Dossier { ..dossier, runs })
+      expect after.reruns.size == 1
+
+      // Another reserved test may take its place, but only one that closes all the same gaps.
+      listed = after.reruns[0].test
+      expect dossier.reserved_tests.has(listed)
+      for obstacle in after.obstacles {
+        if obstacle.gap is :failure_not_retested(test) { expect test == skipped and test == listed }
+        if obstacle.gap is :untested(criterion) {
+          expect criterion.tests.has(skipped) and criterion.tests.has(listed)
+        }
+      }
     }
   }
 }

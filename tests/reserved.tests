@@ -139,3 +139,20 @@ test "one reserved test is preferred to two that would make the list shorter" {
 
   expect reruns(dossier) == ["unit-a, for A", "unit-b, for B", "shaker, for C, D"]
 }
+
+test "after some reruns have passed, an equally good reserved test may be listed for the rest" {
+  tests: List<Text> = ["rig", "shaker", "oven"]
+  choices: List<List<Text>> = [["rig"], ["shaker", "rig"], ["oven", "shaker"]]
+  var dossier = Dossier {
+    ..spacecraft(),
+    requirements: [Requirement { id: "A", criteria: choices.map(choice => any_of(choice)) }],
+    tests: tests.map(id => valve_test(id)),
+    reserved_tests: tests,
+  }
+
+  expect reruns(dossier) == ["rig, for A", "shaker, for A"]
+  dossier.runs.push(pass("rig", 1))
+  expect reruns(dossier) == ["oven, for A"]
+  dossier.runs.push(pass("shaker", 1))
+  expect assess(dossier).verdict == :ready
+}
