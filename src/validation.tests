@@ -188,6 +188,32 @@ test "a blank reviewer is refused, and its requirement is named" {
   expect refusal(dossier) == "a reviewer of requirement R is blank"
 }
 
+fn signed_by_only(signer: Str) -> Dossier {
+  exceptions = [Exception { ..exception("X", "R"), signed_by: [signer] }]
+  Dossier { ..thruster(), exception_signers: [signer], exceptions }
+}
+
+test "a signer who can't be seen is refused" {
+  dossier = signed_by_only(each("\u{feff}", "\u{200b} ", "\u{0}"))
+  expect refusal(dossier) == "an exception signer is blank"
+}
+
+test "a reviewer who can't be seen is refused" {
+  dossier = with_requirements([Requirement { id: "R", reviewers: ["\u{2060}"] }])
+  expect refusal(dossier) == "a reviewer of requirement R is blank"
+}
+
+test "a blank release name is refused, whether or not there are exceptions" {
+  release = each("", " ", "\u{feff}")
+  var dossier = Dossier { ..thruster(), release }
+  if each(false, true) {
+    dossier.exceptions.push(Exception { ..exception("X", "R"), release })
+  }
+
+  if each(false, true) { dossier.exception_signers = [] }
+  expect refusal(dossier) == "the release's name is blank"
+}
+
 test "a reviewer below or beside a requirement doesn't do for its components, nor does a test" {
   dossier = with_requirements([
     Requirement { id: "top" },

@@ -71,3 +71,15 @@ test "a blank signature is ignored, and no name is trimmed" {
   dossier.exceptions[0].signed_by = ["", " Chair"]
   expect statuses(assess(dossier)) == [:failed]
 }
+
+test "a signer whose name starts with a byte order mark is someone else" {
+  var dossier = Dossier {
+    ..thruster(),
+    exception_signers: ["\u{feff}Chair"],
+    exceptions: [exception("X", "R")],
+  }
+
+  expect statuses(assess(dossier)) == [:lacking_evidence]
+  dossier.exceptions[0].signed_by.push("\u{feff}Chair")
+  expect statuses(assess(dossier)) == [:excused("X")]
+}
