@@ -119,7 +119,7 @@ export fn assess(dossier: Dossier) -> Report fails Problem {
         any exception in dossier.exceptions {
           exception.id == id
             and terms.excuses(dossier, exception, finding.requirement)
-            and any name in exception.signed_by { terms.names_someone(name) }
+            and any name in exception.signed_by { terms.is_visible(name) }
         }
       }
     }
@@ -182,7 +182,7 @@ export fn assess(dossier: Dossier) -> Report fails Problem {
   prove every exception in dossier.exceptions {
     if exception.release == dossier.release
         and terms.is_signed(exception, dossier.exception_signers) {
-      any name in exception.signed_by { terms.names_someone(name) }
+      any name in exception.signed_by { terms.is_visible(name) }
     }
   }
 

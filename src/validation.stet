@@ -133,7 +133,7 @@ fn distinct_ids(ids: [Text], entry: fn(Str) -> Entry) -> Set<Text> fails Problem
 
 // `Str.is_blank` would also count characters that aren't spaces, such as a zero-width joiner.
 fn is_blank(name: Str) -> Bool {
-  claim result == not terms.names_someone(name)
+  claim result == not terms.is_visible(name)
 
   name.chars.all(c => c.is_space())
 }

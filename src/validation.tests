@@ -214,6 +214,21 @@ test "a blank release name is refused, whether or not there are exceptions" {
   expect refusal(dossier) == "the release's name is blank"
 }
 
+fn codes(first: Int, last: Int) -> List<Int> { List.filled_by(last - first + 1, i => first + i) }
+
+test "a signer, a reviewer and a release are blank for just the same, listed characters" {
+  controls = codes(0, 0x1f) + codes(0x7f, 0x9f)
+  spaces = codes(0x2000, 0x200a) + [0x20, 0xa0, 0x1680, 0x2028, 0x2029, 0x202f, 0x205f, 0x3000]
+  blank = Set.of(controls + spaces + codes(0x200b, 0x200f) + [0x2060, 0xfeff])
+  for code in codes(0, 0x30ff) + codes(0xfe00, 0x100ff) {
+    name = "{Char(code)}"
+    reviewed = with_requirements([Requirement { id: "R", reviewers: [name] }])
+    for dossier in [signed_by_only(name), reviewed, Dossier { ..thruster(), release: name }] {
+      expect (refusal(dossier) is not none) == blank.has(code)
+    }
+  }
+}
+
 test "a reviewer below or beside a requirement doesn't do for its components, nor does a test" {
   dossier = with_requirements([
     Requirement { id: "top" },

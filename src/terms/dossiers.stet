@@ -3,7 +3,8 @@
 part of terms
 
 pub spec fn is_well_formed(dossier: Dossier) -> Bool {
-  not dossier.requirements.is_empty()
+  is_visible(dossier.release)
+    and not dossier.requirements.is_empty()
     and has_distinct_tests(dossier)
     and has_distinct_requirements(dossier)
     and has_sound_nesting(dossier)
@@ -117,13 +118,17 @@ pub spec fn has_sound_exceptions(dossier: Dossier) -> Bool {
     }
 }
 
-// Whether the name has anything besides spaces, tabs and line breaks.
-pub spec fn names_someone(name: Str) -> Bool {
-  any c in name.chars { not c.is_space() }
+// Whether the name has anything besides white space, control characters and these invisible ones.
+pub spec fn is_visible(name: Str) -> Bool {
+  any c in name.chars {
+    not c.is_space()
+      and not (Int(c) <= 0x1f or 0x7f <= Int(c) <= 0x9f)
+      and not (0x200b <= Int(c) <= 0x200f or Int(c) == 0x2060 or Int(c) == 0xfeff)
+  }
 }
 
 pub spec fn has_blank(names: [Text]) -> Bool {
-  any name in names { not names_someone(name) }
+  any name in names { not is_visible(name) }
 }
 
 pub spec fn declares_requirement(dossier: Dossier, id: Str) -> Bool {
