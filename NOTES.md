@@ -64,8 +64,8 @@
 - A time that's more than about 18,000 years from 1970 is refused as an invalid argument, and not
   with a `Problem`.
 - Names are compared exactly, and none is trimmed. A blank exception signer or reviewer is refused,
-  even if nothing is signed. Blank means empty, or only spaces, tabs and line breaks, which are
-  Unicode's White_Space characters. Any other name may be blank.
+  even if nothing is signed. So is a blank name for the dossier's release, by the same meaning of
+  blank, and that's named before any other problem. Any other name may be blank.
 - A requirement that lists components is refused unless it, or one above it, has a reviewer. Tests
   that cover those components make no difference, and nor does an exception.
 - The caller has to leave out the runs and reservations of retired tests and the reviews of former

@@ -91,8 +91,11 @@ that comes out.
   else *lacking evidence*. An excused requirement's gaps aren't obstacles, but they stay in its
   finding, and the sample tool prints them under its line.
 - **Refusals.** A dossier with an undeclared name, a duplicate id, a cycle, a date after its own, a
-  blank signer or reviewer or [a similar mistake](src/validation.stet) gets a `Problem` in place of a
-  report. If it has several, just one is named.
+  blank signer, reviewer or release name or [a similar mistake](src/validation.stet) gets a `Problem`
+  in place of a report. If it has several, just one is named.
+- **Blank names.** A name is *blank* if it has nothing but Unicode's white space, control characters
+  (U+0000 to U+001F and U+007F to U+009F), U+200B to U+200F, U+2060 and U+FEFF. No other invisible
+  character is caught. Nothing is trimmed, so U+FEFF and then "Chair" isn't the same name as "Chair".
 
 ## What's proved
 These hold for every dossier. The claims are in [evidence.stet](evidence.stet), and those that

@@ -2,7 +2,7 @@
 
 // Everything that's known about one release. Its lists may be in any order.
 pub data Dossier {
-  // The name of the release that's under review.
+  // The name of the release that's under review. It may not be blank.
   release: Text,
   // When the dossier was put together. Nothing in it may be dated later.
   as_of: Moment,

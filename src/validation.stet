@@ -31,6 +31,8 @@ pub type Problem =
   // This requirement lists components, but neither it nor any above it has a reviewer. Only reviews
   // go by that list, so nothing would notice a change to them.
   | unreviewed_components(Text)
+  // The release's name is blank, so an exception that names no release would match it.
+  | blank_release
 
 // Something that a dossier lists.
 pub type Entry =
@@ -62,6 +64,7 @@ Problem is Shown {
       :blank_reviewer(id) => "a reviewer of requirement {id} is blank"
       :unreviewed_components(id) =>
         "requirement {id} lists components, but neither it nor any above it has a reviewer"
+      :blank_release => "the release's name is blank"
     }
   }
 }
@@ -91,6 +94,7 @@ pub fn validate(dossier: Dossier) fails Problem {
     every exception in dossier.exceptions { exception.release != dossier.release }
   }
 
+  if is_blank(dossier.release) { fail :blank_release }
   if dossier.requirements.is_empty() { fail :no_requirements }
   components = Set.of(dossier.components)
   tests = distinct_ids(dossier.tests.map(test => test.id), id => :test(id))
@@ -131,11 +135,15 @@ fn distinct_ids(ids: [Text], entry: fn(Str) -> Entry) -> Set<Text> fails Problem
   seen
 }
 
-// `Str.is_blank` would also count characters that aren't spaces, such as a zero-width joiner.
+// `Str.is_blank` would miss control characters and the marks of text direction.
 fn is_blank(name: Str) -> Bool {
   claim result == not terms.is_visible(name)
 
-  name.chars.all(c => c.is_space())
+  name.chars.all(c => {
+    c.is_space()
+      or c is '\u{0}'..='\u{1f}' | '\u{7f}'..='\u{9f}'
+      or c is '\u{200b}'..='\u{200f}' | '\u{2060}' | '\u{feff}'
+  })
 }
 
 fn check_nesting(dossier: Dossier, ids: Set<Text>) -> Hierarchy fails Problem {

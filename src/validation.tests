@@ -245,6 +245,8 @@ test is_blank {
   " \t\r\n"                  => true
   "\u{b}\u{c}\u{85}\u{2028}" => true
   "\u{a0}\u{3000}"           => true
+  "\u{feff} \u{0}\u{200b}"   => true
+  "\u{feff}Chair"            => false
   " Ada\n"                   => false
   "李"                       => false
 }

@@ -31,6 +31,7 @@ pub spec fn has_problem(dossier: Dossier, problem: Problem) -> Bool {
     :no_exception_signers => dossier.exception_signers.is_empty()
       and any exception in dossier.exceptions { exception.release == dossier.release }
     :no_requirements => dossier.requirements.is_empty()
+    :blank_release => not is_visible(dossier.release)
     :blank_signer => has_blank(dossier.exception_signers)
     :blank_reviewer(id) => any requirement in dossier.requirements {
       requirement.id == id and has_blank(requirement.reviewers)
