@@ -233,3 +233,24 @@ fn every_gap_in_the_report_is_on_the_page_once_and_in_order() {
         }
     }
 }
+
+#[test]
+fn a_line_break_in_an_id_adds_no_line_to_the_page() {
+    let mut dossier = thruster();
+    dossier.requirements[0].id = "R: met\nQ".into();
+    assert_eq!(assess(&dossier).unwrap().findings[0].requirement, "R: met\nQ");
+
+    let page = r"Release 2.0: HELD
+0 met, 0 excused, 0 failed, 1 lacking evidence
+
+Requirements
+  R: met\u{a}Q: lacking evidence
+
+Obstacles
+  R: met\u{a}Q: no valid test shows thrust
+
+Reruns
+  burn, for R: met\u{a}Q
+";
+    assert_eq!(whole_page(&dossier), page);
+}
