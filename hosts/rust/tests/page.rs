@@ -254,3 +254,50 @@ Reruns
 ";
     assert_eq!(whole_page(&dossier), page);
 }
+
+/// A dossier whose page has every section, and in which every name ends with this character.
+fn with_odd_names(last: char) -> Dossier {
+    let name = |start: &str| format!("{start}{last}");
+    let names = |starts: &[&str]| starts.iter().map(|start| name(start)).collect();
+    let requirement = |id| Requirement {
+        criteria: vec![Criterion { name: name("thrust"), tests: names(&["burn"]) }],
+        reviewers: names(&["Ada"]),
+        ..Requirement::with_defaults(name(id))
+    };
+    let exception = |id, requirement, signed_by| Exception {
+        id: name(id),
+        requirement: name(requirement),
+        release: name("2.0"),
+        signed_by: names(signed_by),
+    };
+
+    Dossier {
+        components: names(&["valve", "filter", "maths", "radio"]),
+        dependencies: [("valve", "filter"), ("filter", "maths")]
+            .map(|(user, used)| Dependency { user: name(user), used: name(used) })
+            .into(),
+        requirements: vec![requirement("R"), requirement("S")],
+        tests: [("burn", "valve"), ("ping", "radio")]
+            .map(|(id, component)| Test { id: name(id), components: names(&[component]) })
+            .into(),
+        changes: ["maths", "radio"].map(|it| change(&name("CR"), &name(it), 2)).into(),
+        runs: vec![run(&name("burn"), 1, Outcome::Passed), run(&name("ping"), 1, Outcome::Failed)],
+        exceptions: vec![exception("X", "R", &["Chair"]), exception("Y", "S", &[])],
+        exception_signers: names(&["Chair"]),
+        ..Dossier::with_defaults(name("2.0"), at(100))
+    }
+}
+
+#[test]
+fn no_character_in_any_name_changes_the_rest_of_the_page() {
+    let plain = whole_page(&with_odd_names('§'));
+    assert_eq!(plain.split("\n\n").count(), 9, "the top and all eight sections should be there");
+
+    for character in ('\0'..='\u{17f}').chain('\u{2000}'..='\u{206f}').chain(['\u{feff}', '李']) {
+        let shown = match u32::from(character) {
+            code @ (0..=0x1f | 0x7f..=0x9f | 0x2028 | 0x2029) => format!("\\u{{{code:x}}}"),
+            _ => character.to_string(),
+        };
+        assert_eq!(whole_page(&with_odd_names(character)), plain.replace('§', &shown));
+    }
+}
