@@ -96,6 +96,9 @@ that comes out.
 - **Blank names.** A name is *blank* if it has nothing but Unicode's white space, control characters
   (U+0000 to U+001F and U+007F to U+009F), U+200B to U+200F, U+2060 and U+FEFF. No other invisible
   character is caught. Nothing is trimmed, so U+FEFF and then "Chair" isn't the same name as "Chair".
+- **Names on the page.** The report keeps names as they were given, so a tool that prints it has to
+  escape them. The sample tool prints each control character, U+2028 and U+2029 as its code, as in
+  `\u{a}`.
 
 ## What's proved
 These hold for every dossier. The claims are in [evidence.stet](evidence.stet), and those that

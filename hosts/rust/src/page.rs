@@ -12,7 +12,7 @@ pub fn write(out: &mut impl Write, release: &str, report: &Report) -> Result<()>
         Verdict::Held => "HELD",
     };
     let counts = &report.counts;
-    writeln!(out, "Release {release}: {verdict}")?;
+    writeln!(out, "Release {}: {verdict}", escaped(release))?;
     writeln!(
         out,
         "{} met, {} excused, {} failed, {} lacking evidence",
@@ -50,7 +50,21 @@ fn section(out: &mut impl Write, title: &str, lines: impl Iterator<Item = String
     if lines.peek().is_some() {
         writeln!(out, "\n{title}")?;
     }
-    lines.try_for_each(|line| writeln!(out, "  {line}"))
+    lines.try_for_each(|line| writeln!(out, "  {}", escaped(&line)))
+}
+
+/// Replaces each control character and line or paragraph separator with its code, as in `\u{a}`,
+/// so that no name can add a line to the page.
+fn escaped(text: &str) -> String {
+    let mut shown = String::with_capacity(text.len());
+    for character in text.chars() {
+        if character.is_control() || matches!(character, '\u{2028}' | '\u{2029}') {
+            shown.extend(character.escape_unicode());
+        } else {
+            shown.push(character);
+        }
+    }
+    shown
 }
 
 /// An excused requirement's gaps aren't among the obstacles, so they go under its own line.
