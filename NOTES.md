@@ -1,12 +1,5 @@
 # Notes
 
-## Open question
-- Should a reserved test be a rerun when nothing else can close a gap? That happens if all of a
-  criterion's tests are reserved, or if a reserved test's own failure has to be retested. The ticket
-  on reserved tests says to leave them out, but rule 6 says that the reruns close every gap that a
-  rerun can. Rule 6 is kept, so the test is listed, or the board could pass every rerun and only then
-  learn that it needs a rig. Neither the report nor the page marks it as reserved.
-
 ## Rules that must always hold
 1. No test supports a release, and no approval counts, once a change has reached anything that it
    covers, however long the chain of dependencies.
@@ -27,7 +20,7 @@
 12. Every chain in the report's list of changes that came through dependencies follows declared
     dependencies, and ends where its change was really made.
 13. Reserving a declared test changes nothing in the report but the reruns.
-14. A dossier with no reserved tests gets the report that it got before tests could be reserved.
+14. With no reserved tests, the reruns are chosen as they were before tests could be reserved.
 15. A reserved test is a rerun only if it's needed for a gap that no unreserved test can close.
 16. The report's list of uncovered changes has just the components to which one was made.
 17. Every obstacle that's a missing, stale or rejecting review has its signature listed.
@@ -45,7 +38,8 @@
 - A reviewer who rejected is among the signatures whether or not anything has been fixed. Until that
   reviewer approves, the rejection stands.
 - The reserved tests that have to be rerun are a compact set for the gaps that only they can close,
-  even if another choice of them would make the whole list shorter.
+  even if another choice of them would make the whole list shorter. Neither the report nor the page
+  marks such a rerun as reserved.
 - Nothing is asked for on behalf of an excused requirement. While an exception still lacks a
   signature, both that signature and the requirement's reruns and reviews are listed.
 - A requirement that has no gaps is met, even if it has an exception.
@@ -66,6 +60,8 @@
 - Names are compared exactly, and none is trimmed. A blank exception signer or reviewer is refused,
   even if nothing is signed. So is a blank name for the dossier's release, by the same meaning of
   blank, and that's named before any other problem. Any other name may be blank.
+- The page prints a backslash as it is, so a name that's really spelled `\u{a}` looks like one with
+  a line feed.
 - A requirement that lists components is refused unless it, or one above it, has a reviewer. Tests
   that cover those components make no difference, and nor does an exception.
 - The caller has to leave out the runs and reservations of retired tests and the reviews of former

@@ -111,3 +111,7 @@ first. Each follows the rules as they're written.
     requirements that 300 tests cover exactly, ten each, and added 1,500 tests that each cover about
     ten at random. With the 300 listed first in their criteria, there are 300 reruns, and with them
     listed last there are 515. That's within README.md's bound.
+
+## What the owner decided
+Cases 1, 2 and 7 have been mended. So have the unmentioned change in case 4, and the reviewer who
+rejected in case 13. All the rest stay as they were built, including the reserved rerun in case 5.
