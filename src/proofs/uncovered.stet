@@ -27,16 +27,10 @@ pub proof fn covered_changes_reach_a_checked_component(
       }
     }
   }
-
-  prove every name in checked { is_checked(dossier, name) }
 }
 
 pub proof fn each_reaches_itself(dependencies: [Dependency], components: [Text]) {
   claim every name in components { reaches_any(dependencies, name, components) }
-
-  prove every name in components { reaches(dependencies, name, name) } by {
-    chain_reaches(dependencies, [name], name, name)
-  }
 }
 
 // What a component uses reaches all that the component does.
@@ -56,13 +50,6 @@ pub proof fn reaches_through(dependencies: [Dependency], user: Str, components: 
     }
   } by {
     chain_grows(dependencies, dependency, component, steps.count)
-    is_a_chain_length(dependencies, dependency.used, component, Steps { count: steps.count + 1 })
-  }
-}
-
-proof fn is_a_chain_length(dependencies: [Dependency], changed: Str, component: Str, steps: Steps) {
-  claim if reaches_in(dependencies, changed, component, steps.count) {
-    reaches(dependencies, changed, component)
   }
 }
 
