@@ -114,8 +114,8 @@ in [src/terms/](src/terms), state the rules above without calling any of the lib
   is reported once, in the right state. A stale pass names the last change of each covered component
   that's been reached since it ran. A stale failure does the same, but ignores dependencies, and a
   change at its own moment.
-- **No buried failure.** A test that has ever failed supports nothing, unless a component that it
-  lists changed strictly later, and it passed strictly after that.
+- **No buried failure.** A test supports nothing unless, strictly after each of its failures, a
+  component that it lists changed, and it passed strictly after that change.
 - **Any chain.** However long the chain from a change to a component, a test that covers that
   component supports nothing until it has passed since. If a requirement's review takes in that
   component, it's met only if each of its reviewers has approved since.
@@ -187,7 +187,8 @@ Examples, generated dossiers and calls from Rust check the rest:
   all tests count as equally costly.
 - That reserving tests leaves all but the reruns identical, down to order and ties, and that with
   none reserved the reruns are chosen as they were before tests could be reserved.
-- Passing values to and from Rust, and the page that the Rust tool prints.
+- Passing values to and from Rust, and the page that the Rust tool prints, including that it shows
+  every gap and escapes every name.
 - Size: 100,000 requirements, side by side or nested that deep, 100,000 runs of one test with as many
   changes to its component, 100,000 components in a chain, in a ring or all using one, 100,000
   reserved tests, and that time grows about in step with each of the dossier's lists.
