@@ -6,24 +6,21 @@
 2. An exception covers only its named requirement and release, and only once it's fully signed.
 3. Every requirement is counted exactly once as met, excused, failed or lacking evidence.
 4. A failure that isn't excused shows in every requirement above it.
-5. A release is ready only if every requirement is met or excused. If it isn't ready, we're told why.
-6. The listed reruns close every gap that a rerun can close, and none of them can be left out.
-7. Changing the software never turns a held release into a ready one, or gets a requirement met. The
-   one exception is a change that, with a later pass already in the dossier, answers a failure.
-8. A test that has failed never supports a release until a component that it lists has itself
-   changed strictly later, and the test has passed since.
-9. Every test with a standing failure shows in a requirement's gaps or in the report's list of
-   failures that no criterion names, and never in both.
-10. What a refusal says of the dossier is true.
-11. Declaring a dependency never turns a held release into a ready one, gets a requirement met, or
-    clears a standing failure.
-12. Every chain in the report's list of changes that came through dependencies follows declared
-    dependencies, and ends where its change was really made.
-13. Reserving a declared test changes nothing in the report but the reruns.
-14. With no reserved tests, the reruns are chosen as they were before tests could be reserved.
-15. A reserved test is a rerun only if it's needed for a gap that no unreserved test can close.
-16. The report's list of uncovered changes has just the components to which one was made.
-17. Every obstacle that's a missing, stale or rejecting review has its signature listed.
+5. A test that has failed never supports a release until a component that it lists has itself
+   changed strictly later, and the test has passed since. Until then it shows in a requirement's
+   gaps or in the report's list of failures that no criterion names, and never in both.
+6. A release is ready only if every requirement is met or excused. If it isn't ready, we're told why,
+   and every obstacle that's a missing, stale or rejecting review has its signature listed.
+7. The listed reruns close every gap that a rerun can close, and none of them can be left out. A
+   reserved test is among them only if it's needed for a gap that no unreserved test can close, and
+   reserving a declared test changes nothing else in the report.
+8. Neither changing the software nor declaring a dependency ever turns a held release into a ready
+   one, gets a requirement met, or clears a standing failure. The one exception is a change that,
+   with a later pass already in the dossier, answers a failure.
+9. Every chain in the report's list of changes that came through dependencies follows declared
+   dependencies, and ends where its change was really made.
+10. The report's list of uncovered changes has just the components to which one was made.
+11. What a refusal says of the dossier is true.
 
 ## Other rules
 - Times are compared to the microsecond. A change at the very moment of a pass or an approval makes
