@@ -67,6 +67,15 @@ test "a change before a failure, or to another component, doesn't answer it" {
   expect report.tests[0].state == :failed and report.findings[0].status == :failed
 }
 
+test "a change that's entered again with a later date is another change, and can answer it" {
+  runs = [failure("burn", 2), pass("burn", 4)]
+  var dossier = Dossier { ..thruster(), runs, changes: [cr(1, "valve", 1)] }
+  held = assess(dossier)
+  expect held.verdict == :held and held.findings[0].status == :failed
+  dossier.changes.push(cr(1, "valve", 3))
+  expect assess(dossier).verdict == :ready
+}
+
 test "a change at the moment of the pass leaves a stale failure" {
   report = retried(change("valve", 4))
   expect report.tests[0].state == :stale(:failed, ["valve@4"])

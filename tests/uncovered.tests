@@ -2,8 +2,8 @@
 // radio and maths that change.
 
 import /evidence { assess }
-import /src/dossier { Dossier }
-import /src/samples { cr, dependency, exception, failure, pass, thruster }
+import /src/dossier { Dossier, Requirement }
+import /src/samples { approval, cr, dependency, exception, failure, pass, thruster }
 
 fn forgetful() -> Dossier {
   Dossier {
@@ -43,6 +43,19 @@ test "a requirement covers the components that it lists" {
   dossier.requirements[0].components = ["radio"]
   dossier.requirements[0].reviewers = ["Ada"]
   expect uncovered(dossier) == ["maths: CR-1"]
+}
+
+test "a reviewer alone covers nothing, so the approval stands and the change is listed" {
+  dossier = Dossier {
+    ..thruster(),
+    requirements: [Requirement { id: "R", reviewers: ["Ada"] }],
+    reviews: [approval("R", "Ada", 1)],
+    changes: [cr(1, "valve", 2)],
+  }
+
+  report = assess(dossier)
+  expect report.verdict == :ready and report.findings[0].status == :met
+  expect uncovered(dossier) == ["valve: CR-1"]
 }
 
 test "any test in a criterion covers its components, and what they use" {

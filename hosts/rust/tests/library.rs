@@ -42,3 +42,16 @@ fn a_bad_dossier_arrives_as_a_problem_with_a_message() {
     assert_eq!(problem, Problem::InTheFuture(Entry::Change("CR-1".into())));
     assert_eq!(problem.to_string(), "change CR-1 is dated after the dossier");
 }
+
+#[test]
+fn a_date_too_far_from_1970_is_an_invalid_argument_and_not_a_problem() {
+    const YEAR: Duration = Duration::from_secs(31_556_952);
+    let dated =
+        |years: u32| Dossier { as_of: UNIX_EPOCH + YEAR * years, runs: vec![], ..dossier(0, 0) };
+    assert_eq!(assess(&dated(10_000)).unwrap().verdict, Verdict::Held);
+
+    let Err(stet::Error::Call(error)) = assess(&dated(20_000)) else {
+        panic!("the call itself should be refused");
+    };
+    assert_eq!(error.kind, stet::ErrorKind::InvalidArgument);
+}

@@ -122,6 +122,36 @@ Requirements
 }
 
 #[test]
+fn a_stale_failure_names_the_direct_change_though_a_later_one_came_through_a_dependency() {
+    let mut dossier = thruster();
+    dossier.components.push("maths".into());
+    dossier.dependencies.push(Dependency { user: "valve".into(), used: "maths".into() });
+    dossier.runs.push(run("burn", 1, Outcome::Failed));
+    dossier.changes = vec![change("CR-1", "valve", 2), change("CR-2", "maths", 3)];
+
+    let page = "\
+Release 2.0: HELD
+0 met, 0 excused, 0 failed, 1 lacking evidence
+
+Requirements
+  R: lacking evidence
+
+Stale tests
+  burn, since CR-1
+
+Changes that came through dependencies
+  valve: CR-2 to maths
+
+Obstacles
+  R: test burn failed, and hasn't run since the software changed
+
+Reruns
+  burn, for R
+";
+    assert_eq!(whole_page(&dossier), page);
+}
+
+#[test]
 fn changes_that_nothing_covers_come_just_before_the_requirements_if_there_are_any() {
     let mut dossier = thruster();
     dossier.components.push("maths".into());
@@ -182,6 +212,124 @@ Requirements
     assert_eq!(whole_page(&dossier), page);
 }
 
+#[test]
+fn each_pending_exception_asks_for_its_missing_signatures_in_order() {
+    let mut dossier = thruster();
+    dossier.exception_signers.push("Safety".into());
+    dossier.exceptions =
+        vec![exception("X1", "R"), Exception { signed_by: vec![], ..exception("X2", "R") }];
+
+    let page = "\
+Release 2.0: HELD
+0 met, 0 excused, 0 failed, 1 lacking evidence
+
+Requirements
+  R: lacking evidence
+
+Obstacles
+  R: no valid test shows thrust
+  R: Safety hasn't signed exception X1
+  R: Chair hasn't signed exception X2
+  R: Safety hasn't signed exception X2
+
+Reruns
+  burn, for R
+
+Signatures
+  Safety: exception X1 for R
+  Chair: exception X2 for R
+  Safety: exception X2 for R
+";
+    assert_eq!(whole_page(&dossier), page);
+}
+
+/// The thruster, with R below TOP, which has no criteria.
+fn thruster_with_parent() -> Dossier {
+    let mut dossier = thruster();
+    dossier.requirements[0].parent = Some("TOP".into());
+    dossier.requirements.push(Requirement::with_defaults("TOP".into()));
+    dossier
+}
+
+#[test]
+fn a_parent_that_is_only_met_by_an_exception_below_it_says_so() {
+    let mut dossier = thruster_with_parent();
+    dossier.runs.push(run("burn", 1, Outcome::Failed));
+    dossier.exceptions.push(exception("X", "R"));
+
+    let page = "\
+Release 2.0: READY
+1 met, 1 excused, 0 failed, 0 lacking evidence
+
+Requirements
+  R: excused by X
+    test burn fails
+  TOP: met, with an exception below it
+";
+    assert_eq!(whole_page(&dossier), page);
+}
+
+#[test]
+fn a_parent_s_exception_is_asked_for_though_its_failing_child_still_holds_the_release() {
+    let mut dossier = thruster_with_parent();
+    dossier.runs.push(run("burn", 1, Outcome::Failed));
+    dossier.exceptions.push(Exception { signed_by: vec![], ..exception("X", "TOP") });
+
+    let unsigned = "\
+Release 2.0: HELD
+0 met, 0 excused, 2 failed, 0 lacking evidence
+
+Requirements
+  R: failed
+  TOP: failed
+
+Obstacles
+  R: test burn fails
+  TOP: there's a failure in or below R
+  TOP: Chair hasn't signed exception X
+
+Signatures
+  Chair: exception X for TOP
+";
+    assert_eq!(whole_page(&dossier), unsigned);
+
+    let signed = "\
+Release 2.0: HELD
+0 met, 1 excused, 1 failed, 0 lacking evidence
+
+Requirements
+  R: failed
+  TOP: excused by X
+    there's a failure in or below R
+
+Obstacles
+  R: test burn fails
+";
+    dossier.exceptions[0].signed_by.push("Chair".into());
+    assert_eq!(whole_page(&dossier), signed);
+}
+
+#[test]
+fn a_parent_s_exception_can_waive_the_only_review_of_its_child_s_component() {
+    let mut dossier = thruster_with_parent();
+    dossier.requirements[0].components.push("radio".into());
+    dossier.requirements[1].reviewers.push("Ada".into());
+    dossier.runs.push(run("burn", 1, Outcome::Passed));
+    dossier.changes.push(change("CR-1", "radio", 2));
+    dossier.exceptions.push(exception("X", "TOP"));
+
+    let page = "\
+Release 2.0: READY
+1 met, 1 excused, 0 failed, 0 lacking evidence
+
+Requirements
+  R: met
+  TOP: excused by X
+    Ada hasn't reviewed it
+";
+    assert_eq!(whole_page(&dossier), page);
+}
+
 /// R is below TOP, beside a requirement that nothing verifies. Between them, the 256 choices of
 /// what to add give every kind of gap, and excuse each kind that can be excused.
 fn nested_thruster(choice: u8) -> Dossier {
@@ -196,10 +344,9 @@ fn nested_thruster(choice: u8) -> Dossier {
         |dossier| dossier.exceptions.push(Exception { signed_by: vec![], ..exception("X4", "R") }),
     ];
 
-    let mut dossier = thruster();
+    let mut dossier = thruster_with_parent();
     dossier.requirements[0].reviewers.push("Ada".into());
-    dossier.requirements.extend(["TOP", "BARE"].map(|id| Requirement::with_defaults(id.into())));
-    dossier.requirements[0].parent = Some("TOP".into());
+    dossier.requirements.push(Requirement::with_defaults("BARE".into()));
     dossier.requirements[2].parent = Some("TOP".into());
     for (bit, add) in additions.iter().enumerate() {
         if choice >> bit & 1 == 1 {
