@@ -37,20 +37,8 @@ export fn assess(dossier: Dossier) -> Report fails Problem {
 
   claim if succeeds { terms.are_test_findings(dossier, result.tests) }
 
-  // **No buried failure.** A test that has failed isn't cited, and its requirement isn't met, while
-  // all that it covers is as it was then.
-  claim if succeeds {
-    every i, finding in result.findings {
-      every test in dossier.tests {
-        if terms.has_fresh_run(dossier, test, :failed) {
-          not finding.supported_by.has(test.id)
-            and not (finding.status is :met and terms.names_test(dossier.requirements[i], test.id))
-        }
-      }
-    }
-  }
-
-  // A test that has ever failed is only cited if its software was then changed, and it then passed.
+  // **No buried failure.** A test that has ever failed is only cited if its software was then
+  // changed, and it then passed.
   claim if succeeds {
     every finding in result.findings {
       every failure in dossier.runs {
@@ -138,14 +126,9 @@ export fn assess(dossier: Dossier) -> Report fails Problem {
       and every i, finding in result.findings { finding.requirement == dossier.requirements[i].id }
   }
 
-  claim if succeeds { result.counts.total() == dossier.requirements.size }
   claim if succeeds { terms.are_counts_of(result.counts, result.findings) }
 
-  // **Failures rise.** A failing test, a rejection or a failure below fails a requirement, unless
-  // it's excused.
-  claim if succeeds { terms.failures_rise(dossier, result.findings) }
-
-  // Nothing is met above a requirement that holds up the release, however far below that is.
+  // **Nothing hides below.** Failures and missing evidence show in every requirement above them.
   claim if succeeds { terms.nothing_hides_below(dossier, result.findings) }
 
   // **An honest verdict.** A release is held exactly when something is open, and we're told what.
@@ -223,7 +206,7 @@ fn obstacles_in(findings: [Finding]) -> List<Obstacle> {
 }
 
 fn count(findings: [Finding]) -> Counts {
-  claim result.total() == findings.size and terms.are_counts_of(result, findings)
+  claim terms.are_counts_of(result, findings)
 
   Counts {
     met: findings.count(finding => finding.status is :met),

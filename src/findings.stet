@@ -9,9 +9,9 @@ import ./hierarchy { Hierarchy }
 import ./report { Finding, Gap, Status, TestState }
 import ./reviews
 import ./terms {
-  fails_within, failures_rise, has_distinct_requirements, has_distinct_tests, has_exception,
-  has_failure, has_failure_below, has_gap_below, has_own_gap, is_finding_on, is_open_within,
-  is_refuted, is_shown, is_within, lists_just,
+  fails_within, has_distinct_requirements, has_distinct_tests, has_exception, has_failure,
+  has_failure_below, has_gap_below, has_own_gap, is_finding_on, is_open_within, is_refuted,
+  is_shown, is_within, lists_just,
 }
 
 // Returns a finding for each requirement, in order.
@@ -30,7 +30,6 @@ pub fn judge(
 
   claim result.size == dossier.requirements.size
   claim every i, finding in result { is_finding_on(dossier, i, finding) }
-  claim failures_rise(dossier, result)
 
   requirements = dossier.requirements
   hierarchy = Hierarchy.of(dossier)
@@ -44,16 +43,6 @@ pub fn judge(
   for i, requirement in requirements {
     invariant findings.size == i
     invariant every j, done in findings { is_finding_on(dossier, j, done) }
-    invariant every j, done in findings {
-      has_failure_below(done.gaps) == terms.fails_below(dossier, j)
-        and terms.passes_failure_up(done) == fails_within(dossier, j)
-    }
-
-    invariant every j, done in findings {
-      if is_refuted(dossier, j) or terms.fails_below(dossier, j) {
-        done.status is :failed | :excused(_)
-      }
-    }
 
     proof terms.own_or_below(dossier, i)
     finding = finding_on(requirement, own[i] + below[i], reliefs[i], has_excused_below[i], states)
@@ -84,7 +73,6 @@ fn finding_on(
   }
 
   claim result.gaps.is_empty() == (old gaps).is_empty()
-  claim has_failure_below(result.gaps) == has_failure_below(old gaps)
 
   status = status_of(gaps, relief)
   unsigned = if status.holds_up_release() { relief.gaps() } else { [] }

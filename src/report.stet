@@ -36,8 +36,6 @@ pub type Verdict = ready | held
 // How many requirements have each status.
 pub data Counts { met: Size, excused: Size, failed: Size, lacking_evidence: Size }
 
-pub spec fn Counts.total(self) -> Int { @met + @excused + @failed + @lacking_evidence }
-
 // A gap that holds up the release.
 pub data Obstacle { requirement: Text, gap: Gap }
 

@@ -27,19 +27,66 @@ pub proof fn own_or_below(dossier: Dossier, at: Int) {
 
 pub proof fn exact_findings_hide_nothing(dossier: Dossier, findings: [Finding]) {
   require findings.size == dossier.requirements.size
-  require every i, finding in findings { has_status(dossier, i, finding.status) }
+  require every at, finding in findings { is_finding_on(dossier, at, finding) }
   claim nothing_hides_below(dossier, findings)
+
+  prove every at, finding in findings { shows_its_failures(dossier, at, finding) } by {
+    exact_finding_shows_its_failures(dossier, at, finding)
+  }
 
   prove every upper in 0..findings.size {
     every lower in 0..findings.size {
       if is_within(dossier.requirements, lower, upper) {
         (if is_open_within(dossier, lower) { is_open_within(dossier, upper) })
-          and if fails_within(dossier, lower) { fails_within(dossier, upper) }
+          and if fails_within(dossier, lower) {
+            fails_within(dossier, upper) and (lower == upper or fails_below(dossier, upper))
+          }
       }
     }
   } by {
-    within_an_ancestor(dossier.requirements, lower, upper)
+    shortfalls_rise(dossier, lower, upper)
   }
+}
+
+spec fn shows_its_failures(dossier: Dossier, at: Int, finding: Finding) -> Bool {
+  has_failure_below(finding.gaps) == fails_below(dossier, at)
+    and passes_failure_up(finding) == fails_within(dossier, at)
+    and if fails_within(dossier, at) or is_refuted(dossier, at) {
+      finding.status is :failed | :excused(_)
+    }
+}
+
+proof fn exact_finding_shows_its_failures(dossier: Dossier, at: Int, finding: Finding) {
+  require 0 <= at < dossier.requirements.size, is_finding_on(dossier, at, finding)
+  claim shows_its_failures(dossier, at, finding)
+
+  own_or_below(dossier, at)
+  prove every child, requirement in dossier.requirements {
+    if is_child(dossier.requirements, child, at) and fails_within(dossier, child) {
+      has_gap(dossier, at, :failure_below(requirement.id))
+    }
+  }
+}
+
+// What's wrong within a requirement is wrong within each one above it.
+proof fn shortfalls_rise(dossier: Dossier, lower: Int, upper: Int) {
+  require 0 <= lower < dossier.requirements.size, 0 <= upper < dossier.requirements.size
+  require is_within(dossier.requirements, lower, upper)
+  claim if is_open_within(dossier, lower) { is_open_within(dossier, upper) }
+  claim if fails_within(dossier, lower) {
+    fails_within(dossier, upper) and (lower == upper or fails_below(dossier, upper))
+  }
+
+  within_an_ancestor(dossier.requirements, lower, upper)
+  prove every child in 0..dossier.requirements.size {
+    if is_within(dossier.requirements, lower, child) and fails_within(dossier, lower) {
+      fails_within(dossier, child)
+    }
+  } by {
+    within_an_ancestor(dossier.requirements, lower, child)
+  }
+
+  within_by_children(dossier.requirements)
 }
 
 pub proof fn approvals_see_every_change(dossier: Dossier) {

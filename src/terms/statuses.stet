@@ -99,43 +99,29 @@ pub spec fn has_failure(gaps: [Gap]) -> Bool {
   any gap in gaps { gap is :test_failed(_) | :rejected_by(_) | :failure_below(_) }
 }
 
-// Whether each failure shows in its own requirement and in every one above, excused or not. The
-// only failure that goes no higher is an excused requirement's own.
-pub spec fn failures_rise(dossier: Dossier, findings: [Finding]) -> Bool {
-  findings.size == dossier.requirements.size
-    and every i, finding in findings {
-      if has_failing_test(dossier, dossier.requirements[i])
-          or is_rejected(dossier, dossier.requirements[i])
-          or any child, below in findings {
-            is_child(dossier.requirements, child, i) and passes_failure_up(below)
-          } {
-        finding.status is :failed | :excused(_)
-      }
-    }
-    and every parent, above in findings {
-      every child, below in findings {
-        if is_child(dossier.requirements, child, parent) and passes_failure_up(below) {
-          has_failure_below(above.gaps)
-        }
-      }
-    }
-}
-
+// Whether each failure shows in its own requirement and in every one above, excused or not, and
+// nothing is met above one that lacks evidence. The only failure that goes no higher is an excused
+// requirement's own.
 pub spec fn nothing_hides_below(dossier: Dossier, findings: [Finding]) -> Bool {
-  every upper, above in findings {
-    every lower, below in findings {
-      if is_within(dossier.requirements, lower, upper) {
-        match below.status {
-          :failed => above.status is :failed | :excused(_)
-          :lacking_evidence => above.status is not :met
-          :met | :excused(_) => true
+  findings.size == dossier.requirements.size
+    and (every at, requirement in dossier.requirements {
+      if has_failing_test(dossier, requirement) or is_rejected(dossier, requirement) {
+        findings[at].status is :failed | :excused(_)
+      }
+    })
+    and every upper, above in findings {
+      every lower, below in findings {
+        if is_within(dossier.requirements, lower, upper) {
+          (if passes_failure_up(below) {
+            above.status is :failed | :excused(_)
+              and (lower == upper or has_failure_below(above.gaps))
+          }) and if below.status is :lacking_evidence { above.status is not :met }
         }
       }
     }
-  }
 }
 
-pub spec fn passes_failure_up(finding: Finding) -> Bool {
+spec fn passes_failure_up(finding: Finding) -> Bool {
   finding.status is :failed or has_failure_below(finding.gaps)
 }
 
