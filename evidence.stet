@@ -14,93 +14,18 @@ import ./src/validation { Problem, validate }
 
 // Says which requirements still have valid evidence, and what's holding up the release.
 export fn assess(dossier: Dossier) -> Report fails Problem {
-  // **Fair refusals.** Every well-formed dossier gets a report, and no other does.
-  claim succeeds == terms.is_well_formed(dossier)
-  claim never panics
-  claim terminates
+  // **The brief's three rules.** The first two follow from the exact findings, below, and are
+  // spelled out as a check on that claim's terms. proved.stet has more checks of that kind.
 
-  // **True refusals.** The entry that's blamed really has the fault that it's blamed for.
-  claim if fails problem { terms.has_problem(dossier, problem) }
-
-  // **No stale evidence.** Only valid tests are cited, and a requirement isn't met without them.
-  claim if succeeds {
-    every finding in result.findings {
-      every test in finding.supported_by { terms.is_valid_evidence(dossier, test) }
-    }
-  }
-
+  // 1. Only valid tests support a requirement, and it isn't met without them.
   claim if succeeds {
     every i, finding in result.findings {
-      if finding.status is :met { terms.is_tested(dossier, dossier.requirements[i]) }
+      (every test in finding.supported_by { terms.is_valid_evidence(dossier, test) })
+        and if finding.status is :met { terms.is_tested(dossier, dossier.requirements[i]) }
     }
   }
 
-  claim if succeeds { terms.are_test_findings(dossier, result.tests) }
-
-  // **No buried failure.** A test that has ever failed is only cited if its software was then
-  // changed, and it then passed.
-  claim if succeeds {
-    every finding in result.findings {
-      every failure in dossier.runs {
-        if failure.outcome is :failed and finding.supported_by.has(failure.test) {
-          any fix in dossier.changes {
-            terms.covers(dossier, failure.test, fix.component) and any pass in dossier.runs {
-              pass.test == failure.test
-                and pass.outcome is :passed
-                and failure.started_at < fix.made_at < pass.started_at
-            }
-          }
-        }
-      }
-    }
-  }
-
-  // **No lost failure.** One that stands is in a requirement's gaps or listed apart, but not both.
-  claim if succeeds {
-    every test in dossier.tests {
-      if terms.has_standing_failure(dossier, test.id) {
-        terms.shows_failure_of(result.findings, test.id) != result.unnamed_failures.has(test.id)
-      }
-    }
-  }
-
-  claim if succeeds {
-    result.unnamed_failures
-      == dossier.tests
-        .filter(test => terms.is_unnamed_failure(dossier, test.id))
-        .map(test => test.id)
-  }
-
-  // **No missing or stale review.**
-  claim if succeeds {
-    every i, finding in result.findings {
-      if finding.status is :met { terms.is_approved(dossier, i) }
-    }
-  }
-
-  // **No unseen change** to a requirement's own components, or to those that they use.
-  claim if succeeds and result.findings.all(finding => finding.status is :met) {
-    terms.has_no_unseen_change(dossier)
-  }
-
-  // **True reasons.** Each change that came through dependencies is listed, with a real chain.
-  claim if succeeds {
-    terms.lists_indirect_changes(dossier, result.indirect_changes)
-  }
-
-  claim if succeeds {
-    every entry in result.indirect_changes {
-      terms.names_last_change(dossier, entry)
-        and terms.leads_to_its_change(dossier, result.indirect_changes, entry)
-    }
-  }
-
-  // **No unmentioned change.** Each that no requirement covers has its component listed.
-  claim if succeeds {
-    terms.lists_uncovered_changes(dossier, result.uncovered_changes)
-  }
-
-  // **Narrow exceptions.** An exception has to name the requirement and release, and be signed.
+  // 2. An exception covers only its named requirement and release, and somebody has signed it.
   claim if succeeds {
     every finding in result.findings {
       if finding.status is :excused(id) {
@@ -113,68 +38,77 @@ export fn assess(dossier: Dossier) -> Report fails Problem {
     }
   }
 
-  // **Exact findings.** Each has the status that the evidence calls for, no better and no worse,
-  // and lists all of the requirement's gaps and supporting tests, and no others.
+  // 3. Every requirement is counted exactly once.
+  claim if succeeds {
+    terms.has_distinct_requirements(dossier)
+      and result.findings.size == dossier.requirements.size
+      and (every i, finding in result.findings {
+        finding.requirement == dossier.requirements[i].id
+      })
+      and terms.are_counts_of(result.counts, result.findings)
+  }
+
+  // **The exact report.** With the third rule, these say what each of its parts is. None follows
+  // from the others.
+
+  // Exact findings, which fix most of the report. Each has the status that the evidence calls for,
+  // and lists all of its requirement's gaps and supporting tests, and no others.
   claim if succeeds {
     every i, finding in result.findings { terms.is_finding_on(dossier, i, finding) }
   }
 
-  // **Counted once.**
-  claim if succeeds {
-    terms.has_distinct_requirements(dossier)
-      and result.findings.size == dossier.requirements.size
-      and every i, finding in result.findings { finding.requirement == dossier.requirements[i].id }
-  }
-
-  claim if succeeds { terms.are_counts_of(result.counts, result.findings) }
-
-  // **Nothing hides below.** Failures and missing evidence show in every requirement above them.
-  claim if succeeds { terms.nothing_hides_below(dossier, result.findings) }
-
-  // **An honest verdict.** A release is held exactly when something is open, and we're told what.
-  claim if succeeds {
-    (result.verdict is :ready)
-      == result.findings.all(finding => finding.status is :met | :excused(_))
-  }
-
-  claim if succeeds { (result.verdict is :ready) == result.obstacles.is_empty() }
+  // No obstacle is lost or invented, and the release is ready just when each requirement has
+  // complete evidence of its own, or an exception.
+  claim if succeeds { result.obstacles == terms.obstacles_of(result.findings) }
   claim if succeeds { (result.verdict is :ready) == terms.is_ready(dossier) }
 
-  // **No obstacle is lost or invented.**
-  claim if succeeds { result.obstacles == terms.obstacles_of(result.findings) }
-
-  // **Enough reruns, and none to spare.** That they're few is only tested.
-  claim if succeeds { terms.are_enough(result.reruns, result.obstacles) }
-  claim if succeeds { terms.has_none_to_spare(result.reruns, result.obstacles) }
-  claim if succeeds { result.reruns.all_distinct(rerun => rerun.test) }
+  // There are enough reruns, none is spare, and a reserved test is only rerun where nothing else
+  // will do. That they're few is only tested.
   claim if succeeds {
-    every rerun in result.reruns { terms.names_those_it_helps(rerun, result.obstacles) }
+    terms.are_enough(result.reruns, result.obstacles)
+      and terms.has_none_to_spare(result.reruns, result.obstacles)
+      and terms.needs_each_reserved(result.reruns, result.obstacles, dossier.reserved_tests)
+      and result.reruns.all_distinct(rerun => rerun.test)
+      and every rerun in result.reruns { terms.names_those_it_helps(rerun, result.obstacles) }
   }
 
-  // **No needless rig time.** A reserved test is only rerun where nothing else will do.
-  claim if succeeds {
-    terms.needs_each_reserved(result.reruns, result.obstacles, dossier.reserved_tests)
-  }
-
-  // **The right signatures.**
+  // Each obstacle that's waiting for a signature has it listed.
   claim if succeeds {
     terms.are_signatures_for(result.signatures, result.obstacles)
   }
 
-  validate(dossier)
-  prove every exception in dossier.exceptions {
-    if exception.release == dossier.release
-        and terms.is_signed(exception, dossier.exception_signers) {
-      any name in exception.signed_by { terms.is_visible(name) }
-    }
+  // Each test is in its true state, and a standing failure that no criterion names is listed apart.
+  claim if succeeds { terms.are_test_findings(dossier, result.tests) }
+  claim if succeeds {
+    result.unnamed_failures == terms.unnamed_failures_of(dossier)
   }
 
+  // Each change that came through dependencies is listed, with a real chain.
+  claim if succeeds {
+    terms.lists_indirect_changes(dossier, result.indirect_changes)
+      and every entry in result.indirect_changes {
+        terms.names_last_change(dossier, entry)
+          and terms.leads_to_its_change(dossier, result.indirect_changes, entry)
+      }
+  }
+
+  // Each change that no requirement covers has its component listed.
+  claim if succeeds {
+    terms.lists_uncovered_changes(dossier, result.uncovered_changes)
+  }
+
+  // **Refusals.** Every well-formed dossier gets a report. Any other is refused, for a fault that
+  // it really has.
+  claim succeeds == terms.is_well_formed(dossier)
+  claim if fails problem { terms.has_problem(dossier, problem) }
+  claim never panics
+  claim terminates
+
+  validate(dossier)
+  proof terms.exceptions_in_force_are_visibly_signed(dossier)
   changes = LastChanges.of(dossier)
   states = freshness.test_states(dossier, changes)
   findings = judge(dossier, changes, states)
-  proof terms.approvals_see_every_change(dossier)
-  proof terms.named_failures_show(dossier, findings)
-  proof terms.exact_findings_hide_nothing(dossier, findings)
   proof terms.obstacles_follow_the_dossier(dossier, findings)
   obstacles = obstacles_in(findings)
   Report {

@@ -1,8 +1,125 @@
-// Rules that compare two assessments, or that hold for any chain of dependencies.
+// Rules that follow from the claims on `assess`. Those in the first group are about one report, and
+// those in the second compare two.
 
 import ./evidence { assess }
 import ./src/dossier { Change, Dossier }
 import ./src/terms
+
+// **Checks on the terms.** The claims on `assess` are only as right as the terms that they use. So
+// each of these spells out a rule that a board relies on, which a slip in those terms would break.
+
+// A test that has ever failed is only cited if its software was then changed, and it then passed.
+pub proof fn no_failure_is_buried(dossier: Dossier) {
+  claim if assess(dossier) returns report {
+    every finding in report.findings {
+      every failure in dossier.runs {
+        if failure.outcome is :failed and finding.supported_by.has(failure.test) {
+          any fix in dossier.changes {
+            terms.covers(dossier, failure.test, fix.component) and any pass in dossier.runs {
+              pass.test == failure.test
+                and pass.outcome is :passed
+                and failure.started_at < fix.made_at < pass.started_at
+            }
+          }
+        }
+      }
+    }
+  }
+}
+
+// A standing failure is in a requirement's gaps or listed apart, but not both.
+pub proof fn no_failure_is_lost(dossier: Dossier) {
+  claim if assess(dossier) returns report {
+    every test in dossier.tests {
+      if terms.has_standing_failure(dossier, test.id) {
+        terms.shows_failure_of(report.findings, test.id) != report.unnamed_failures.has(test.id)
+      }
+    }
+  }
+
+  if assess(dossier) returns report { terms.named_failures_show(dossier, report.findings) }
+}
+
+// Failures and missing evidence show in every requirement above them.
+pub proof fn failures_and_missing_evidence_rise(dossier: Dossier) {
+  claim if assess(dossier) returns report { terms.nothing_hides_below(dossier, report.findings) }
+
+  if assess(dossier) returns report { terms.exact_findings_hide_nothing(dossier, report.findings) }
+}
+
+// A requirement isn't met with a missing or stale review. If all are met, then somebody has seen
+// each change that reaches a component that one of them lists.
+pub proof fn no_review_is_skipped(dossier: Dossier) {
+  claim if assess(dossier) returns report {
+    every at, finding in report.findings {
+      if finding.status is :met { terms.is_approved(dossier, at) }
+    }
+  }
+
+  claim if assess(dossier) returns report {
+    if report.findings.all(finding => finding.status is :met) {
+      terms.has_no_unseen_change(dossier)
+    }
+  }
+
+  if assess(dossier) returns _ { terms.approvals_see_every_change(dossier) }
+}
+
+// A release is ready just when every requirement is met or excused, and otherwise we're told why.
+pub proof fn the_verdict_is_honest(dossier: Dossier) {
+  claim if assess(dossier) returns report {
+    (report.verdict is :ready)
+      == report.findings.all(finding => finding.status is :met | :excused(_))
+  }
+
+  claim if assess(dossier) returns report {
+    (report.verdict is :ready) == report.obstacles.is_empty()
+  }
+}
+
+// However long the chain from a change to a component, nothing that covers that component counts
+// unless it came after the change. This is stated without `reaches`, as a check on that term.
+pub proof fn no_chain_hides_a_change(
+  dossier: Dossier,
+  change: Change,
+  chain: [Text],
+  component: Str,
+) {
+  require dossier.changes.has(change)
+  require terms.is_chain(dossier.dependencies, chain, change.component, component)
+  claim if assess(dossier) returns report {
+    every finding in report.findings {
+      every test in finding.supported_by {
+        if terms.covers(dossier, test, component) {
+          any run in dossier.runs {
+            run.test == test and run.outcome is :passed and run.started_at > change.made_at
+          }
+        }
+      }
+    }
+  }
+
+  claim if assess(dossier) returns report {
+    every at, requirement in dossier.requirements {
+      if report.findings[at].status is :met and terms.vouches_for(dossier, at, component) {
+        every reviewer in requirement.reviewers {
+          any review in dossier.reviews {
+            terms.is_approval(review, requirement, reviewer) and review.signed_at > change.made_at
+          }
+        }
+      }
+    }
+  }
+
+  terms.chain_reaches(dossier.dependencies, chain, change.component, component)
+  prove every at in 0..dossier.requirements.size {
+    if terms.vouches_for(dossier, at, component) {
+      terms.is_in_scope(dossier, at, change.component)
+    }
+  }
+}
+
+// **Two reports compared.**
 
 // Changing the software never turns a held release into a ready one, or gets a requirement met,
 // unless a change answers a standing failure with a pass that's already in the dossier. There may
@@ -112,48 +229,6 @@ pub proof fn one_round_of_reruns_is_enough(before: Dossier, after: Dossier) {
 
     prove if now.reruns.first() is some(rerun) {
       any obstacle in now.obstacles { terms.can_close(rerun.test, obstacle.gap) }
-    }
-  }
-}
-
-// However long the chain from a change to a component, nothing that covers that component counts
-// unless it came after the change. This is stated without `reaches`, as a check on that term.
-pub proof fn no_chain_hides_a_change(
-  dossier: Dossier,
-  change: Change,
-  chain: [Text],
-  component: Str,
-) {
-  require dossier.changes.has(change)
-  require terms.is_chain(dossier.dependencies, chain, change.component, component)
-  claim if assess(dossier) returns report {
-    every finding in report.findings {
-      every test in finding.supported_by {
-        if terms.covers(dossier, test, component) {
-          any run in dossier.runs {
-            run.test == test and run.outcome is :passed and run.started_at > change.made_at
-          }
-        }
-      }
-    }
-  }
-
-  claim if assess(dossier) returns report {
-    every at, requirement in dossier.requirements {
-      if report.findings[at].status is :met and terms.vouches_for(dossier, at, component) {
-        every reviewer in requirement.reviewers {
-          any review in dossier.reviews {
-            terms.is_approval(review, requirement, reviewer) and review.signed_at > change.made_at
-          }
-        }
-      }
-    }
-  }
-
-  terms.chain_reaches(dossier.dependencies, chain, change.component, component)
-  prove every at in 0..dossier.requirements.size {
-    if terms.vouches_for(dossier, at, component) {
-      terms.is_in_scope(dossier, at, change.component)
     }
   }
 }

@@ -96,8 +96,7 @@ pub spec fn has_states(requirement: Requirement, states: Map<Text, TestState>) -
 // Returns the tests that have a standing failure but are in no criterion, in the dossier's order.
 pub fn unnamed_failures(dossier: Dossier, states: Map<Text, TestState>) -> List<Text> {
   proved require are_states_of(states, dossier), every test in dossier.tests { states.has(test.id) }
-  claim result
-    == dossier.tests.filter(test => terms.is_unnamed_failure(dossier, test.id)).map(test => test.id)
+  claim result == terms.unnamed_failures_of(dossier)
 
   named = named_tests(dossier.requirements)
   dossier.tests

@@ -90,9 +90,6 @@ Entry is Shown {
 pub fn validate(dossier: Dossier) fails Problem {
   claim succeeds == terms.is_well_formed(dossier)
   claim if fails problem { has_problem(dossier, problem) }
-  claim if succeeds and dossier.exception_signers.is_empty() {
-    every exception in dossier.exceptions { exception.release != dossier.release }
-  }
 
   if is_blank(dossier.release) { fail :blank_release }
   if dossier.requirements.is_empty() { fail :no_requirements }

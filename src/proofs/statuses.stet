@@ -113,3 +113,19 @@ pub proof fn named_failures_show(dossier: Dossier, findings: [Finding]) {
     }
   }
 }
+
+// An exception can't be in force for want of signers, or by a blank signature.
+pub proof fn exceptions_in_force_are_visibly_signed(dossier: Dossier) {
+  require has_sound_exceptions(dossier)
+  claim every exception in dossier.exceptions {
+    if exception.release == dossier.release and is_signed(exception, dossier.exception_signers) {
+      any name in exception.signed_by { is_visible(name) }
+    }
+  }
+
+  prove every exception in dossier.exceptions {
+    if exception.release == dossier.release {
+      dossier.exception_signers.first() is some(signer) and is_visible(signer)
+    }
+  }
+}

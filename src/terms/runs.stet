@@ -65,9 +65,15 @@ pub spec fn names_test(requirement: Requirement, test: Str) -> Bool {
   any criterion in requirement.criteria { criterion.tests.has(test) }
 }
 
+// Whether the test has a standing failure, and no criterion names it.
 pub spec fn is_unnamed_failure(dossier: Dossier, test: Str) -> Bool {
   has_standing_failure(dossier, test)
     and every requirement in dossier.requirements { not names_test(requirement, test) }
+}
+
+// The ids of the tests that have such a failure, in the dossier's order.
+pub spec fn unnamed_failures_of(dossier: Dossier) -> [Text] {
+  dossier.tests.filter(test => is_unnamed_failure(dossier, test.id)).map(test => test.id)
 }
 
 // Whether these are all of the requirement's tests that are valid evidence, and no others.
