@@ -1,5 +1,8 @@
 // Finds the last change that reaches each component. Nothing here recurses, since the caller
 // chooses how long a chain of dependencies is.
+//
+// A change is *direct* for the component that it was made to, and *indirect* for those that it
+// reaches through dependencies.
 
 part proofs/changes
 
@@ -8,8 +11,8 @@ import ./report { IndirectChange }
 import ./terms { Steps, is_last_to_reach, is_last_to_reach_in, reaches, reaches_in, uses_directly }
 
 pub type LastChanges {
-  // The latest change that was made to each component itself.
-  own: Map<Text, Change>,
+  // Each component's latest direct change.
+  direct: Map<Text, Change>,
   // The components that a later change than that reaches through a dependency.
   indirect: Map<Text, Arrival>,
   dependencies: ProofOnly<List<Dependency>>,
@@ -25,17 +28,17 @@ pub fn LastChanges.of(dossier: Dossier) -> LastChanges {
   claim result.is_settled(dossier)
 
   var last = LastChanges {
-    own: latest_changes(dossier.changes),
+    direct: latest_changes(dossier.changes),
     indirect: Map(),
     dependencies: proof_only(dossier.dependencies),
   }
 
   users = users_by_component(dossier.dependencies)
-  sources = sources_by_time(last.own, users)
+  sources = sources_by_time(last.direct, users)
   times = latest_first(sources)
-  spec own = last.own
+  spec direct = last.direct
   for done, time in times {
-    invariant identical(last.own, own) and last.dependencies == dossier.dependencies
+    invariant identical(last.direct, direct) and last.dependencies == dossier.dependencies
     invariant last.is_sound()
     invariant every _, arrival in last.indirect {
       every left in times[done..] { left < arrival.change.made_at }
@@ -58,7 +61,7 @@ pub fn LastChanges.of(dossier: Dossier) -> LastChanges {
 
 // Whether `made_to` and `reaching` say what the dossier does.
 pub spec fn LastChanges.is_for(self, dossier: Dossier) -> Bool {
-  are_latest(@own, dossier.changes)
+  are_latest(@direct, dossier.changes)
     and (every component: Text {
       if @reaching(component) is some(last) {
         dossier.changes.has(last)
@@ -69,18 +72,18 @@ pub spec fn LastChanges.is_for(self, dossier: Dossier) -> Bool {
     and every change in dossier.changes {
       every component: Text {
         if reaches(dossier.dependencies, change.component, component) {
-          @is_reached_since(component, change.made_at)
+          @is_reached_at_or_after(component, change.made_at)
         }
       }
     }
 }
 
 // Returns the latest change that was made to the component itself.
-pub fn LastChanges.made_to(self, component: Str) -> read Change? { @own.get(component) }
+pub fn LastChanges.made_to(self, component: Str) -> read Change? { @direct.get(component) }
 
 // Returns the latest change that reaches the component, and the nearest of any that tie.
 pub fn LastChanges.reaching(self, component: Str) -> read Change? {
-  if @indirect.get(component) is some(arrival) { arrival.change } else { @own.get(component) }
+  if @indirect.get(component) is some(arrival) { arrival.change } else { @direct.get(component) }
 }
 
 // Says how each component's last change reached it, if that was made to another.
@@ -122,11 +125,11 @@ pub fn LastChanges.explain(self, dossier: Dossier) -> List<IndirectChange> {
 // step, so that the nearest wins a tie.
 fn LastChanges.spread(edit self, take frontier: List<Text>, time: Moment, users: Users) {
   proved require are_users(users, @dependencies), @is_sound(), @has_spread_to(frontier, time, 0)
-  claim identical(@own, old @own) and @dependencies == old @dependencies
+  claim identical(@direct, old @direct) and @dependencies == old @dependencies
   claim @is_sound()
   claim every _, arrival in @indirect { arrival.change.made_at >= time }
   claim every dependency in @dependencies {
-    if @is_reached_since(dependency.used, time) { @is_followed(dependency) }
+    if @is_reached_at_or_after(dependency.used, time) { @is_followed(dependency) }
   }
 
   spec var steps = 0
@@ -148,30 +151,30 @@ fn LastChanges.spread(edit self, take frontier: List<Text>, time: Moment, users:
 // Passes each component's last change to its users, and returns those that had none as late.
 fn LastChanges.advance(edit self, frontier: [Text], time: Moment, users: Users) -> List<Text> {
   proved require are_users(users, @dependencies)
-  proved require every used in frontier { @is_reached_since(used, time) }
+  proved require every used in frontier { @is_reached_at_or_after(used, time) }
   claim @only_adds(result, old self, frontier, time)
   claim every dependency in @dependencies {
-    if frontier.has(dependency.used) { @is_reached_since(dependency.user, time) }
+    if frontier.has(dependency.used) { @is_reached_at_or_after(dependency.user, time) }
   }
 
   var reached = List<Text>()
   for i, used in frontier {
     invariant @only_adds(reached, old self, frontier, time)
     invariant every dependency in @dependencies {
-      if frontier[..i].has(dependency.used) { @is_reached_since(dependency.user, time) }
+      if frontier[..i].has(dependency.used) { @is_reached_at_or_after(dependency.user, time) }
     }
 
     change = copy (@reaching(used) else panic("a change has reached the whole frontier"))
-    direct = users.get(used) else continue
-    for j, user in direct {
+    its_users = users.get(used) else continue
+    for j, user in its_users {
       invariant @only_adds(reached, old self, frontier, time)
       invariant every dependency in @dependencies {
-        if frontier[..i].has(dependency.used) { @is_reached_since(dependency.user, time) }
+        if frontier[..i].has(dependency.used) { @is_reached_at_or_after(dependency.user, time) }
       }
 
-      invariant every done in direct[..j] { @is_reached_since(done, time) }
+      invariant every done in its_users[..j] { @is_reached_at_or_after(done, time) }
 
-      if @is_reached_since(user, time) { continue }
+      if @is_reached_at_or_after(user, time) { continue }
       @indirect[user] = Arrival {
         change,
         next_step: used,
@@ -185,7 +188,7 @@ fn LastChanges.advance(edit self, frontier: [Text], time: Moment, users: Users) 
   reached
 }
 
-fn LastChanges.is_reached_since(self, component: Str, time: Moment) -> Bool {
+fn LastChanges.is_reached_at_or_after(self, component: Str, time: Moment) -> Bool {
   @reaching(component) is some(change) and change.made_at >= time
 }
 
@@ -203,21 +206,21 @@ fn users_by_component(dependencies: [Dependency]) -> Users {
   users
 }
 
-// Returns the changed components that have users, by the time of their own latest change.
-fn sources_by_time(own: Map<Text, Change>, users: Users) -> Map<Moment, List<Text>> {
+// Returns the changed components that have users, by the time of their latest direct change.
+fn sources_by_time(direct: Map<Text, Change>, users: Users) -> Map<Moment, List<Text>> {
   claim every time, names in result {
-    every name in names { own.get(name) is some(change) and change.made_at == time }
+    every name in names { direct.get(name) is some(change) and change.made_at == time }
   }
 
   claim every used, _ in users {
-    if own.get(used) is some(change) {
+    if direct.get(used) is some(change) {
       result.get(change.made_at) is some(names) and names.has(used)
     }
   }
 
   var sources = Map<Moment, List<Text>>()
   for used, _ in users {
-    if own.get(used) is some(change) { sources.get_or_insert(change.made_at, []).push(used) }
+    if direct.get(used) is some(change) { sources.get_or_insert(change.made_at, []).push(used) }
   }
 
   sources

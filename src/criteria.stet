@@ -1,7 +1,7 @@
 // Judges a requirement's criteria by the states of their tests.
 
 import ./dossier { Criterion, Dossier, Requirement }
-import ./freshness { are_states_of, is_open_failure }
+import ./freshness { are_states_of }
 import ./report { Gap, TestState }
 import ./terms { has_test_gap, lists_just, names_test }
 
@@ -44,7 +44,7 @@ pub fn gaps(requirement: Requirement, states: Map<Text, TestState>) -> List<Gap>
   claim result.is_empty() == every criterion in requirement.criteria {
     criterion.tests.any(test => states.get(test) is some(:passed))
       and every test in criterion.tests {
-        states.get(test) is some(state) and not is_open_failure(state)
+        states.get(test) is some(state) and not state.is_standing_failure()
       }
   }
 
@@ -100,7 +100,7 @@ pub fn unnamed_failures(dossier: Dossier, states: Map<Text, TestState>) -> List<
 
   named = named_tests(dossier.requirements)
   dossier.tests
-    .filter(test => is_open_failure(states[test.id]) and not named.has(test.id))
+    .filter(test => states[test.id].is_standing_failure() and not named.has(test.id))
     .map(test => test.id)
 }
 
@@ -119,7 +119,7 @@ pub fn named_tests(requirements: [Requirement]) -> Set<Text> {
 
 fn failures(tests: [Text], states: Map<Text, TestState>) -> List<Gap> {
   proved require every test in tests { states.has(test) }
-  claim result.is_empty() == every test in tests { not is_open_failure(states[test]) }
+  claim result.is_empty() == every test in tests { not states[test].is_standing_failure() }
   claim result.any(gap => gap.is_failure()) == any test in tests { states[test] is :failed }
   claim every gap in result {
     any test in tests { failure_gap(test, states[test]) == gap }

@@ -10,7 +10,7 @@ import ./report { Finding, Gap, Status, TestState }
 import ./reviews
 import ./terms {
   fails_within, has_distinct_requirements, has_distinct_tests, has_exception, has_failure,
-  has_failure_below, has_gap_below, has_own_gap, is_finding_on, is_open_within, is_refuted,
+  has_failure_below, has_gap_below, has_own_gap, is_finding_on, falls_short_within, is_refuted,
   is_shown, is_within, lists_just,
 }
 
@@ -176,14 +176,14 @@ fn gaps_below(dossier: Dossier, hierarchy: Hierarchy, own: [Status]) -> List<Lis
 
   worst = hierarchy.carry_up(own, severity)
   prove every i, status in worst { (status is :failed) == fails_within(dossier, i) }
-  prove every i, status in worst { (severity(status) > 0) == is_open_within(dossier, i) }
+  prove every i, status in worst { (severity(status) > 0) == falls_short_within(dossier, i) }
   hierarchy.children.map(children => gaps_from(children, dossier, worst))
 }
 
 spec fn are_gaps_below(gaps: [Gap], dossier: Dossier, at: Int) -> Bool {
   has_failure(gaps) == has_failure_below(gaps)
     and has_failure_below(gaps) == terms.fails_below(dossier, at)
-    and gaps.is_empty() == not terms.is_open_below(dossier, at)
+    and gaps.is_empty() == not terms.falls_short_below(dossier, at)
     and every gap: Gap { gaps.has(gap) == has_gap_below(dossier, at, gap) }
 }
 

@@ -11,7 +11,7 @@ import ./terms {
 // Whether each of these states says what the dossier does.
 pub spec fn are_states_of(states: Map<Text, TestState>, dossier: Dossier) -> Bool {
   every id, state in states {
-    is_open_failure(state) == has_standing_failure(dossier, id)
+    state.is_standing_failure() == has_standing_failure(dossier, id)
       and (state is :passed) == is_valid_evidence(dossier, id)
       and (state is :failed) == is_failing(dossier, id)
   }
@@ -34,15 +34,18 @@ pub fn test_states(dossier: Dossier, changes: LastChanges) -> Map<Text, TestStat
     }
 
     state = state_of(test, runs[done], changes)
-    prove if not is_open_failure(state) {
+    prove if not state.is_standing_failure() {
       (state is :passed) == has_fresh_run(dossier, test, :passed)
     }
 
-    prove if is_open_failure(state) { (state is :failed) == has_fresh_run(dossier, test, :failed) }
+    prove if state.is_standing_failure() {
+      (state is :failed) == has_fresh_run(dossier, test, :failed)
+    }
+
     prove if state is :stale(_, ids) {
       runs[done] is some(last)
         and terms.is_last_with_its_outcome(dossier, test, last)
-        and terms.are_changes_since(dossier, test, last, ids)
+        and terms.are_changes_making_stale(dossier, test, last, ids)
     }
 
     states[test.id] = state
@@ -51,23 +54,26 @@ pub fn test_states(dossier: Dossier, changes: LastChanges) -> Map<Text, TestStat
   states
 }
 
-// Whether the test has a standing failure, stale or not.
-pub fn is_open_failure(state: TestState) -> Bool { state is :failed | :stale(:failed, _) }
-
 // For a pass or an approval, a tie counts as stale, since nothing shows that it saw the change.
-pub fn makes_stale(change: Change, evidence_at: Moment) -> Bool { change.made_at >= evidence_at }
+pub fn makes_pass_or_approval_stale(change: Change, evidence_at: Moment) -> Bool {
+  change.made_at >= evidence_at
+}
+
+// For a failure it doesn't, since a change at that moment may be the very one that broke the test.
+fn makes_failure_stale(change: Change, failed_at: Moment) -> Bool { change.made_at > failed_at }
 
 fn state_of(test: Test, deciding: Run?, changes: LastChanges) -> TestState {
-  claim is_open_failure(result) == (deciding is some(last) and last.outcome == :failed)
+  claim result.is_standing_failure() == (deciding is some(last) and last.outcome == :failed)
   claim (result is :passed | :failed)
-    == (deciding is some(last)
-      and every component in test.components { change_since(last, component, changes) is none })
+    == (deciding is some(last) and every component in test.components {
+      change_making_stale(last, component, changes) is none
+    })
 
   claim (result is :never_run) == (deciding is none)
   claim if result is :stale(_, ids) and deciding is some(last) {
     not ids.is_empty() and every id: Text {
       ids.has(id) == any component in test.components {
-        change_since(last, component, changes) is some(change) and change.id == id
+        change_making_stale(last, component, changes) is some(change) and change.id == id
       }
     }
   }
@@ -77,11 +83,11 @@ fn state_of(test: Test, deciding: Run?, changes: LastChanges) -> TestState {
   for i, component in test.components {
     invariant every id: Text {
       later.has(id) == any done in test.components[..i] {
-        change_since(run, done, changes) is some(made) and made.id == id
+        change_making_stale(run, done, changes) is some(made) and made.id == id
       }
     }
 
-    if change_since(run, component, changes) is some(change) { later.add(change.id) }
+    if change_making_stale(run, component, changes) is some(change) { later.add(change.id) }
   }
 
   if not later.is_empty() { return :stale(run.outcome, later.into_list()) }
@@ -89,17 +95,16 @@ fn state_of(test: Test, deciding: Run?, changes: LastChanges) -> TestState {
 }
 
 // Returns the component's last change, if that makes the run stale.
-fn change_since(run: Run, component: Str, changes: LastChanges) -> read Change? {
+fn change_making_stale(run: Run, component: Str, changes: LastChanges) -> read Change? {
   match run.outcome {
     :passed => {
       change = try changes.reaching(component)
-      if makes_stale(change, run.started_at) { change } else { none }
+      if makes_pass_or_approval_stale(change, run.started_at) { change } else { none }
     }
-    // Dependencies make no difference, or any change to shared code would buy another try. Nor does
-    // a change at the failure's own moment, which may be the very one that broke the test.
+    // Only a direct change counts, or any change to shared code would buy another try.
     :failed => {
       change = try changes.made_to(component)
-      if change.made_at > run.started_at { change } else { none }
+      if makes_failure_stale(change, run.started_at) { change } else { none }
     }
   }
 }

@@ -132,6 +132,9 @@ pub type TestState =
   // change has to be strictly later.
   | stale(outcome: Outcome, changes: List<Text>)
 
+// Whether the test has a standing failure, stale or not.
+pub fn TestState.is_standing_failure(self) -> Bool { self is :failed | :stale(:failed, _) }
+
 // A component's last change, which came through its dependencies.
 pub data IndirectChange {
   component: Text,

@@ -2,7 +2,7 @@
 
 import ./changes { LastChanges }
 import ./dossier { Change, Dossier, Requirement, Review }
-import ./freshness { makes_stale }
+import ./freshness { makes_pass_or_approval_stale }
 import ./hierarchy { Hierarchy }
 import ./report { Gap }
 import ./terms {
@@ -93,7 +93,11 @@ fn gap_of(reviewer: Str, last_review: Review?, last_change: Change?) -> Gap? {
   review = last_review else return :review_missing(reviewer)
   if review.decision is :rejected { return :rejected_by(reviewer) }
   change = try last_change
-  if makes_stale(change, review.signed_at) { :review_stale(reviewer, change.id) } else { none }
+  if makes_pass_or_approval_stale(change, review.signed_at) {
+    :review_stale(reviewer, change.id)
+  } else {
+    none
+  }
 }
 
 fn latest_reviews(reviews: [Review]) -> LatestReviews {
@@ -136,11 +140,12 @@ fn last_change_in_scope(
     is_latest(last, dossier.changes, component => is_in_scope(dossier, i, component))
   }
 
-  hierarchy.carry_up(last_own_changes(dossier, changes), recency)
+  hierarchy.carry_up(last_change_reaching_each(dossier, changes), recency)
 }
 
-// The same, without the requirements below.
-fn last_own_changes(dossier: Dossier, changes: LastChanges) -> List<Change?> {
+// Returns, for each requirement, the latest change that reaches a component that it lists or that
+// its tests cover. That includes changes through dependencies, but not the requirements below it.
+fn last_change_reaching_each(dossier: Dossier, changes: LastChanges) -> List<Change?> {
   proved require has_distinct_tests(dossier), changes.is_for(dossier)
   claim result.size == dossier.requirements.size
   claim every i, last in result {
@@ -171,9 +176,9 @@ fn last_own_changes(dossier: Dossier, changes: LastChanges) -> List<Change?> {
   }
 
   dossier.requirements.map(requirement => {
-    direct = latest_of(requirement.components, name => changes.reaching(name))
+    listed = latest_of(requirement.components, name => changes.reaching(name))
     tested = latest_of(requirement.tests(), id => by_test.get(id))
-    if recency(tested) > recency(direct) { tested } else { direct }
+    if recency(tested) > recency(listed) { tested } else { listed }
   })
 }
 

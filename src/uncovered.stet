@@ -87,10 +87,10 @@ fn with_all_they_use(components: [Text], dependencies: [Dependency]) -> Set<Text
       if found.has(dependency.user) { pending.has(dependency.user) or found.has(dependency.used) }
     }
 
-    direct = by_user.get(user) else continue
+    dependencies_of_user = by_user.get(user) else continue
     spec before = found
     proof terms.reaches_through(dependencies, user, components)
-    added = add_used(edit found, direct)
+    added = add_used(edit found, dependencies_of_user)
     prove if added.first() is some(used) {
       any dependency in dependencies {
         dependency.used == used and found.has(used) and not before.has(used)
@@ -105,18 +105,18 @@ fn with_all_they_use(components: [Text], dependencies: [Dependency]) -> Set<Text
 }
 
 // Adds the components that these dependencies use, and returns those that are new.
-fn add_used(edit found: Set<Text>, direct: [Dependency]) -> List<Text> {
+fn add_used(edit found: Set<Text>, dependencies: [Dependency]) -> List<Text> {
   claim every name: Text {
     found.has(name) == ((old found).has(name) or result.has(name))
   }
 
-  claim every dependency in direct { found.has(dependency.used) }
+  claim every dependency in dependencies { found.has(dependency.used) }
   claim every name in result {
-    not (old found).has(name) and any dependency in direct { dependency.used == name }
+    not (old found).has(name) and any dependency in dependencies { dependency.used == name }
   }
 
   var added = List<Text>()
-  for dependency in direct {
+  for dependency in dependencies {
     if found.add(dependency.used) { added.push(dependency.used) }
   }
 

@@ -30,9 +30,9 @@ fn distances(dossier: Dossier, components: [Text]) -> Map<Text, Int> {
   found
 }
 
-fn is_unreached(dossier: Dossier, components: [Text], since: Moment) -> Bool {
+fn is_unreached_at_or_after(dossier: Dossier, components: [Text], time: Moment) -> Bool {
   used = distances(dossier, components)
-  dossier.changes.all(change => change.made_at < since or not used.has(change.component))
+  dossier.changes.all(change => change.made_at < time or not used.has(change.component))
 }
 
 // The changes that tie to be the component's last.
@@ -71,7 +71,7 @@ pub fn would_answer_a_failure(dossier: Dossier, change: Change) -> Bool {
 fn supports(dossier: Dossier, test: Str) -> Bool {
   passes = dossier.runs.filter(run => run.test == test and run.outcome == :passed)
   standing_failures(dossier, test).is_empty()
-    and passes.any(run => is_unreached(dossier, covered(dossier, test), run.started_at))
+    and passes.any(run => is_unreached_at_or_after(dossier, covered(dossier, test), run.started_at))
 }
 
 fn descendants(dossier: Dossier, top: Requirement) -> List<Requirement> {
@@ -100,7 +100,7 @@ fn has_fresh_approvals(dossier: Dossier, requirement: Requirement) -> Bool {
   approvals = dossier.reviews.filter(review => {
     review.requirement == requirement.id
       and review.decision == :approved
-      and is_unreached(dossier, scope, review.signed_at)
+      and is_unreached_at_or_after(dossier, scope, review.signed_at)
   })
 
   requirement.reviewers.all(name => approvals.any(review => review.reviewer == name))
@@ -215,8 +215,9 @@ fn expect_uncovered_changes(dossier: Dossier, report: Report) {
   expect report.uncovered_changes.map(entry => entry.component)
     == dossier.components.filter(name => uncovered.any(change => change.component == name))
   for entry in report.uncovered_changes {
-    own = dossier.changes.filter(change => change.component == entry.component)
-    expect own.any(last => last.id == entry.change and own.all(one => one.made_at <= last.made_at))
+    direct = dossier.changes.filter(change => change.component == entry.component)
+    latest = direct.filter(last => direct.all(change => change.made_at <= last.made_at))
+    expect latest.any(change => change.id == entry.change)
   }
 }
 

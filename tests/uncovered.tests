@@ -76,7 +76,7 @@ test "runs, exceptions and reservations make no difference" {
   expect uncovered(dossier) == ["radio: CR-3", "maths: CR-1"]
 }
 
-test "a component is listed once, where it's first listed, and only for its own changes" {
+test "a component is listed once, where it's first listed, and only for direct changes" {
   var dossier = forgetful()
   dossier.components = ["bus", "maths", "valve", "radio", "maths"]
   dossier.dependencies = [dependency("maths", "radio"), dependency("bus", "radio")]

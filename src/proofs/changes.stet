@@ -32,7 +32,7 @@ spec fn LastChanges.is_sound(self) -> Bool {
       and @reaching(arrival.next_step) == arrival.change
       and arrival.steps.count == @distance(arrival.next_step) + 1
       and arrival.steps.count > 0
-      and if @own.get(component) is some(own) { own.made_at < arrival.change.made_at }
+      and if @direct.get(component) is some(direct) { direct.made_at < arrival.change.made_at }
   }
 }
 
@@ -58,7 +58,7 @@ spec fn LastChanges.has_spread_to(self, frontier: [Text], time: Moment, steps: I
         and @distance(component) == steps
     })
     and every dependency in @dependencies {
-      if @is_reached_since(dependency.used, time) {
+      if @is_reached_at_or_after(dependency.used, time) {
         frontier.has(dependency.used) or @is_followed(dependency)
       }
     }
@@ -72,13 +72,13 @@ spec fn LastChanges.only_adds(
   frontier: [Text],
   time: Moment,
 ) -> Bool {
-  identical(@own, before.own)
+  identical(@direct, before.direct)
     and @dependencies == before.dependencies
     and (every component: Text {
       reached.has(component) or @indirect.get(component) == before.indirect.get(component)
     })
     and every component in reached {
-      not before.is_reached_since(component, time)
+      not before.is_reached_at_or_after(component, time)
         and @indirect.get(component) is some(arrival)
         and frontier.has(arrival.next_step)
         and uses_directly(@dependencies, component, arrival.next_step)
@@ -98,7 +98,7 @@ proof fn one_step_further(
   require steps >= 0, before.is_sound(), before.has_spread_to(frontier, time, steps)
   require after.only_adds(reached, before, frontier, time)
   require every dependency in after.dependencies {
-    if frontier.has(dependency.used) { after.is_reached_since(dependency.user, time) }
+    if frontier.has(dependency.used) { after.is_reached_at_or_after(dependency.user, time) }
   }
 
   claim after.is_sound()
@@ -106,7 +106,7 @@ proof fn one_step_further(
 }
 
 spec fn LastChanges.unreached_users(self, time: Moment) -> Int {
-  @dependencies.count(dependency => not @is_reached_since(dependency.user, time))
+  @dependencies.count(dependency => not @is_reached_at_or_after(dependency.user, time))
 }
 
 proof fn fewer_are_unreached(
@@ -117,15 +117,15 @@ proof fn fewer_are_unreached(
   time: Moment,
 ) {
   require after.only_adds(reached, before, frontier, time)
-  require every used in frontier { before.is_reached_since(used, time) }
+  require every used in frontier { before.is_reached_at_or_after(used, time) }
   claim after.unreached_users(time) <= before.unreached_users(time)
   claim reached.is_empty() or after.unreached_users(time) < before.unreached_users(time)
 
   prove if reached.first() is some(user) {
     any dependency in before.dependencies {
       dependency.user == user
-        and after.is_reached_since(user, time)
-        and not before.is_reached_since(user, time)
+        and after.is_reached_at_or_after(user, time)
+        and not before.is_reached_at_or_after(user, time)
     }
   }
 }
@@ -134,7 +134,7 @@ proof fn fewer_are_unreached(
 pub spec fn LastChanges.is_settled(self, dossier: Dossier) -> Bool {
   opaque
   @dependencies == dossier.dependencies
-    and are_latest(@own, dossier.changes)
+    and are_latest(@direct, dossier.changes)
     and @is_sound()
     and every dependency in dossier.dependencies { @is_followed(dependency) }
 }
@@ -188,7 +188,7 @@ proof fn settled_change_is_last(last: LastChanges, dossier: Dossier, component: 
 
   claim every change in dossier.changes {
     if reaches(dossier.dependencies, change.component, component) {
-      last.is_reached_since(component, change.made_at)
+      last.is_reached_at_or_after(component, change.made_at)
     }
   }
 
@@ -221,7 +221,7 @@ proof fn settled_changes_are_last(last: LastChanges, dossier: Dossier) {
   prove every change in dossier.changes {
     every component: Text {
       if reaches(dossier.dependencies, change.component, component) {
-        last.is_reached_since(component, change.made_at)
+        last.is_reached_at_or_after(component, change.made_at)
       }
     }
   } by {

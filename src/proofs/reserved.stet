@@ -18,7 +18,7 @@ pub proof fn finding_ignores_reserving(before: Dossier, after: Dossier, at: Int,
 
   evidence_ignores_reserving(before, after)
   prove every i in 0..before.requirements.size {
-    is_open_within(after, i) == is_open_within(before, i)
+    falls_short_within(after, i) == falls_short_within(before, i)
       and fails_within(after, i) == fails_within(before, i)
   }
 

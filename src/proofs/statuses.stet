@@ -2,9 +2,9 @@
 
 part of terms
 
-pub spec fn is_open_below(dossier: Dossier, at: Int) -> Bool {
+pub spec fn falls_short_below(dossier: Dossier, at: Int) -> Bool {
   any child in 0..dossier.requirements.size {
-    is_child(dossier.requirements, child, at) and is_open_within(dossier, child)
+    is_child(dossier.requirements, child, at) and falls_short_within(dossier, child)
   }
 }
 
@@ -17,8 +17,8 @@ pub spec fn fails_below(dossier: Dossier, at: Int) -> Bool {
 // What's wrong within a requirement is either its own or below it.
 pub proof fn own_or_below(dossier: Dossier, at: Int) {
   require 0 <= at < dossier.requirements.size
-  claim is_open_within(dossier, at)
-    == (is_open_below(dossier, at) or not (is_shown(dossier, at) or has_exception(dossier, at)))
+  claim falls_short_within(dossier, at)
+    == (falls_short_below(dossier, at) or not (is_shown(dossier, at) or has_exception(dossier, at)))
   claim fails_within(dossier, at)
     == (fails_below(dossier, at) or (is_refuted(dossier, at) and not has_exception(dossier, at)))
 
@@ -37,7 +37,7 @@ pub proof fn exact_findings_hide_nothing(dossier: Dossier, findings: [Finding]) 
   prove every upper in 0..findings.size {
     every lower in 0..findings.size {
       if is_within(dossier.requirements, lower, upper) {
-        (if is_open_within(dossier, lower) { is_open_within(dossier, upper) })
+        (if falls_short_within(dossier, lower) { falls_short_within(dossier, upper) })
           and if fails_within(dossier, lower) {
             fails_within(dossier, upper) and (lower == upper or fails_below(dossier, upper))
           }
@@ -72,7 +72,7 @@ proof fn exact_finding_shows_its_failures(dossier: Dossier, at: Int, finding: Fi
 proof fn shortfalls_rise(dossier: Dossier, lower: Int, upper: Int) {
   require 0 <= lower < dossier.requirements.size, 0 <= upper < dossier.requirements.size
   require is_within(dossier.requirements, lower, upper)
-  claim if is_open_within(dossier, lower) { is_open_within(dossier, upper) }
+  claim if falls_short_within(dossier, lower) { falls_short_within(dossier, upper) }
   claim if fails_within(dossier, lower) {
     fails_within(dossier, upper) and (lower == upper or fails_below(dossier, upper))
   }

@@ -72,8 +72,8 @@ pub spec fn is_last_to_reach_in(
 // Whether a change reaches the component that's later than any that was made to it.
 pub spec fn has_indirect_change(dossier: Dossier, component: Str) -> Bool {
   any last in dossier.changes {
-    reaches(dossier.dependencies, last.component, component) and every own in dossier.changes {
-      if own.component == component { own.made_at < last.made_at }
+    reaches(dossier.dependencies, last.component, component) and every direct in dossier.changes {
+      if direct.component == component { direct.made_at < last.made_at }
     }
   }
 }

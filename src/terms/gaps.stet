@@ -74,8 +74,9 @@ pub spec fn has_gap_below(dossier: Dossier, at: Int, gap: Gap) -> Bool {
   any child, requirement in dossier.requirements {
     is_child(dossier.requirements, child, at) and match gap {
       :failure_below(id) => id == requirement.id and fails_within(dossier, child)
-      :evidence_lacking_below(id) =>
-        id == requirement.id and is_open_within(dossier, child) and not fails_within(dossier, child)
+      :evidence_lacking_below(id) => id == requirement.id
+        and falls_short_within(dossier, child)
+        and not fails_within(dossier, child)
       else => false
     }
   }

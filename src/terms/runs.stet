@@ -2,15 +2,17 @@
 
 part of terms
 
-// Whether no change to one of these components came after `moment`.
-pub spec fn is_unchanged_since(dossier: Dossier, components: [Text], moment: Moment) -> Bool {
+// Whether no change was made to one of these components strictly after `moment`. This is what keeps
+// a failure fresh, so dependencies don't count, and nor does a change at that very moment.
+pub spec fn is_unchanged_after(dossier: Dossier, components: [Text], moment: Moment) -> Bool {
   every change in dossier.changes {
     if components.has(change.component) { change.made_at <= moment }
   }
 }
 
-// Whether every change that reaches one of these components came before `moment`.
-pub spec fn is_unreached_since(dossier: Dossier, components: [Text], moment: Moment) -> Bool {
+// Whether every change that reaches one of these components came strictly before `moment`. This is
+// what keeps a pass fresh, so dependencies count, and so does a change at that very moment.
+pub spec fn is_unreached_at_or_after(dossier: Dossier, components: [Text], moment: Moment) -> Bool {
   every change in dossier.changes {
     if reaches_any(dossier.dependencies, change.component, components) { change.made_at < moment }
   }
@@ -43,8 +45,8 @@ pub spec fn has_standing_failure(dossier: Dossier, test: Str) -> Bool {
 pub spec fn has_fresh_run(dossier: Dossier, test: Test, outcome: Outcome) -> Bool {
   any run in dossier.runs {
     run.test == test.id and run.outcome == outcome and match outcome {
-      :passed => is_unreached_since(dossier, test.components, run.started_at)
-      :failed => is_unchanged_since(dossier, test.components, run.started_at)
+      :passed => is_unreached_at_or_after(dossier, test.components, run.started_at)
+      :failed => is_unchanged_after(dossier, test.components, run.started_at)
     }
   }
 }
@@ -123,7 +125,7 @@ pub spec fn has_state(dossier: Dossier, test: Test, state: TestState) -> Bool {
       and any run in dossier.runs {
         run.outcome == outcome
           and is_last_with_its_outcome(dossier, test, run)
-          and are_changes_since(dossier, test, run, ids)
+          and are_changes_making_stale(dossier, test, run, ids)
       }
   }
 }
@@ -135,16 +137,16 @@ pub spec fn is_last_with_its_outcome(dossier: Dossier, test: Test, last: Run) ->
 }
 
 // Whether these are the changes that the run has to name, if it's stale.
-pub spec fn are_changes_since(dossier: Dossier, test: Test, run: Run, ids: [Text]) -> Bool {
+pub spec fn are_changes_making_stale(dossier: Dossier, test: Test, run: Run, ids: [Text]) -> Bool {
   match run.outcome {
-    :passed => are_reaching_changes_since(dossier, test, run.started_at, ids)
-    :failed => are_own_changes_since(dossier, test, run.started_at, ids)
+    :passed => are_reaching_changes_at_or_after(dossier, test, run.started_at, ids)
+    :failed => are_direct_changes_after(dossier, test, run.started_at, ids)
   }
 }
 
-// Whether the ids name just the last change of each covered component that's been reached since
-// then.
-spec fn are_reaching_changes_since(
+// Whether the ids name just the last change of each covered component that's been reached at or
+// after `moment`.
+spec fn are_reaching_changes_at_or_after(
   dossier: Dossier,
   test: Test,
   moment: Moment,
@@ -170,28 +172,36 @@ spec fn are_reaching_changes_since(
 
 // Whether the ids name just the latest change to each covered component that changed after
 // `moment`.
-spec fn are_own_changes_since(dossier: Dossier, test: Test, moment: Moment, ids: [Text]) -> Bool {
+spec fn are_direct_changes_after(
+  dossier: Dossier,
+  test: Test,
+  moment: Moment,
+  ids: [Text],
+) -> Bool {
   (every id in ids {
     any last in dossier.changes {
-      last.id == id and outdates(last, test, moment) and is_latest_own_change(dossier, last)
+      last.id == id
+        and is_direct_change_after(last, test, moment)
+        and is_latest_direct_change(dossier, last)
     }
   })
     and every change in dossier.changes {
-      if outdates(change, test, moment) {
+      if is_direct_change_after(change, test, moment) {
         any last in dossier.changes {
           last.component == change.component
-            and is_latest_own_change(dossier, last)
+            and is_latest_direct_change(dossier, last)
             and ids.has(last.id)
         }
       }
     }
 }
 
-spec fn outdates(change: Change, test: Test, moment: Moment) -> Bool {
+spec fn is_direct_change_after(change: Change, test: Test, moment: Moment) -> Bool {
   test.components.has(change.component) and change.made_at > moment
 }
 
-pub spec fn is_latest_own_change(dossier: Dossier, last: Change) -> Bool {
+// Whether no later change was made to the same component.
+pub spec fn is_latest_direct_change(dossier: Dossier, last: Change) -> Bool {
   every change in dossier.changes {
     if change.component == last.component { change.made_at <= last.made_at }
   }

@@ -32,7 +32,7 @@ pub spec fn has_exception(dossier: Dossier, at: Int) -> Bool {
 }
 
 // Whether it, or a requirement below it, isn't shown and has no exception.
-pub spec fn is_open_within(dossier: Dossier, at: Int) -> Bool {
+pub spec fn falls_short_within(dossier: Dossier, at: Int) -> Bool {
   any lower in 0..dossier.requirements.size {
     is_within(dossier.requirements, lower, at)
       and not is_shown(dossier, lower)
@@ -50,7 +50,7 @@ pub spec fn fails_within(dossier: Dossier, at: Int) -> Bool {
 }
 
 pub spec fn is_met(dossier: Dossier, at: Int) -> Bool {
-  is_shown(dossier, at) and not is_open_within(dossier, at)
+  is_shown(dossier, at) and not falls_short_within(dossier, at)
 }
 
 // Whether this is the requirement's status. Only one fits, though several exceptions might.

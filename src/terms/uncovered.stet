@@ -23,6 +23,6 @@ pub spec fn names_uncovered_change(dossier: Dossier, entry: UncoveredChange) -> 
     last.id == entry.change
       and last.component == entry.component
       and is_uncovered(dossier, last)
-      and is_latest_own_change(dossier, last)
+      and is_latest_direct_change(dossier, last)
   }
 }
