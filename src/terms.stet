@@ -6,11 +6,14 @@ part terms/refusals
 part terms/nesting
 part terms/dependencies
 part terms/runs
-part terms/signatures
+part terms/reviews
+part terms/exceptions
 part terms/uncovered
 part terms/statuses
 part terms/gaps
 part terms/obstacles
+part terms/signatures
+part terms/comparisons
 part proofs/nesting
 part proofs/dependencies
 part proofs/uncovered

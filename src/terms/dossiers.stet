@@ -138,25 +138,3 @@ pub spec fn declares_requirement(dossier: Dossier, id: Str) -> Bool {
 pub spec fn declares_test(dossier: Dossier, id: Str) -> Bool {
   any test in dossier.tests { test.id == id }
 }
-
-pub spec fn only_adds_changes(before: Dossier, after: Dossier) -> Bool {
-  after == Dossier { ..before, as_of: after.as_of, changes: after.changes }
-    and every change in before.changes { after.changes.has(change) }
-}
-
-pub spec fn only_adds_dependencies(before: Dossier, after: Dossier) -> Bool {
-  after == Dossier { ..before, dependencies: after.dependencies }
-    and every dependency in before.dependencies { after.dependencies.has(dependency) }
-}
-
-pub spec fn differs_only_in_reserved_tests(before: Dossier, after: Dossier) -> Bool {
-  after == Dossier { ..before, reserved_tests: after.reserved_tests }
-}
-
-pub spec fn only_adds_passes(before: Dossier, after: Dossier) -> Bool {
-  after == Dossier { ..before, as_of: after.as_of, runs: after.runs }
-    and (every run in before.runs { after.runs.has(run) })
-    and every run in after.runs {
-      before.runs.has(run) or (run.outcome is :passed and run.started_at > before.as_of)
-    }
-}

@@ -1,4 +1,4 @@
-// What holds up a release, and what would clear it.
+// What holds up a release, and which reruns would clear it.
 
 part of terms
 
@@ -70,36 +70,5 @@ pub spec fn names_those_it_helps(rerun: Rerun, obstacles: [Obstacle]) -> Bool {
 pub spec fn helps(test: Str, requirement: Str, obstacles: [Obstacle]) -> Bool {
   any obstacle in obstacles {
     obstacle.requirement == requirement and can_close(test, obstacle.gap)
-  }
-}
-
-// Whether each of the reruns has been run after `moment`.
-pub spec fn has_rerun(dossier: Dossier, reruns: [Rerun], moment: Moment) -> Bool {
-  every rerun in reruns {
-    any run in dossier.runs { run.test == rerun.test and run.started_at > moment }
-  }
-}
-
-// Whether there's one signature for each obstacle that calls for one, in order, and no other.
-pub spec fn are_signatures_for(signatures: [Signature], obstacles: [Obstacle]) -> Bool {
-  unsigned = obstacles.filter(obstacle => calls_for_a_signature(obstacle.gap))
-  signatures.size == unsigned.size
-    and every i, signature in signatures { clears(signature, unsigned[i]) }
-}
-
-// Every case is named, so that a new kind of gap can't be left out unnoticed.
-spec fn calls_for_a_signature(gap: Gap) -> Bool {
-  match gap {
-    :review_missing(_) | :review_stale(_, _) | :rejected_by(_) | :exception_unsigned(_, _) => true
-    :test_failed(_) | :failure_not_retested(_) | :untested(_) | :nothing_verifies_it => false
-    :failure_below(_) | :evidence_lacking_below(_) => false
-  }
-}
-
-spec fn clears(signature: Signature, obstacle: Obstacle) -> Bool {
-  signature.requirement == obstacle.requirement and match signature.purpose {
-    :review => obstacle.gap is :review_missing(name) | :review_stale(name, _) | :rejected_by(name)
-      and name == signature.signer
-    :exception(id) => obstacle.gap == :exception_unsigned(id, signature.signer)
   }
 }

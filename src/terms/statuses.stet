@@ -26,11 +26,6 @@ pub spec fn is_refuted(dossier: Dossier, at: Int) -> Bool {
   has_failing_test(dossier, requirement) or is_rejected(dossier, requirement)
 }
 
-pub spec fn has_exception(dossier: Dossier, at: Int) -> Bool {
-  requirement = dossier.requirements.get(at) else return false
-  any exception in dossier.exceptions { excuses(dossier, exception, requirement.id) }
-}
-
 // Whether it, or a requirement below it, isn't shown and has no exception.
 pub spec fn falls_short_within(dossier: Dossier, at: Int) -> Bool {
   any lower in 0..dossier.requirements.size {
