@@ -7,6 +7,7 @@
 part proofs/changes
 
 import ./dossier { Change, Dependency, Dossier }
+import ./latest { latest_by }
 import ./report { IndirectChange }
 import ./terms { Steps, is_last_to_reach, is_last_to_reach_in, reaches, reaches_in, uses_directly }
 
@@ -239,11 +240,5 @@ fn latest_first(sources: Map<Moment, List<Text>>) -> List<Moment> {
 fn latest_changes(changes: [Change]) -> Map<Text, Change> {
   claim are_latest(result, changes)
 
-  var latest = Map<Text, Change>()
-  for change in changes {
-    if latest.get(change.component) is some(known) and known.made_at >= change.made_at { continue }
-    latest[change.component] = change
-  }
-
-  latest
+  latest_by(changes, change => change.component, (a, b) => a.made_at > b.made_at)
 }

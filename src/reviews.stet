@@ -4,6 +4,7 @@ import ./changes { LastChanges }
 import ./dossier { Change, Dossier, Requirement, Review }
 import ./freshness { makes_pass_or_approval_stale }
 import ./hierarchy { Hierarchy }
+import ./latest { latest_by }
 import ./report { Gap }
 import ./terms {
   has_distinct_tests, has_failure, has_fresh_approval, has_rejected, has_review_gap, has_reviewed,
@@ -109,14 +110,7 @@ fn latest_reviews(reviews: [Review]) -> LatestReviews {
     result.get((review.requirement, review.reviewer)) is some(last) and not supersedes(review, last)
   }
 
-  var latest = LatestReviews()
-  for review in reviews {
-    key = (review.requirement, review.reviewer)
-    if latest.get(key) is some(known) and not supersedes(review, known) { continue }
-    latest[key] = review
-  }
-
-  latest
+  latest_by(reviews, review => (review.requirement, review.reviewer), supersedes)
 }
 
 // A rejection wins a tie, so that the order of the list can't hide one.

@@ -1,6 +1,7 @@
 // Picks the run that each test is judged by.
 
 import ./dossier { Change, Dossier, Outcome, Run, Test }
+import ./latest { latest_by }
 import ./terms { has_distinct_tests, has_standing_failure, is_last_with_its_outcome }
 
 // Returns the run that counts for each test, in the dossier's order. That's its latest failure if
@@ -53,14 +54,11 @@ fn latest_runs(runs: [Run], outcome: Outcome) -> Map<Text, Run> {
     }
   }
 
-  var latest = Map<Text, Run>()
-  for run in runs {
-    if run.outcome != outcome { continue }
-    if latest.get(run.test) is some(known) and known.started_at >= run.started_at { continue }
-    latest[run.test] = run
-  }
-
-  latest
+  latest_by(
+    runs,
+    run => if run.outcome == outcome { run.test } else { none },
+    (a, b) => a.started_at > b.started_at,
+  )
 }
 
 // When each component changed, earliest first. Many tests may cover one component, so each of them
