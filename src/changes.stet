@@ -7,7 +7,7 @@
 part proofs/changes
 
 import ./dossier { Change, Dependency, Dossier }
-import ./latest { latest_by }
+import ./keyed { latest_by, values_by }
 import ./report { IndirectChange }
 import ./terms { Steps, is_last_to_reach, is_last_to_reach_in, reaches, reaches_in, uses_directly }
 
@@ -199,12 +199,7 @@ type Users = Map<Text, List<Text>>
 fn users_by_component(dependencies: [Dependency]) -> Users {
   claim are_users(result, dependencies)
 
-  var users = Users()
-  for dependency in dependencies {
-    users.get_or_insert(dependency.used, []).push(dependency.user)
-  }
-
-  users
+  values_by(dependencies, dependency => dependency.used, dependency => dependency.user)
 }
 
 // Returns the changed components that have users, by the time of their latest direct change.

@@ -4,7 +4,7 @@ import ./changes { LastChanges }
 import ./dossier { Change, Dossier, Requirement, Review }
 import ./freshness { makes_pass_or_approval_stale }
 import ./hierarchy { Hierarchy }
-import ./latest { latest_by }
+import ./keyed { latest_by }
 import ./report { Gap }
 import ./terms {
   has_distinct_tests, has_failure, has_fresh_approval, has_rejected, has_review_gap, has_reviewed,

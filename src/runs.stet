@@ -1,7 +1,7 @@
 // Picks the run that each test is judged by.
 
 import ./dossier { Change, Dossier, Outcome, Run, Test }
-import ./latest { latest_by }
+import ./keyed { latest_by, values_by }
 import ./terms { has_distinct_tests, has_standing_failure, is_last_with_its_outcome }
 
 // Returns the run that counts for each test, in the dossier's order. That's its latest failure if
@@ -77,11 +77,7 @@ fn change_times(changes: [Change]) -> ChangeTimes {
     }
   }
 
-  var by_component = ChangeTimes()
-  for change in changes {
-    by_component.get_or_insert(change.component, []).push(change.made_at)
-  }
-
+  var by_component = values_by(changes, change => change.component, change => change.made_at)
   for _, edit times in by_component { times.sort() }
   by_component
 }

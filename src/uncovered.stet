@@ -4,6 +4,7 @@
 import ./changes { LastChanges }
 import ./criteria { named_tests }
 import ./dossier { Dependency, Dossier }
+import ./keyed { values_by }
 import ./report { UncoveredChange }
 import ./terms { reaches_any }
 
@@ -75,7 +76,7 @@ fn with_all_they_use(components: [Text], dependencies: [Dependency]) -> Set<Text
     result.has(name) == reaches_any(dependencies, name, components)
   }
 
-  by_user = dependencies.group_by(dependency => dependency.user)
+  used_by = values_by(dependencies, dependency => dependency.user, dependency => dependency.used)
   var found = Set.of(components), pending = found.keys()
   proof terms.each_reaches_itself(dependencies, components)
   while pending.pop() is some(user) {
@@ -87,13 +88,13 @@ fn with_all_they_use(components: [Text], dependencies: [Dependency]) -> Set<Text
       if found.has(dependency.user) { pending.has(dependency.user) or found.has(dependency.used) }
     }
 
-    dependencies_of_user = by_user.get(user) else continue
+    used = used_by.get(user) else continue
     spec before = found
     proof terms.reaches_through(dependencies, user, components)
-    added = add_used(edit found, dependencies_of_user)
-    prove if added.first() is some(used) {
+    added = add_new(edit found, used)
+    prove if added.first() is some(name) {
       any dependency in dependencies {
-        dependency.used == used and found.has(used) and not before.has(used)
+        dependency.used == name and found.has(name) and not before.has(name)
       }
     }
 
@@ -104,20 +105,18 @@ fn with_all_they_use(components: [Text], dependencies: [Dependency]) -> Set<Text
   found
 }
 
-// Adds the components that these dependencies use, and returns those that are new.
-fn add_used(edit found: Set<Text>, dependencies: [Dependency]) -> List<Text> {
+// Adds these components, and returns those that are new.
+fn add_new(edit found: Set<Text>, components: [Text]) -> List<Text> {
   claim every name: Text {
     found.has(name) == ((old found).has(name) or result.has(name))
   }
 
-  claim every dependency in dependencies { found.has(dependency.used) }
-  claim every name in result {
-    not (old found).has(name) and any dependency in dependencies { dependency.used == name }
-  }
+  claim every name in components { found.has(name) }
+  claim every name in result { components.has(name) and not (old found).has(name) }
 
   var added = List<Text>()
-  for dependency in dependencies {
-    if found.add(dependency.used) { added.push(dependency.used) }
+  for name in components {
+    if found.add(name) { added.push(name) }
   }
 
   added
