@@ -104,11 +104,11 @@ export fn assess(dossier: Dossier) -> Report fails Problem {
   claim never panics
   claim terminates
 
-  validate(dossier)
+  hierarchy = validate(dossier)
   proof terms.exceptions_in_force_are_visibly_signed(dossier)
   changes = LastChanges.of(dossier)
   states = freshness.test_states(dossier, changes)
-  findings = judge(dossier, changes, states)
+  findings = judge(dossier, hierarchy, changes, states)
   proof terms.obstacles_follow_the_dossier(dossier, findings)
   obstacles = obstacles_in(findings)
   Report {

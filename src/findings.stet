@@ -9,21 +9,19 @@ import ./hierarchy { Hierarchy }
 import ./report { Finding, Gap, Status, TestState }
 import ./reviews
 import ./terms {
-  fails_within, has_distinct_requirements, has_distinct_tests, has_exception, has_failure,
-  has_failure_below, has_gap_below, has_own_gap, is_finding_on, falls_short_within, is_refuted,
-  is_shown, is_within, lists_just,
+  fails_within, has_distinct_tests, has_exception, has_failure, has_failure_below, has_gap_below,
+  has_own_gap, is_finding_on, falls_short_within, is_refuted, is_shown, is_within, lists_just,
 }
 
 // Returns a finding for each requirement, in order.
 pub fn judge(
   dossier: Dossier,
+  hierarchy: Hierarchy,
   changes: LastChanges,
   states: Map<Text, TestState>,
 ) -> List<Finding> {
-  proved require has_distinct_requirements(dossier), has_distinct_tests(dossier)
-  proved require terms.declares_parents(dossier),
-    changes.is_for(dossier),
-    are_states_of(states, dossier)
+  proved require are_states_of(states, dossier), has_distinct_tests(dossier)
+  proved require hierarchy.requirements == dossier.requirements, changes.is_for(dossier)
   proved require every requirement in dossier.requirements {
     criteria.has_states(requirement, states)
   }
@@ -32,7 +30,6 @@ pub fn judge(
   claim every i, finding in result { is_finding_on(dossier, i, finding) }
 
   requirements = dossier.requirements
-  hierarchy = Hierarchy.of(dossier)
   own = own_gaps(dossier, hierarchy, changes, states)
   reliefs = exceptions.reliefs(dossier)
   statuses = List.filled_by(requirements.size, i => status_of(own[i], reliefs[i]))

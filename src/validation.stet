@@ -86,9 +86,11 @@ Entry is Shown {
   }
 }
 
-// Fails with the first problem that it finds.
-pub fn validate(dossier: Dossier) fails Problem {
+// Fails with the first problem that it finds. It has to work out how the requirements are nested,
+// so it returns that.
+pub fn validate(dossier: Dossier) -> Hierarchy fails Problem {
   claim succeeds == terms.is_well_formed(dossier)
+  claim if succeeds { result.requirements == dossier.requirements }
   claim if fails problem { has_problem(dossier, problem) }
 
   if is_blank(dossier.release) { fail :blank_release }
@@ -109,6 +111,7 @@ pub fn validate(dossier: Dossier) fails Problem {
   check_exceptions(dossier, requirements)
   check_components_are_reviewed(dossier, hierarchy)
   check_reserved_tests(dossier, tests)
+  hierarchy
 }
 
 spec fn holds_just(names: Set<Text>, is_declared: fn(Text) -> Bool) -> Bool {

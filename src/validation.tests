@@ -79,7 +79,7 @@ test "however four requirements are nested, a cycle that's named is a real one" 
   ids: List<Text> = ["A", "B", "C", "D"]
   for choice in 0..625 {
     parents = Map.of([0, 1, 2, 3], i => (ids[i], copy ids.get(choice / 5.pow(i) % 5)))
-    validate(with_requirements(parents.map((id, parent) => Requirement {
+    _ = validate(with_requirements(parents.map((id, parent) => Requirement {
       id,
       parent,
     }))) catch problem {
@@ -132,7 +132,7 @@ test "an old release's exception may name a retired requirement" {
 }
 
 fn refusal(dossier: Dossier) -> Text? {
-  validate(dossier) catch problem { return message(problem) }
+  _ = validate(dossier) catch problem { return message(problem) }
   none
 }
 
