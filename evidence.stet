@@ -111,6 +111,7 @@ export fn assess(dossier: Dossier) -> Report fails Problem {
   findings = judge(dossier, hierarchy, changes, states)
   proof terms.obstacles_follow_the_dossier(dossier, findings)
   obstacles = obstacles_in(findings)
+  named_tests = criteria.named_tests(dossier.requirements)
   Report {
     verdict: if obstacles.is_empty() { :ready } else { :held },
     counts: count(findings),
@@ -119,9 +120,9 @@ export fn assess(dossier: Dossier) -> Report fails Problem {
     obstacles,
     findings,
     tests: states.map((test, state) => TestFinding { test, state }),
-    unnamed_failures: criteria.unnamed_failures(dossier, states),
+    unnamed_failures: criteria.unnamed_failures(dossier, named_tests, states),
     indirect_changes: changes.explain(dossier),
-    uncovered_changes: uncovered_changes(dossier, changes),
+    uncovered_changes: uncovered_changes(dossier, named_tests, changes),
   }
 }
 

@@ -94,27 +94,33 @@ pub spec fn has_states(requirement: Requirement, states: Map<Text, TestState>) -
 }
 
 // Returns the tests that have a standing failure but are in no criterion, in the dossier's order.
-pub fn unnamed_failures(dossier: Dossier, states: Map<Text, TestState>) -> List<Text> {
+pub fn unnamed_failures(
+  dossier: Dossier,
+  named: Set<Text>,
+  states: Map<Text, TestState>,
+) -> List<Text> {
   proved require are_states_of(states, dossier), every test in dossier.tests { states.has(test.id) }
+  proved require are_named_tests(named, dossier.requirements)
   claim result == terms.unnamed_failures_of(dossier)
 
-  named = named_tests(dossier.requirements)
   dossier.tests
     .filter(test => states[test.id].is_standing_failure() and not named.has(test.id))
     .map(test => test.id)
 }
 
+// Returns the tests that any criterion names.
 pub fn named_tests(requirements: [Requirement]) -> Set<Text> {
-  claim every test: Text {
-    result.has(test) == any requirement in requirements { names_test(requirement, test) }
-  }
+  claim are_named_tests(result, requirements)
 
   var named = Set<Text>()
-  for requirement in requirements {
-    for criterion in requirement.criteria { named.extend(criterion.tests) }
-  }
-
+  for requirement in requirements { requirement.add_tests_to(edit named) }
   named
+}
+
+pub spec fn are_named_tests(named: Set<Text>, requirements: [Requirement]) -> Bool {
+  every test: Text {
+    named.has(test) == any requirement in requirements { names_test(requirement, test) }
+  }
 }
 
 fn failures(tests: [Text], states: Map<Text, TestState>) -> List<Gap> {

@@ -53,8 +53,18 @@ pub fn Requirement.tests(self) -> List<Text> {
   }
 
   var tests = Set<Text>()
-  for criterion in @criteria { tests.extend(criterion.tests) }
+  @add_tests_to(edit tests)
   tests.into_list()
+}
+
+// Adds the tests that its criteria name.
+pub fn Requirement.add_tests_to(self, edit tests: Set<Text>) {
+  claim every test: Text {
+    tests.has(test)
+      == ((old tests).has(test) or any criterion in @criteria { criterion.tests.has(test) })
+  }
+
+  for criterion in @criteria { tests.extend(criterion.tests) }
 }
 
 // One thing to show. A valid pass of any of its tests shows it, unless another's failure stands.

@@ -2,18 +2,23 @@
 // the opposite way from a change, so that one search does for all of them.
 
 import ./changes { LastChanges }
-import ./criteria { named_tests }
+import ./criteria { are_named_tests }
 import ./dossier { Dependency, Dossier }
 import ./keyed { values_by }
 import ./report { UncoveredChange }
 import ./terms { reaches_any }
 
 // Returns the latest change to each component whose changes are uncovered, in the dossier's order.
-pub fn uncovered_changes(dossier: Dossier, changes: LastChanges) -> List<UncoveredChange> {
+pub fn uncovered_changes(
+  dossier: Dossier,
+  named: Set<Text>,
+  changes: LastChanges,
+) -> List<UncoveredChange> {
   proved require changes.is_for(dossier), terms.has_sound_changes(dossier)
+  proved require are_named_tests(named, dossier.requirements)
   claim terms.lists_uncovered_changes(dossier, result)
 
-  checked = checked_components(dossier)
+  checked = checked_components(dossier, named)
   covered = with_all_they_use(checked, dossier.dependencies)
   prove every change in dossier.changes {
     covered.has(change.component) == not terms.is_uncovered(dossier, change)
@@ -61,10 +66,10 @@ proof fn entry_is_true(dossier: Dossier, changes: LastChanges, entry: UncoveredC
 }
 
 // Returns the components that a requirement lists, or that a test in a criterion covers.
-fn checked_components(dossier: Dossier) -> List<Text> {
+fn checked_components(dossier: Dossier, named: Set<Text>) -> List<Text> {
+  proved require are_named_tests(named, dossier.requirements)
   claim every name: Text { result.has(name) == terms.is_checked(dossier, name) }
 
-  named = named_tests(dossier.requirements)
   dossier.requirements.flat_map(requirement => requirement.components)
     + dossier.tests.filter(test => named.has(test.id)).flat_map(test => test.components)
 }
