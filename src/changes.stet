@@ -116,7 +116,7 @@ pub fn LastChanges.explain(self, dossier: Dossier) -> List<IndirectChange> {
   prove every entry in entries {
     terms.names_last_change(dossier, entry) and terms.leads_to_its_change(dossier, entries, entry)
   } by {
-    entry_is_true(self, dossier, entries, entry)
+    entry_names_a_real_chain(self, dossier, entries, entry)
   }
 
   entries

@@ -1,6 +1,8 @@
 // Picks a few tests that between them meet every need. A need is a list of tests, any one of which
 // will do. Finding the very fewest is set cover, which is NP-hard, so this is a heuristic.
 
+part proofs/cover
+
 // Like `choose`, but a reserved test is only picked for a need that no unreserved one can meet.
 pub fn choose_avoiding(reserved: Set<Text>, take needs: List<List<Text>>) -> Set<Text> {
   proved require every need in needs { not need.is_empty() }
@@ -36,33 +38,6 @@ spec fn is_called_for(
   any need in needs {
     is_met_only_by(test, need, chosen) and (not reserved.has(test) or is_all_in(need, reserved))
   }
-}
-
-// Neither round of picks makes one from the other round unnecessary.
-proof fn picks_stay_essential(
-  needs: [List<Text>],
-  reserved: Set<Text>,
-  unavoidable: Set<Text>,
-  others: Set<Text>,
-  chosen: Set<Text>,
-) {
-  require every test: Text {
-    chosen.has(test) == (others.has(test) or unavoidable.has(test))
-  }
-
-  require every test in unavoidable {
-    any need in needs {
-      is_met_only_by(test, need, unavoidable) and is_all_in(need, reserved)
-    }
-  }
-
-  require every test in others {
-    not reserved.has(test) and any need in needs {
-      is_met_only_by(test, need, others) and not is_met(need, unavoidable)
-    }
-  }
-
-  claim every test in chosen { is_called_for(test, chosen, needs, reserved) }
 }
 
 spec fn is_all_in(need: [Text], tests: Set<Text>) -> Bool {

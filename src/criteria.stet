@@ -1,5 +1,7 @@
 // Judges a requirement's criteria by the states of their tests.
 
+part proofs/criteria
+
 import ./dossier { Criterion, Dossier, Requirement }
 import ./freshness { are_states_of }
 import ./report { Gap, TestState }
@@ -26,16 +28,6 @@ pub spec fn are_passed_tests(
         states.get(test) is some(state) and (state is not :passed or tests.has(test))
       }
     }
-}
-
-pub proof fn support_follows_the_dossier(
-  dossier: Dossier,
-  requirement: Requirement,
-  states: Map<Text, TestState>,
-  tests: [Text],
-) {
-  require are_states_of(states, dossier), are_passed_tests(tests, requirement, states)
-  claim terms.are_supporting_tests(dossier, requirement, tests)
 }
 
 // Returns what's wrong with the requirement's test evidence.
@@ -74,17 +66,6 @@ spec fn is_gap(gap: Gap, requirement: Requirement, states: Map<Text, TestState>)
 
 spec fn lacks_results(criterion: Criterion, states: Map<Text, TestState>) -> Bool {
   every test in criterion.tests { states.get(test) is some(:never_run | :stale(:passed, _)) }
-}
-
-pub proof fn gaps_follow_the_dossier(
-  dossier: Dossier,
-  requirement: Requirement,
-  states: Map<Text, TestState>,
-) {
-  require are_states_of(states, dossier), has_states(requirement, states)
-  claim every gap: Gap {
-    is_gap(gap, requirement, states) == has_test_gap(dossier, requirement, gap)
-  }
 }
 
 pub spec fn has_states(requirement: Requirement, states: Map<Text, TestState>) -> Bool {

@@ -1,5 +1,7 @@
 // Gives each requirement its one status.
 
+part proofs/findings
+
 import ./changes { LastChanges }
 import ./criteria
 import ./dossier { Dossier, Requirement }
@@ -80,25 +82,6 @@ fn finding_on(
     gaps: gaps + unsigned,
     relies_on_exception: status is :met and has_excused_below,
   }
-}
-
-proof fn gaps_add_up(
-  dossier: Dossier,
-  at: Int,
-  own: [Gap],
-  below: [Gap],
-  relief: Relief,
-  all: [Gap],
-) {
-  require 0 <= at < dossier.requirements.size, relief.is_for(dossier, dossier.requirements[at].id)
-  require lists_just(own, gap => has_own_gap(dossier, at, gap))
-  require every gap: Gap { below.has(gap) == has_gap_below(dossier, at, gap) }
-  require every gap: Gap {
-    all.has(gap)
-      == (own.has(gap) or below.has(gap) or (not terms.is_met(dossier, at) and relief.lacks(gap)))
-  }
-
-  claim terms.are_gaps_of(dossier, at, all)
 }
 
 fn status_of(gaps: [Gap], relief: Relief) -> Status {

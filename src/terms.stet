@@ -16,7 +16,6 @@ part terms/signatures
 part terms/comparisons
 part proofs/nesting
 part proofs/dependencies
-part proofs/uncovered
 part proofs/statuses
 part proofs/reruns
 part proofs/reserved

@@ -1,9 +1,11 @@
 // Finds the changes that no requirement covers. It searches from what's checked to what that uses,
 // the opposite way from a change, so that one search does for all of them.
 
+part proofs/uncovered
+
 import ./changes { LastChanges }
 import ./criteria { are_named_tests }
-import ./dossier { Dependency, Dossier }
+import ./dossier { Change, Dependency, Dossier }
 import ./keyed { values_by }
 import ./report { UncoveredChange }
 import ./terms { reaches_any }
@@ -23,7 +25,7 @@ pub fn uncovered_changes(
   prove every change in dossier.changes {
     covered.has(change.component) == not terms.is_uncovered(dossier, change)
   } by {
-    terms.covered_changes_reach_a_checked_component(dossier, checked, change)
+    covered_changes_reach_a_checked_component(dossier, checked, change)
   }
 
   uncovered = Set.of(
@@ -49,26 +51,16 @@ pub fn uncovered_changes(
   }
 
   prove every entry in entries { terms.names_uncovered_change(dossier, entry) } by {
-    entry_is_true(dossier, changes, entry)
+    entry_names_an_uncovered_change(dossier, changes, entry)
   }
 
   entries
 }
 
-proof fn entry_is_true(dossier: Dossier, changes: LastChanges, entry: UncoveredChange) {
-  require changes.is_for(dossier)
-  require changes.made_to(entry.component) is some(last) and last.id == entry.change
-  require every change in dossier.changes {
-    if change.component == entry.component { terms.is_uncovered(dossier, change) }
-  }
-
-  claim terms.names_uncovered_change(dossier, entry)
-}
-
 // Returns the components that a requirement lists, or that a test in a criterion covers.
 fn checked_components(dossier: Dossier, named: Set<Text>) -> List<Text> {
   proved require are_named_tests(named, dossier.requirements)
-  claim every name: Text { result.has(name) == terms.is_checked(dossier, name) }
+  claim every name: Text { result.has(name) == is_checked(dossier, name) }
 
   dossier.requirements.flat_map(requirement => requirement.components)
     + dossier.tests.filter(test => named.has(test.id)).flat_map(test => test.components)

@@ -254,7 +254,7 @@ proof fn entries_are_complete(last: LastChanges, dossier: Dossier, entries: [Ind
   }
 }
 
-proof fn entry_is_true(
+proof fn entry_names_a_real_chain(
   last: LastChanges,
   dossier: Dossier,
   entries: [IndirectChange],
