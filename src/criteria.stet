@@ -33,18 +33,7 @@ pub spec fn are_passed_tests(
 // Returns what's wrong with the requirement's test evidence.
 pub fn gaps(requirement: Requirement, states: Map<Text, TestState>) -> List<Gap> {
   proved require has_states(requirement, states)
-  claim result.is_empty() == every criterion in requirement.criteria {
-    criterion.tests.any(test => states.get(test) is some(:passed))
-      and every test in criterion.tests {
-        states.get(test) is some(state) and not state.is_standing_failure()
-      }
-  }
-
-  claim result.any(gap => gap.is_failure()) == any criterion in requirement.criteria {
-    criterion.tests.any(test => states.get(test) is some(:failed))
-  }
-
-  claim lists_just(result, gap => is_gap(gap, requirement, states))
+  claim are_gaps(result, requirement, states)
 
   failed = failures(requirement.tests(), states)
   prove every gap: Gap {
@@ -52,6 +41,20 @@ pub fn gaps(requirement: Requirement, states: Map<Text, TestState>) -> List<Gap>
   }
 
   failed + untested(requirement.criteria, states)
+}
+
+// Whether these are just the gaps that the states of the requirement's tests call for.
+pub spec fn are_gaps(found: [Gap], requirement: Requirement, states: Map<Text, TestState>) -> Bool {
+  lists_just(found, gap => is_gap(gap, requirement, states))
+    and found.is_empty() == (every criterion in requirement.criteria {
+      criterion.tests.any(test => states.get(test) is some(:passed))
+        and every test in criterion.tests {
+          states.get(test) is some(state) and not state.is_standing_failure()
+        }
+    })
+    and found.any(gap => gap.is_failure()) == any criterion in requirement.criteria {
+      criterion.tests.any(test => states.get(test) is some(:failed))
+    }
 }
 
 spec fn is_gap(gap: Gap, requirement: Requirement, states: Map<Text, TestState>) -> Bool {

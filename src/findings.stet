@@ -11,8 +11,9 @@ import ./hierarchy { Hierarchy }
 import ./report { Finding, Gap, Status, TestState }
 import ./reviews
 import ./terms {
-  fails_within, has_distinct_tests, has_exception, has_failure, has_failure_below, has_gap_below,
-  has_own_gap, is_finding_on, falls_short_within, is_refuted, is_shown, is_within, lists_just,
+  fails_within, falls_short_within, has_distinct_tests, has_exception, has_failure,
+  has_failure_below, has_gap_below, has_own_gap, is_finding_on, is_refuted, is_shown, is_within,
+  lists_just,
 }
 
 // Returns a finding for each requirement, in order.
@@ -35,20 +36,16 @@ pub fn judge(
   own = own_gaps(dossier, hierarchy, changes, states)
   reliefs = exceptions.reliefs(dossier)
   statuses = List.filled_by(requirements.size, i => status_of(own[i], reliefs[i]))
-
   below = gaps_below(dossier, hierarchy, statuses)
   has_excused_below = excused_below(hierarchy, statuses)
+
   var findings = List<Finding>()
   for i, requirement in requirements {
-    invariant findings.size == i
-    invariant every j, done in findings { is_finding_on(dossier, j, done) }
+    invariant findings.size == i and every j, done in findings { is_finding_on(dossier, j, done) }
 
-    proof terms.own_or_below(dossier, i)
     finding = finding_on(requirement, own[i] + below[i], reliefs[i], has_excused_below[i], states)
-    prove (finding.status is :met) == terms.is_met(dossier, i)
-    prove terms.has_status(dossier, i, finding.status)
-    proof gaps_add_up(dossier, i, own[i], below[i], reliefs[i], finding.gaps)
     proof criteria.support_follows_the_dossier(dossier, requirement, states, finding.supported_by)
+    proof finding_is_exact(dossier, i, own[i], below[i], reliefs[i], has_excused_below[i], finding)
     findings.push(finding)
   }
 
@@ -63,15 +60,9 @@ fn finding_on(
   states: Map<Text, TestState>,
 ) -> Finding {
   proved require criteria.has_states(requirement, states)
-  claim result.requirement == requirement.id and result.status == status_of(old gaps, relief)
+  claim result.requirement == requirement.id
   claim criteria.are_passed_tests(result.supported_by, requirement, states)
-  claim result.relies_on_exception == (result.status is :met and has_excused_below)
-  claim every gap: Gap {
-    result.gaps.has(gap)
-      == ((old gaps).has(gap) or (result.status.holds_up_release() and relief.lacks(gap)))
-  }
-
-  claim result.gaps.is_empty() == (old gaps).is_empty()
+  claim is_made_from(result, old gaps, relief, has_excused_below)
 
   status = status_of(gaps, relief)
   unsigned = if status.holds_up_release() { relief.gaps() } else { [] }
@@ -109,27 +100,22 @@ fn own_gaps(
   review_gaps = reviews.gaps(dossier, hierarchy, changes)
   var all = List<List<Gap>>()
   for i, requirement in dossier.requirements {
-    test_gaps = criteria.gaps(requirement, states)
-    proof criteria.gaps_follow_the_dossier(dossier, requirement, states)
-    prove lists_just(test_gaps, gap => terms.has_test_gap(dossier, requirement, gap))
-    var gaps = test_gaps + review_gaps[i]
-    if requirement.criteria.is_empty()
-        and requirement.reviewers.is_empty()
-        and hierarchy.children[i].is_empty() {
+    var gaps = criteria.gaps(requirement, states)
+    spec test_gaps = gaps
+    gaps += review_gaps[i]
+    if has_nothing_to_verify_it(requirement, hierarchy.children[i]) {
       gaps.push(:nothing_verifies_it)
     }
 
-    prove (requirement.criteria.is_empty()
-        and requirement.reviewers.is_empty()
-        and hierarchy.children[i].is_empty())
-      == terms.is_unverified(dossier, i)
-    prove gaps.is_empty() == is_shown(dossier, i)
-    prove has_failure(gaps) == is_refuted(dossier, i)
-    prove are_own_gaps(gaps, dossier, i)
+    proof own_gaps_are_exact(dossier, i, hierarchy, states, test_gaps, review_gaps[i], gaps)
     all.push(gaps)
   }
 
   all
+}
+
+fn has_nothing_to_verify_it(requirement: Requirement, children: [Size]) -> Bool {
+  requirement.criteria.is_empty() and requirement.reviewers.is_empty() and children.is_empty()
 }
 
 spec fn are_own_gaps(gaps: [Gap], dossier: Dossier, at: Int) -> Bool {

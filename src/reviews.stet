@@ -16,12 +16,7 @@ pub fn gaps(dossier: Dossier, hierarchy: Hierarchy, last_changes: LastChanges) -
   proved require has_distinct_tests(dossier), hierarchy.requirements == dossier.requirements
   proved require last_changes.is_for(dossier)
   claim result.size == dossier.requirements.size
-  claim every i, found in result {
-    has_failure(found) == is_rejected(dossier, dossier.requirements[i])
-  }
-
-  claim every i, found in result { found.is_empty() == is_approved(dossier, i) }
-  claim every i, found in result { lists_just(found, gap => has_review_gap(dossier, i, gap)) }
+  claim every i, found in result { are_gaps(found, dossier, i) }
 
   reviews = latest_reviews(dossier.reviews)
   changes = last_change_in_scope(dossier, hierarchy, last_changes)
@@ -53,6 +48,14 @@ pub fn gaps(dossier: Dossier, hierarchy: Hierarchy, last_changes: LastChanges) -
   }
 
   all
+}
+
+// Whether these are just the gaps in the reviews of the requirement at this position.
+pub spec fn are_gaps(found: [Gap], dossier: Dossier, at: Int) -> Bool {
+  requirement = dossier.requirements.get(at) else return false
+  lists_just(found, gap => has_review_gap(dossier, at, gap))
+    and found.is_empty() == is_approved(dossier, at)
+    and has_failure(found) == is_rejected(dossier, requirement)
 }
 
 spec fn is_after(review: Review, change: Change?) -> Bool {

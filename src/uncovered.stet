@@ -11,6 +11,7 @@ import ./report { UncoveredChange }
 import ./terms { reaches_any }
 
 // Returns the latest change to each component whose changes are uncovered, in the dossier's order.
+// `named` is the tests that any criterion names.
 pub fn uncovered_changes(
   dossier: Dossier,
   named: Set<Text>,
@@ -22,39 +23,24 @@ pub fn uncovered_changes(
 
   checked = checked_components(dossier, named)
   covered = with_all_they_use(checked, dossier.dependencies)
-  prove every change in dossier.changes {
-    covered.has(change.component) == not terms.is_uncovered(dossier, change)
-  } by {
-    covered_changes_reach_a_checked_component(dossier, checked, change)
-  }
-
+  proof search_finds_the_covered_changes(dossier, checked, covered)
   uncovered = Set.of(
     dossier.components.filter(name => not covered.has(name) and changes.made_to(name) is not none)
   )
-  prove every change in dossier.changes {
-    uncovered.has(change.component) == terms.is_uncovered(dossier, change)
-  }
 
-  entries = uncovered.map(component => {
+  entries = with_latest_changes(uncovered, changes)
+  proof entries_list_the_uncovered_changes(dossier, changes, uncovered, entries)
+  entries
+}
+
+fn with_latest_changes(components: Set<Text>, changes: LastChanges) -> List<UncoveredChange> {
+  proved require every name in components { changes.made_to(name) is not none }
+  claim are_entries_for(result, components, changes)
+
+  components.map(component => {
     last = changes.made_to(component) else panic("each of these has changed")
     UncoveredChange { component, change: last.id }
   })
-
-  prove every component in uncovered {
-    any entry in entries { entry.component == component }
-  }
-
-  prove every entry in entries {
-    uncovered.has(entry.component)
-      and changes.made_to(entry.component) is some(last)
-      and last.id == entry.change
-  }
-
-  prove every entry in entries { terms.names_uncovered_change(dossier, entry) } by {
-    entry_names_an_uncovered_change(dossier, changes, entry)
-  }
-
-  entries
 }
 
 // Returns the components that a requirement lists, or that a test in a criterion covers.
