@@ -192,6 +192,7 @@ fn excused_below(hierarchy: Hierarchy, own: [Status]) -> List<Bool> {
     }
   }
 
+  // `carry_up` keeps what ranks highest, so an excused status ranks above all the others.
   excused = hierarchy.carry_up(own, status => if status is :excused(_) { 1 } else { 0 })
   prove every i, highest in excused {
     (highest is :excused(_)) == any lower, status in own {

@@ -230,6 +230,8 @@ pub fn Hierarchy.carry_down(self, marks: [Bool]) -> List<Bool> {
     pending.extend(@children[at])
   }
 
+  // `ranks_rise` extends what's known of children to any depth, but it's stated for ranks. With
+  // "reached" as the lower rank, it says that all that's below a reached requirement is reached.
   prove every upper in 0..marks.size {
     every lower in 0..marks.size {
       if is_within(@requirements, lower, upper) and is_reached[upper] { is_reached[lower] }

@@ -41,6 +41,7 @@ pub proof fn within_by_children(requirements: [Requirement]) {
   }
 }
 
+// What's within `middle` is within each requirement above it.
 pub proof fn within_an_ancestor(requirements: [Requirement], middle: Int, upper: Int) {
   require 0 <= middle < requirements.size, 0 <= upper < requirements.size
   claim every lower in 0..requirements.size {
@@ -48,6 +49,7 @@ pub proof fn within_an_ancestor(requirements: [Requirement], middle: Int, upper:
       is_within(requirements, lower, upper)
     }
   } by {
+    // A requirement ranks 1 if `lower` is within it, so that `ranks_rise` carries that upward.
     ranks = range_list(0, requirements.size)
       .map(at => if is_within(requirements, lower, at) { 1 } else { 0 })
     within_by_children(requirements)
@@ -83,6 +85,7 @@ pub proof fn trapped(requirements: [Requirement], group: [Size], at: Int) {
 
   claim not is_rooted(requirements, at)
 
+  // A member ranks 1 and any other 0, so that `ranks_rise` shows that all above `at` are members.
   ranks = range_list(0, requirements.size)
     .map(i => if any member in group { member == i } { 1 } else { 0 })
   prove every top in 0..requirements.size {
@@ -92,7 +95,8 @@ pub proof fn trapped(requirements: [Requirement], group: [Size], at: Int) {
   }
 }
 
-// If no child outranks its parent, no requirement outranks one above it.
+// If no child outranks its parent, no requirement outranks one above it. This is the one induction
+// on levels. Other proofs reuse it for a yes or a no by ranking those as 1 and 0.
 pub proof fn ranks_rise(requirements: [Requirement], ranks: [Int], lower: Int, upper: Int) {
   require ranks.size == requirements.size, 0 <= lower < ranks.size, 0 <= upper < ranks.size
   require no_child_outranks(requirements, ranks)

@@ -25,6 +25,8 @@ pub spec fn reaches(dependencies: [Dependency], changed: Str, component: Str) ->
   any steps: Steps { reaches_in(dependencies, changed, component, steps.count) }
 }
 
+// `any count: Int` only covers 64 bits, so it can't say "some number of steps", and a proof
+// couldn't always add one more. An Int in a `spec data` has no limit.
 pub spec data Steps { count: Int }
 
 // The same, by a chain of exactly this many dependencies.

@@ -21,6 +21,7 @@ pub spec fn is_rooted(requirements: [Requirement], at: Int) -> Bool {
   }
 }
 
+// This wraps its number to free it from Int's 64 bits, as `Steps` does.
 spec data Depth { levels: Int }
 
 spec fn is_levels_below(requirements: [Requirement], lower: Int, upper: Int, levels: Int) -> Bool {
