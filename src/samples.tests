@@ -57,12 +57,8 @@ pub fn any_of(tests: [Text]) -> Criterion { Criterion { name: tests.join(" or ")
 
 pub fn at(second: u8) -> Moment { Moment.from_seconds(second) }
 
-pub fn change(component: Str, second: u8) -> Change {
-  Change { id: "{component}@{second}", component, made_at: at(second) }
-}
-
-pub fn cr(number: Int, component: Str, second: u8) -> Change {
-  Change { id: "CR-{number}", component, made_at: at(second) }
+pub fn change(id: Str, component: Str, second: u8) -> Change {
+  Change { id, component, made_at: at(second) }
 }
 
 pub fn pass(test: Str, second: u8) -> Run { Run { test, started_at: at(second), outcome: :passed } }

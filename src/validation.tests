@@ -8,7 +8,7 @@ test "entries may be dated up to the dossier's own time" {
   expect validate(Dossier {
     ..spacecraft(),
     runs: [pass("burn", 100)],
-    changes: [change("nav", 100)],
+    changes: [change("CR-1", "nav", 100)],
   }) succeeds
 }
 
@@ -16,16 +16,18 @@ test "a run or a change from the future is refused" {
   expect validate(Dossier { ..spacecraft(), runs: [pass("burn", 101)] }) fails :in_the_future(
     :run("burn", _)
   )
-  expect validate(Dossier { ..spacecraft(), changes: [change("nav", 101)] }) fails :in_the_future(
-    :change("nav@101")
-  )
+  expect validate(Dossier {
+    ..spacecraft(),
+    changes: [change("CR-1", "nav", 101)],
+  }) fails :in_the_future(:change("CR-1"))
 }
 
 test "a misspelled name in a change or a run is refused" {
-  expect validate(Dossier { ..spacecraft(), changes: [change("Nav", 1)] }) fails :undeclared(
-    :component("Nav"),
-    :change("Nav@1"),
-  )
+  expect validate(Dossier {
+    ..spacecraft(),
+    changes: [change("CR-1", "Nav", 1)],
+  }) fails :undeclared(:component("Nav"), :change("CR-1"))
+
   expect validate(Dossier { ..spacecraft(), runs: [pass("brun", 1)] }) fails :undeclared(
     :test("brun"),
     :run("brun", _),

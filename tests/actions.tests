@@ -2,7 +2,7 @@ import /evidence { assess }
 import /src/dossier { Dossier, Exception, Requirement, Test }
 import /src/report { Rerun, Signature }
 import /src/samples {
-  approval, change, cr, exception, failure, pass, rejection, requirement, spacecraft, thruster,
+  approval, change, exception, failure, pass, rejection, requirement, spacecraft, thruster,
 }
 
 // "dock" can show both requirements.
@@ -38,7 +38,7 @@ test "nothing is rerun for a requirement that's met or excused" {
 test "a failed test is rerun once the software has changed, whatever else has passed" {
   var dossier = Dossier { ..overlapping(), runs: [failure("burn", 1), pass("dock", 1)] }
   expect assess(dossier).reruns == []
-  dossier.changes.push(change("valve", 2))
+  dossier.changes.push(change("CR-1", "valve", 2))
   expect assess(dossier).reruns == [Rerun { test: "burn", requirements: ["R"] }]
 }
 
@@ -48,7 +48,7 @@ test "missing, stale and rejecting signatures are listed, until an exception is 
     requirements: [
       Requirement { id: "R", reviewers: ["Ada", "Bo", "Cy", "Di"], components: ["nav"] },
     ],
-    changes: [change("nav", 5)],
+    changes: [change("CR-1", "nav", 5)],
     reviews: [approval("R", "Bo", 4), approval("R", "Cy", 6), rejection("R", "Di", 6)],
     exceptions: [Exception { ..exception("X", "R"), signed_by: ["Safety"] }],
   }
@@ -72,7 +72,7 @@ test "a reviewer who rejected is asked to sign, and the rejection stands until s
   }
 
   dossier.requirements[0].reviewers = ["Ada", "Bo"]
-  if each(true, false) { dossier.changes.push(cr(1, "valve", 3)) }
+  if each(true, false) { dossier.changes.push(change("CR-1", "valve", 3)) }
   report = assess(dossier)
   expect report.verdict == :held and report.findings[0].status == :failed and report.reruns == []
   expect report.signatures == [

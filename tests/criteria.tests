@@ -9,12 +9,12 @@ fn finding(runs: [Run], changes: [Change] = []) -> Finding {
 }
 
 test "one valid pass shows a criterion, and a stale one beside it isn't cited" {
-  found = finding([pass("burn", 5), pass("dock", 5)], [change("valve", 6)])
+  found = finding([pass("burn", 5), pass("dock", 5)], [change("CR-1", "valve", 6)])
   expect found.status == :met and found.supported_by == ["dock"] and found.gaps == []
 }
 
 test "a requirement with only a stale pass lacks evidence" {
-  found = finding([pass("burn", 5)], [change("valve", 6)])
+  found = finding([pass("burn", 5)], [change("CR-1", "valve", 6)])
   expect found.status == :lacking_evidence and found.supported_by == []
   expect found.gaps == [:untested(any_of(["burn", "dock"]))]
 }
@@ -25,7 +25,7 @@ test "another test's pass doesn't outweigh a failure" {
 }
 
 test "a change doesn't make a failure go away" {
-  found = finding([failure("burn", 5), pass("dock", 7)], [change("valve", 6)])
+  found = finding([failure("burn", 5), pass("dock", 7)], [change("CR-1", "valve", 6)])
   expect found.status == :lacking_evidence and found.gaps == [:failure_not_retested("burn")]
 }
 

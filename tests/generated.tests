@@ -1,7 +1,7 @@
 // Makes small valid dossiers. There are few names and times, so overlaps and ties are common.
 
 import random { Rng }
-import /src/dossier { Dependency, Dossier, Exception, Requirement, Test }
+import /src/dossier { Change, Dependency, Dossier, Exception, Requirement, Test }
 import /src/samples {
   any_of, approval, change, dependency, exception, failure, pass, rejection, spacecraft,
 }
@@ -21,7 +21,7 @@ pub fn random_dossier(edit rng: Rng) -> Dossier {
   }
 
   for component in some_of(components + components, 0, edit rng) {
-    dossier.changes.push(change(component, random_second(edit rng)))
+    dossier.changes.push(random_change(component, edit rng))
   }
 
   for requirement in copy dossier.requirements {
@@ -41,7 +41,7 @@ pub fn random_layered_dossier(edit rng: Rng) -> Dossier {
   var dossier = random_dossier(edit rng)
   for name in ["filter", "maths", "log", "bus", "clock"] {
     dossier.components.push(name)
-    if rng.below(2) == 0 { dossier.changes.push(change(name, random_second(edit rng))) }
+    if rng.below(2) == 0 { dossier.changes.push(random_change(name, edit rng)) }
   }
 
   rng.shuffle(edit dossier.components)
@@ -50,6 +50,12 @@ pub fn random_layered_dossier(edit rng: Rng) -> Dossier {
   }
 
   dossier
+}
+
+// Two of these only have the same id if they're the same change.
+pub fn random_change(component: Str, edit rng: Rng) -> Change {
+  second = random_second(edit rng)
+  change("{component}@{second}", component, second)
 }
 
 pub fn random_dependency(names: [Text], edit rng: Rng) -> Dependency {
@@ -106,4 +112,4 @@ fn some_of(names: [Text], least: Size, edit rng: Rng) -> List<Text> {
   shuffled.first_items(least + rng.below(4 - least))
 }
 
-pub fn random_second(edit rng: Rng) -> u8 { u8(rng.below(6)) }
+fn random_second(edit rng: Rng) -> u8 { u8(rng.below(6)) }

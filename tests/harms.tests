@@ -6,7 +6,7 @@ import /src/dossier { Dossier }
 import /src/report { Report }
 import /src/samples { approval, change, exception, pass }
 import ./generated {
-  components, random_dependency, random_dossier, random_layered_dossier, random_second,
+  components, random_change, random_dependency, random_dossier, random_layered_dossier,
 }
 import ./model { would_answer_a_failure }
 
@@ -17,7 +17,7 @@ test "only a change that answers a failure can get a requirement met, or a relea
   for _ in 0..20 {
     var dossier = random_dossier(edit rng)
     before = assess(dossier)
-    added = change(components[rng.below(components.size)], random_second(edit rng))
+    added = random_change(components[rng.below(components.size)], edit rng)
     if would_answer_a_failure(dossier, added) { continue }
     dossier.changes.push(added)
     after = assess(dossier)
@@ -58,7 +58,7 @@ test "trying a failed test again changes nothing, if the software is the same" (
 
 test "no test supports anything once every component has changed" (seed: u64) {
   var rng = random.new(seed), dossier = random_dossier(edit rng)
-  for component in components { dossier.changes.push(change(component, 5)) }
+  for component in components { dossier.changes.push(change("new", component, 5)) }
   expect assess(dossier).findings.all(finding => finding.supported_by.is_empty())
 }
 
@@ -73,7 +73,7 @@ test "a new change is either listed as uncovered, or sets some requirement's evi
 
   before = assess(dossier)
   for component in dossier.components {
-    after = assess(Dossier { ..dossier, changes: dossier.changes + [change(component, 20)] })
+    after = assess(Dossier { ..dossier, changes: dossier.changes + [change("new", component, 20)] })
     is_listed = after.uncovered_changes.any(entry => entry.component == component)
     expect is_listed == (after.findings == before.findings)
   }

@@ -96,8 +96,8 @@ test "two changes at the same moment make one stale review" {
     ],
     runs: [pass("dock", 7)],
     reviews: [approval("R", "Ada", 5)],
-    changes: [change("nav", 6), change("radio", 6)],
+    changes: [change("CR-1", "nav", 6), change("CR-2", "radio", 6)],
   })
 
-  expect report.findings[0].gaps == [:review_stale("Ada", "radio@6")]
+  expect report.findings[0].gaps == [:review_stale("Ada", "CR-2")]
 }

@@ -2,9 +2,9 @@
 // has a unit test too.
 
 import /evidence { assess }
-import /src/dossier { Change, Criterion, Dossier, Requirement, Test }
+import /src/dossier { Criterion, Dossier, Requirement, Test }
 import /src/report { Report, TestFinding }
-import /src/samples { any_of, at, exception, failure, pass, requirement, spacecraft }
+import /src/samples { any_of, change, exception, failure, pass, requirement, spacecraft }
 
 // Every test passed at 2, and went stale at 3.
 fn reserving(reserved_tests: [Text]) -> Dossier {
@@ -18,7 +18,7 @@ fn reserving(reserved_tests: [Text]) -> Dossier {
     ],
     tests: tests.map(id => valve_test(id)),
     runs: tests.map(id => pass(id, 2)),
-    changes: [Change { id: "CR-1", component: "valve", made_at: at(3) }],
+    changes: [change("CR-1", "valve", 3)],
     reserved_tests,
   }
 }

@@ -25,17 +25,19 @@ test "passing tests don't stand in for a review" {
 }
 
 test "an approval outlasts earlier changes, and changes outside its scope" {
-  expect finding([approval("R", "Ada", 5)], [change("radio", 4), change("valve", 6)]).status == :met
+  changes = [change("CR-1", "radio", 4), change("CR-2", "valve", 6)]
+  expect finding([approval("R", "Ada", 5)], changes).status == :met
 }
 
 test "a change to the requirement's components, or below it, makes an approval stale" {
-  later = change(each("radio", "nav"), each(5, 6))
-  found = finding([approval("R", "Ada", 5)], [change("radio", 1), later, change("nav", 1)])
-  expect found.status == :lacking_evidence and found.gaps == [:review_stale("Ada", later.id)]
+  later = change("CR-2", each("radio", "nav"), each(5, 6))
+  changes = [change("CR-1", "radio", 1), later, change("CR-3", "nav", 1)]
+  found = finding([approval("R", "Ada", 5)], changes)
+  expect found.status == :lacking_evidence and found.gaps == [:review_stale("Ada", "CR-2")]
 }
 
 test "a rejection stands through changes, until its reviewer approves" {
-  found = finding([rejection("R", "Ada", 5), approval("R", "Ada", 4)], [change("radio", 6)])
+  found = finding([rejection("R", "Ada", 5), approval("R", "Ada", 4)], [change("CR-1", "radio", 6)])
   expect found.status == :failed and found.gaps == [:rejected_by("Ada")]
   expect finding([approval("R", "Ada", 7), rejection("R", "Ada", 5)]).status == :met
 }
@@ -53,7 +55,12 @@ test "reviews alone can verify a requirement, if every reviewer approves that on
 }
 
 test "a requirement's own components need a reviewer, however far above it" {
-  var dossier = Dossier { ..thruster(), runs: [pass("burn", 1)], changes: [change("radio", 2)] }
+  var dossier = Dossier {
+    ..thruster(),
+    runs: [pass("burn", 1)],
+    changes: [change("CR-1", "radio", 2)],
+  }
+
   dossier.requirements[0].components = ["radio"]
   expect assess(dossier) fails :unreviewed_components("R")
 
@@ -63,5 +70,5 @@ test "a requirement's own components need a reviewer, however far above it" {
   report = assess(dossier)
   expect report.verdict == :held
   expect report.findings.map(found => found.status) == [:met, :met, :lacking_evidence]
-  expect report.findings[2].gaps == [:review_stale("Ada", "radio@2")]
+  expect report.findings[2].gaps == [:review_stale("Ada", "CR-1")]
 }

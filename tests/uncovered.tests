@@ -3,14 +3,14 @@
 
 import /evidence { assess }
 import /src/dossier { Dossier, Requirement }
-import /src/samples { approval, cr, dependency, exception, failure, pass, thruster }
+import /src/samples { approval, change, dependency, exception, failure, pass, thruster }
 
 fn forgetful() -> Dossier {
   Dossier {
     ..thruster(),
     components: ["valve", "radio", "maths"],
     runs: [pass("burn", 1), failure("ping", 5)],
-    changes: [cr(1, "maths", 2), cr(2, "radio", 3), cr(3, "radio", 4)],
+    changes: [change("CR-1", "maths", 2), change("CR-2", "radio", 3), change("CR-3", "radio", 4)],
   }
 }
 
@@ -50,7 +50,7 @@ test "a reviewer alone covers nothing, so the approval stands and the change is 
     ..thruster(),
     requirements: [Requirement { id: "R", reviewers: ["Ada"] }],
     reviews: [approval("R", "Ada", 1)],
-    changes: [cr(1, "valve", 2)],
+    changes: [change("CR-1", "valve", 2)],
   }
 
   report = assess(dossier)
@@ -72,7 +72,7 @@ test "runs, exceptions and reservations make no difference" {
     reserved_tests: ["burn"],
   }
 
-  dossier.changes.push(cr(4, "valve", 6))
+  dossier.changes.push(change("CR-4", "valve", 6))
   expect uncovered(dossier) == ["radio: CR-3", "maths: CR-1"]
 }
 
