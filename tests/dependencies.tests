@@ -5,13 +5,10 @@ import /evidence { assess }
 import /src/dossier { Change, Dossier, Requirement, Run }
 import /src/report { Report, Rerun, Signature }
 import /src/samples { approval, at, change, dependency, failure, layered_thruster, pass }
+import ./wording { obstacles }
 
 fn history(runs: [Run], changes: [Change]) -> Dossier {
   Dossier { ..layered_thruster(), runs, changes }
-}
-
-fn obstacles(report: Report) -> List<Text> {
-  report.obstacles.map(obstacle => "{obstacle.requirement}: {obstacle.gap}")
 }
 
 // The indirect changes, in the page's words.

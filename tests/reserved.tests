@@ -3,8 +3,9 @@
 
 import /evidence { assess }
 import /src/dossier { Criterion, Dossier, Requirement, Test }
-import /src/report { Report, TestFinding }
+import /src/report { TestFinding }
 import /src/samples { any_of, change, exception, failure, pass, requirement, spacecraft }
+import ./wording { obstacles }
 
 // Every test passed at 2, and went stale at 3.
 fn reserving(reserved_tests: [Text]) -> Dossier {
@@ -28,10 +29,6 @@ fn valve_test(id: Str) -> Test { Test { id, components: ["valve"] } }
 // The reruns, in the page's words.
 fn reruns(dossier: Dossier) -> List<Text> {
   assess(dossier).reruns.map(rerun => "{rerun.test}, for {rerun.requirements.join(", ")}")
-}
-
-fn obstacles(report: Report) -> List<Text> {
-  report.obstacles.map(obstacle => "{obstacle.requirement}: {obstacle.gap}")
 }
 
 test "two unit tests are rerun in place of a reserved one" {
