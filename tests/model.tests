@@ -122,103 +122,14 @@ fn has_exception(dossier: Dossier, requirement: Requirement) -> Bool {
   })
 }
 
-type Standing = met | excused | failed | lacking_evidence
+type Status = met | excused | failed | lacking_evidence
 
-fn standing(dossier: Dossier, requirement: Requirement) -> Standing {
+fn status(dossier: Dossier, requirement: Requirement) -> Status {
   unexcused = descendants(dossier, requirement).filter(below => not has_exception(dossier, below))
   needed = unexcused + [requirement]
   if needed.all(member => is_shown_itself(dossier, member)) { return :met }
   if has_exception(dossier, requirement) { return :excused }
   if needed.any(member => fails_itself(dossier, member)) { :failed } else { :lacking_evidence }
-}
-
-test "the library agrees with the model" (seed: u64) {
-  var rng = random.new(seed)
-  for _ in 0..20 { expect_agreement(random_dossier(edit rng)) }
-}
-
-test "the library agrees with the model on shared code" (seed: u64) {
-  var rng = random.new(seed)
-  for _ in 0..10 {
-    dossier = random_layered_dossier(edit rng)
-    expect_agreement(dossier)
-    report = assess(dossier)
-    expect_stale_passes_name_last_changes(dossier, report)
-    expect_shortest_chains(dossier, report)
-  }
-}
-
-test "a dossier that has lost a declaration is refused or judged rightly" (seed: u64) {
-  var rng = random.new(seed), dossier = random_dossier(edit rng)
-  match rng.below(3) {
-    0 => _ = dossier.components.pop()
-    1 => _ = dossier.tests.pop()
-    else => _ = dossier.requirements.pop()
-  }
-
-  expect_agreement(dossier) catch problem { expect problem is :undeclared(_, _) | :no_requirements }
-}
-
-fn expect_agreement(dossier: Dossier) {
-  report = assess(dossier)
-  standings = dossier.requirements.map(requirement => standing(dossier, requirement))
-  for i, requirement in dossier.requirements {
-    finding = report.findings[i]
-    match standings[i] {
-      :met => expect finding.status is :met
-      :excused => expect finding.status is :excused(_)
-      :failed => expect finding.status is :failed
-      :lacking_evidence => expect finding.status is :lacking_evidence
-    }
-
-    valid = tests_of(requirement).filter(test => supports(dossier, test))
-    expect finding.supported_by == Set.of(valid).keys()
-    is_shown_below = descendants(dossier, requirement).all(below => is_shown_itself(dossier, below))
-    expect finding.relies_on_exception == (standings[i] == :met and not is_shown_below)
-  }
-
-  for found in report.tests {
-    failures = standing_failures(dossier, found.test)
-    expect (found.state is :passed) == supports(dossier, found.test)
-    expect (found.state is :failed | :stale(:failed, _)) == (failures.size > 0)
-    expect (found.state is :failed) == fails_today(dossier, found.test)
-    if found.state is :stale(:failed, ids) {
-      for time in failures {
-        later = changes_after(dossier, found.test, time)
-        expect ids.all(id => later.any(change => change.id == id))
-      }
-    }
-  }
-
-  named = dossier.requirements.flat_map(requirement => tests_of(requirement))
-  unnamed = dossier.tests.map(test => test.id).filter(id => not named.has(id))
-  expect report.unnamed_failures == unnamed.filter(id => standing_failures(dossier, id).size > 0)
-
-  expect_uncovered_changes(dossier, report)
-  expect_reserved_tests_only_where_needed(dossier, report)
-  expect (report.verdict == :ready) == standings.all(one => one is :met | :excused)
-  expect report.counts == Counts {
-    met: standings.count(one => one == :met),
-    excused: standings.count(one => one == :excused),
-    failed: standings.count(one => one == :failed),
-    lacking_evidence: standings.count(one => one == :lacking_evidence),
-  }
-}
-
-fn expect_uncovered_changes(dossier: Dossier, report: Report) {
-  checked = dossier.requirements.flat_map(requirement => {
-    requirement.components + tests_of(requirement).flat_map(test => covered(dossier, test))
-  })
-
-  used = distances(dossier, checked)
-  uncovered = dossier.changes.filter(change => not used.has(change.component))
-  expect report.uncovered_changes.map(entry => entry.component)
-    == dossier.components.filter(name => uncovered.any(change => change.component == name))
-  for entry in report.uncovered_changes {
-    direct = dossier.changes.filter(change => change.component == entry.component)
-    latest = direct.filter(last => direct.all(change => change.made_at <= last.made_at))
-    expect latest.any(change => change.id == entry.change)
-  }
 }
 
 // For each gap that a rerun can close, the tests that would close it.
@@ -239,15 +150,113 @@ fn rerun_choices(dossier: Dossier) -> List<List<Text>> {
   choices
 }
 
-fn expect_reserved_tests_only_where_needed(dossier: Dossier, report: Report) {
-  choices = rerun_choices(dossier)
-  listed = report.reruns.map(rerun => rerun.test)
-  expect choices.all(tests => tests.any(test => listed.has(test)))
-  only_reserved = choices.filter(tests => tests.all(test => dossier.reserved_tests.has(test)))
-  for test in listed {
-    reasons = if dossier.reserved_tests.has(test) { only_reserved } else { choices }
-    expect reasons.any(tests => listed.filter(other => tests.has(other)) == [test])
+test "the library agrees with the model" (seed: u64) {
+  var rng = random.new(seed)
+  for _ in 0..20 { expect_agreement(random_dossier(edit rng)) }
+}
+
+test "the library agrees with the model on shared code" (seed: u64) {
+  var rng = random.new(seed)
+  for _ in 0..10 { expect_agreement(random_layered_dossier(edit rng)) }
+}
+
+test "a dossier that has lost a declaration is refused or judged rightly" (seed: u64) {
+  var rng = random.new(seed), dossier = random_dossier(edit rng)
+  match rng.below(3) {
+    0 => _ = dossier.components.pop()
+    1 => _ = dossier.tests.pop()
+    else => _ = dossier.requirements.pop()
   }
+
+  expect_agreement(dossier) catch problem { expect problem is :undeclared(_, _) | :no_requirements }
+}
+
+fn expect_agreement(dossier: Dossier) {
+  report = assess(dossier)
+  expect_findings(dossier, report)
+  expect_verdict_and_counts(dossier, report)
+  expect_enough_reruns(dossier, report)
+  expect_no_spare_rerun(dossier, report)
+  expect_reserved_tests_only_where_needed(dossier, report)
+  expect_test_states(dossier, report)
+  expect_unnamed_failures(dossier, report)
+  expect_stale_passes_name_last_changes(dossier, report)
+  expect_shortest_chains(dossier, report)
+  expect_uncovered_changes(dossier, report)
+}
+
+fn expect_findings(dossier: Dossier, report: Report) {
+  for i, requirement in dossier.requirements {
+    finding = report.findings[i]
+    expected = status(dossier, requirement)
+    match expected {
+      :met => expect finding.status is :met
+      :excused => expect finding.status is :excused(_)
+      :failed => expect finding.status is :failed
+      :lacking_evidence => expect finding.status is :lacking_evidence
+    }
+
+    valid = tests_of(requirement).filter(test => supports(dossier, test))
+    expect finding.supported_by == Set.of(valid).keys()
+    is_shown_below = descendants(dossier, requirement).all(below => is_shown_itself(dossier, below))
+    expect finding.relies_on_exception == (expected == :met and not is_shown_below)
+  }
+}
+
+fn expect_verdict_and_counts(dossier: Dossier, report: Report) {
+  statuses = dossier.requirements.map(requirement => status(dossier, requirement))
+  expect (report.verdict == :ready) == statuses.all(one => one is :met | :excused)
+  expect report.counts == Counts {
+    met: statuses.count(one => one == :met),
+    excused: statuses.count(one => one == :excused),
+    failed: statuses.count(one => one == :failed),
+    lacking_evidence: statuses.count(one => one == :lacking_evidence),
+  }
+}
+
+// Those of these tests that the report lists as reruns.
+fn reruns_among(tests: [Text], report: Report) -> List<Text> {
+  report.reruns.map(rerun => rerun.test).filter(test => tests.has(test))
+}
+
+fn expect_enough_reruns(dossier: Dossier, report: Report) {
+  for tests in rerun_choices(dossier) { expect reruns_among(tests, report) != [] }
+}
+
+fn expect_no_spare_rerun(dossier: Dossier, report: Report) {
+  choices = rerun_choices(dossier)
+  for rerun in report.reruns {
+    expect choices.any(tests => reruns_among(tests, report) == [rerun.test])
+  }
+}
+
+fn expect_reserved_tests_only_where_needed(dossier: Dossier, report: Report) {
+  reserved = dossier.reserved_tests
+  only_reserved = rerun_choices(dossier).filter(tests => tests.all(test => reserved.has(test)))
+  for test in reruns_among(reserved, report) {
+    expect only_reserved.any(tests => reruns_among(tests, report) == [test])
+  }
+}
+
+fn expect_test_states(dossier: Dossier, report: Report) {
+  for found in report.tests {
+    failures = standing_failures(dossier, found.test)
+    expect (found.state is :passed) == supports(dossier, found.test)
+    expect (found.state is :failed | :stale(:failed, _)) == (failures.size > 0)
+    expect (found.state is :failed) == fails_today(dossier, found.test)
+    if found.state is :stale(:failed, ids) {
+      for time in failures {
+        later = changes_after(dossier, found.test, time)
+        expect ids.all(id => later.any(change => change.id == id))
+      }
+    }
+  }
+}
+
+fn expect_unnamed_failures(dossier: Dossier, report: Report) {
+  named = dossier.requirements.flat_map(requirement => tests_of(requirement))
+  unnamed = dossier.tests.map(test => test.id).filter(id => not named.has(id))
+  expect report.unnamed_failures == unnamed.filter(id => standing_failures(dossier, id).size > 0)
 }
 
 fn expect_stale_passes_name_last_changes(dossier: Dossier, report: Report) {
@@ -282,5 +291,21 @@ fn expect_shortest_chains(dossier: Dossier, report: Report) {
     } else {
       expect entry.next_step == entry.changed
     }
+  }
+}
+
+fn expect_uncovered_changes(dossier: Dossier, report: Report) {
+  checked = dossier.requirements.flat_map(requirement => {
+    requirement.components + tests_of(requirement).flat_map(test => covered(dossier, test))
+  })
+
+  used = distances(dossier, checked)
+  uncovered = dossier.changes.filter(change => not used.has(change.component))
+  expect report.uncovered_changes.map(entry => entry.component)
+    == dossier.components.filter(name => uncovered.any(change => change.component == name))
+  for entry in report.uncovered_changes {
+    direct = dossier.changes.filter(change => change.component == entry.component)
+    latest = direct.filter(last => direct.all(change => change.made_at <= last.made_at))
+    expect latest.any(change => change.id == entry.change)
   }
 }
