@@ -1,27 +1,28 @@
 //! Dossiers far larger than a real one, in shapes that would expose quadratic work or recursion.
 
-use std::time::{Duration, SystemTime, UNIX_EPOCH};
+mod common;
+
+use common::*;
 use stet_evidence::*;
 
 const SIZE: usize = 100_000;
 
-fn at(second: usize) -> SystemTime {
-    UNIX_EPOCH + Duration::from_secs(second as u64)
+/// Assesses the dossier on a thread whose stack is too small for any deep recursion.
+fn assess_on_a_small_stack(dossier: Dossier) -> Report {
+    let thread = std::thread::Builder::new().stack_size(256 << 10);
+    thread.spawn(move || assess(&dossier).unwrap()).unwrap().join().unwrap()
 }
 
 /// Each requirement has its own component and test, which passed after the component's one change.
 fn all_passing() -> Dossier {
-    let mut dossier = Dossier::with_defaults("1.0".into(), at(2 * SIZE));
+    let mut dossier = Dossier::with_defaults(RELEASE.into(), at(2 * SIZE));
     for i in 0..SIZE {
-        let (component, test) = (format!("C{i}"), format!("T{i}"));
-        dossier.requirements.push(Requirement {
-            criteria: vec![Criterion { name: "it works".into(), tests: vec![test.clone()] }],
-            ..Requirement::with_defaults(format!("R{i}"))
-        });
-        dossier.components.push(component.clone());
-        dossier.tests.push(Test { id: test.clone(), components: vec![component.clone()] });
-        dossier.changes.push(Change { id: format!("CR{i}"), component, made_at: at(i) });
-        dossier.runs.push(Run { test, started_at: at(SIZE), outcome: Outcome::Passed });
+        let (component, test_id) = (format!("C{i}"), format!("T{i}"));
+        dossier.requirements.push(requirement(&format!("R{i}"), &[&test_id]));
+        dossier.tests.push(test(&test_id, &component));
+        dossier.changes.push(change(&format!("CR{i}"), &component, at(i)));
+        dossier.runs.push(run(&test_id, at(SIZE), Outcome::Passed));
+        dossier.components.push(component);
     }
     dossier
 }
@@ -34,8 +35,7 @@ fn a_failure_rises_through_a_very_deep_chain_on_a_small_stack() {
     }
     dossier.runs[SIZE - 1].outcome = Outcome::Failed;
 
-    let thread = std::thread::Builder::new().stack_size(256 << 10);
-    let report = thread.spawn(move || assess(&dossier).unwrap()).unwrap().join().unwrap();
+    let report = assess_on_a_small_stack(dossier);
     assert_eq!(report.counts.failed, SIZE);
     assert_eq!(report.obstacles.len(), SIZE);
 }
@@ -73,12 +73,7 @@ fn a_change_at_the_bottom_of_a_very_deep_chain_makes_every_approval_stale() {
     for (i, requirement) in dossier.requirements.iter_mut().enumerate() {
         requirement.parent = i.checked_sub(1).map(|parent| format!("R{parent}"));
         requirement.reviewers.push("Ada".into());
-        dossier.reviews.push(Review {
-            requirement: requirement.id.clone(),
-            reviewer: "Ada".into(),
-            signed_at: at(SIZE - 1),
-            decision: Decision::Approved,
-        });
+        dossier.reviews.push(review(&requirement.id, "Ada", at(SIZE - 1), Decision::Approved));
     }
 
     let report = assess(&dossier).unwrap();
@@ -103,11 +98,10 @@ fn a_very_long_cycle_is_refused() {
 #[test]
 fn a_test_can_have_a_great_many_runs_and_its_component_as_many_changes() {
     let mut dossier = all_passing();
-    for (i, (run, change)) in dossier.runs.iter_mut().zip(&mut dossier.changes).enumerate() {
+    for i in 0..SIZE {
         let outcome = if i % 2 == 0 { Outcome::Failed } else { Outcome::Passed };
-        *run = Run { test: "T0".into(), started_at: at(2 * i), outcome };
-        change.component = "C0".into();
-        change.made_at = at(2 * i + 1);
+        dossier.runs[i] = run("T0", at(2 * i), outcome);
+        dossier.changes[i] = change(&format!("CR{i}"), "C0", at(2 * i + 1));
     }
 
     let stale = |outcome| TestState::Stale { outcome, changes: vec![format!("CR{}", SIZE - 1)] };
@@ -121,9 +115,8 @@ fn a_test_can_have_a_great_many_runs_and_its_component_as_many_changes() {
 /// Adds dependencies to `all_passing`, and dates the last component's change after all the passes.
 fn with_dependencies(pairs: impl Iterator<Item = (usize, usize)>) -> Dossier {
     let mut dossier = all_passing();
-    dossier.dependencies = pairs
-        .map(|(user, used)| Dependency { user: format!("C{user}"), used: format!("C{used}") })
-        .collect();
+    dossier.dependencies =
+        pairs.map(|(user, used)| dependency(&format!("C{user}"), &format!("C{used}"))).collect();
     dossier.changes[SIZE - 1].made_at = at(SIZE + 1);
     dossier
 }
@@ -131,8 +124,7 @@ fn with_dependencies(pairs: impl Iterator<Item = (usize, usize)>) -> Dossier {
 /// Checks, on a small stack, that the last component's change reaches all the others by these steps.
 #[track_caller]
 fn assert_all_reached(dossier: Dossier, next_step: fn(usize) -> usize) {
-    let thread = std::thread::Builder::new().stack_size(256 << 10);
-    let report = thread.spawn(move || assess(&dossier).unwrap()).unwrap().join().unwrap();
+    let report = assess_on_a_small_stack(dossier);
 
     let (change, changed) = (format!("CR{}", SIZE - 1), format!("C{}", SIZE - 1));
     let stale = TestState::Stale { outcome: Outcome::Passed, changes: vec![change.clone()] };
@@ -167,7 +159,7 @@ fn a_great_many_reserved_tests_are_left_out_unless_nothing_else_will_do() {
     for (i, requirement) in dossier.requirements.iter_mut().enumerate() {
         let rig = format!("rig {i}");
         requirement.criteria[0].tests.insert(0, rig.clone());
-        dossier.tests.push(Test { id: rig.clone(), components: vec![format!("C{i}")] });
+        dossier.tests.push(test(&rig, &format!("C{i}")));
         dossier.reserved_tests.push(rig);
     }
 
@@ -185,8 +177,7 @@ fn one_requirement_covers_all_that_it_uses_in_a_very_long_chain_and_none_of_the_
     let mut dossier = with_dependencies((1..SIZE).map(|i| (i - 1, i)));
     dossier.requirements = vec![dossier.requirements.swap_remove(SIZE / 2)];
 
-    let thread = std::thread::Builder::new().stack_size(256 << 10);
-    let report = thread.spawn(move || assess(&dossier).unwrap()).unwrap().join().unwrap();
+    let report = assess_on_a_small_stack(dossier);
     let entry = |i| UncoveredChange { component: format!("C{i}"), change: format!("CR{i}") };
     assert!(report.uncovered_changes.into_iter().eq((0..SIZE / 2).map(entry)));
 }

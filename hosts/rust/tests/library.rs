@@ -1,25 +1,21 @@
 //! Checks what only shows when the library is called from Rust.
 
+mod common;
+
+use common::*;
 use std::time::{Duration, UNIX_EPOCH};
 use stet_evidence::*;
 
 /// A test that passed, and a change to what it covers, at these nanoseconds after 1970.
 fn dossier(run_at: u64, change_at: u64) -> Dossier {
-    let at = |nanoseconds| UNIX_EPOCH + Duration::from_nanos(nanoseconds);
+    let nanos = |count| UNIX_EPOCH + Duration::from_nanos(count);
     Dossier {
-        components: vec!["nav".into()],
-        requirements: vec![Requirement {
-            criteria: vec![Criterion { name: "thrust".into(), tests: vec!["burn".into()] }],
-            ..Requirement::with_defaults("R".into())
-        }],
-        tests: vec![Test { id: "burn".into(), components: vec!["nav".into()] }],
-        changes: vec![Change {
-            id: "CR-1".into(),
-            component: "nav".into(),
-            made_at: at(change_at),
-        }],
-        runs: vec![Run { test: "burn".into(), started_at: at(run_at), outcome: Outcome::Passed }],
-        ..Dossier::with_defaults("2.0".into(), at(9000))
+        components: names(&["nav"]),
+        requirements: vec![requirement("R", &["burn"])],
+        tests: vec![test("burn", "nav")],
+        changes: vec![change("CR-1", "nav", nanos(change_at))],
+        runs: vec![run("burn", nanos(run_at), Outcome::Passed)],
+        ..Dossier::with_defaults(RELEASE.into(), nanos(9000))
     }
 }
 

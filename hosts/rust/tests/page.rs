@@ -1,32 +1,11 @@
 //! Checks the parts of the page that the sample lander doesn't show.
 
+mod common;
 #[path = "../src/page.rs"]
 mod page;
 
-use std::time::{Duration, SystemTime, UNIX_EPOCH};
+use common::*;
 use stet_evidence::*;
-
-fn at(second: u64) -> SystemTime {
-    UNIX_EPOCH + Duration::from_secs(second)
-}
-
-fn run(test: &str, second: u64, outcome: Outcome) -> Run {
-    Run { test: test.into(), started_at: at(second), outcome }
-}
-
-fn change(id: &str, component: &str, second: u64) -> Change {
-    Change { id: id.into(), component: component.into(), made_at: at(second) }
-}
-
-fn review(reviewer: &str, second: u64, decision: Decision) -> Review {
-    Review { requirement: "R".into(), reviewer: reviewer.into(), signed_at: at(second), decision }
-}
-
-/// An exception for the thruster's release, which the chair has signed.
-fn exception(id: &str, requirement: &str) -> Exception {
-    let (id, requirement) = (id.into(), requirement.into());
-    Exception { id, requirement, release: "2.0".into(), signed_by: vec!["Chair".into()] }
-}
 
 fn whole_page(dossier: &Dossier) -> String {
     let mut out = Vec::new();
@@ -42,34 +21,28 @@ fn top_of_page(dossier: &Dossier) -> String {
 /// One requirement, which only "burn" can show. Each test covers a component of its own.
 fn thruster() -> Dossier {
     Dossier {
-        components: vec!["valve".into(), "radio".into()],
-        requirements: vec![Requirement {
-            criteria: vec![Criterion { name: "thrust".into(), tests: vec!["burn".into()] }],
-            ..Requirement::with_defaults("R".into())
-        }],
-        tests: vec![
-            Test { id: "burn".into(), components: vec!["valve".into()] },
-            Test { id: "ping".into(), components: vec!["radio".into()] },
-        ],
-        exception_signers: vec!["Chair".into()],
-        ..Dossier::with_defaults("2.0".into(), at(100))
+        components: names(&["valve", "radio"]),
+        requirements: vec![requirement("R", &["burn"])],
+        tests: vec![test("burn", "valve"), test("ping", "radio")],
+        exception_signers: names(&["Chair"]),
+        ..Dossier::with_defaults(RELEASE.into(), at(100))
     }
 }
 
 #[test]
 fn a_failure_that_no_requirement_names_follows_the_counts_until_it_is_answered() {
     let mut dossier = thruster();
-    dossier.runs = vec![run("burn", 1, Outcome::Passed), run("ping", 2, Outcome::Failed)];
+    dossier.runs = vec![run("burn", at(1), Outcome::Passed), run("ping", at(2), Outcome::Failed)];
 
     let counts = "Release 2.0: READY\n1 met, 0 excused, 0 failed, 0 lacking evidence\n";
     let with_ping = format!("{counts}\nFailed tests that no requirement names\n  ping\n");
     assert_eq!(top_of_page(&dossier), with_ping);
 
-    dossier.changes.push(change("CR-1", "radio", 3));
+    dossier.changes.push(change("CR-1", "radio", at(3)));
     let uncovered = "\nChanges that no requirement covers\n  radio: CR-1\n";
     assert_eq!(top_of_page(&dossier), with_ping + uncovered);
 
-    dossier.runs.push(run("ping", 4, Outcome::Passed));
+    dossier.runs.push(run("ping", at(4), Outcome::Passed));
     assert_eq!(top_of_page(&dossier), format!("{counts}{uncovered}"));
 }
 
@@ -78,10 +51,10 @@ fn changes_that_came_through_dependencies_follow_the_stale_tests_if_there_are_an
     let mut dossier = thruster();
     for (user, used) in [("valve", "filter"), ("filter", "maths")] {
         dossier.components.push(used.into());
-        dossier.dependencies.push(Dependency { user: user.into(), used: used.into() });
+        dossier.dependencies.push(dependency(user, used));
     }
-    dossier.runs = vec![run("burn", 2, Outcome::Passed), run("ping", 2, Outcome::Passed)];
-    dossier.changes.push(change("CR-1", "maths", 3));
+    dossier.runs = vec![run("burn", at(2), Outcome::Passed), run("ping", at(2), Outcome::Passed)];
+    dossier.changes.push(change("CR-1", "maths", at(3)));
 
     let held = "\
 Release 2.0: HELD
@@ -117,7 +90,7 @@ Requirements
 ";
     dossier.dependencies.clear();
     assert_eq!(whole_page(&dossier), ready);
-    dossier.dependencies.push(Dependency { user: "maths".into(), used: "valve".into() });
+    dossier.dependencies.push(dependency("maths", "valve"));
     assert_eq!(whole_page(&dossier), ready);
 }
 
@@ -125,9 +98,9 @@ Requirements
 fn a_stale_failure_names_the_direct_change_though_a_later_one_came_through_a_dependency() {
     let mut dossier = thruster();
     dossier.components.push("maths".into());
-    dossier.dependencies.push(Dependency { user: "valve".into(), used: "maths".into() });
-    dossier.runs.push(run("burn", 1, Outcome::Failed));
-    dossier.changes = vec![change("CR-1", "valve", 2), change("CR-2", "maths", 3)];
+    dossier.dependencies.push(dependency("valve", "maths"));
+    dossier.runs.push(run("burn", at(1), Outcome::Failed));
+    dossier.changes = vec![change("CR-1", "valve", at(2)), change("CR-2", "maths", at(3))];
 
     let page = "\
 Release 2.0: HELD
@@ -155,9 +128,12 @@ Reruns
 fn changes_that_nothing_covers_come_just_before_the_requirements_if_there_are_any() {
     let mut dossier = thruster();
     dossier.components.push("maths".into());
-    dossier.runs = vec![run("burn", 1, Outcome::Passed), run("ping", 5, Outcome::Failed)];
-    dossier.changes =
-        vec![change("CR-1", "maths", 2), change("CR-2", "radio", 3), change("CR-3", "radio", 4)];
+    dossier.runs = vec![run("burn", at(1), Outcome::Passed), run("ping", at(5), Outcome::Failed)];
+    dossier.changes = vec![
+        change("CR-1", "maths", at(2)),
+        change("CR-2", "radio", at(3)),
+        change("CR-3", "radio", at(4)),
+    ];
 
     let page = "\
 Release 2.0: READY
@@ -176,7 +152,7 @@ Requirements
     assert_eq!(whole_page(&dossier), page);
 
     dossier.requirements[0].criteria[0].tests.push("ping".into());
-    dossier.dependencies.push(Dependency { user: "radio".into(), used: "maths".into() });
+    dossier.dependencies.push(dependency("radio", "maths"));
     let counts = "Release 2.0: HELD\n0 met, 0 excused, 1 failed, 0 lacking evidence\n";
     assert_eq!(top_of_page(&dossier), counts);
 }
@@ -196,9 +172,9 @@ fn reserving_a_test_changes_only_the_reruns_on_the_page() {
 fn what_an_exception_excuses_is_printed_under_its_requirement() {
     let mut dossier = thruster();
     dossier.requirements[0].reviewers.push("Ada".into());
-    dossier.runs.push(run("burn", 3, Outcome::Failed));
-    dossier.reviews.push(review("Ada", 4, Decision::Rejected));
-    dossier.exceptions.push(exception("X", "R"));
+    dossier.runs.push(run("burn", at(3), Outcome::Failed));
+    dossier.reviews.push(review("R", "Ada", at(4), Decision::Rejected));
+    dossier.exceptions.push(exception("X", "R", &["Chair"]));
 
     let page = "\
 Release 2.0: READY
@@ -216,8 +192,7 @@ Requirements
 fn each_pending_exception_asks_for_its_missing_signatures_in_order() {
     let mut dossier = thruster();
     dossier.exception_signers.push("Safety".into());
-    dossier.exceptions =
-        vec![exception("X1", "R"), Exception { signed_by: vec![], ..exception("X2", "R") }];
+    dossier.exceptions = vec![exception("X1", "R", &["Chair"]), exception("X2", "R", &[])];
 
     let page = "\
 Release 2.0: HELD
@@ -254,8 +229,8 @@ fn thruster_with_parent() -> Dossier {
 #[test]
 fn a_parent_that_is_only_met_by_an_exception_below_it_says_so() {
     let mut dossier = thruster_with_parent();
-    dossier.runs.push(run("burn", 1, Outcome::Failed));
-    dossier.exceptions.push(exception("X", "R"));
+    dossier.runs.push(run("burn", at(1), Outcome::Failed));
+    dossier.exceptions.push(exception("X", "R", &["Chair"]));
 
     let page = "\
 Release 2.0: READY
@@ -272,8 +247,8 @@ Requirements
 #[test]
 fn a_parent_s_exception_is_asked_for_though_its_failing_child_still_holds_the_release() {
     let mut dossier = thruster_with_parent();
-    dossier.runs.push(run("burn", 1, Outcome::Failed));
-    dossier.exceptions.push(Exception { signed_by: vec![], ..exception("X", "TOP") });
+    dossier.runs.push(run("burn", at(1), Outcome::Failed));
+    dossier.exceptions.push(exception("X", "TOP", &[]));
 
     let unsigned = "\
 Release 2.0: HELD
@@ -314,9 +289,9 @@ fn a_parent_s_exception_can_waive_the_only_review_of_its_child_s_component() {
     let mut dossier = thruster_with_parent();
     dossier.requirements[0].components.push("radio".into());
     dossier.requirements[1].reviewers.push("Ada".into());
-    dossier.runs.push(run("burn", 1, Outcome::Passed));
-    dossier.changes.push(change("CR-1", "radio", 2));
-    dossier.exceptions.push(exception("X", "TOP"));
+    dossier.runs.push(run("burn", at(1), Outcome::Passed));
+    dossier.changes.push(change("CR-1", "radio", at(2)));
+    dossier.exceptions.push(exception("X", "TOP", &["Chair"]));
 
     let page = "\
 Release 2.0: READY
@@ -334,14 +309,14 @@ Requirements
 /// what to add give every kind of gap, and excuse each kind that can be excused.
 fn nested_thruster(choice: u8) -> Dossier {
     let additions: [fn(&mut Dossier); 8] = [
-        |dossier| dossier.runs.push(run("burn", 1, Outcome::Failed)),
-        |dossier| dossier.reviews.push(review("Ada", 1, Decision::Approved)),
-        |dossier| dossier.reviews.push(review("Ada", 2, Decision::Rejected)),
-        |dossier| dossier.changes.push(change("CR-1", "valve", 3)),
-        |dossier| dossier.exceptions.push(exception("X1", "R")),
-        |dossier| dossier.exceptions.push(exception("X2", "TOP")),
-        |dossier| dossier.exceptions.push(exception("X3", "BARE")),
-        |dossier| dossier.exceptions.push(Exception { signed_by: vec![], ..exception("X4", "R") }),
+        |dossier| dossier.runs.push(run("burn", at(1), Outcome::Failed)),
+        |dossier| dossier.reviews.push(review("R", "Ada", at(1), Decision::Approved)),
+        |dossier| dossier.reviews.push(review("R", "Ada", at(2), Decision::Rejected)),
+        |dossier| dossier.changes.push(change("CR-1", "valve", at(3))),
+        |dossier| dossier.exceptions.push(exception("X1", "R", &["Chair"])),
+        |dossier| dossier.exceptions.push(exception("X2", "TOP", &["Chair"])),
+        |dossier| dossier.exceptions.push(exception("X3", "BARE", &["Chair"])),
+        |dossier| dossier.exceptions.push(exception("X4", "R", &[])),
     ];
 
     let mut dossier = thruster_with_parent();
@@ -404,34 +379,33 @@ Reruns
 
 /// A dossier whose page has every section, and in which every name ends with this character.
 fn with_odd_names(last: char) -> Dossier {
-    let name = |start: &str| format!("{start}{last}");
-    let names = |starts: &[&str]| starts.iter().map(|start| name(start)).collect();
-    let requirement = |id| Requirement {
-        criteria: vec![Criterion { name: name("thrust"), tests: names(&["burn"]) }],
-        reviewers: names(&["Ada"]),
-        ..Requirement::with_defaults(name(id))
+    let odd = |start: &str| format!("{start}{last}");
+    let odd_requirement = |id| Requirement {
+        criteria: vec![Criterion { name: odd("thrust"), tests: vec![odd("burn")] }],
+        reviewers: vec![odd("Ada")],
+        ..Requirement::with_defaults(odd(id))
     };
-    let exception = |id, requirement, signed_by| Exception {
-        id: name(id),
-        requirement: name(requirement),
-        release: name("2.0"),
-        signed_by: names(signed_by),
+    let odd_exception = |id, requirement, signed_by: &[&str]| Exception {
+        release: odd(RELEASE),
+        ..exception(&odd(id), &odd(requirement), signed_by)
     };
 
     Dossier {
-        components: names(&["valve", "filter", "maths", "radio"]),
-        dependencies: [("valve", "filter"), ("filter", "maths")]
-            .map(|(user, used)| Dependency { user: name(user), used: name(used) })
-            .into(),
-        requirements: vec![requirement("R"), requirement("S")],
-        tests: [("burn", "valve"), ("ping", "radio")]
-            .map(|(id, component)| Test { id: name(id), components: names(&[component]) })
-            .into(),
-        changes: ["maths", "radio"].map(|it| change(&name("CR"), &name(it), 2)).into(),
-        runs: vec![run(&name("burn"), 1, Outcome::Passed), run(&name("ping"), 1, Outcome::Failed)],
-        exceptions: vec![exception("X", "R", &["Chair"]), exception("Y", "S", &[])],
-        exception_signers: names(&["Chair"]),
-        ..Dossier::with_defaults(name("2.0"), at(100))
+        components: ["valve", "filter", "maths", "radio"].map(odd).into(),
+        dependencies: vec![
+            dependency(&odd("valve"), &odd("filter")),
+            dependency(&odd("filter"), &odd("maths")),
+        ],
+        requirements: vec![odd_requirement("R"), odd_requirement("S")],
+        tests: vec![test(&odd("burn"), &odd("valve")), test(&odd("ping"), &odd("radio"))],
+        changes: ["maths", "radio"].map(|it| change(&odd("CR"), &odd(it), at(2))).into(),
+        runs: vec![
+            run(&odd("burn"), at(1), Outcome::Passed),
+            run(&odd("ping"), at(1), Outcome::Failed),
+        ],
+        exceptions: vec![odd_exception("X", "R", &[&odd("Chair")]), odd_exception("Y", "S", &[])],
+        exception_signers: vec![odd("Chair")],
+        ..Dossier::with_defaults(odd(RELEASE), at(100))
     }
 }
 
