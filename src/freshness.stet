@@ -1,5 +1,7 @@
 // Works out which test results still say something about today's software.
 
+part proofs/freshness
+
 import ./changes { LastChanges }
 import ./dossier { Change, Dossier, Run, Test }
 import ./report { TestState }
@@ -42,12 +44,7 @@ pub fn test_states(dossier: Dossier, changes: LastChanges) -> Map<Text, TestStat
       (state is :failed) == has_fresh_run(dossier, test, :failed)
     }
 
-    prove if state is :stale(_, ids) {
-      runs[done] is some(last)
-        and terms.is_last_with_its_outcome(dossier, test, last)
-        and terms.are_changes_making_stale(dossier, test, last, ids)
-    }
-
+    proof stale_state_names_its_changes(dossier, changes, test, runs[done], state)
     states[test.id] = state
   }
 
@@ -71,11 +68,7 @@ fn state_of(test: Test, deciding: Run?, changes: LastChanges) -> TestState {
 
   claim (result is :never_run) == (deciding is none)
   claim if result is :stale(_, ids) and deciding is some(last) {
-    not ids.is_empty() and every id: Text {
-      ids.has(id) == any component in test.components {
-        change_making_stale(last, component, changes) is some(change) and change.id == id
-      }
-    }
+    not ids.is_empty() and are_ids_making_stale(ids, last, test, changes)
   }
 
   run = deciding else return :never_run
