@@ -194,9 +194,7 @@ pub proof fn reserving_changes_no_judgment(before: Dossier, after: Dossier) {
     every i, finding in now.findings { terms.is_finding_on(before, i, finding) }
   }
 
-  prove terms.is_ready(after) == terms.is_ready(before) by {
-    terms.evidence_ignores_reserving(before, after)
-  }
+  prove terms.is_ready(after) == terms.is_ready(before)
 
   if assess(after) returns now {
     prove every i, finding in now.tests {

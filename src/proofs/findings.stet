@@ -30,9 +30,6 @@ proof fn own_gaps_are_exact(
 
   criteria.gaps_follow_the_dossier(dossier, requirement, states)
   prove lists_just(test_gaps, gap => terms.has_test_gap(dossier, requirement, gap))
-  prove has_nothing_to_verify_it(requirement, hierarchy.children[at])
-    == terms.is_unverified(dossier, at)
-  prove gaps.is_empty() == is_shown(dossier, at)
   prove has_failure(gaps) == is_refuted(dossier, at)
 }
 
@@ -85,8 +82,6 @@ proof fn finding_is_exact(
   claim is_finding_on(dossier, at, finding)
 
   terms.own_or_below(dossier, at)
-  prove (finding.status is :met) == terms.is_met(dossier, at)
-  prove terms.has_status(dossier, at, finding.status)
   gaps_add_up(dossier, at, own, below, relief, finding.gaps)
 }
 

@@ -37,11 +37,5 @@ proof fn stale_state_names_its_changes(
           and if last.made_at > run.started_at { ids.has(last.id) }
       }
     }
-
-    prove every id in ids {
-      any component in test.components {
-        changes.made_to(component) is some(last) and last.id == id and last.made_at > run.started_at
-      }
-    }
   }
 }

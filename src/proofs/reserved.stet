@@ -26,7 +26,7 @@ pub proof fn finding_ignores_reserving(before: Dossier, after: Dossier, at: Int,
   prove every gap: Gap { has_gap(after, at, gap) == has_gap(before, at, gap) }
 }
 
-pub proof fn evidence_ignores_reserving(before: Dossier, after: Dossier) {
+proof fn evidence_ignores_reserving(before: Dossier, after: Dossier) {
   require differs_only_in_reserved_tests(before, after)
   claim every test: Text {
     has_standing_failure(after, test) == has_standing_failure(before, test)

@@ -85,8 +85,6 @@ proof fn shortfalls_rise(dossier: Dossier, lower: Int, upper: Int) {
   } by {
     within_an_ancestor(dossier.requirements, lower, child)
   }
-
-  within_by_children(dossier.requirements)
 }
 
 pub proof fn approvals_see_every_change(dossier: Dossier) {

@@ -71,22 +71,4 @@ proof fn entries_list_the_uncovered_changes(
   }
 
   claim terms.lists_uncovered_changes(dossier, entries)
-
-  prove every entry in entries { terms.names_uncovered_change(dossier, entry) } by {
-    entry_names_an_uncovered_change(dossier, changes, entry)
-  }
-}
-
-proof fn entry_names_an_uncovered_change(
-  dossier: Dossier,
-  changes: LastChanges,
-  entry: UncoveredChange,
-) {
-  require changes.is_for(dossier)
-  require changes.made_to(entry.component) is some(last) and last.id == entry.change
-  require every change in dossier.changes {
-    if change.component == entry.component { terms.is_uncovered(dossier, change) }
-  }
-
-  claim terms.names_uncovered_change(dossier, entry)
 }
